@@ -1,0 +1,74 @@
+// The three things that a seller is asked about each variant, and how what they type is read.
+import json { Json }
+import unicode
+import ./amounts
+import ./barcodes
+
+pub table Field | label: Str {
+  price         | "Price"
+  weight        | "Weight"
+  barcode       | "Barcode"
+}
+
+pub Field is Json
+
+// A price in centavos, a weight in grams, or a barcode's number.
+pub type Value = Int where it > 0
+
+pub type Flaw = not_a_price | not_a_weight | not_a_barcode | zero | wrong_check_digit
+pub type Reading = good(Value) | bad(Flaw)
+
+pub table explain(flaw: Flaw) -> Str {
+  :not_a_price       => "Write a price in reais, such as 1.299,90."
+  :not_a_weight      => "Write a weight such as 2,5 kg or 850 g."
+  :not_a_barcode     => "A barcode has 13 digits, or 12 if it's a UPC."
+  :zero              => "It has to be more than zero."
+  :wrong_check_digit => "The last digit doesn't match the rest, so one of them is mistyped."
+}
+
+pub fn Field.read(self, typed: Str) -> Reading {
+  text = unicode.trim(typed).lower_ascii()
+  match self {
+    :price => reading_of(read_centavos(text), :not_a_price)
+    :weight => reading_of(read_grams(text), :not_a_weight)
+    :barcode => read_barcode(text)
+  }
+}
+
+fn reading_of(number: Int?, flaw: Flaw) -> Reading {
+  found = number else return :bad(flaw)
+  :good(Value.of(found) else return :bad(:zero))
+}
+
+fn read_centavos(text: Str) -> Int? {
+  amounts.read(unicode.trim(text.strip_prefix("r$") else text), 2)
+}
+
+fn read_grams(text: Str) -> Int? {
+  if text.strip_suffix("kg") is some(kilograms) { return amounts.read(unicode.trim(kilograms), 3) }
+  if text.strip_suffix("g") is some(grams) { return amounts.read(unicode.trim(grams), 0) }
+  amounts.read(text, 3)
+}
+
+fn read_barcode(text: Str) -> Reading {
+  digits = text.replace(" ", "").replace("-", "")
+  if digits.size is not 12 | 13 { return :bad(:not_a_barcode) }
+  code = digits.parse_digits(10) else return :bad(:not_a_barcode)
+  if code % 10 != barcodes.check_digit(code / 10) { return :bad(:wrong_check_digit) }
+  reading_of(code, :not_a_barcode)
+}
+
+pub fn Field.write(self, value: Value) -> Text {
+  match self {
+    :price => "R$ {amounts.write(value, 2)}"
+    :weight => write_weight(value)
+    :barcode => barcodes.write(value)
+  }
+}
+
+fn write_weight(grams: Value) -> Text {
+  if grams < 1000 { return "{grams} g" }
+  if grams % 100 == 0 { return "{amounts.write(grams / 100, 1)} kg" }
+  if grams % 10 == 0 { return "{amounts.write(grams / 10, 2)} kg" }
+  "{amounts.write(grams, 3)} kg"
+}

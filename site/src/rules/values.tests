@@ -1,0 +1,55 @@
+test "a price is read as Brazilians write it, or with a decimal point" {
+  for typed in ["1299,90", "1.299,90", "R$ 1.299,9", " r$1299.90 ", "R$\u{a0}1.299,90"] {
+    expect Field.price.read(typed) == :good(129_990)
+  }
+
+  expect Field.price.read("1.299") == :good(129_900)
+  expect Field.price.read("0,05") == :good(5)
+}
+
+test "a price is never guessed at or rounded" {
+  for typed in ["", "R$", ",", "12,999", "1,299.90", "12.99,90", "0.299", "-5", "12,9O", "1 2"] {
+    expect Field.price.read(typed) == :bad(:not_a_price)
+  }
+
+  expect Field.price.read("9".repeat(30)) == :bad(:not_a_price)
+  expect Field.price.read("0,00") == :bad(:zero)
+}
+
+test "a weight is in kilograms unless it says grams" {
+  for typed in ["1,25", "1.250", "1,25 KG", "1250g", "1.250 g"] {
+    expect Field.weight.read(typed) == :good(1250)
+  }
+
+  for typed in ["2,5 g", "3 lb", "kg", "1,2345"] {
+    expect Field.weight.read(typed) == :bad(:not_a_weight)
+  }
+}
+
+test "a barcode needs its length and its check digit" {
+  expect Field.barcode.read("7 891000 100103") == :good(7_891_000_100_103)
+  expect Field.barcode.read("4006381333931") == :good(4_006_381_333_931)
+  expect Field.barcode.read("7891000100104") == :bad(:wrong_check_digit)
+  expect Field.barcode.read("78910001001") == :bad(:not_a_barcode)
+  expect Field.barcode.read("78910001001O3") == :bad(:not_a_barcode)
+  expect Field.barcode.read("0000000000000") == :bad(:zero)
+}
+
+test "a UPC is the same barcode with or without a zero before it" {
+  expect Field.barcode.read("036000291452") == :good(36_000_291_452)
+  expect Field.barcode.read("0036000291452") == :good(36_000_291_452)
+  expect Field.barcode.write(36_000_291_452) == "0036000291452"
+}
+
+test "values are written with their units" {
+  expect Field.price.write(129_905) == "R$ 1.299,05"
+  expect Field.weight.write(850) == "850 g"
+  expect Field.weight.write(2000) == "2,0 kg"
+  expect Field.weight.write(2050) == "2,05 kg"
+  expect Field.weight.write(2005) == "2,005 kg"
+}
+
+test "a price or a weight reads back as it was written" (value: Value) {
+  expect Field.price.read(Field.price.write(value)) == :good(value)
+  expect Field.weight.read(Field.weight.write(value)) == :good(value)
+}
