@@ -1,0 +1,150 @@
+// A product's options, such as size and color, and the choices that each one offers.
+import json { Json }
+import unicode
+import ./scopes { ChoiceId, Scope, Variant }
+
+// Options multiply quickly, and past these limits nobody could check the result.
+pub const max_options = 5
+pub const max_variants = 250
+
+pub type OptionId = distinct Int
+pub data Option { key id: OptionId, name: Text }
+pub data Choice { key id: ChoiceId, option: OptionId, name: Text }
+
+pub type Refusal = blank_name | name_taken(Text) | too_many_options | too_many_variants
+
+pub fn Refusal.explain(self) -> Text {
+  match self {
+    :blank_name => "A name can't be blank."
+    :name_taken(name) => "“{name}” is already there."
+    :too_many_options => "A listing can have up to {max_options} options."
+    :too_many_variants => "A listing can have up to {max_variants} variants."
+  }
+}
+
+// Both lists are in the order that the seller has chosen.
+pub type Options {
+  pub readonly all: List<Option> = [],
+  pub readonly choices: List<Choice> = [],
+  next_id: Int = 1,
+}
+  // An id is never given out twice, so a new choice can't pick up an old one's answers.
+  claim every option in @all { Int(option.id) < @next_id }
+  claim every choice in @choices { Int(choice.id) < @next_id }
+
+pub Options is Json
+
+pub fn Options.new() -> Options { Options {} }
+
+pub fn Options.choice(self, id: ChoiceId) -> read Choice? {
+  @choices.first_where(choice => choice.id == id)
+}
+
+pub fn Options.choices_of(self, option: OptionId) -> List<Choice> {
+  @choices.filter(choice => choice.option == option)
+}
+
+// An option takes no part in the variants until it has a choice.
+pub fn Options.in_use(self) -> List<Option> {
+  @all.filter(option => @choices.any(choice => choice.option == option.id))
+}
+
+pub fn Options.groups(self) -> List<List<ChoiceId>> {
+  @in_use().map(option => @choices_of(option.id).map(choice => choice.id))
+}
+
+pub fn Options.variants(self) -> List<Variant> { scopes.combinations(@groups()) }
+
+// Returns a scope's choices in the order of their options.
+pub fn Options.choices_in(self, scope: [ChoiceId]) -> List<Choice> {
+  found = @choices.filter(choice => scope.has(choice.id))
+  @all.flat_map(option => found.filter(choice => choice.option == option.id))
+}
+
+// Names a scope or a variant, as in "40 cm · Black".
+pub fn Options.label(self, scope: [ChoiceId]) -> Text {
+  if scope.is_empty() { return "Everything" }
+  @choices_in(scope).map(choice => choice.name).join(" · ")
+}
+
+pub fn Options.add_option(edit self, typed: Str) -> OptionId {
+  claim if fails { identical(self, old self) }
+  claim if succeeds {
+    every option in old @all { option.id != result }
+  }
+
+  if @all.size >= max_options { fail Refusal.too_many_options }
+  name = new_name(typed, @all.map(option => option.name))
+  id = OptionId(@next_id)
+  @next_id += 1
+  @all.push(Option { id, name })
+  id
+}
+
+pub fn Options.add_choice(edit self, option: OptionId, typed: Str) -> ChoiceId {
+  claim if fails { identical(self, old self) }
+  claim if succeeds {
+    every choice in old @choices { choice.id != result }
+  }
+
+  siblings = @choices_of(option)
+  name = new_name(typed, siblings.map(choice => choice.name))
+  count = @variants().size
+  if siblings.size > 0 and count + count / siblings.size > max_variants {
+    fail Refusal.too_many_variants
+  }
+
+  id = ChoiceId(@next_id)
+  @next_id += 1
+  @choices.push(Choice { id, option, name })
+  id
+}
+
+pub fn Options.rename_option(edit self, id: OptionId, typed: Str) {
+  claim identical(@choices, old @choices) and @all.size == old @all.size
+  claim every i, was in old @all { @all[i].id == was.id and (was.id == id or @all[i] == was) }
+
+  at = @all.find_where(option => option.id == id) else return
+  others = @all.filter(option => option.id != id)
+  @all[at].name = new_name(typed, others.map(option => option.name))
+}
+
+pub fn Options.rename_choice(edit self, id: ChoiceId, typed: Str) {
+  claim identical(@all, old @all) and @choices.size == old @choices.size
+  claim every i, was in old @choices {
+    @choices[i].id == was.id and @choices[i].option == was.option
+  }
+
+  claim every i, was in old @choices { was.id == id or @choices[i].name == was.name }
+
+  at = @choices.find_where(choice => choice.id == id) else return
+  others = @choices_of(@choices[at].option).filter(choice => choice.id != id)
+  @choices[at].name = new_name(typed, others.map(choice => choice.name))
+}
+
+// Puts an option before another, or else last.
+pub fn Options.move_option(edit self, id: OptionId, before: OptionId?) {
+  claim is_permutation(@all, old @all) and identical(@choices, old @choices)
+
+  moved = @all.remove(@all.find_where(option => option.id == id) else return)
+  @all.insert(@all.find_where(option => option.id == before) else @all.size, moved)
+}
+
+// Puts a choice before another, or else last.
+pub fn Options.move_choice(edit self, id: ChoiceId, before: ChoiceId?) {
+  claim is_permutation(@choices, old @choices) and identical(@all, old @all)
+
+  moved = @choices.remove(@choices.find_where(choice => choice.id == id) else return)
+  @choices.insert(@choices.find_where(choice => choice.id == before) else @choices.size, moved)
+}
+
+// A buyer couldn't tell "Blue" from " blue", so those count as the same name.
+fn new_name(typed: Str, taken: [Text]) -> Text {
+  name = unicode.words(typed).join(" ")
+  if unicode.name_key(name).is_blank() { fail Refusal.blank_name }
+  if taken.first_where(other => unicode.name_key(other) == unicode.name_key(name)) is some(other) {
+    fail Refusal.name_taken(other)
+  }
+
+  name
+}

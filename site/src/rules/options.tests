@@ -1,0 +1,60 @@
+fn shirts() -> Options {
+  var options = Options()
+  size = options.add_option("Size")
+  color = options.add_option("Color")
+  for name in ["S", "M"] { _ = options.add_choice(size, name) }
+  for name in ["Red", "Blue"] { _ = options.add_choice(color, name) }
+  options
+}
+
+fn labels(options: Options) -> List<Text> {
+  options.variants().map(variant => options.label(variant))
+}
+
+test "choices multiply into variants" {
+  expect labels(shirts()) == ["S · Red", "S · Blue", "M · Red", "M · Blue"]
+}
+
+test "a product with no options is one variant, and an empty option changes nothing" {
+  expect Options().variants().size == 1
+
+  var options = shirts()
+  _ = options.add_option("Voltage")
+  expect options.variants() == shirts().variants()
+}
+
+test "a variant is the same one after a rename and a reorder" {
+  var options = shirts()
+  small_blue = options.variants()[1]
+  options.rename_choice(small_blue[1], "Navy")
+  options.move_choice(small_blue[0], none)
+  options.move_option(options.all[1].id, options.all[0].id)
+  expect labels(options) == ["Red · M", "Red · S", "Navy · M", "Navy · S"]
+  expect options.label(small_blue) == "Navy · S"
+  expect scopes.key(options.variants()[3]) == scopes.key(small_blue)
+}
+
+test "a name can't be blank or repeated" {
+  var options = shirts()
+  (color, blue) = (options.all[1].id, options.choices[3].id)
+  expect options.add_choice(color, " RED ") fails Refusal.name_taken("Red")
+  expect options.rename_choice(blue, "red") fails Refusal.name_taken("Red")
+  expect options.rename_option(color, "size") fails Refusal.name_taken("Size")
+  expect options.add_option("\u{a0}") fails Refusal.blank_name
+  expect options == shirts()
+
+  options.rename_choice(blue, "BLUE")
+  expect options.label([blue]) == "BLUE"
+}
+
+test "there are at most 250 variants and 5 options" {
+  var options = shirts()
+  (size, color) = (options.all[0].id, options.all[1].id)
+  for number in 3..=125 { _ = options.add_choice(size, "{number}") }
+  expect options.variants().size == 250
+  expect options.add_choice(size, "126") fails Refusal.too_many_variants
+  expect options.add_choice(color, "Green") fails Refusal.too_many_variants
+
+  for name in ["Third", "Fourth", "Fifth"] { _ = options.add_option(name) }
+  expect options.add_option("Sixth") fails Refusal.too_many_options
+}

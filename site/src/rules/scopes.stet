@@ -1,0 +1,63 @@
+// Variants, and groups of them, are known only by the ids of their choices. No name or position
+// comes into it, which is why renaming or reordering can't move a value to another variant.
+
+// One choice of one option, such as the "Blue" of "Color".
+pub type ChoiceId = distinct Int
+
+// The variants that have all of these choices. The empty scope is every variant.
+pub type Scope = List<ChoiceId>
+
+// One choice from each option.
+pub type Variant = List<ChoiceId>
+
+// Whether all that's in `inner`, which may be a single variant, is in `outer` too.
+pub fn covers(outer: [ChoiceId], inner: [ChoiceId]) -> Bool {
+  claim result == every id in outer { inner.has(id) }
+
+  outer.all(id => inner.has(id))
+}
+
+pub fn is_same(a: [ChoiceId], b: [ChoiceId]) -> Bool { covers(a, b) and covers(b, a) }
+
+pub fn is_narrower(inner: [ChoiceId], outer: [ChoiceId]) -> Bool {
+  covers(outer, inner) and not covers(inner, outer)
+}
+
+// A text that tells scopes apart, whatever order their choices are in.
+pub fn key(scope: [ChoiceId]) -> Text {
+  scope.map(id => Int(id)).sorted().map(id => "{id}").join("-")
+}
+
+pub spec fn takes_one_from_each(variant: [ChoiceId], groups: [List<ChoiceId>]) -> Bool {
+  variant.size == groups.size and every i in 0..groups.size { groups[i].has(variant[i]) }
+}
+
+// Returns every way to take one choice from each group, with the first group changing slowest.
+pub fn combinations(groups: [List<ChoiceId>]) -> List<Variant> {
+  claim every variant in result { takes_one_from_each(variant, groups) }
+  claim every variant: Variant {
+    if takes_one_from_each(variant, groups) { result.has(variant) }
+  }
+
+  last = groups.last() else return [[]]
+  earlier = groups[..groups.size - 1]
+  starts = combinations(earlier)
+  found = extend_each(starts, last)
+  prove every variant: Variant {
+    if takes_one_from_each(variant, groups) { found.has(variant) }
+  } by {
+    prove takes_one_from_each(variant[..earlier.size], earlier)
+    prove starts.has(variant[..earlier.size])
+    prove variant == variant[..earlier.size] + [variant[earlier.size]]
+  }
+
+  found
+}
+
+fn extend_each(starts: [Variant], ends: [ChoiceId]) -> List<Variant> {
+  claim every start in starts {
+    every id in ends { result.has(start + [id]) }
+  }
+
+  starts.flat_map(start => ends.map(id => start + [id]))
+}
