@@ -40,6 +40,21 @@ pub fn Answers.give(edit self, field: Field, scope: Scope, text: Str) {
   if not text.is_empty() { @all.push(Answer { field, scope, text }) }
 }
 
+// Drops the answers that name a choice.
+pub fn Answers.forget(edit self, id: ChoiceId) { @all.retain(answer => not answer.scope.has(id)) }
+
+// Takes out a choice that every variant had. Where that would leave two answers for one scope, the
+// one that named the choice is kept, since it was the narrower.
+pub fn Answers.widen(edit self, id: ChoiceId) {
+  naming = @all.filter(answer => answer.scope.has(id))
+  for narrower in naming {
+    wider = narrower.scope.filter(other => other != id)
+    @all.retain(answer => not answer.is_for(narrower.field, wider))
+  }
+
+  for edit answer in @all { answer.scope.retain(other => other != id) }
+}
+
 pub fn Answers.applying_to(self, field: Field, variant: [ChoiceId]) -> List<Answer> {
   @all.filter(answer => answer.applies_to(field, variant))
 }

@@ -138,6 +138,13 @@ pub fn Options.move_choice(edit self, id: ChoiceId, before: ChoiceId?) {
   @choices.insert(@choices.find_where(choice => choice.id == before) else @choices.size, moved)
 }
 
+pub fn Options.remove_choice(edit self, id: ChoiceId) { @choices.retain(choice => choice.id != id) }
+
+pub fn Options.remove_option(edit self, id: OptionId) {
+  @all.retain(option => option.id != id)
+  @choices.retain(choice => choice.option != id)
+}
+
 // A buyer couldn't tell "Blue" from " blue", so those count as the same name.
 fn new_name(typed: Str, taken: [Text]) -> Text {
   name = unicode.words(typed).join(" ")

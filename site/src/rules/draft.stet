@@ -1,0 +1,48 @@
+// All that the seller has entered. Everything else on the page is worked out from this.
+import json { Json }
+import ./answers { Answers }
+import ./offers { Offers }
+import ./options { OptionId, Options }
+import ./scopes { ChoiceId, Variant }
+
+pub table Picture | label: Str {
+  box             | "Something else"
+  fan             | "Fan"
+  shirt           | "T-shirt"
+  kettle          | "Kettle"
+}
+
+pub data Draft {
+  title: Text = "",
+  picture: Picture = :box,
+  options: Options = Options(),
+  answers: Answers = Answers {},
+  offers: Offers = Offers {},
+}
+
+pub Draft is Json
+
+// A choice's variants go, along with their answers. But an option's last choice is in every
+// variant, so those stay and keep their values.
+pub fn Draft.remove_choice(edit self, id: ChoiceId) {
+  choice = @options.choice(id) else return
+  if @options.choices_of(choice.option).size == 1 {
+    @answers.widen(id)
+    @offers.widen(id)
+  } else {
+    @answers.forget(id)
+    @offers.forget(id)
+  }
+
+  @options.remove_choice(id)
+}
+
+// Variants that differ only in this option would merge, so the seller says whose values are kept.
+pub fn Draft.remove_option(edit self, id: OptionId, kept: ChoiceId?) {
+  for choice in @options.choices_of(id) {
+    if choice.id != kept { @remove_choice(choice.id) }
+  }
+
+  if kept is some(last) { @remove_choice(last) }
+  @options.remove_option(id)
+}

@@ -1,0 +1,32 @@
+import ./draft { Draft }
+import ./scopes { Scope }
+import ./values { Field }
+
+pub fn add_option(edit draft: Draft, name: Str, choices: [Text]) {
+  id = draft.options.add_option(name)
+  for choice in choices { _ = draft.options.add_choice(id, choice) }
+}
+
+pub fn shirts() -> Draft {
+  var draft = Draft { title: "Shirt" }
+  add_option(edit draft, "Size", ["S", "M", "L"])
+  add_option(edit draft, "Color", ["Red", "Blue"])
+  draft
+}
+
+// Finds choices by their names, as in "M Red".
+pub fn named(draft: Draft, names: Str) -> Scope {
+  names.words().list().map(name => {
+    draft.options.choices.first_where(choice => choice.name == name)?.id
+      else panic("no such choice")
+  })
+}
+
+pub fn give(edit draft: Draft, field: Field, names: Str, text: Str) {
+  draft.answers.give(field, named(draft, names), text)
+}
+
+// Each variant's value in order, with 0 for one that isn't settled.
+pub fn values_of(draft: Draft, field: Field) -> List<Int> {
+  draft.options.variants().map(variant => draft.answers.outcome(field, variant).value() else 0)
+}
