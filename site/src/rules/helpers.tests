@@ -30,3 +30,17 @@ pub fn give(edit draft: Draft, field: Field, names: Str, text: Str) {
 pub fn values_of(draft: Draft, field: Field) -> List<Int> {
   draft.options.variants().map(variant => draft.answers.outcome(field, variant).value() else 0)
 }
+
+// The shirts with nothing wrong. Their barcodes are `codes`, in order.
+pub fn finished_shirts() -> Draft {
+  var draft = shirts()
+  give(edit draft, :price, "", "50")
+  give(edit draft, :weight, "", "200 g")
+  for i, variant in draft.options.variants() { draft.answers.give(:barcode, variant, codes[i]) }
+  draft
+}
+
+pub const codes: List<Text> = [
+  "7890000000017", "7890000000024", "7890000000031", "7890000000048", "7890000000055",
+  "7890000000062",
+]

@@ -1,0 +1,125 @@
+// What's wrong with the offered variants, grouped by its cause.
+import ./answers { Answer }
+import ./rows { Row }
+import ./scopes { Variant }
+import ./values { Field, Value }
+
+pub type Cause =
+  | unreadable(Answer)
+  // The newest of the rivals takes the blame, so one answer that clashes with several is one error.
+  | competing(Answer)
+  | shared_barcode(Value)
+  | missing(Field)
+
+pub data Problem { cause: Cause, variants: List<Variant> }
+
+pub fn Cause.field(self) -> Field {
+  match self {
+    :unreadable(answer) | :competing(answer) => answer.field
+    :shared_barcode(_) => :barcode
+    :missing(field) => field
+  }
+}
+
+pub spec fn is_affected(row: Row, cause: Cause, rows: [Row]) -> Bool {
+  row.is_offered and match cause {
+    :unreadable(answer) => any field: Field {
+      row.outcome(field) is :unreadable(bad) and bad.has(answer)
+    }
+    :competing(answer) => any field: Field {
+      row.outcome(field) is :competing(rivals) and rivals.last() == answer
+    }
+    :shared_barcode(code) =>
+      row.barcode == :settled(code) and rows.count(other => uses_barcode(other, code)) > 1
+    :missing(field) => row.outcome(field) is :missing
+  }
+}
+
+pub fn uses_barcode(row: Row, code: Value) -> Bool {
+  row.is_offered and row.barcode.value() == code
+}
+
+fn causes_in(row: Row, field: Field) -> List<Cause> {
+  match row.outcome(field) {
+    :settled(_) => []
+    :missing => [:missing(field)]
+    :unreadable(bad) => bad.map(answer => Cause.unreadable(answer))
+    :competing(rivals) => if rivals.last() is some(newest) { [:competing(newest)] } else { [] }
+  }
+}
+
+fn causes_of(row: Row, rows: [Row]) -> List<Cause> {
+  claim every cause: Cause { result.has(cause) == is_affected(row, cause, rows) }
+
+  if not row.is_offered { return [] }
+  var causes = causes_in(row, :price) + causes_in(row, :weight) + causes_in(row, :barcode)
+  if row.barcode is :settled(code) and rows.count(other => uses_barcode(other, code)) > 1 {
+    causes.push(:shared_barcode(code))
+  }
+
+  causes
+}
+
+pub fn find(rows: [Row]) -> List<Problem> {
+  // No cause appears twice, and none is left out.
+  claim every j in 0..result.size {
+    every i in 0..j { result[i].cause != result[j].cause }
+  }
+
+  claim every row in rows {
+    every cause: Cause {
+      if is_affected(row, cause, rows) {
+        any problem in result { problem.cause == cause }
+      }
+    }
+  }
+
+  // A problem lists every variant that it affects, and no other.
+  claim every problem in result {
+    every row in rows {
+      if is_affected(row, problem.cause, rows) { problem.variants.has(row.variant) }
+    }
+  }
+
+  claim every problem in result {
+    problem.variants.size > 0 and every variant in problem.variants {
+      any row in rows {
+        row.variant == variant and is_affected(row, problem.cause, rows)
+      }
+    }
+  }
+
+  group(rows.map(row => Finding { variant: row.variant, causes: causes_of(row, rows) }))
+}
+
+data Finding { variant: Variant, causes: List<Cause> }
+
+fn group(findings: [Finding]) -> List<Problem> {
+  distinct_causes(findings)
+    .map(cause => Problem { cause, variants: variants_with(findings, cause) })
+}
+
+fn distinct_causes(findings: [Finding]) -> List<Cause> {
+  claim every j in 0..result.size {
+    every i in 0..j { result[i] != result[j] }
+  }
+
+  claim every finding in findings {
+    every cause in finding.causes { result.has(cause) }
+  }
+
+  claim every cause in result {
+    any finding in findings { finding.causes.has(cause) }
+  }
+
+  var causes = List<Cause>()
+  for cause in findings.flat_map(finding => finding.causes) {
+    if not causes.has(cause) { causes.push(cause) }
+  }
+
+  causes
+}
+
+fn variants_with(findings: [Finding], cause: Cause) -> List<Variant> {
+  findings.filter(finding => finding.causes.has(cause)).map(finding => finding.variant)
+}

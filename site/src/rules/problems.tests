@@ -1,0 +1,61 @@
+import ./draft { Draft }
+import ./helpers { codes, finished_shirts, give, named, shirts }
+
+// Each problem as its cause, followed by its variants.
+fn summary(draft: Draft) -> List<Text> {
+  find(rows.rows_of(draft)).map(problem => {
+    cause = match problem.cause {
+      :unreadable(answer) => "bad {answer.text}"
+      :competing(answer) => "rival {answer.text}"
+      :shared_barcode(code) => "shared {code}"
+      :missing(field) => "no {field.name}"
+    }
+
+    "{cause}: {problem.variants.map(it => draft.options.label(it).replace(" · ", " ")).join(", ")}"
+  })
+}
+
+test "a finished draft has no problems" { expect summary(finished_shirts()).is_empty() }
+
+test "a bad shared answer is one problem, which spares exceptions and withdrawn variants" {
+  var draft = finished_shirts()
+  give(edit draft, :price, "", "free")
+  give(edit draft, :price, "M", "60")
+  draft.offers.set(named(draft, "L Red"), false)
+  expect summary(draft) == ["bad free: S Red, S Blue, L Blue"]
+}
+
+test "a variant is listed under each bad answer that reaches it" {
+  var draft = finished_shirts()
+  give(edit draft, :weight, "S", "x")
+  give(edit draft, :weight, "Red", "x")
+  expect summary(draft) == ["bad x: S Red, S Blue", "bad x: S Red, M Red, L Red"]
+}
+
+test "an answer that competes with several others is one problem" {
+  var draft = finished_shirts()
+  give(edit draft, :price, "M", "60")
+  give(edit draft, :price, "L", "70")
+  give(edit draft, :price, "Blue", "55")
+  expect summary(draft) == ["rival 55: M Blue, L Blue"]
+}
+
+test "a barcode is shared however it's spelled, but only among offered variants" {
+  var draft = finished_shirts()
+  give(edit draft, :barcode, "L Blue", "789 0000 00001 7")
+  expect summary(draft) == ["shared 7890000000017: S Red, L Blue"]
+  draft.offers.set(named(draft, "S Red"), false)
+  expect summary(draft).is_empty()
+}
+
+test "a barcode for a whole size is one problem, and so is each unanswered question" {
+  var draft = shirts()
+  give(edit draft, :price, "Red", "50")
+  give(edit draft, :weight, "", "1")
+  give(edit draft, :barcode, "S", codes[0])
+  expect summary(draft) == [
+    "shared 7890000000017: S Red, S Blue",
+    "no price: S Blue, M Blue, L Blue",
+    "no barcode: M Red, M Blue, L Red, L Blue",
+  ]
+}
