@@ -5,7 +5,8 @@ import ./values { Field, Reading, Value }
 // The text is kept even if it can't be read, so that the seller can see their mistake and mend it.
 pub data Answer { field: Field, scope: Scope, text: Text }
 
-pub type Outcome = settled(Value) | missing | unreadable(List<Answer>) | competing(List<Answer>)
+pub type Culprits = List<Answer> where it.size > 0
+pub type Outcome = settled(Value) | missing | unreadable(Culprits) | competing(Culprits)
 
 pub fn Outcome.value(self) -> Value? {
   if self is :settled(value) { value } else { none }

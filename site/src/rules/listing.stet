@@ -1,0 +1,112 @@
+// The finished listing, which exists only once nothing is wrong with the draft.
+import ./draft { Draft }
+import ./problems { Cause, is_affected, uses_barcode }
+import ./rows { Row, rows_of }
+import ./scopes { Variant }
+import ./values { Field, Value }
+
+pub data Item { variant: Variant, price: Value, weight: Value, barcode: Value }
+
+pub type Listing { pub readonly title: Text, pub readonly items: List<Item> }
+  claim @items.size > 0
+  // No two items scan alike, and no combination is there twice.
+  claim every j in 0..@items.size {
+    every i in 0..j {
+      @items[i].barcode != @items[j].barcode and @items[i].variant != @items[j].variant
+    }
+  }
+
+pub spec fn Item.is_true_to(self, draft: Draft) -> Bool {
+  draft.offers.has(@variant)
+    and draft.answers.outcome(:price, @variant) == :settled(@price)
+    and draft.answers.outcome(:weight, @variant) == :settled(@weight)
+    and draft.answers.outcome(:barcode, @variant) == :settled(@barcode)
+}
+
+// Returns none unless the row is offered and all its values are settled.
+pub fn item_of(row: Row) -> Item? {
+  if not row.is_offered { return none }
+  Item {
+    variant: row.variant,
+    price: try row.price.value(),
+    weight: try row.weight.value(),
+    barcode: try row.barcode.value(),
+  }
+}
+
+pub fn complete(draft: Draft) -> Listing? {
+  claim (result is not none)
+    == (not draft.title.is_blank()
+      and rows_of(draft).any(row => row.is_offered)
+      and problems.find(rows_of(draft)).is_empty())
+  claim if result is some(listing) {
+    every item in listing.items {
+      draft.options.variants().has(item.variant) and item.is_true_to(draft)
+    }
+  }
+
+  claim if result is some(listing) {
+    every variant in draft.options.variants() {
+      if draft.offers.has(variant) {
+        any item in listing.items { item.variant == variant }
+      }
+    }
+  }
+
+  all_rows = rows_of(draft)
+  if not problems.find(all_rows).is_empty() or draft.title.is_blank() { return none }
+  prove every row in all_rows { is_sound(row, all_rows) } by { unaffected_is_sound(row, all_rows) }
+  items = items_of(all_rows)
+  if items.is_empty() { return none }
+  Listing { title: draft.title, items }
+}
+
+fn items_of(rows: [Row]) -> List<Item> {
+  proved require every row in rows { is_sound(row, rows) }
+  claim every item in result {
+    any row in rows { item_of(row) == item }
+  }
+
+  claim every row in rows {
+    if row.is_offered {
+      any item in result { item_of(row) == item }
+    }
+  }
+
+  claim every j in 0..result.size {
+    every i in 0..j { result[i].barcode != result[j].barcode }
+  }
+
+  prove every j in 0..rows.size {
+    every i in 0..j {
+      if item_of(rows[i]) is some(a) and item_of(rows[j]) is some(b) { a.barcode != b.barcode }
+    }
+  }
+
+  rows.filter_map(item_of)
+}
+
+spec fn is_sound(row: Row, rows: [Row]) -> Bool {
+  not row.is_offered
+    or (item_of(row) is some(item) and rows.count(other => uses_barcode(other, item.barcode)) <= 1)
+}
+
+proof fn unaffected_is_sound(row: Row, rows: [Row]) {
+  require every cause: Cause { not is_affected(row, cause, rows) }
+  claim is_sound(row, rows)
+
+  prove every field: Field {
+    if row.is_offered { row.outcome(field) is :settled(_) }
+  } by {
+    match row.outcome(field) {
+      :settled(_) => {}
+      :missing => { prove is_affected(row, :missing(field), rows) }
+      :unreadable(bad) => { prove is_affected(row, :unreadable(bad[0]), rows) }
+      :competing(rivals) => {
+        prove is_affected(row, :competing(rivals[rivals.size - 1]), rows)
+      }
+    }
+  }
+
+  if row.barcode is :settled(code) { prove not is_affected(row, :shared_barcode(code), rows) }
+}
