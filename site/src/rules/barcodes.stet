@@ -16,4 +16,6 @@ pub fn check_digit(body: Size) -> Int {
   (10 - total % 10) % 10
 }
 
+pub fn with_check_digit(body: Size) -> Int { body * 10 + check_digit(body) }
+
 pub fn write(code: Int) -> Text { code.zero_pad(length) }

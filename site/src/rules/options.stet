@@ -100,6 +100,17 @@ pub fn Options.add_choice(edit self, option: OptionId, typed: Str) -> ChoiceId {
   id
 }
 
+// Splits a list such as "S, M, L". A comma between two digits is a decimal mark, as in "1,5 L".
+pub fn split_names(typed: Str) -> List<Text> {
+  var marked = typed.bytes.list()
+  for i, byte in typed.bytes {
+    is_decimal = 0 < i < typed.size - 1 and typed[i - 1].is_digit() and typed[i + 1].is_digit()
+    if byte == ',' and not is_decimal { marked[i] = ';' }
+  }
+
+  marked.split(';').list().map(name => name.trim().utf8_lossy()).filter(name => not name.is_empty())
+}
+
 pub fn Options.rename_option(edit self, id: OptionId, typed: Str) {
   claim identical(@choices, old @choices) and @all.size == old @all.size
   claim every i, was in old @all { @all[i].id == was.id and (was.id == id or @all[i] == was) }

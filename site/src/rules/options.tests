@@ -58,3 +58,8 @@ test "there are at most 250 variants and 5 options" {
   for name in ["Third", "Fourth", "Fifth"] { _ = options.add_option(name) }
   expect options.add_option("Sixth") fails Refusal.too_many_options
 }
+
+test "several names can be typed at once" {
+  expect split_names("S,M, L; Café,") == ["S", "M", "L", "Café"]
+  expect split_names("1,5 L, 2 L") == ["1,5 L", "2 L"]
+}

@@ -1,0 +1,47 @@
+// The page's state. Every change to the draft goes through `change`, so it's saved and can be
+// undone.
+import storage
+import extra/undo
+import widgets/toasts
+import ./rules/draft { Draft }
+import ./rules/examples { Example }
+import ./rules/options { Refusal }
+
+const undo_steps = 200
+
+var history = undo.History<Draft>.new(max_steps: undo_steps)
+
+// Undo would otherwise erase what was done in another tab.
+live saved = storage.slot("draft", Example.fan.draft(), on.outside_change: @history.clear())
+
+pub live draft = @saved.value
+pub live options = @draft.options
+pub live can_undo = @history.can_undo()
+pub live can_redo = @history.can_redo()
+
+// If `make_change` fails, none of it happens.
+pub fn change<E>(make_change: fn(edit Draft) fails E) fails E {
+  var next = copy @draft
+  @history.change(edit next, make_change)
+  @saved.set(next)
+}
+
+// Makes a change that may be refused. If it is, this tells the seller why and returns false.
+pub fn attempt(make_change: fn(edit Draft) fails Refusal) -> ignorable Bool {
+  change(make_change) catch refusal {
+    toasts.show(refusal.explain(), kind: :warning)
+    return false
+  }
+
+  true
+}
+
+pub fn undo_change() {
+  var earlier = copy @draft
+  if @history.undo(edit earlier) { @saved.set(earlier) }
+}
+
+pub fn redo_change() {
+  var later = copy @draft
+  if @history.redo(edit later) { @saved.set(later) }
+}

@@ -1,0 +1,26 @@
+import unicode
+import ../editor
+import ../rules/draft { Picture }
+
+pub view ProductCard() {
+  <section class="panel">
+    <h2>"What are you selling?"</h2>
+    <div class="pair">
+      <label>
+        "Title"
+        <input
+          id="title"
+          placeholder="As a buyer would search for it"
+          value={editor.draft.title}
+          on.change={editor.change(it => it.title = unicode.trim(value))}
+        />
+      </label>
+      <label>
+        "Picture"
+        <select value={editor.draft.picture} on.change={editor.change(it => it.picture = value)}>
+          for picture in Picture.all { <option value={picture.name}>{picture.label}</option> }
+        </select>
+      </label>
+    </div>
+  </section>
+}
