@@ -2,6 +2,7 @@ import widgets/shortcuts
 import widgets/toasts
 import widgets/tooltips
 import ./editor
+import ./views/options_card { OptionsCard }
 import ./views/product_card { ProductCard }
 import ./views/top_bar { TopBar }
 
@@ -23,6 +24,7 @@ view Page() {
         <p>"Answer once for everything, then add only the exceptions."</p>
       </hgroup>
       <ProductCard/>
+      <OptionsCard/>
     </main>
     <toasts.ToastList/>
     <tooltips.Tooltips/>

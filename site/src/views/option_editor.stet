@@ -1,0 +1,127 @@
+import icons { Icon }
+import extra/sortable { Sortable }
+import widgets/dialog
+import widgets/toasts
+import ../editor
+import ../rules/options { Choice, Option }
+import ../rules/scopes { ChoiceId }
+import ./swatch { Swatch }
+
+pub view OptionEditor(option: Option) {
+  var is_removing = false
+  live choices = editor.options.choices_of(option.id)
+
+  fn remove(kept: ChoiceId?) { editor.change(it => it.remove_option(option.id, kept)) }
+
+  <div class="option">
+    <input
+      class="name"
+      aria-label="Rename option {option.name}"
+      value={option.name}
+      on.change={editor.attempt(it => it.options.rename_option(option.id, value))}
+    />
+    <div class="choices">
+      if not @choices.is_empty() {
+        <Sortable
+          items={@choices}
+          id={choice => choice.id}
+          name={choice => choice.name}
+          label="{option.name} choices"
+          flow={:across}
+          by_handle_only={true}
+          on.move={editor.change(it => it.options.move_choice(value.id, value.before))}
+        >
+          view row(choice) { <ChoiceEditor choice={choice}/> }
+        </Sortable>
+      }
+      <NewChoices option={option}/>
+    </div>
+    <button
+      class="ghost icon"
+      aria-label="Remove option {option.name}"
+      data-tip="Remove this option"
+      on.click={if @choices.size > 1 { @is_removing = true } else { remove(@choices.first()?.id) }}
+    >
+      <Icon name={icons.trash_2}/>
+    </button>
+  </div>
+  if @is_removing {
+    <WhichToKeep
+      option={option}
+      choices={@choices}
+      on.keep={remove(value)}
+      on.close={@is_removing = false}
+    />
+  }
+}
+
+view ChoiceEditor(choice: Choice) {
+  <span class="choice">
+    <Swatch name={choice.name}/>
+    <input
+      aria-label="Rename {choice.name}"
+      value={choice.name}
+      on.change={editor.attempt(it => it.options.rename_choice(choice.id, value))}
+    />
+    <button
+      class="ghost icon small"
+      aria-label="Remove {choice.name}"
+      on.click={remove_choice(choice)}
+    >
+      <Icon name={icons.x}/>
+    </button>
+  </span>
+}
+
+fn remove_choice(choice: Choice) {
+  count = editor.draft.answers.all.size
+  editor.change(it => it.remove_choice(choice.id))
+  lost = count - editor.draft.answers.all.size
+  if lost > 0 {
+    toasts.show(
+      "Removed {choice.name} and its {lost.with_noun("answer", "answers")}. You can undo this."
+    )
+  }
+}
+
+view NewChoices(option: Option) {
+  var typed = ""
+
+  fn add() {
+    names = options.split_names(@typed)
+    is_added = editor.attempt(it => {
+      for name in names { _ = it.options.add_choice(option.id, name) }
+    })
+
+    if is_added { @typed = "" }
+  }
+
+  <form on.submit={add()}>
+    <input
+      id="new-choice-{Int(option.id)}"
+      aria-label="New {option.name} choices"
+      placeholder="Add: one, two…"
+      value={edit @typed}
+    />
+    <button class="ghost icon" aria-label="Add to {option.name}" disabled={@typed.is_blank()}>
+      <Icon name={icons.plus}/>
+    </button>
+  </form>
+}
+
+view WhichToKeep(option: Option, choices: [Choice], on.keep: ChoiceId, on.close) {
+  <dialog.Dialog aria-label="Remove {option.name}" on.close={on.close()}>
+    <div class="stack">
+      <h2>"Remove {option.name}?"</h2>
+      <p>
+        "Variants that differ only in {option.name} will become one. Whose prices, weights and barcodes should they keep?"
+      </p>
+      <div class="row">
+        for choice in choices {
+          <button on.click={on.keep(choice.id)}>"Keep {choice.name}"</button>
+        }
+        <button class="ghost end" autofocus on.click={on.close()}>"Cancel"</button>
+      </div>
+    </div>
+  </dialog.Dialog>
+}

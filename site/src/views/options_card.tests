@@ -1,0 +1,43 @@
+import test_tabs { css, open_tab }
+
+with test_tabs
+
+test "a new option takes the focus, and several choices at once" {
+  tab = open_tab("/")
+  tab.click("Add Material")
+  expect tab.is_focused("New Material choices")
+  tab.type("New Material choices", "Plastic, Steel")
+  tab.press("enter")
+  expect tab.value("Rename Steel") == "Steel" and tab.value("New Material choices") == ""
+}
+
+test "a list with a repeated name adds nothing, and stays to be corrected" {
+  tab = open_tab("/")
+  tab.type("New Color choices", "Green, black")
+  tab.press("enter")
+  expect tab.is_visible("“Black” is already there.")
+  expect tab.count(css(".choice")) == 8 and tab.value("New Color choices") == "Green, black"
+}
+
+test "a refused rename puts the name back" {
+  tab = open_tab("/")
+  tab.type("Rename White", " ")
+  tab.press("enter")
+  expect tab.is_visible("A name can't be blank.") and tab.value("Rename White") == "White"
+}
+
+test "removing a choice says what went with it" {
+  tab = open_tab("/")
+  tab.click("Remove Copper")
+  expect tab.is_visible("Removed Copper and its 7 answers. You can undo this.")
+}
+
+test "removing an option asks whose values to keep" {
+  tab = open_tab("/")
+  tab.click("Remove option Voltage")
+  tab.click("Cancel")
+  expect tab.count(css(".option")) == 3
+  tab.click("Remove option Voltage")
+  tab.click("Keep 220 V")
+  expect tab.count(css(".option")) == 2
+}
