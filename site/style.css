@@ -9,12 +9,10 @@
   --paper: light-dark(#f7f4ec, #161512);
 }
 
-body { background: var(--paper); }
-
-main { padding: 1.25rem var(--page-margin) 4rem; }
+html, body { background: var(--paper); }
 
 h1 { font-size: 1.9rem; }
-h2 { font-size: 1.3rem; }
+h2 { font: 700 1.3rem var(--font-heading); }
 h3 { font: 600 0.95rem var(--font-sans); }
 
 .panel {
@@ -34,4 +32,25 @@ h3 { font: 600 0.95rem var(--font-sans); }
   align-items: center;
   justify-content: space-between;
   gap: 0.6rem 1rem;
+}
+
+.panel > h2, .panel > p { margin: 0; }
+
+/* A tone says where a value came from, or what's wrong with it. */
+[class*="tone-"] {
+  border: 1px solid color-mix(in srgb, var(--tone) 28%, var(--card));
+  background-color: color-mix(in srgb, var(--tint, var(--tone)) 13%, var(--card));
+  color: var(--tone);
+}
+
+.tone-everything { --tone: light-dark(#22604a, #9bd9bf); --tint: #3fae7f; }
+.tone-shared { --tone: light-dark(#1b549c, #9cc5fa); --tint: #3d8bf0; }
+.tone-own { --tone: light-dark(#6634b0, #ccb0fa); --tint: #9355f0; }
+.tone-competing { --tone: light-dark(#7a4a00, #fad27a); border-color: #e0a010; background-color: light-dark(#ffe9a8, #4a3808); }
+.tone-wrong { --tone: light-dark(#a51d1d, #ffb0a8); border-color: #e05548; background-color: light-dark(#ffdad5, #531b17); }
+.tone-missing { --tone: var(--muted-foreground); border: 1px dashed; background: none; }
+
+.tone-withdrawn {
+  --tone: var(--muted-foreground);
+  background: repeating-linear-gradient(135deg, var(--card) 0 5px, var(--muted) 5px 8px);
 }

@@ -5,6 +5,7 @@ import ./editor
 import ./views/options_card { OptionsCard }
 import ./views/product_card { ProductCard }
 import ./views/top_bar { TopBar }
+import ./views/variant_map { VariantMap }
 
 type Shortcut = undo | redo
 
@@ -23,8 +24,10 @@ view Page() {
         <h1>"List a product"</h1>
         <p>"Answer once for everything, then add only the exceptions."</p>
       </hgroup>
-      <ProductCard/>
-      <OptionsCard/>
+      <div class="beside-map">
+        <div class="stack"><ProductCard/><OptionsCard/></div>
+        <VariantMap/>
+      </div>
     </main>
     <toasts.ToastList/>
     <tooltips.Tooltips/>

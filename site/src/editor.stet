@@ -6,6 +6,8 @@ import widgets/toasts
 import ./rules/draft { Draft }
 import ./rules/examples { Example }
 import ./rules/options { Refusal }
+import ./rules/problems { find }
+import ./rules/rows { rows_of }
 
 const undo_steps = 200
 
@@ -16,6 +18,8 @@ live saved = storage.slot("draft", Example.fan.draft(), on.outside_change: @hist
 
 pub live draft = @saved.value
 pub live options = @draft.options
+pub live rows = rows_of(@draft)
+pub live problems = find(@rows)
 pub live can_undo = @history.can_undo()
 pub live can_redo = @history.can_redo()
 

@@ -1,2 +1,2 @@
 form { display: flex; flex-flow: row wrap; gap: 0.5rem; }
-input { width: 12rem; }
+input { flex: 0 1 12rem; }

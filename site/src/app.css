@@ -1,0 +1,8 @@
+main { display: grid; grid-template-columns: minmax(0, 1fr); gap: 1.1rem; padding: 1.25rem var(--page-margin) 4rem; }
+
+.beside-map { display: grid; grid-template-columns: minmax(0, 1fr); align-items: start; gap: 1rem; }
+
+@media (min-width: 68rem) {
+  .beside-map { grid-template-columns: minmax(0, 6fr) minmax(0, 5fr); }
+  .beside-map > :global(.map) { position: sticky; top: 1rem; }
+}

@@ -1,0 +1,53 @@
+// How one of a variant's values is summed up in a few words, wherever it's shown.
+import ./answers { Answer }
+import ./draft { Draft }
+import ./problems { Problem }
+import ./rows { Row }
+import ./scopes
+import ./values { Field }
+
+pub table Tone | label: Str {
+  everything   | "For everything"
+  shared       | "For a group"
+  own          | "Its own"
+  competing    | "Competing"
+  wrong        | "Wrong"
+  missing      | "Missing"
+  withdrawn    | "Not offered"
+}
+
+pub data Cell { text: Text, note: Text = "", tone: Tone }
+
+pub fn cell_of(draft: Draft, found: [Problem], row: Row, field: Field) -> Cell {
+  if not row.is_offered { return Cell { text: "Not offered", tone: :withdrawn } }
+  match row.outcome(field) {
+    :missing => Cell { text: "No {field.name}", tone: :missing }
+    :unreadable(bad) => Cell { text: bad[0].text, note: "not valid", tone: :wrong }
+    :competing(rivals) => Cell {
+      text: "Competing",
+      note: sources(draft, rivals).join(" or "),
+      tone: :competing,
+    }
+    :settled(code) if field == :barcode and found.any(it => it.cause == :shared_barcode(code)) => {
+      Cell { text: field.write(code), note: "repeated", tone: :wrong }
+    }
+    :settled(value) => settled_cell(draft, row, field, field.write(value))
+  }
+}
+
+fn settled_cell(draft: Draft, row: Row, field: Field, text: Str) -> Cell {
+  standing = draft.answers.standing(field, row.variant)
+  if scopes.is_same(standing[0].scope, row.variant) {
+    return Cell { text, note: "its own", tone: :own }
+  }
+
+  if standing[0].scope.is_empty() {
+    return Cell { text, note: "for everything", tone: :everything }
+  }
+
+  Cell { text, note: "for {sources(draft, standing).join(" and ")}", tone: :shared }
+}
+
+fn sources(draft: Draft, answers: [Answer]) -> List<Text> {
+  answers.map(answer => draft.options.label(answer.scope))
+}

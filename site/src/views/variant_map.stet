@@ -1,0 +1,89 @@
+// Every variant at a glance. The first option's choices are the columns, and the combinations of
+// the other options are the lines.
+import fields
+import extra/data_table
+import ../editor
+import ../navigation
+import ../rules/cells { Tone, cell_of }
+import ../rules/rows { Row }
+import ../rules/scopes
+import ../rules/values { Field }
+import ./swatch { Swatch }
+
+data Line { key: Text, label: Text, position: Int }
+pub Line is fields.Fields
+
+live groups = editor.options.groups()
+live across = scopes.combinations(@groups.first_items(1))
+live down = scopes.combinations(@groups[min(1, @groups.size)..])
+
+live lines = List.filled_by(@down.size, position => Line {
+  key: scopes.key(@down[position]),
+  label: editor.options.label(@down[position]),
+  position,
+})
+
+// A column's field is its position in `across`.
+live value_columns = List.filled_by(@across.size, position => {
+  data_table.column("{position}", editor.options.label(@across[position]), has_data: false)
+})
+
+live columns = if @groups.size < 2 {
+  @value_columns
+} else {
+  heading = editor.options.in_use()[1..].map(option => option.name).join(" · ")
+  [data_table.column("label", heading, sortable: false)] + @value_columns
+}
+
+pub view VariantMap() {
+  live table = data_table.table(@lines, line => line.key, @columns, is_paged: false)
+  live offered = editor.rows.count(row => row.is_offered)
+
+  <section class="panel map">
+    <header>
+      <hgroup>
+        <h2>
+          if @groups.size > 1 { "{@groups.map(group => "{group.size}").join(" × ")} = " }
+          {editor.rows.size.with_noun("variant", "variants")}
+        </h2>
+        <p>"{@offered} offered"</p>
+      </hgroup>
+      <div class="segmented" role="group" aria-label="Value shown">
+        for field in Field.all {
+          <button
+            aria-label="Show each {field.name}"
+            aria-pressed={field == navigation.field}
+            on.click={navigation.show_field(field)}
+          >
+            {field.label}
+          </button>
+        }
+      </div>
+    </header>
+    <data_table.Table class="tiles" table={@table} label="Variant map" cards={false}>
+      view cell(line, column) {
+        if column.to_int() is some(position) {
+          // The first option changes slowest in the list of variants.
+          if editor.rows.get(position * @down.size + line.position) is some(row) {
+            <Tile row={row}/>
+          }
+        } else {
+          <span class="line"><Swatch name={line.label}/>{line.label}</span>
+        }
+      }
+    </data_table.Table>
+    <ul class="legend" aria-label="Legend">
+      for tone in Tone.all { <li><i class="tone-{tone.name}"></i>{tone.label}</li> }
+    </ul>
+  </section>
+}
+
+view Tile(row: Row) {
+  live cell = cell_of(editor.draft, editor.problems, row, navigation.field)
+
+  <div class="tile tone-{@cell.tone.name}">
+    <span class="sr-only">"{editor.options.label(row.variant)}: "</span>
+    <b>{@cell.text}</b>
+    if not @cell.note.is_empty() { " " <small>{@cell.note}</small> }
+  </div>
+}
