@@ -1,9 +1,13 @@
 import widgets/shortcuts
+import widgets/tabs
 import widgets/toasts
 import widgets/tooltips
 import ./editor
+import ./navigation
+import ./views/answers_card { AnswersCard }
 import ./views/options_card { OptionsCard }
 import ./views/product_card { ProductCard }
+import ./views/steps { NextStep, StepTabs }
 import ./views/top_bar { TopBar }
 import ./views/variant_map { VariantMap }
 
@@ -20,17 +24,34 @@ view Page() {
   <div on.keydown={if @listener.press(event, commands) is some(shortcut) { run(shortcut) }}>
     <TopBar/>
     <main>
-      <hgroup>
-        <h1>"List a product"</h1>
-        <p>"Answer once for everything, then add only the exceptions."</p>
-      </hgroup>
-      <div class="beside-map">
-        <div class="stack"><ProductCard/><OptionsCard/></div>
-        <VariantMap/>
-      </div>
+      <header>
+        <hgroup>
+          <h1 id="top" tabindex="-1">"List a product"</h1>
+          <p>"Answer once for everything, then add only the exceptions."</p>
+        </hgroup>
+        <StepTabs/>
+      </header>
+      <tabs.Panel id="steps"><CurrentStep/></tabs.Panel>
     </main>
     <toasts.ToastList/>
     <tooltips.Tooltips/>
+  </div>
+}
+
+view CurrentStep() {
+  match navigation.step {
+    :options => <BesideMap><ProductCard/><OptionsCard/></BesideMap>
+    :answers => <BesideMap><AnswersCard/></BesideMap>
+  }
+}
+
+view BesideMap(children: view()) {
+  <div class="beside-map">
+    <div class="stack">
+      children()
+      <NextStep/>
+    </div>
+    <VariantMap/>
   </div>
 }
 

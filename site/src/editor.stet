@@ -8,6 +8,8 @@ import ./rules/examples { Example }
 import ./rules/options { Refusal }
 import ./rules/problems { find }
 import ./rules/rows { rows_of }
+import ./rules/scopes { Scope }
+import ./rules/values { Field }
 
 const undo_steps = 200
 
@@ -38,6 +40,10 @@ pub fn attempt(make_change: fn(edit Draft) fails Refusal) -> ignorable Bool {
   }
 
   true
+}
+
+pub fn answer(field: Field, scope: Scope, typed: Str) {
+  change(it => it.answers.give(field, scope, field.tidy(typed)))
 }
 
 pub fn undo_change() {

@@ -3,7 +3,8 @@ import json { Json }
 import ./answers { Answers }
 import ./offers { Offers }
 import ./options { OptionId, Options }
-import ./scopes { ChoiceId, Variant }
+import ./scopes { ChoiceId, Scope }
+import ./values { Field }
 
 pub table Picture | label: Str {
   box             | "Something else"
@@ -45,4 +46,13 @@ pub fn Draft.remove_option(edit self, id: OptionId, kept: ChoiceId?) {
 
   if kept is some(last) { @remove_choice(last) }
   @options.remove_option(id)
+}
+
+// Returns the scopes of several choices that have an answer, in the order of those choices.
+pub fn Draft.answered_combinations(self, field: Field) -> List<Scope> {
+  found = @answers.all.filter(answer => answer.field == field and answer.scope.size > 1)
+  order = @options.groups().flatten()
+  found
+    .map(answer => answer.scope)
+    .sorted_by(scope => scope.filter_map(id => order.find(id)).sorted())
 }

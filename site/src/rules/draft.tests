@@ -1,4 +1,5 @@
 import ./helpers { add_option, give, named, shirts, values_of }
+import ./scopes { Variant }
 
 fn priced() -> Draft {
   var draft = shirts()
@@ -67,7 +68,7 @@ fn take_step(edit draft: Draft, step: Step, name: Str) {
   match step {
     :answer(at, bits, price) => {
       variant = pick(options.variants(), at) else return
-      var scope = scopes.Scope()
+      var scope = Scope()
       for i, id in variant {
         if ((bits >> i) & 1) == 1 { scope.push(id) }
       }

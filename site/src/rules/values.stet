@@ -4,10 +4,10 @@ import unicode
 import ./amounts
 import ./barcodes
 
-pub table Field | label: Str {
-  price         | "Price"
-  weight        | "Weight"
-  barcode       | "Barcode"
+pub table Field | label: Str | hint: Str {
+  price         | "Price"    | "In reais"
+  weight        | "Weight"   | "In kg or g"
+  barcode       | "Barcode"  | "13 digits"
 }
 
 pub Field is Json
@@ -64,6 +64,11 @@ pub fn Field.write(self, value: Value) -> Text {
     :weight => write_weight(value)
     :barcode => barcodes.write(value)
   }
+}
+
+// Rewrites what was typed in the usual way, so the seller sees how it was understood.
+pub fn Field.tidy(self, typed: Str) -> Text {
+  if @read(typed) is :good(value) { @write(value) } else { unicode.trim(typed) }
 }
 
 fn write_weight(grams: Value) -> Text {

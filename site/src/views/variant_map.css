@@ -22,6 +22,8 @@
   transition: background-color 0.3s, opacity 0.15s;
 }
 
+.dimmed { opacity: 0.3; }
+
 .tile b, .tile small { overflow: hidden; color: inherit; text-overflow: ellipsis; white-space: nowrap; }
 .tile b { font-size: 0.83rem; font-variant-numeric: tabular-nums; }
 .tile small { font-size: 0.72rem; }

@@ -81,7 +81,10 @@ pub view VariantMap() {
 view Tile(row: Row) {
   live cell = cell_of(editor.draft, editor.problems, row, navigation.field)
 
-  <div class="tile tone-{@cell.tone.name}">
+  <div
+    class="tile tone-{@cell.tone.name}"
+    class.dimmed={not scopes.covers(navigation.spotlight, row.variant)}
+  >
     <span class="sr-only">"{editor.options.label(row.variant)}: "</span>
     <b>{@cell.text}</b>
     if not @cell.note.is_empty() { " " <small>{@cell.note}</small> }
