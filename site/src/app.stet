@@ -10,6 +10,7 @@ import ./views/product_card { ProductCard }
 import ./views/steps { NextStep, StepTabs }
 import ./views/top_bar { TopBar }
 import ./views/variant_map { VariantMap }
+import ./views/variant_sheet { VariantSheet }
 
 type Shortcut = undo | redo
 
@@ -33,6 +34,7 @@ view Page() {
       </header>
       <tabs.Panel id="steps"><CurrentStep/></tabs.Panel>
     </main>
+    <VariantSheet/>
     <toasts.ToastList/>
     <tooltips.Tooltips/>
   </div>

@@ -1,5 +1,5 @@
 // Which part of the form the seller is looking at. None of this is saved.
-import ./rules/scopes { Scope }
+import ./rules/scopes { Scope, Variant }
 import ./rules/values { Field }
 
 pub table Step | label: Str {
@@ -9,6 +9,7 @@ pub table Step | label: Str {
 
 pub var step = Step.options
 pub var field = Field.price
+pub var opened: Variant? = none
 
 // The map dims the variants that are outside this scope.
 pub var spotlight: Scope = []
@@ -21,3 +22,10 @@ pub fn go_to(chosen: Step) {
 pub fn show_field(chosen: Field) { @field = chosen }
 
 pub fn shine_on(scope: Scope) { @spotlight = scope }
+
+pub fn open_variant(variant: Variant) { @opened = variant }
+
+pub fn close_variant() {
+  @opened = none
+  @spotlight = []
+}

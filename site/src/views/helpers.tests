@@ -20,3 +20,7 @@ pub fn tile(tab: BrowserTab, variant: Str) -> Text {
 
   "not on the map"
 }
+
+pub fn open_variant(tab: BrowserTab, variant: Str) {
+  tab.click(css(".tile", text: "{variant}: {tile(tab, variant)}"))
+}

@@ -46,7 +46,7 @@ pub view VariantMap() {
           if @groups.size > 1 { "{@groups.map(group => "{group.size}").join(" × ")} = " }
           {editor.rows.size.with_noun("variant", "variants")}
         </h2>
-        <p>"{@offered} offered"</p>
+        <p>"{@offered} offered. Pick one to edit it."</p>
       </hgroup>
       <div class="segmented" role="group" aria-label="Value shown">
         for field in Field.all {
@@ -81,12 +81,13 @@ pub view VariantMap() {
 view Tile(row: Row) {
   live cell = cell_of(editor.draft, editor.problems, row, navigation.field)
 
-  <div
-    class="tile tone-{@cell.tone.name}"
+  <button
+    class="plain tile tone-{@cell.tone.name}"
     class.dimmed={not scopes.covers(navigation.spotlight, row.variant)}
+    on.click={navigation.open_variant(row.variant)}
   >
     <span class="sr-only">"{editor.options.label(row.variant)}: "</span>
     <b>{@cell.text}</b>
     if not @cell.note.is_empty() { " " <small>{@cell.note}</small> }
-  </div>
+  </button>
 }

@@ -5,7 +5,8 @@ with test_tabs
 
 test "the map has each variant's price under its size, and says where it came from" {
   tab = open_tab("/")
-  expect tab.texts(css(".map h2")) == ["3 × 3 × 2 = 18 variants"] and tab.is_visible("17 offered")
+  expect tab.texts(css(".map h2")) == ["3 × 3 × 2 = 18 variants"]
+  expect tab.is_visible("17 offered. Pick one to edit it.")
   expect tab.texts(css(".map th")) == ["Color · Voltage", "30 cm", "40 cm", "50 cm"]
   expect tab.texts(css(".line"))[3..] == ["White · 220 V", "Copper · 127 V", "Copper · 220 V"]
   expect tiles(tab)[9..] == [

@@ -1,0 +1,43 @@
+import test_tabs { css, open_tab }
+import ./helpers { enter, open_variant, tile }
+
+with test_tabs
+
+test "a variant's sheet shows which answers stand, and takes an exception" {
+  tab = open_tab("/")
+  open_variant(tab, "40 cm · Copper · 127 V")
+  expect tab.texts(css(".ladder li"))[..5] == [
+    "Everything R$ 189,90 (overridden)",
+    "40 cm R$ 239,90",
+    "Copper R$ 269,90",
+    "Everything 2,4 kg (overridden)",
+    "40 cm 3,1 kg",
+  ]
+
+  enter(tab, "Price for 40 cm · Copper · 127 V", "275")
+  expect tab.texts(css("dialog h3"))[..2] == ["Price R$ 275,00", "Weight 3,1 kg"]
+  tab.click("Close")
+  expect tile(tab, "40 cm · Copper · 220 V") == "Competing 40 cm or Copper"
+}
+
+test "closing the sheet keeps what was being typed" {
+  tab = open_tab("/")
+  open_variant(tab, "30 cm · Black · 127 V")
+  tab.type("Price for 30 cm · Black · 127 V", "99")
+  tab.click("Close")
+  expect tile(tab, "30 cm · Black · 127 V") == "R$ 99,00 its own"
+}
+
+test "a withdrawn variant has its exception when it's offered again" {
+  tab = open_tab("/")
+  open_variant(tab, "30 cm · White · 220 V")
+  tab.click("Offer this variant")
+  tab.press("escape")
+  expect tile(tab, "30 cm · White · 220 V") == "Not offered"
+  open_variant(tab, "30 cm · White · 220 V")
+  tab.click("Offer this variant")
+  tab.focus("Weight for 30 cm · White · 220 V")
+  tab.press("escape")
+  expect tile(tab, "30 cm · White · 220 V") == "R$ 159,90 its own"
+  expect tab.count(css(".tile.dimmed")) == 0
+}
