@@ -1,0 +1,75 @@
+// The ways that the form offers to mend a problem in one step.
+import ./answers { Answer }
+import ./barcodes
+import ./draft { Draft }
+import ./options { Choice, Option }
+import ./problems { Problem }
+import ./scopes { Scope, Variant }
+import ./values { Field }
+
+// The variants in which the same answers compete. `scope` is where those answers overlap.
+pub data Contest { scope: Scope, rivals: List<Answer>, variants: List<Variant> }
+
+pub fn contests(draft: Draft, problem: Problem) -> List<Contest> {
+  field = problem.cause.field()
+  by_rivals = problem.variants.group_by(variant => draft.answers.standing(field, variant))
+  by_rivals.map((rivals, variants) => Contest {
+    scope: variants[0].filter(id => rivals.any(rival => rival.scope.has(id))),
+    rivals,
+    variants,
+  })
+}
+
+// One answer for the overlap is tidiest, but it may reach a variant that's outside the contest. If
+// it would disturb that one, each variant in the contest gets an exception instead.
+pub fn settle(edit draft: Draft, field: Field, contest: Contest, text: Str) {
+  var proposed = copy draft.answers
+  proposed.give(field, contest.scope, text)
+  others = draft.options.variants().filter(variant => not contest.variants.has(variant))
+  if others.all(it => proposed.outcome(field, it) == draft.answers.outcome(field, it)) {
+    draft.answers = proposed
+  } else {
+    for variant in contest.variants { draft.answers.give(field, variant, text) }
+  }
+}
+
+// GS1 sets aside the barcodes that start with 2 for use within a business.
+const first_in_store_code = 200_000_000_001
+
+// Gives each variant an in-store barcode that's nowhere else in the draft.
+pub fn make_barcodes(edit draft: Draft, variants: [Variant]) {
+  taken =
+    draft.answers.all.filter(answer => answer.field == :barcode).map(answer => answer.reading())
+  var body: Size = first_in_store_code
+  for variant in variants {
+    while taken.has(:good(barcodes.with_check_digit(body))) { body += 1 }
+    draft.answers.give(:barcode, variant, barcodes.write(barcodes.with_check_digit(body)))
+    body += 1
+  }
+}
+
+// A new option splits each variant, and the parts all inherit its barcode. Only the seller knows
+// which part is the product that has it.
+pub data Split { option: Option, barcodes: List<Answer> }
+
+pub fn find_split(draft: Draft, found: [Problem]) -> Split? {
+  sharing = found.filter(it => it.cause is :shared_barcode(_)).flat_map(it => it.variants)
+  heirs = sharing.group_by(variant => draft.answers.standing(:barcode, variant)[0])
+  for position, option in draft.options.in_use() {
+    split = heirs.filter((_, variants) => variants.any(it => it[position] != variants[0][position]))
+    if not split.is_empty() { return Split { option, barcodes: split.keys() } }
+  }
+
+  none
+}
+
+// Narrows the split barcodes to one choice. If that choice has a barcode already, both are left as
+// they are, so neither is lost.
+pub fn assign_split(edit draft: Draft, split: Split, choice: Choice) {
+  for answer in split.barcodes {
+    narrower = answer.scope + [choice.id]
+    if draft.answers.given_for(:barcode, narrower) is not none { continue }
+    draft.answers.give(:barcode, answer.scope, "")
+    draft.answers.give(:barcode, narrower, answer.text)
+  }
+}
