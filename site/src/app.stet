@@ -6,7 +6,9 @@ import ./editor
 import ./navigation
 import ./views/answers_card { AnswersCard }
 import ./views/options_card { OptionsCard }
+import ./views/problem_list { ProblemList }
 import ./views/product_card { ProductCard }
+import ./views/split_question { SplitQuestion }
 import ./views/steps { NextStep, StepTabs }
 import ./views/top_bar { TopBar }
 import ./views/variant_map { VariantMap }
@@ -42,8 +44,9 @@ view Page() {
 
 view CurrentStep() {
   match navigation.step {
-    :options => <BesideMap><ProductCard/><OptionsCard/></BesideMap>
+    :options => <BesideMap><ProductCard/><OptionsCard/><SplitQuestion/></BesideMap>
     :answers => <BesideMap><AnswersCard/></BesideMap>
+    :problems => <BesideMap><ProblemList/></BesideMap>
   }
 }
 

@@ -22,6 +22,9 @@ pub live draft = @saved.value
 pub live options = @draft.options
 pub live rows = rows_of(@draft)
 pub live problems = find(@rows)
+pub live lacks_title = @draft.title.is_blank()
+pub live offers_nothing = not @rows.any(row => row.is_offered)
+pub live problem_count = @problems.size + [@lacks_title, @offers_nothing].count(it => it)
 pub live can_undo = @history.can_undo()
 pub live can_redo = @history.can_redo()
 

@@ -21,6 +21,16 @@ pub fn Cause.field(self) -> Field {
   }
 }
 
+pub fn Cause.sort_key(self) -> (Int, Text) {
+  detail = match self {
+    :unreadable(answer) | :competing(answer) => scopes.key(answer.scope)
+    :shared_barcode(code) => Field.barcode.write(code)
+    :missing(_) => ""
+  }
+
+  (Int(@field()), detail)
+}
+
 pub spec fn is_affected(row: Row, cause: Cause, rows: [Row]) -> Bool {
   row.is_offered and match cause {
     :unreadable(answer) => any field: Field {

@@ -24,3 +24,13 @@ pub fn tile(tab: BrowserTab, variant: Str) -> Text {
 pub fn open_variant(tab: BrowserTab, variant: Str) {
   tab.click(css(".tile", text: "{variant}: {tile(tab, variant)}"))
 }
+
+pub fn go_to(tab: BrowserTab, step: Str) { tab.click(css(".step-name", text: step)) }
+
+pub fn mend_the_fan(tab: BrowserTab) {
+  go_to(tab, "Problems")
+  enter(tab, "Barcode for 30 cm · Black · 220 V", "4006381333931")
+  tab.click("Use R$ 269,90 for 40 cm · Copper")
+  enter(tab, "Another price for 50 cm · Copper", "329,9")
+  enter(tab, "Weight for 50 cm", "4,1")
+}

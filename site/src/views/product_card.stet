@@ -6,15 +6,7 @@ pub view ProductCard() {
   <section class="panel">
     <h2>"What are you selling?"</h2>
     <div class="pair">
-      <label>
-        "Title"
-        <input
-          id="title"
-          placeholder="As a buyer would search for it"
-          value={editor.draft.title}
-          on.change={editor.change(it => it.title = unicode.trim(value))}
-        />
-      </label>
+      <TitleField/>
       <label>
         "Picture"
         <select value={editor.draft.picture} on.change={editor.change(it => it.picture = value)}>
@@ -23,4 +15,15 @@ pub view ProductCard() {
       </label>
     </div>
   </section>
+}
+
+pub view TitleField() {
+  <label>
+    "Title"
+    <input
+      placeholder="As a buyer would search for it"
+      value={editor.draft.title}
+      on.change={editor.change(it => it.title = unicode.trim(value))}
+    />
+  </label>
 }

@@ -20,9 +20,12 @@
   font-size: 0.75rem;
 }
 
+.problem-count { padding: 0 0.4rem; border-radius: 1rem; font-size: 0.75rem; font-weight: 700; }
+
 .next { align-self: end; justify-self: end; }
 
 @media (max-width: 44rem) {
+  .problem-count { position: absolute; inset: 0.15rem 0.15rem auto auto; }
   .steps { width: 100%; border-radius: 1rem; }
   .steps :global([role="tab"]) { flex: 1; flex-direction: column; gap: 0.2rem; padding: 0.4rem 0; border-radius: 0.7rem; font-size: 0.75rem; }
 }

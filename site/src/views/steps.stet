@@ -1,5 +1,6 @@
 import icons { Icon }
 import widgets/tabs
+import ../editor
 import ../navigation { Step }
 
 pub view StepTabs() {
@@ -13,7 +14,10 @@ pub view StepTabs() {
   >
     view label(step) {
       <span class="step-number" aria-hidden="true">"{Int(step) + 1}"</span>
-      {step.label}
+      <span class="step-name">{step.label}</span>
+      if step == :problems and editor.problem_count > 0 {
+        <span class="problem-count tone-wrong">"{editor.problem_count}"</span>
+      }
     }
   </tabs.Tabs>
 }

@@ -1,0 +1,106 @@
+// One problem, with every variant that it affects and the means to mend it.
+import ../editor
+import ../navigation
+import ../rules/answers { Answer }
+import ../rules/fixes { Contest }
+import ../rules/problems { Problem }
+import ../rules/scopes { Variant }
+import ../rules/values { Field }
+import ./answer_field { AnswerField }
+
+pub view ProblemCard(problem: Problem) {
+  field = problem.cause.field()
+
+  <section
+    class="panel problem"
+    class.competing={problem.cause is :competing(_)}
+    on.pointerenter={navigation.show_field(field)}
+    on.focusin={navigation.show_field(field)}
+  >
+    <h2>{headline(problem)}</h2>
+    <div class="affected">
+      <span class="muted">"Affects {problem.variants.size.with_noun("variant", "variants")}:"</span>
+      for variant in problem.variants key scopes.key(variant) {
+        <button class="small" on.click={navigation.open_variant(variant)}>
+          {editor.options.label(variant)}
+        </button>
+      }
+    </div>
+    <div class="remedy"><Remedy problem={problem}/></div>
+  </section>
+}
+
+fn headline(problem: Problem) -> Text {
+  match problem.cause {
+    :unreadable(answer) => "{subject(answer)} isn't valid"
+    :competing(answer) => "{subject(answer)} competes with another"
+    :shared_barcode(code) => "Barcode {Field.barcode.write(code)} is used more than once"
+    :missing(field) => "The {field.name} is missing"
+  }
+}
+
+fn subject(answer: Answer) -> Text {
+  scope = if answer.scope.is_empty() { "everything" } else { editor.options.label(answer.scope) }
+  "The {answer.field.name} for {scope}"
+}
+
+view Remedy(problem: Problem) {
+  match problem.cause {
+    :unreadable(answer) => <Correction answer={answer}/>
+    :competing(answer) => for contest in fixes.contests(editor.draft, problem) key contest.rivals {
+      <Verdict field={answer.field} contest={contest}/>
+    }
+    :shared_barcode(_) => {
+      holders =
+        problem.variants.flat_map(variant => editor.draft.answers.standing(:barcode, variant))
+      for answer in Set.of(holders) key answer.scope { <Correction answer={answer}/> }
+    }
+    :missing(:barcode) => <BarcodeOffer variants={problem.variants}/>
+    :missing(field) => <AnswerField field={field} scope={[]}>
+      "{field.label} for everything"
+    </AnswerField>
+  }
+}
+
+view Correction(answer: Answer) {
+  <AnswerField field={answer.field} scope={answer.scope}>
+    {editor.options.label(answer.scope)}
+  </AnswerField>
+}
+
+view Verdict(field: Field, contest: Contest) {
+  var other = ""
+  live label = editor.options.label(contest.scope)
+
+  fn settle(text: Str) {
+    editor.change(it => fixes.settle(edit it, field, contest, field.tidy(text)))
+  }
+
+  <form on.submit={settle(@other)}>
+    <b>"Which {field.name} is right for {@label}?"</b>
+    for rival in contest.rivals key rival.scope {
+      <button
+        type="button"
+        aria-label="Use {rival.text} for {@label}"
+        on.click={settle(rival.text)}
+      >
+        {rival.text} <small>{editor.options.label(rival.scope)}</small>
+      </button>
+    }
+    <input
+      aria-label="Another {field.name} for {@label}"
+      placeholder="Another {field.name}"
+      value={edit @other}
+    />
+    <button aria-label="Set it for {@label}" disabled={@other.is_blank()}>"Set"</button>
+  </form>
+}
+
+view BarcodeOffer(variants: [Variant]) {
+  <div class="offer">
+    <p>"Pick a variant to type its barcode. If the maker gave it none, use an in-store code."</p>
+    <button on.click={editor.change(it => fixes.make_barcodes(edit it, variants))}>
+      "Make {variants.size.with_noun("in-store code", "in-store codes")}"
+    </button>
+  </div>
+}

@@ -1,0 +1,84 @@
+import test_tabs { BrowserTab, css, open_tab }
+import ./helpers { enter, go_to, mend_the_fan, open_variant, start_from, tile }
+
+with test_tabs
+
+fn headlines(tab: BrowserTab) -> List<Text> { tab.texts(css(".problem h2")) }
+
+fn affected(tab: BrowserTab, card: Int) -> List<Text> {
+  tab.texts(css(".problem:nth-child({card}) .affected > *"))
+}
+
+test "the fan has three problems, each with its variants" {
+  tab = open_tab("/")
+  go_to(tab, "Problems")
+  expect tab.texts(css(".problem-count")) == ["3"]
+  expect headlines(tab) == [
+    "The price for Copper competes with another",
+    "The weight for 50 cm isn't valid",
+    "Barcode 7890001230017 is used more than once",
+  ]
+  expect affected(tab, 1) == [
+    "Affects 3 variants:",
+    "40 cm · Copper · 127 V",
+    "40 cm · Copper · 220 V",
+    "50 cm · Copper · 127 V",
+  ]
+  expect affected(tab, 2) == [
+    "Affects 5 variants:",
+    "50 cm · Black · 127 V",
+    "50 cm · Black · 220 V",
+    "50 cm · White · 127 V",
+    "50 cm · White · 220 V",
+    "50 cm · Copper · 127 V",
+  ]
+
+  expect affected(tab, 3)
+    == ["Affects 2 variants:", "30 cm · Black · 127 V", "30 cm · Black · 220 V"]
+}
+
+test "each problem can be mended where it's reported" {
+  tab = open_tab("/")
+  mend_the_fan(tab)
+  expect tab.is_visible("Nothing left to fix") and tab.count(css(".problem-count")) == 0
+  tab.click("Show each price")
+  expect tile(tab, "40 cm · Copper · 220 V") == "R$ 269,90 for 40 cm · Copper"
+  expect tile(tab, "50 cm · Copper · 127 V") == "R$ 329,90 its own"
+}
+
+test "a double click settles only the contest that was clicked" {
+  tab = open_tab("/")
+  go_to(tab, "Problems")
+  tab.double_click("Use R$ 239,90 for 40 cm · Copper")
+  expect affected(tab, 1) == ["Affects 1 variant:", "50 cm · Copper · 127 V"]
+}
+
+test "a new option asks which choice the barcodes were for, and the rest can be made" {
+  tab = open_tab("/")
+  start_from(tab, "A T-shirt that's ready to sell")
+  enter(tab, "New option", "Sleeve")
+  enter(tab, "New Sleeve choices", "Long, Short")
+  expect tab.has_text(css(".split-question"), "11 barcodes cover more than one Sleeve.")
+  tab.click("They're for Short")
+  go_to(tab, "Problems")
+  expect headlines(tab) == ["The barcode is missing"]
+  tab.click("Make 11 in-store codes")
+  expect tab.is_visible("Nothing left to fix")
+  expect tile(tab, "P · Yellow · Long") == "2000000000015 its own"
+  expect tile(tab, "P · Yellow · Short") == "7890004560012 its own"
+}
+
+test "a blank listing needs a title, its three answers and something on offer" {
+  tab = open_tab("/")
+  start_from(tab, "A blank listing")
+  go_to(tab, "Problems")
+  expect tab.texts(css(".problem-count")) == ["4"]
+  open_variant(tab, "Everything")
+  tab.click("Offer this variant")
+  tab.click("Close")
+  expect headlines(tab) == ["The listing has no title", "No variant is offered"]
+  tab.click("Offer them all")
+  enter(tab, "Title", "Mug")
+  enter(tab, "Price for Everything", "25")
+  expect headlines(tab) == ["The weight is missing", "The barcode is missing"]
+}
