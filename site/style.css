@@ -18,6 +18,7 @@ h2 { font: 700 1.3rem var(--font-heading); }
 h3 { font: 600 0.95rem var(--font-sans); }
 
 .panel {
+  --background: var(--card);
   display: grid;
   grid-template-columns: minmax(0, 1fr);
   gap: 0.9rem;

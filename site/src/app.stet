@@ -11,6 +11,7 @@ import ./views/product_card { ProductCard }
 import ./views/split_question { SplitQuestion }
 import ./views/steps { NextStep, StepTabs }
 import ./views/top_bar { TopBar }
+import ./views/variant_grid { VariantGrid }
 import ./views/variant_map { VariantMap }
 import ./views/variant_sheet { VariantSheet }
 
@@ -46,6 +47,7 @@ view CurrentStep() {
   match navigation.step {
     :options => <BesideMap><ProductCard/><OptionsCard/><SplitQuestion/></BesideMap>
     :answers => <BesideMap><AnswersCard/></BesideMap>
+    :variants => <div class="stack"><VariantGrid/><NextStep/></div>
     :problems => <BesideMap><ProblemList/></BesideMap>
   }
 }

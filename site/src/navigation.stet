@@ -5,6 +5,7 @@ import ./rules/values { Field }
 pub table Step | label: Str {
   options      | "Options"
   answers      | "Answers"
+  variants     | "Variants"
   problems     | "Problems"
 }
 

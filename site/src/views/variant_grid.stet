@@ -1,0 +1,134 @@
+// Every variant as a line of a spreadsheet. What's typed or pasted here is that variant's own
+// answer.
+import fields
+import extra/data_table
+import extra/data_table/grid
+import ../editor
+import ../navigation
+import ../rules/answers { Outcome }
+import ../rules/cells { cell_of }
+import ../rules/rows { Row }
+import ../rules/scopes
+import ../rules/values { Field }
+import ./swatch { Swatch }
+
+// The last three fields are named after the cases of Field.
+data Line { key: Text, label: Text, status: Text, price: Text, weight: Text, barcode: Text }
+pub Line is fields.Fields
+
+table Status | label: Str      | tone: Literal {
+  ready      | "Ready"         | "success"
+  faulty     | "Has a problem" | "danger"
+  withdrawn  | "Not offered"   | "muted"
+}
+
+live rows_by_key = Map.of(editor.rows, row => (scopes.key(row.variant), row))
+live faulty = Set.of(editor.problems.flat_map(problem => problem.variants))
+
+pub view VariantGrid() {
+  live lines = editor.rows.map(row => line_of(row))
+  live columns = [data_table.column("label", "Variant")]
+    + Field.all.map(field => data_table.column(field.name, field.label, sortable: false))
+    + [data_table.column("status", "Status", filter: true)]
+  live table =
+    data_table.table(@lines, line => line.key, @columns, is_paged: false, selectable: true)
+  live cursor = grid.cursor(
+    @table,
+    can_edit: (_, column) => Field.from_name(column) is not none,
+    on.edit: save(value),
+    on.open: navigation.open_variant(@rows_by_key[value.key].variant),
+  )
+
+  fn offer_ticked(is_offered: Bool) {
+    variants = @table.selected_rows().map(line => @rows_by_key[line.key].variant)
+    editor.change(it => {
+      for variant in variants { it.offers.set(variant, is_offered) }
+    })
+
+    @table.clear_selection()
+  }
+
+  <section class="panel">
+    <hgroup>
+      <h2>"Every variant"</h2>
+      <p>
+        "Type over a cell to make an exception, or paste a column from a spreadsheet. Delete takes a variant's own answer away."
+      </p>
+    </hgroup>
+    <data_table.Toolbar table={@table}>
+      <button disabled={@table.selected.is_empty()} on.click={offer_ticked(true)}>
+        "Offer ticked"
+      </button>
+      <button disabled={@table.selected.is_empty()} on.click={offer_ticked(false)}>
+        "Withdraw ticked"
+      </button>
+    </data_table.Toolbar>
+    <grid.Grid class="sheet" table={@table} cursor={@cursor} label="Every variant">
+      view cell(line, column) {
+        if @rows_by_key.get(line.key) is some(row) { <GridCell row={row} column={column}/> }
+      }
+    </grid.Grid>
+    <data_table.Footer table={@table}/>
+  </section>
+}
+
+view GridCell(row: Row, column: Str) {
+  if Field.from_name(column) is some(field) {
+    cell = cell_of(editor.draft, editor.problems, row, field)
+    if row.is_offered {
+      <span class="value {field.name}">
+        <b class="tone-{cell.tone.name}">{cell.text}</b> " " <small>{cell.note}</small>
+      </span>
+    } else {
+      <span class="value {field.name} muted">{editable_text(row, field)}</span>
+    }
+  } else if column == "status" {
+    <span class="status {status_of(row).tone}">{status_of(row).label}</span>
+  } else {
+    label = editor.options.label(row.variant)
+    <span class="variant"><Swatch name={label}/>{label}</span>
+  }
+}
+
+fn status_of(row: Row) -> Status {
+  if not row.is_offered { :withdrawn } else if @faulty.has(row.variant) { :faulty } else { :ready }
+}
+
+fn line_of(row: Row) -> Line {
+  Line {
+    key: scopes.key(row.variant),
+    label: editor.options.label(row.variant),
+    status: status_of(row).label,
+    price: editable_text(row, :price),
+    weight: editable_text(row, :weight),
+    barcode: editable_text(row, :barcode),
+  }
+}
+
+fn editable_text(row: Row, field: Field) -> Text {
+  match row.outcome(field) {
+    :settled(value) => field.write(value)
+    :unreadable(bad) => bad[0].text
+    :missing | :competing(_) => ""
+  }
+}
+
+fn Line.text_of(self, field: Field) -> Str {
+  match field {
+    :price => @price
+    :weight => @weight
+    :barcode => @barcode
+  }
+}
+
+// A whole paste is one change, so one Undo takes it back.
+fn save(edits: [grid.Edit<Line>]) {
+  variants = edits.map(edited => @rows_by_key[edited.before.key].variant)
+  editor.change(draft => {
+    for i, edited in edits {
+      for field in edited.fields.filter_map(name => Field.from_name(name)) {
+        draft.answers.give(field, variants[i], field.tidy(edited.after.text_of(field)))
+      }
+    }
+  })
+}
