@@ -6,6 +6,7 @@ import ./editor
 import ./navigation
 import ./views/answers_card { AnswersCard }
 import ./views/options_card { OptionsCard }
+import ./views/preview { Preview }
 import ./views/problem_list { ProblemList }
 import ./views/product_card { ProductCard }
 import ./views/split_question { SplitQuestion }
@@ -49,6 +50,7 @@ view CurrentStep() {
     :answers => <BesideMap><AnswersCard/></BesideMap>
     :variants => <div class="stack"><VariantGrid/><NextStep/></div>
     :problems => <BesideMap><ProblemList/></BesideMap>
+    :preview => <Preview/>
   }
 }
 

@@ -7,6 +7,7 @@ pub table Step | label: Str {
   answers      | "Answers"
   variants     | "Variants"
   problems     | "Problems"
+  preview      | "Preview"
 }
 
 pub var step = Step.options

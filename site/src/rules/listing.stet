@@ -1,6 +1,6 @@
 // The finished listing, which exists only once nothing is wrong with the draft.
 import ./draft { Draft }
-import ./problems { Cause, is_affected, uses_barcode }
+import ./problems { Cause, Problem, is_affected, uses_barcode }
 import ./rows { Row, rows_of }
 import ./scopes { Variant }
 import ./values { Field, Value }
@@ -24,7 +24,7 @@ pub spec fn Item.is_true_to(self, draft: Draft) -> Bool {
 }
 
 // Returns none unless the row is offered and all its values are settled.
-pub fn item_of(row: Row) -> Item? {
+fn item_of(row: Row) -> Item? {
   if not row.is_offered { return none }
   Item {
     variant: row.variant,
@@ -32,6 +32,13 @@ pub fn item_of(row: Row) -> Item? {
     weight: try row.weight.value(),
     barcode: try row.barcode.value(),
   }
+}
+
+// Returns the items that no problem affects, for a preview of a draft that may be unfinished.
+pub fn ready_items(rows: [Row], found: [Problem]) -> List<Item> {
+  rows
+    .filter(row => not found.any(problem => problem.variants.has(row.variant)))
+    .filter_map(item_of)
 }
 
 pub fn complete(draft: Draft) -> Listing? {
