@@ -48,3 +48,16 @@ test "a draft shows only the variants that have no problem" {
   tab.click("Fix 4 problems")
   expect tab.is_visible("The listing has no title")
 }
+
+test "the drawings follow the buyer's picks" {
+  tab = preview_mended_fan()
+  tab.click("Copper")
+  expect tab.attribute(css(".product"), "aria-label") == "A drawing of the product in copper"
+  for choice in ["30 cm", "Black", "220 V"] { tab.click(choice) }
+  expect tab.attribute(css(".product"), "aria-label") == "A drawing of the product in black"
+  expect tab.texts(css(".bars text")) == ["4006381333931"]
+
+  // The guard is 101, and the digit 0 is 0001101.
+  dark = [1, 2, 3, 4, 5].filter_map(n => tab.attribute(css(".bars rect:nth-of-type({n})"), "x"))
+  expect dark == ["0", "2", "6", "7", "9"]
+}

@@ -1,10 +1,12 @@
 // The product's page, as a buyer would see it.
 import ../editor
 import ../rules/buying
+import ../rules/colors { Color, color_in }
 import ../rules/listing { Item }
 import ../rules/options { Choice, Option }
 import ../rules/scopes { Scope }
 import ../rules/values { Field }
+import ./pictures { BarcodePicture, ProductPicture }
 import ./swatch { Swatch }
 
 pub view Storefront(items: [Item]) {
@@ -13,8 +15,10 @@ pub view Storefront(items: [Item]) {
   // An Undo can take away what was picked.
   live picks = if buying.is_on_sale(items, @wanted) { @wanted } else { Scope() }
   live matching = buying.matching(items, @picks)
+  live pictured = @matching.first().map(item => editor.options.label(item.variant)) else ""
 
   <article class="storefront">
+    <ProductPicture picture={editor.draft.picture} color={color_in(@pictured) else Color.beige}/>
     <div class="details">
       <h3>
         if editor.lacks_title { "Untitled product" } else { {editor.draft.title} }
@@ -64,6 +68,7 @@ view Selection(matching: [Item]) {
         if not item.variant.is_empty() { <b>{editor.options.label(item.variant)}</b> " " }
         <span class="muted">"Ships at {Field.weight.write(item.weight)}"</span>
       </p>
+      <BarcodePicture code={item.barcode}/>
     } else {
       <p class="muted">"{matching.size} variants to choose from"</p>
     }
