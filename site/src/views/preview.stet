@@ -1,10 +1,12 @@
 import ../editor
 import ../navigation
 import ../rules/listing
+import ./complete_listing { CompleteListing }
 import ./storefront { Storefront }
 
 pub view Preview() {
   live ready = listing.ready_items(editor.rows, editor.problems)
+  live complete = listing.complete(editor.draft)
 
   <div class="stack">
     if editor.problem_count > 0 { <Unfinished ready={@ready.size}/> }
@@ -12,6 +14,7 @@ pub view Preview() {
       <h2>"What a buyer sees"</h2>
       <Storefront items={@ready}/>
     </section>
+    if @complete is some(finished) { <CompleteListing listing={finished}/> }
   </div>
 }
 

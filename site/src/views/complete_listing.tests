@@ -1,0 +1,53 @@
+import test_tabs { css, open_tab }
+import ./helpers { enter, go_to, mend_the_fan, open_variant, start_from }
+
+with test_tabs
+
+test "the listing appears once nothing is wrong, and goes if a problem comes back" {
+  tab = open_tab("/")
+  mend_the_fan(tab)
+  tab.click("Next: Preview")
+  expect tab.has_text(css(".complete hgroup"), "17 variants for sale.")
+  cells = tab.texts(css(".complete tbody td"))
+  expect cells.size == 17 * 4
+  expect cells[12..16] == ["30 cm · White · 220 V", "R$ 159,90", "2,4 kg", "7890001230048"]
+  expect cells[64..] == ["50 cm · Copper · 127 V", "R$ 329,90", "4,1 kg", "7890001230178"]
+  tab.click("Undo")
+  expect tab.count(css(".complete")) == 0 and tab.is_visible("Fix 1 problem")
+}
+
+test "a seller goes from a blank form to a downloaded listing" {
+  tab = open_tab("/")
+  start_from(tab, "A blank listing")
+  enter(tab, "Title", "Chaleira elétrica")
+  tab.click("Add Size")
+  enter(tab, "New Size choices", "1 L, 1,5 L, 2 L")
+  tab.click("Add Voltage")
+  enter(tab, "New Voltage choices", "220 V")
+  open_variant(tab, "2 L · 220 V")
+  tab.click("Offer this variant")
+  tab.click("Close")
+
+  tab.click("Next: Answers")
+  enter(tab, "Price for Everything", "89,90")
+  enter(tab, "Price for 1,5 L", "109")
+  tab.click("Weight")
+  enter(tab, "Weight for Everything", "850g")
+  tab.click("Barcode")
+  enter(tab, "Barcode for 1 L", "036000291452")
+  enter(tab, "Barcode for 1,5 L", "4006381333931")
+
+  go_to(tab, "Preview")
+  tab.click("Download the listing")
+  expected = [
+    `{"title": "Chaleira elétrica", "currency": "BRL", "options": [`,
+    `{"name": "Size", "choices": ["1 L", "1,5 L"]}, {"name": "Voltage", "choices": ["220 V"]}`,
+    `], "variants": [{"choices": ["1 L", "220 V"],`,
+    `"price_centavos": 8990, "weight_grams": 850, "barcode": "0036000291452"},`,
+    `{"choices": ["1,5 L", "220 V"],`,
+    `"price_centavos": 10900, "weight_grams": 850, "barcode": "4006381333931"}]}`,
+  ]
+
+  expect json.decode<json.Tree>(tab.downloads()[0].body)
+    == json.decode<json.Tree>(expected.join(""))
+}
