@@ -6,7 +6,8 @@
   --radius: 0.6rem;
   --font-heading: "Iowan Old Style", Charter, Georgia, "Liberation Serif", serif;
   --page-margin: max(1rem, 2vw, (100vw - 84rem) / 2);
-  --paper: light-dark(#f7f4ec, #161512);
+  --background: var(--card);
+  --paper: light-dark(#f7f4ec, #0e0d0b);
   --competing: #e0a010;
   --wrong: #e05548;
 }
@@ -18,7 +19,6 @@ h2 { font: 700 1.3rem var(--font-heading); }
 h3 { font: 600 0.95rem var(--font-sans); }
 
 .panel {
-  --background: var(--card);
   display: grid;
   grid-template-columns: minmax(0, 1fr);
   gap: 0.9rem;
@@ -37,7 +37,7 @@ h3 { font: 600 0.95rem var(--font-sans); }
   gap: 0.6rem 1rem;
 }
 
-.panel > h2, .panel > p { margin: 0; }
+.panel > :is(h2, p), .panel > header > * { margin: 0; }
 
 /* A tone says where a value came from, or what's wrong with it. */
 [class*="tone-"] {

@@ -1,4 +1,6 @@
-import test_tabs { open_tab }
+import test_tabs { css, open_tab }
+import ./navigation { Step }
+import ./views/helpers { enter, go_to, start_from }
 
 with test_tabs
 
@@ -34,4 +36,44 @@ test "two tabs share the draft, and neither can undo the other's work" {
   second.press("enter")
   expect first.value("Title") == "Steel kettle" and first.is_disabled("Undo")
   expect second.value("Picture") == "kettle"
+}
+
+test "every step fits a phone, even with a long name" {
+  tab = open_tab("/")
+  tab.resize(360, 800)
+  enter(tab, "Rename Copper", "Copper".repeat(15))
+  for step in Step.all {
+    go_to(tab, step.label)
+    expect not tab.overflows_horizontally(css("html"))
+  }
+}
+
+test "the largest listing has one error for a bad price, and can be completed" {
+  set_time_limit(120s)
+  tab = open_tab("/")
+  start_from(tab, "A blank listing")
+  enter(tab, "Title", "Shoes")
+  for (option, count) in [("Size", 10), ("Color", 5), ("Material", 5)] {
+    tab.click("Add {option}")
+    enter(tab, "New {option} choices", List.filled_by(count, n => "{option} {n}").join(", "))
+  }
+
+  enter(tab, "New Size choices", "One more")
+  expect tab.is_visible("A listing can have up to 250 variants.")
+  go_to(tab, "Problems")
+  enter(tab, "Weight for Everything", "1")
+  tab.click("Make 250 in-store codes")
+  enter(tab, "Price for Everything", "cheap")
+  expect tab.texts(css(".problem h2")) == ["The price for everything isn't valid"]
+  expect tab.count(css(".affected button")) == 250
+  enter(tab, "Price for Everything", "99")
+  go_to(tab, "Preview")
+  expect tab.has_text(css(".complete hgroup"), "250 variants for sale.")
+}
+
+test "no step panics under random use" {
+  set_time_limit(180s)
+  tab = open_tab("/")
+  go_to(tab, Step.all[each(0..5)].label)
+  tab.run_random_steps(30)
 }

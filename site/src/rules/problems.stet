@@ -1,5 +1,6 @@
 // What's wrong with the offered variants, grouped by its cause.
 import ./answers { Answer }
+import ./draft { Draft }
 import ./rows { Row }
 import ./scopes { Variant }
 import ./values { Field, Value }
@@ -100,6 +101,23 @@ pub fn find(rows: [Row]) -> List<Problem> {
   }
 
   group(rows.map(row => Finding { variant: row.variant, causes: causes_of(row, rows) }))
+}
+
+// This follows one bad answer from the draft to the errors: every offered variant that relies on it
+// is affected by the same cause, and no other variant is.
+pub proof fn a_bad_answer_has_one_cause(draft: Draft, answer: Answer, row: Row, rows: [Row]) {
+  require draft.answers.all.has(answer) and answer.reading() is :bad(_) and row.describes(draft)
+  claim is_affected(row, :unreadable(answer), rows)
+    == (draft.offers.has(row.variant) and draft.answers.stands(answer, answer.field, row.variant))
+
+  // It doesn't come back as a missing value, or as a contest.
+  claim if draft.answers.stands(answer, answer.field, row.variant) {
+    row.outcome(answer.field) is :unreadable(_)
+  }
+
+  prove every field: Field {
+    row.outcome(field) == draft.answers.outcome(field, row.variant)
+  }
 }
 
 data Finding { variant: Variant, causes: List<Cause> }

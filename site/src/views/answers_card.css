@@ -23,3 +23,7 @@ form {
 }
 
 form select, form input { flex: 1 8rem; width: 0; }
+
+@media (max-width: 40rem) {
+  .level { grid-template-columns: minmax(0, 1fr); }
+}

@@ -4,6 +4,7 @@
   grid-template-columns: 6.5rem minmax(0, 1fr) auto;
   align-items: center;
   gap: 0.5rem;
+  padding-block: 0.25rem;
 }
 
 /* A name reads as plain text until it's pointed at. */
@@ -27,8 +28,7 @@
   padding: 0 0.3rem;
 }
 
-form { display: flex; flex: 1 9.5rem; flex-direction: row; gap: 0.1rem; max-width: 16rem; }
-form input { flex: 1; width: 0; border-style: dashed; }
+.new { flex: 1 8.5rem; width: 0; max-width: 14rem; border-style: dashed; }
 
 @media (max-width: 40rem) {
   .option { grid-template-columns: minmax(0, 1fr) auto; }

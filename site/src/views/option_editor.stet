@@ -96,17 +96,16 @@ view NewChoices(option: Option) {
     if is_added { @typed = "" }
   }
 
-  <form on.submit={add()}>
-    <input
-      id="new-choice-{Int(option.id)}"
-      aria-label="New {option.name} choices"
-      placeholder="Add: one, two…"
-      value={edit @typed}
-    />
-    <button class="ghost icon" aria-label="Add to {option.name}" disabled={@typed.is_blank()}>
-      <Icon name={icons.plus}/>
-    </button>
-  </form>
+  // Leaving the field adds its names just as Enter does, so they aren't lost on the way to Next.
+  <input
+    class="new"
+    id="new-choice-{Int(option.id)}"
+    aria-label="New {option.name} choices"
+    placeholder="+ Add: one, two…"
+    enterkeyhint="done"
+    value={edit @typed}
+    on.change={add()}
+  />
 }
 
 view WhichToKeep(option: Option, choices: [Choice], on.keep: ChoiceId, on.close) {

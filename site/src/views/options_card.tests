@@ -1,4 +1,5 @@
 import test_tabs { css, open_tab }
+import ./helpers { tile }
 
 with test_tabs
 
@@ -40,4 +41,20 @@ test "removing an option asks whose values to keep" {
   tab.click("Remove option Voltage")
   tab.click("Keep 220 V")
   expect tab.count(css(".option")) == 2
+}
+
+test "choices that are typed and left are added too" {
+  tab = open_tab("/")
+  tab.type("New Size choices", "60 cm")
+  tab.click("Answers")
+  expect tile(tab, "60 cm · Copper · 127 V") == "R$ 269,90 for Copper"
+}
+
+test "dragging a choice moves its column, and leaves its option where it is" {
+  tab = open_tab("/")
+  tab.resize(1280, 900)
+  tab.drag("Move 50 cm", "Move 30 cm")
+  expect tab.texts(css(".map th")) == ["Color · Voltage", "50 cm", "30 cm", "40 cm"]
+  expect tile(tab, "30 cm · White · 220 V") == "R$ 159,90 its own"
+  expect tile(tab, "50 cm · Copper · 220 V") == "Not offered"
 }

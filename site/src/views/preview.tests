@@ -44,6 +44,7 @@ test "a draft shows only the variants that have no problem" {
   tab.click("30 cm")
   expect tab.texts(css(".clashes")) == ["Black"]
   start_from(tab, "A blank listing")
+  go_to(tab, "Preview")
   expect offer(tab) == ["Nothing to buy yet"]
   tab.click("Fix 4 problems")
   expect tab.is_visible("The listing has no title")
@@ -60,4 +61,13 @@ test "the drawings follow the buyer's picks" {
   // The guard is 101, and the digit 0 is 0001101.
   dark = [1, 2, 3, 4, 5].filter_map(n => tab.attribute(css(".bars rect:nth-of-type({n})"), "x"))
   expect dark == ["0", "2", "6", "7", "9"]
+}
+
+test "starting over goes back to the first step, and forgets the buyer's picks" {
+  tab = preview_mended_fan()
+  tab.click("40 cm")
+  start_from(tab, "A T-shirt that's ready to sell")
+  expect tab.is_visible("What are you selling?")
+  go_to(tab, "Preview")
+  expect offer(tab) == ["R$ 59,90 to R$ 69,90", "11 variants to choose from"]
 }

@@ -9,7 +9,7 @@ p { margin: 0; }
 .picker { display: flex; flex-wrap: wrap; gap: 0.35rem 0.5rem; }
 .picker > span { width: 100%; font-weight: 600; }
 
-button { min-width: 3rem; height: auto; min-height: 2.5rem; border: 1px solid var(--input); background: var(--card); white-space: normal; }
+button { min-width: 3rem; max-width: 100%; height: auto; min-height: 2.5rem; border: 1px solid var(--input); background: var(--card); white-space: normal; }
 button:hover { border-color: var(--primary); }
 button[aria-pressed="true"] { border-color: var(--primary); background: var(--primary); color: var(--primary-foreground); }
 .clashes { border-style: dashed; color: var(--muted-foreground); text-decoration: line-through; }

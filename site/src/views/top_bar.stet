@@ -2,6 +2,7 @@ import icons { Icon }
 import widgets/menus
 import widgets/toasts
 import ../editor
+import ../navigation
 import ../rules/examples { Example }
 
 pub view TopBar() {
@@ -38,5 +39,6 @@ pub view TopBar() {
 
 fn start_from(example: Example) {
   editor.change(it => it = example.draft())
+  navigation.go_to(:options)
   toasts.show("Started over. Undo brings your last listing back.")
 }

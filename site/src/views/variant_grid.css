@@ -1,5 +1,7 @@
 .sheet { max-height: max(20rem, 100dvh - 25rem); }
+.sheet :global(table) { min-width: 68rem !important; }
 
+.variant { white-space: normal; }
 .variant, .value { display: inline-flex; align-items: center; gap: 0.45rem; }
 .value b { padding: 0.1rem 0.45rem; border-radius: 0.4rem; font-variant-numeric: tabular-nums; }
 .value small { color: var(--muted-foreground); }

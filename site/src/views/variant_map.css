@@ -3,7 +3,7 @@
 .tiles :global(th) { padding-inline: 0.6rem; border: 0; background: var(--card); box-shadow: none; }
 .tiles :global(tr) { --row-background: var(--card); border: 0; }
 
-.line { display: flex; align-items: center; gap: 0.4rem; padding-inline: 0.5rem; }
+.line { display: flex; align-items: center; gap: 0.4rem; padding-inline: 0.2rem; font-size: 0.8rem; line-height: 1.2; white-space: normal; }
 
 .tile {
   position: relative;

@@ -1,5 +1,5 @@
 // Every variant at a glance. The first option's choices are the columns, and the combinations of
-// the other options are the lines.
+// the other options are the lines. An option that's by itself runs down the page.
 import fields
 import extra/data_table
 import ../editor
@@ -14,8 +14,9 @@ data Line { key: Text, label: Text, position: Int }
 pub Line is fields.Fields
 
 live groups = editor.options.groups()
-live across = scopes.combinations(@groups.first_items(1))
-live down = scopes.combinations(@groups[min(1, @groups.size)..])
+live options_across = if @groups.size > 1 { 1 } else { 0 }
+live across = scopes.combinations(@groups[..@options_across])
+live down = scopes.combinations(@groups[@options_across..])
 
 live lines = List.filled_by(@down.size, position => Line {
   key: scopes.key(@down[position]),
@@ -25,13 +26,15 @@ live lines = List.filled_by(@down.size, position => Line {
 
 // A column's field is its position in `across`.
 live value_columns = List.filled_by(@across.size, position => {
-  data_table.column("{position}", editor.options.label(@across[position]), has_data: false)
+  scope = @across[position]
+  heading = if scope.is_empty() { navigation.field.label } else { editor.options.label(scope) }
+  data_table.column("{position}", heading, has_data: false)
 })
 
-live columns = if @groups.size < 2 {
+live columns = if @groups.is_empty() {
   @value_columns
 } else {
-  heading = editor.options.in_use()[1..].map(option => option.name).join(" · ")
+  heading = editor.options.in_use()[@options_across..].map(option => option.name).join(" · ")
   [data_table.column("label", heading, sortable: false)] + @value_columns
 }
 
@@ -60,7 +63,7 @@ pub view VariantMap() {
         }
       </div>
     </header>
-    <data_table.Table class="tiles" table={@table} label="Variant map" cards={false}>
+    <data_table.Table class="tiles pin-first" table={@table} label="Variant map" cards={false}>
       view cell(line, column) {
         if column.to_int() is some(position) {
           // The first option changes slowest in the list of variants.
