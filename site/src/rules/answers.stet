@@ -119,6 +119,5 @@ pub proof fn order_is_ignored(answers: Answers, field: Field, a: [ChoiceId], b: 
   claim answers.outcome(field, a).value() == answers.outcome(field, b).value()
 
   prove every id: ChoiceId { a.has(id) == b.has(id) }
-  prove every it in answers.all { it.applies_to(field, a) == it.applies_to(field, b) }
   prove every it in answers.all { answers.stands(it, field, a) == answers.stands(it, field, b) }
 }

@@ -114,10 +114,6 @@ pub proof fn a_bad_answer_has_one_cause(draft: Draft, answer: Answer, row: Row, 
   claim if draft.answers.stands(answer, answer.field, row.variant) {
     row.outcome(answer.field) is :unreadable(_)
   }
-
-  prove every field: Field {
-    row.outcome(field) == draft.answers.outcome(field, row.variant)
-  }
 }
 
 data Finding { variant: Variant, causes: List<Cause> }

@@ -47,8 +47,6 @@ pub fn combinations(groups: [List<ChoiceId>]) -> List<Variant> {
     if takes_one_from_each(variant, groups) { found.has(variant) }
   } by {
     prove takes_one_from_each(variant[..earlier.size], earlier)
-    prove starts.has(variant[..earlier.size])
-    prove variant == variant[..earlier.size] + [variant[earlier.size]]
   }
 
   found
