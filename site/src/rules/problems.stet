@@ -47,6 +47,8 @@ pub spec fn is_affected(row: Row, cause: Cause, rows: [Row]) -> Bool {
 }
 
 pub fn uses_barcode(row: Row, code: Value) -> Bool {
+  claim result == (row.is_offered and row.barcode == :settled(code))
+
   row.is_offered and row.barcode.value() == code
 }
 

@@ -20,6 +20,9 @@ pub fn covers(outer: [ChoiceId], inner: [ChoiceId]) -> Bool {
 pub fn is_same(a: [ChoiceId], b: [ChoiceId]) -> Bool { covers(a, b) and covers(b, a) }
 
 pub fn is_narrower(inner: [ChoiceId], outer: [ChoiceId]) -> Bool {
+  claim result
+    == ((every id in outer { inner.has(id) }) and (any id in inner { not outer.has(id) }))
+
   covers(outer, inner) and not covers(inner, outer)
 }
 
