@@ -49,8 +49,19 @@ h3 { font: 600 0.95rem var(--font-sans); }
 .tone-everything { --tone: light-dark(#22604a, #9bd9bf); --tint: #3fae7f; }
 .tone-shared { --tone: light-dark(#1b549c, #9cc5fa); --tint: #3d8bf0; }
 .tone-own { --tone: light-dark(#6634b0, #ccb0fa); --tint: #9355f0; }
-.tone-competing { --tone: light-dark(#7a4a00, #fad27a); border-color: var(--competing); background-color: light-dark(#ffe9a8, #4a3808); }
-.tone-wrong { --tone: light-dark(#a51d1d, #ffb0a8); border-color: var(--wrong); background-color: light-dark(#ffdad5, #531b17); }
+
+.tone-competing {
+  --tone: light-dark(#7a4a00, #fad27a);
+  border-color: var(--competing);
+  background-color: light-dark(#ffe9a8, #4a3808);
+}
+
+.tone-wrong {
+  --tone: light-dark(#a51d1d, #ffb0a8);
+  border-color: var(--wrong);
+  background-color: light-dark(#ffdad5, #531b17);
+}
+
 .tone-missing { --tone: var(--muted-foreground); border: 1px dashed; background: none; }
 
 .tone-withdrawn {

@@ -1,6 +1,18 @@
-main { display: grid; grid-template-columns: minmax(0, 1fr); gap: 1.1rem; padding: 1.25rem var(--page-margin) 4rem; }
+main {
+  display: grid;
+  grid-template-columns: minmax(0, 1fr);
+  gap: 1.1rem;
+  padding: 1.25rem var(--page-margin) 4rem;
+}
 
-header { display: flex; flex-wrap: wrap; align-items: center; justify-content: space-between; gap: 1rem; }
+header {
+  display: flex;
+  flex-wrap: wrap;
+  align-items: center;
+  justify-content: space-between;
+  gap: 1rem;
+}
+
 h1 { outline: none; }
 main > :global([role="tabpanel"]) { padding: 0; }
 

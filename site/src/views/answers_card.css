@@ -9,7 +9,11 @@
 
 h3 { margin: 0; font-size: 0.875rem; }
 
-.fields { display: grid; grid-template-columns: repeat(auto-fill, minmax(9.2rem, 1fr)); gap: 0.4rem 0.6rem; }
+.fields {
+  display: grid;
+  grid-template-columns: repeat(auto-fill, minmax(9.2rem, 1fr));
+  gap: 0.4rem 0.6rem;
+}
 
 form {
   display: flex;

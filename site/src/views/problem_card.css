@@ -1,4 +1,14 @@
-.affected { display: flex; flex-wrap: wrap; align-items: center; gap: 0.35rem; max-height: 11rem; margin: -3px; padding: 3px; overflow: auto; }
+.affected {
+  display: flex;
+  flex-wrap: wrap;
+  align-items: center;
+  gap: 0.35rem;
+  max-height: 11rem;
+  margin: -3px;
+  padding: 3px;
+  overflow: auto;
+}
+
 .affected button { border-radius: 1rem; font-weight: 400; }
 
 button { max-width: 100%; height: auto; overflow-wrap: anywhere; white-space: normal; }

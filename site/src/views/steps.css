@@ -7,8 +7,20 @@
   box-shadow: none;
 }
 
-.steps :global([role="tab"]) { position: relative; gap: 0.45rem; height: auto; padding: 0.4rem 0.9rem 0.4rem 0.5rem; border: 0; border-radius: 2rem; box-shadow: none; }
-.steps :global([aria-selected="true"]) { background: var(--primary); color: var(--primary-foreground); }
+.steps :global([role="tab"]) {
+  position: relative;
+  gap: 0.45rem;
+  height: auto;
+  padding: 0.4rem 0.9rem 0.4rem 0.5rem;
+  border: 0;
+  border-radius: 2rem;
+  box-shadow: none;
+}
+
+.steps :global([aria-selected="true"]) {
+  background: var(--primary);
+  color: var(--primary-foreground);
+}
 
 .step-number {
   display: grid;
@@ -27,5 +39,13 @@
 @media (max-width: 44rem) {
   .problem-count { position: absolute; inset: 0.15rem 0.15rem auto auto; }
   .steps { width: 100%; border-radius: 1rem; }
-  .steps :global([role="tab"]) { flex: 1; flex-direction: column; gap: 0.2rem; padding: 0.4rem 0; border-radius: 0.7rem; font-size: 0.75rem; }
+
+  .steps :global([role="tab"]) {
+    flex: 1;
+    flex-direction: column;
+    gap: 0.2rem;
+    padding: 0.4rem 0;
+    border-radius: 0.7rem;
+    font-size: 0.75rem;
+  }
 }

@@ -1,5 +1,13 @@
 .storefront { display: flex; flex-wrap: wrap; gap: 1.25rem 2.5rem; }
-.details { display: grid; flex: 1 20rem; align-content: start; gap: 0.9rem; min-width: 0; overflow-wrap: anywhere; }
+
+.details {
+  display: grid;
+  flex: 1 20rem;
+  align-content: start;
+  gap: 0.9rem;
+  min-width: 0;
+  overflow-wrap: anywhere;
+}
 
 h3 { margin: 0; font: 700 1.8rem / 1.15 var(--font-heading); }
 p { margin: 0; }
@@ -9,9 +17,24 @@ p { margin: 0; }
 .picker { display: flex; flex-wrap: wrap; gap: 0.35rem 0.5rem; }
 .picker > span { width: 100%; font-weight: 600; }
 
-button { min-width: 3rem; max-width: 100%; height: auto; min-height: 2.5rem; border: 1px solid var(--input); background: var(--card); white-space: normal; }
+button {
+  min-width: 3rem;
+  max-width: 100%;
+  height: auto;
+  min-height: 2.5rem;
+  border: 1px solid var(--input);
+  background: var(--card);
+  white-space: normal;
+}
+
 button:hover { border-color: var(--primary); }
-button[aria-pressed="true"] { border-color: var(--primary); background: var(--primary); color: var(--primary-foreground); }
+
+button[aria-pressed="true"] {
+  border-color: var(--primary);
+  background: var(--primary);
+  color: var(--primary-foreground);
+}
+
 .clashes { border-style: dashed; color: var(--muted-foreground); text-decoration: line-through; }
 
 .selection {

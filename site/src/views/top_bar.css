@@ -6,7 +6,8 @@ header {
   border-bottom: 1px solid var(--border);
   /* The stripes are a market stall's awning. */
   background:
-    repeating-linear-gradient(90deg, #0b7a53 0 2.5rem, #ffcf33 2.5rem 5rem) top / 100% 0.5rem no-repeat,
+    repeating-linear-gradient(90deg, #0b7a53 0 2.5rem, #ffcf33 2.5rem 5rem)
+      top / 100% 0.5rem no-repeat,
     var(--card);
 }
 

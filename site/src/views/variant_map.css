@@ -3,7 +3,15 @@
 .tiles :global(th) { padding-inline: 0.6rem; border: 0; background: var(--card); box-shadow: none; }
 .tiles :global(tr) { --row-background: var(--card); border: 0; }
 
-.line { display: flex; align-items: center; gap: 0.4rem; padding-inline: 0.2rem; font-size: 0.8rem; line-height: 1.2; white-space: normal; }
+.line {
+  display: flex;
+  align-items: center;
+  gap: 0.4rem;
+  padding-inline: 0.2rem;
+  font-size: 0.8rem;
+  line-height: 1.2;
+  white-space: normal;
+}
 
 .tile {
   position: relative;
@@ -24,7 +32,13 @@
 
 .dimmed { opacity: 0.3; }
 
-.tile b, .tile small { overflow: hidden; color: inherit; text-overflow: ellipsis; white-space: nowrap; }
+.tile b, .tile small {
+  overflow: hidden;
+  color: inherit;
+  text-overflow: ellipsis;
+  white-space: nowrap;
+}
+
 .tile b { font-size: 0.83rem; font-variant-numeric: tabular-nums; }
 .tile small { font-size: 0.72rem; }
 
