@@ -58,3 +58,11 @@ test "dragging a choice moves its column, and leaves its option where it is" {
   expect tile(tab, "30 cm · White · 220 V") == "R$ 159,90 its own"
   expect tile(tab, "50 cm · Copper · 220 V") == "Not offered"
 }
+
+test "an option with one choice goes without a question, and its exceptions stay" {
+  tab = open_tab("/")
+  tab.click("Remove 127 V")
+  tab.click("Remove option Voltage")
+  expect tile(tab, "30 cm · White") == "R$ 159,90 its own"
+  expect tile(tab, "50 cm · Copper") == "Not offered"
+}
