@@ -40,7 +40,8 @@ It's written in Stet, whose pages are experimental. It has been tried only in Ch
   back into names is only tested.
 - **A variant's value is settled exactly when** at least one answer stands for it, and all that do
   are readable and agree. It never gets a value that was given for other variants, and a bad answer
-  never falls back on a wider one. Giving an answer or withdrawing a variant leaves the others alone.
+  never falls back on a wider one. Giving an answer leaves the other answers alone, and withdrawing a
+  variant withdraws no other. Reading what was typed is only tested.
 - **In the complete listing, each offered combination appears once,** with its settled price and
   weight, and a barcode that no other there uses. Nothing else is in it. The listing exists exactly
   when there's a title, an offered variant and no problem. Multiplying groups of choices misses no
@@ -64,7 +65,7 @@ It's written in Stet, whose pages are experimental. It has been tried only in Ch
   never rounded. They have to be above zero. A weight is in kilograms unless it says `g`.
 - A barcode is an EAN-13 or a 12-digit UPC with the right check digit. A UPC is the same barcode with
   or without a zero before it.
-- A name can't be blank, or repeat a sibling's in any case. Commas separate new choices, except
+- A name can't be blank, or repeat another but for capitals. Commas separate new choices, except
   between two digits, so `1,5 L` is one choice and `36, 37` is two.
 - There are at most 5 options and 250 variants.
 - All that the page draws and downloads, along with saving and Undo.
