@@ -15,6 +15,7 @@ pub view SplitQuestion() {
     <div class="row">
       for choice in editor.options.choices_of(split.option.id) {
         <button
+          class="primary"
           aria-label="They're for {choice.name}"
           on.click={editor.change(it => fixes.assign_split(edit it, split, choice))}
         >

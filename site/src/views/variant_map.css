@@ -1,6 +1,7 @@
 .tiles { max-height: max(20rem, 100dvh - 21rem); border: 0; }
 .tiles :global(td) { height: auto; padding: 2px; border: 0; }
 .tiles :global(th) { padding-inline: 0.6rem; border: 0; background: var(--card); box-shadow: none; }
+.tiles :global(th), .tiles :global(th *) { overflow-wrap: anywhere; white-space: normal; }
 .tiles :global(tr) { --row-background: var(--card); border: 0; }
 
 .line {
