@@ -1,5 +1,5 @@
 // What a seller has said about a group of variants, and what that comes to for each of them.
-import ./scopes { ChoiceId, Scope, covers, is_narrower, is_same }
+import ./scopes { ChoiceId, Scope, covers, is_narrower, is_narrower_without, is_same }
 import ./values { Field, Reading, Value }
 
 // The text is kept even if it can't be read, so that the seller can see their mistake and mend it.
@@ -111,6 +111,14 @@ pub fn Answers.outcome(self, field: Field, variant: [ChoiceId]) -> Outcome {
   }
 
   :competing(standing)
+}
+
+// Whether widening would take a decision from the seller. An answer for Copper competes with one
+// for 40 cm, but once it's widened to everything, it just loses.
+pub fn Answers.is_decided_by_widening(self, id: ChoiceId, field: Field, variant: [ChoiceId]) -> Bool {
+  standing = @standing(field, variant)
+  standing.any(loser => standing.any(winner => is_narrower_without(winner.scope, loser.scope, id)))
+    and @outcome(field, variant) is not :settled(_)
 }
 
 // Reordering the options reorders each variant's choices, and that can't change its values.

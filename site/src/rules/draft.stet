@@ -2,7 +2,7 @@
 import json { Json }
 import ./answers { Answers }
 import ./offers { Offers }
-import ./options { OptionId, Options }
+import ./options { OptionId, Options, Refusal }
 import ./scopes { ChoiceId, Scope }
 import ./values { Field }
 
@@ -28,11 +28,10 @@ pub Draft is Json
 pub fn Draft.remove_choice(edit self, id: ChoiceId) {
   choice = @options.choice(id) else return
   if @options.choices_of(choice.option).size == 1 {
-    @answers.widen(id)
-    @offers.widen(id)
+    @refuse_to_decide(id)
+    @widen(id)
   } else {
-    @answers.forget(id)
-    @offers.forget(id)
+    @forget(id)
   }
 
   @options.remove_choice(id)
@@ -40,12 +39,35 @@ pub fn Draft.remove_choice(edit self, id: ChoiceId) {
 
 // Variants that differ only in this option would merge, so the seller says whose values are kept.
 pub fn Draft.remove_option(edit self, id: OptionId, kept: ChoiceId?) {
+  if kept is some(last) { @refuse_to_decide(last) }
   for choice in @options.choices_of(id) {
-    if choice.id != kept { @remove_choice(choice.id) }
+    if choice.id != kept { @forget(choice.id) }
   }
 
-  if kept is some(last) { @remove_choice(last) }
+  if kept is some(last) { @widen(last) }
   @options.remove_option(id)
+}
+
+// Fails if taking a choice out of its variants would pass over a rival or a bad answer. A withdrawn
+// variant counts, since it may be offered again.
+fn Draft.refuse_to_decide(self, id: ChoiceId) {
+  for variant in @options.variants() {
+    if not variant.has(id) { continue }
+    if Field.all.first_where(it => @answers.is_decided_by_widening(id, it, variant))
+        is some(field) {
+      fail Refusal.undecided(field, @options.label(variant), @offers.has(variant))
+    }
+  }
+}
+
+fn Draft.forget(edit self, id: ChoiceId) {
+  @answers.forget(id)
+  @offers.forget(id)
+}
+
+fn Draft.widen(edit self, id: ChoiceId) {
+  @answers.widen(id)
+  @offers.widen(id)
 }
 
 // Returns the scopes of several choices that have an answer, in the order of those choices.

@@ -48,6 +48,35 @@ test "a withdrawn variant stays so when it splits, and its parts come back one a
   expect offered(draft)[..3] == [false, true, true]
 }
 
+test "a removal that would pass over a rival or a bad answer is refused, and changes nothing" {
+  var draft = shirts()
+  give(edit draft, :weight, "L", "1")
+  give(edit draft, :weight, "Blue", each("2", "heavy"))
+  is_offered = each(true, false)
+  draft.offers.set(named(draft, "L Blue"), is_offered)
+  before = copy draft
+  expect draft.remove_option(
+    before.options.all[1].id,
+    named(before, "Blue")[0],
+  ) fails Refusal.undecided(:weight, "L · Blue", is_offered)
+  expect draft == before
+
+  // The contest goes along with its variant.
+  draft.remove_option(before.options.all[1].id, named(before, "Red")[0])
+  expect values_of(draft, :weight) == [0, 0, 1000]
+}
+
+test "answers that agree don't stop a removal, and nor does a contest that outlasts it" {
+  var draft = shirts()
+  add_option(edit draft, "Sleeve", ["Short", "Long"])
+  for names in ["L", "Blue"] { give(edit draft, :weight, names, "1") }
+  give(edit draft, :price, "L", "1")
+  give(edit draft, :price, "Blue Long", "2")
+  draft.remove_option(draft.options.all[1].id, named(draft, "Blue")[0])
+  expect draft.answers.outcome(:weight, named(draft, "L Long")) == :settled(1000)
+  expect draft.answers.outcome(:price, named(draft, "L Long")) is :competing(_)
+}
+
 type Pick = Int where 0 <= it < 12
 
 type Step =
@@ -107,6 +136,13 @@ test "no change to the options alters a settled price, or what's offered" (steps
   for i, step in steps.first_items(16) {
     before = copy draft
     take_step(edit draft, step, "n{i}") catch e {
+      if e is :undecided(field, label, _) {
+        open = draft.options.variants().filter(it => draft.options.label(it) == label)
+        expect draft == before
+          and draft.answers.outcome(field, open[0]) is :competing(_) | :unreadable(_)
+        continue
+      }
+
       expect e is :too_many_options | :too_many_variants
     }
 

@@ -2,6 +2,7 @@
 import json { Json }
 import unicode
 import ./scopes { ChoiceId, Scope, Variant }
+import ./values { Field }
 
 // Options multiply quickly, and past these limits nobody could check the result.
 pub const max_options = 5
@@ -11,7 +12,12 @@ pub type OptionId = distinct Int
 pub data Option { key id: OptionId, name: Text }
 pub data Choice { key id: ChoiceId, option: OptionId, name: Text }
 
-pub type Refusal = blank_name | name_taken(Text) | too_many_options | too_many_variants
+pub type Refusal =
+  | blank_name
+  | name_taken(Text)
+  | too_many_options
+  | too_many_variants
+  | undecided(field: Field, variant: Text, is_offered: Bool)
 
 pub fn Refusal.explain(self) -> Text {
   match self {
@@ -19,6 +25,15 @@ pub fn Refusal.explain(self) -> Text {
     :name_taken(name) => "“{name}” is already there."
     :too_many_options => "A listing can have up to {max_options} options."
     :too_many_variants => "A listing can have up to {max_variants} variants."
+    :undecided(field, variant, is_offered) => {
+      advice = if is_offered {
+        "Settle it first, under Problems."
+      } else {
+        "It isn't offered, so settle it under Variants."
+      }
+
+      "That would decide the {field.name} of {variant} for you. {advice}"
+    }
   }
 }
 

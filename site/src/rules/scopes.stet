@@ -26,6 +26,12 @@ pub fn is_narrower(inner: [ChoiceId], outer: [ChoiceId]) -> Bool {
   covers(outer, inner) and not covers(inner, outer)
 }
 
+// Whether `inner` would be narrower than `outer` if neither had the choice `ignored`.
+pub fn is_narrower_without(inner: [ChoiceId], outer: [ChoiceId], ignored: ChoiceId) -> Bool {
+  outer.all(id => id == ignored or inner.has(id))
+    and inner.any(id => id != ignored and not outer.has(id))
+}
+
 // A text that tells scopes apart, whatever order their choices are in.
 pub fn key(scope: [ChoiceId]) -> Text {
   scope.map(id => Int(id)).sorted().map(id => "{id}").join("-")

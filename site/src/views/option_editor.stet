@@ -11,7 +11,10 @@ pub view OptionEditor(option: Option) {
   var is_removing = false
   live choices = editor.options.choices_of(option.id)
 
-  fn remove(kept: ChoiceId?) { editor.change(it => it.remove_option(option.id, kept)) }
+  fn remove(kept: ChoiceId?) {
+    @is_removing = false
+    editor.attempt(it => it.remove_option(option.id, kept))
+  }
 
   <div class="option">
     <input
@@ -75,7 +78,7 @@ view ChoiceEditor(choice: Choice) {
 
 fn remove_choice(choice: Choice) {
   count = editor.draft.answers.all.size
-  editor.change(it => it.remove_choice(choice.id))
+  editor.attempt(it => it.remove_choice(choice.id))
   lost = count - editor.draft.answers.all.size
   if lost > 0 {
     toasts.show(

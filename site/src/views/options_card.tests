@@ -1,5 +1,5 @@
-import test_tabs { css, open_tab }
-import ./helpers { tile }
+import test_tabs { BrowserTab, css, open_tab, wait }
+import ./helpers { go_to, mend_the_fan, tile }
 
 with test_tabs
 
@@ -65,4 +65,46 @@ test "an option with one choice goes without a question, and its exceptions stay
   tab.click("Remove option Voltage")
   expect tile(tab, "30 cm · White") == "R$ 159,90 its own"
   expect tile(tab, "50 cm · Copper") == "Not offered"
+}
+
+test "an option isn't removed until the seller has decided the contests that it would end" {
+  tab = open_tab("/")
+  keep_copper(tab)
+  expect tab.is_visible(
+    "That would decide the price of 40 cm · Copper · 127 V for you. Settle it first, under Problems."
+  )
+  expect tile(tab, "40 cm · Copper · 127 V") == "Competing 40 cm or Copper"
+  expect tab.count(css(".tile")) == 18 and tab.is_disabled("Undo")
+
+  // The withdrawn variant has a contest too, and it could be offered again.
+  mend_the_fan(tab)
+  keep_copper(tab)
+  expect tab.is_visible(
+    "That would decide the price of 50 cm · Copper · 220 V for you. It isn't offered, so settle it under Variants."
+  )
+
+  go_to(tab, "Variants")
+  tab.type(css("input[type=search]"), "not offered")
+  tab.click(css("td:has(.price)"))
+  for key in ["9", "enter"] { tab.press(key) }
+  keep_copper(tab)
+  tab.click("Show each price")
+  expect tile(tab, "40 cm · 127 V") == "R$ 269,90 for 40 cm"
+  expect tile(tab, "50 cm · 127 V") == "R$ 329,90 its own"
+}
+
+fn keep_copper(tab: BrowserTab) {
+  go_to(tab, "Options")
+  tab.click("Remove option Color")
+  tab.click("Keep Copper")
+}
+
+test "nor can a contest be ended by removing an option's choices one at a time" {
+  tab = open_tab("/")
+  tab.click("Remove White")
+  tab.click("Remove Black")
+  wait(1s)  // Copper is now where Black was, and a double click would be ignored.
+  tab.click(each("Remove Copper", "Remove option Color"))
+  expect tab.has_text(css("body"), "That would decide the price of 40 cm · Copper · 127 V")
+  expect tile(tab, "40 cm · Copper · 127 V") == "Competing 40 cm or Copper"
 }
