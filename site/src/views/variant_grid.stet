@@ -2,10 +2,11 @@
 // answer.
 import fields
 import extra/data_table
+import extra/data_table/clipboard_text
 import extra/data_table/grid
 import ../editor
 import ../navigation
-import ../rules/answers { Outcome }
+import ../rules/answers { Answer }
 import ../rules/cells { cell_of }
 import ../rules/rows { Row }
 import ../rules/scopes
@@ -48,6 +49,13 @@ pub view VariantGrid() {
     @table.clear_selection()
   }
 
+  // This runs just after the grid's own paste, which has skipped the cells that it wouldn't change.
+  fn paste_every_cell(event: TextEvent) {
+    if event.in_text_field or event.text.is_empty() { return }
+    pasted = clipboard_text.read(event.text).map(texts => texts.map(text => as_changed(text)))
+    @cursor.paste(TextEvent { ..event, text: clipboard_text.write(pasted) })
+  }
+
   <section class="panel">
     <hgroup>
       <h2>"Every variant"</h2>
@@ -63,13 +71,38 @@ pub view VariantGrid() {
         "Withdraw ticked"
       </button>
     </data_table.Toolbar>
-    <grid.Grid class="sheet" table={@table} cursor={@cursor} label="Every variant">
+    <grid.Grid
+      class="sheet"
+      table={@table}
+      cursor={@cursor}
+      label="Every variant"
+      on.paste={paste_every_cell(event)}
+    >
       view cell(line, column) {
         if @rows_by_key.get(line.key) is some(row) { <GridCell row={row} column={column}/> }
       }
+      view editor(editing) { <CellEditor cursor={@cursor} editing={editing}/> }
     </grid.Grid>
     <data_table.Footer table={@table}/>
   </section>
+}
+
+// The grid reports a cell only if its text changes, but a value that's entered has to become the
+// variant's own even if it's the one that was inherited. No cell's text ends in a space, and `save`
+// trims this one off.
+fn as_changed(text: Str) -> Text { "{text} " }
+
+view CellEditor(cursor: grid.cursor<Line>, editing: grid.Editing<Line>) {
+  var typed = editing.text
+
+  <input
+    id={cursor.editor_id}
+    aria-label="{editing.column.label} for {editing.record.label}"
+    autocomplete="off"
+    value={edit @typed}
+    on.input={cursor.set_text(as_changed(value))}
+    on.blur={_ = cursor.keep()}
+  />
 }
 
 view GridCell(row: Row, column: Str) {
@@ -121,14 +154,24 @@ fn Line.text_of(self, field: Field) -> Str {
   }
 }
 
-// A whole paste is one change, so one Undo takes it back.
-fn save(edits: [grid.Edit<Line>]) {
-  variants = edits.map(edited => @rows_by_key[edited.before.key].variant)
-  editor.change(draft => {
-    for i, edited in edits {
-      for field in edited.fields.filter_map(name => Field.from_name(name)) {
-        draft.answers.give(field, variants[i], field.tidy(edited.after.text_of(field)))
-      }
+var unsaved: List<Answer> = []
+
+// A paste is reported twice. Waiting for its event to end keeps the lines where they were until
+// then, and makes it one change, which one Undo takes back.
+action save(edits: List<grid.Edit<Line>>) {
+  overlap if running
+
+  for edited in edits {
+    scope = @rows_by_key[edited.before.key].variant
+    for field in edited.fields.filter_map(name => Field.from_name(name)) {
+      @unsaved.push(Answer { field, scope, text: field.tidy(edited.after.text_of(field)) })
     }
+  }
+
+  await sleep(0ms)
+  entered = replace(edit @unsaved, [])
+  if entered.is_empty() { return }
+  editor.change(draft => {
+    for answer in entered { draft.answers.give(answer.field, answer.scope, answer.text) }
   })
 }

@@ -1,5 +1,5 @@
 import test_tabs { BrowserTab, css, open_tab }
-import ./helpers { go_to }
+import ./helpers { enter, go_to }
 
 with test_tabs
 
@@ -51,4 +51,91 @@ test "withdrawing one of two variants with the same barcode clears the other" {
   tab.click("Select 30 cm · Black · 220 V")
   tab.click("Offer ticked")
   expect column(tab, "status")[..2] == ["Has a problem", "Has a problem"]
+}
+
+// Goes to the first of the two 30 cm · Copper lines, which inherit R$ 269,90 from Copper.
+fn open_at_copper() -> BrowserTab {
+  tab = open_grid()
+  tab.click(css(".price b", text: "R$ 159,90"))
+  tab.press("down")
+  tab
+}
+
+fn prices_once_copper_is_400(tab: BrowserTab) -> List<Text> {
+  go_to(tab, "Answers")
+  enter(tab, "Price for Copper", "400")
+  go_to(tab, "Variants")
+  column(tab, "price")[4..6]
+}
+
+test "a pasted value becomes the variant's own, even if it's the one that it inherited" {
+  tab = open_at_copper()
+  tab.paste(css("[role=grid]"), "269,90\nR$ 269,90")
+  expect prices_once_copper_is_400(tab) == ["R$ 269,90 its own", "R$ 269,90 its own"]
+}
+
+test "so does a typed one, but a cell that's only opened goes on inheriting" {
+  tab = open_at_copper()
+  for key in ["enter", "enter", "enter"] { tab.press(key) }
+  tab.type(css("td input:not([type=checkbox])"), "R$ 269,90")
+  tab.press("enter")
+  expect prices_once_copper_is_400(tab) == ["R$ 400,00 for Copper", "R$ 269,90 its own"]
+}
+
+test "inherited values can be copied, and pasting them back makes them the variants' own" {
+  tab = open_at_copper()
+  for key in ["shift+down", "shift+right", "ctrl+c"] { tab.press(key) }
+  copied = "\"R$ 269,90\"\t\"2,4 kg\"\r\n".repeat(2)
+  expect tab.copied() == copied
+  tab.paste(css("[role=grid]"), copied)
+  expect column(tab, "price")[4..6] == ["R$ 269,90 its own", "R$ 269,90 its own"]
+  expect column(tab, "weight")[3..7]
+    == ["2,4 kg for everything", "2,4 kg its own", "2,4 kg its own", "3,1 kg for 40 cm"]
+  tab.click("Undo")
+  expect column(tab, "weight")[4] == "2,4 kg for everything" and tab.is_disabled("Undo")
+}
+
+test "a paste that takes its lines out of the search doesn't spill onto the next ones" {
+  tab = open_grid()
+  tab.type(css("input[type=search]"), "239,90")
+  tab.click(css(".variant", text: "40 cm · Black · 127 V"))
+  tab.press("right")
+  tab.paste(css("[role=grid]"), "5\nR$ 239,90")
+  tab.type(css("input[type=search]"), "")
+  expect column(tab, "price")[6..9]
+    == ["R$ 5,00 its own", "R$ 239,90 its own", "R$ 239,90 for 40 cm"]
+}
+
+test "one pasted value fills the selection, and a paste that doesn't fit changes nothing" {
+  tab = open_at_copper()
+  tab.paste(css("[role=grid]"), "R$ 269,90\n".repeat(15))
+  expect tab.is_disabled("Undo")
+  tab.press("shift+down")
+  tab.paste(css("[role=grid]"), "R$ 269,90")
+  expect column(tab, "price")[4..7]
+    == ["R$ 269,90 its own", "R$ 269,90 its own", "R$ 239,90 for 40 cm"]
+}
+
+test "a blank line in a paste makes its variant inherit, but an empty clipboard does nothing" {
+  tab = open_at_copper()
+  tab.press("up")
+  tab.paste(css("[role=grid]"), "")
+  expect tab.is_disabled("Undo")
+  tab.paste(css("[role=grid]"), "\n\nR$ 269,90")
+  expect column(tab, "price")[3..6]
+    == ["R$ 189,90 for everything", "R$ 269,90 for Copper", "R$ 269,90 its own"]
+}
+
+test "a whole line can be pasted back, with its name and its status" {
+  tab = open_at_copper()
+  for key in ["home", "shift+end", "ctrl+c"] { tab.press(key) }
+  tab.paste(css("[role=grid]"), tab.copied() else "")
+  expect column(tab, "price")[4] == "R$ 269,90 its own"
+    and column(tab, "weight")[4] == "2,4 kg its own"
+}
+
+test "what's being typed in a cell is kept when the seller goes to another step" {
+  tab = open_at_copper()
+  for key in ["1", "2", "3"] { tab.press(key) }
+  expect prices_once_copper_is_400(tab) == ["R$ 123,00 its own", "R$ 400,00 for Copper"]
 }
