@@ -49,6 +49,20 @@ test "values are written with their units" {
   expect Field.weight.write(2005) == "2,005 kg"
 }
 
+type BarcodeBody = Int where 1 <= it < 1_000_000_000_000
+
+test "a barcode reads back as it was written, but not with one digit wrong" (body: BarcodeBody) {
+  code = barcodes.with_check_digit(body)
+  written = Field.barcode.write(code)
+  expect written.size == 13 and Field.barcode.read(written) == :good(code)
+  for at in 0..13 {
+    for digit in 0..10 {
+      typed = concat([written.bytes[..at], "{digit}", written.bytes[at + 1..]]).utf8_lossy()
+      expect typed == written or Field.barcode.read(typed) == :bad(:wrong_check_digit)
+    }
+  }
+}
+
 test "a price or a weight reads back as it was written" (value: Value) {
   expect Field.price.read(Field.price.write(value)) == :good(value)
   expect Field.weight.read(Field.weight.write(value)) == :good(value)
