@@ -1,0 +1,232 @@
+// Generated series of edits. The options are followed by their names alone, in plain lists, so that
+// a mistake about ids can't be in both the code and the test.
+import json
+import ./draft { Draft }
+import ./examples { Example }
+import ./helpers { codes, finished_shirts, give }
+import ./options { OptionId }
+import ./scopes { ChoiceId, Scope }
+import ./values { Field }
+
+type Pick = Int where 0 <= it < 12
+
+// A bit for each option, which says whether an answer names its choice.
+type Mask = Int where 0 <= it < 32
+
+type Change =
+  | rename_choice
+  | rename_option
+  | move_choice(Pick)
+  | move_option(Pick)
+  | add_choice
+  | add_option(choices: Pick)
+  | remove_choice
+  | remove_option
+
+data Given { field: Field, variant: Pick, named: Mask, text: Pick }
+type FewGiven = List<Given> where it.size <= 4
+
+// Some answers, and perhaps a variant that's offered or withdrawn, and then a change to the
+// options.
+data Step { given: FewGiven, offer: (Pick, Bool)?, change: Change, option: Pick, choice: Pick }
+
+fn pick<T: Copy>(items: [T], at: Pick) -> T? { items.get(at % max(items.size, 1)) }
+
+// Each field has two spellings of one value, another value, two bad answers and a blank.
+fn texts_for(field: Field) -> List<Text> {
+  match field {
+    :price => ["1", "R$ 1,00", "2", "free", "0", ""]
+    :weight => ["1", "1000 g", "2", "9 lb", "0", ""]
+    :barcode => ["036000291452", "0036000291452", codes[0], "123", "7890000000018", ""]
+  }
+}
+
+fn answer_and_offer(edit draft: Draft, step: Step) {
+  variants = draft.options.variants()
+  for given in step.given {
+    var scope = Scope()
+    for i, id in variants[given.variant % variants.size] {
+      if ((given.named >> i) & 1) == 1 { scope.push(id) }
+    }
+
+    draft.answers.give(given.field, scope, texts_for(given.field)[given.text % 6])
+  }
+
+  if step.offer is some((at, is_offered)) {
+    draft.offers.set(variants[at % variants.size], is_offered)
+  }
+}
+
+data PlainOption { name: Text, choices: List<Text> }
+
+fn plain_options(draft: Draft) -> List<PlainOption> {
+  draft.options.all.map(option => PlainOption {
+    name: option.name,
+    choices: draft.options.choices_of(option.id).map(choice => choice.name),
+  })
+}
+
+fn plain_variants(model: [PlainOption]) -> List<List<Text>> {
+  var found: List<List<Text>> = [[]]
+  for option in model.filter(it => not it.choices.is_empty()) {
+    found = found.flat_map(start => option.choices.map(choice => start + [choice]))
+  }
+
+  found
+}
+
+fn option_id(draft: Draft, name: Str) -> OptionId {
+  draft.options.all.first_where(it => it.name == name)?.id else panic("no such option")
+}
+
+fn choice_id(draft: Draft, name: Str) -> ChoiceId {
+  draft.options.choices.first_where(it => it.name == name)?.id else panic("no such choice")
+}
+
+// Moves an item, and returns the one that now follows it.
+fn move<T: Copy>(edit items: List<T>, from: Int, to: Pick) -> T? {
+  at = to % items.size
+  moved = items.remove(from)
+  items.insert(at, moved)
+  items.get(at + 1)
+}
+
+// Changes the options in both. Returns the name of the choice that was renamed, or that was taken
+// out of the variants that remain.
+fn change_both(edit draft: Draft, edit model: List<PlainOption>, step: Step, name: Str) -> Text? {
+  if step.change is :add_option(count) {
+    id = draft.options.add_option(name)
+    model.push(PlainOption { name, choices: [] })
+    for i in 0..count % 3 {
+      _ = draft.options.add_choice(id, "{name}.{i}") catch :too_many_variants { break }
+      model[model.size - 1].choices.push("{name}.{i}")
+    }
+
+    return none
+  }
+
+  option = try pick(model, step.option)
+  (at, id) = (step.option % model.size, option_id(draft, option.name))
+  choice = pick(option.choices, step.choice)
+  place = step.choice % max(option.choices.size, 1)
+  match step.change {
+    :add_option(_) => {}
+    :rename_option => {
+      draft.options.rename_option(id, name)
+      model[at].name = name
+    }
+    :move_option(to) => {
+      next = move(edit model, at, to)
+      draft.options.move_option(id, next.map(it => option_id(draft, it.name)))
+    }
+    :remove_option => {
+      draft.remove_option(id, choice.map(it => choice_id(draft, it)))
+      model.remove(at)
+      return choice
+    }
+    :add_choice => {
+      _ = draft.options.add_choice(id, name)
+      model[at].choices.push(name)
+    }
+    :rename_choice => {
+      draft.options.rename_choice(choice_id(draft, try choice), name)
+      model[at].choices[place] = name
+      return choice
+    }
+    :move_choice(to) => {
+      moved = choice_id(draft, try choice)
+      next = move(edit model[at].choices, place, to)
+      draft.options.move_choice(moved, next.map(it => choice_id(draft, it)))
+    }
+    :remove_choice => {
+      draft.remove_choice(choice_id(draft, try choice))
+      model[at].choices.remove(place)
+      if option.choices.size == 1 { return choice }
+    }
+  }
+
+  none
+}
+
+// An open question has all the answers that stand for it, oldest first.
+type State = settled(Int) | missing | unreadable(List<Text>) | competing(List<Text>)
+data Shown { names: List<Text>, is_offered: Bool, states: List<State> }
+
+fn state_of(draft: Draft, field: Field, variant: Scope) -> State {
+  texts = draft.answers.standing(field, variant).map(answer => answer.text)
+  match draft.answers.outcome(field, variant) {
+    :settled(value) => :settled(value)
+    :missing => :missing
+    :unreadable(_) => :unreadable(texts)
+    :competing(_) => :competing(texts)
+  }
+}
+
+fn shown(draft: Draft) -> List<Shown> {
+  draft.options.variants().map(variant => Shown {
+    names: draft.options.choices_in(variant).map(choice => choice.name),
+    is_offered: draft.offers.has(variant),
+    states: Field.all.map(field => state_of(draft, field, variant)),
+  })
+}
+
+// Whether a removal that went ahead regardless would alter a variant that has the kept choice.
+fn would_alter(draft: Draft, kept: Text) -> Bool {
+  var forced = copy draft
+  forced.answers.widen(choice_id(draft, kept))
+  shown(forced).filter(it => it.names.has(kept)) != shown(draft).filter(it => it.names.has(kept))
+}
+
+fn contested_shirts() -> Draft {
+  var draft = finished_shirts()
+  for (names, price) in [("", "1"), ("L", "2"), ("L Blue", "3")] {
+    give(edit draft, :price, names, price)
+  }
+
+  give(edit draft, :weight, "M", "1")
+  give(edit draft, :weight, "Red", "2")
+  draft
+}
+
+test "no change to the options alters a value, an open question or what's offered" (
+  steps: List<Step>,
+) {
+  set_time_limit(120s)
+  var draft = each(contested_shirts(), Example.fan.draft(), Draft {})
+  var model = plain_options(draft)
+  for i, step in steps.first_items(16) {
+    answer_and_offer(edit draft, step)
+    (before, new_name) = (copy draft, "new {i}")
+    replaced = change_both(edit draft, edit model, step, new_name) catch refusal {
+      expect draft == before
+      choices = pick(model, step.option)?.choices else []
+      expect match refusal {
+        :too_many_options => model.size == 5
+        :too_many_variants => plain_variants(model).size / choices.size * (choices.size + 1) > 250
+        :undecided(_, _, _) => would_alter(draft, choices[step.choice % choices.size])
+        :blank_name | :name_taken(_) => false
+      }
+
+      continue
+    }
+
+    (earlier, later) = (shown(before), shown(draft))
+    expect plain_options(draft) == model
+    expect later.map(it => it.names) == plain_variants(model)
+    for now in later {
+      var names = copy now.names
+      if replaced is some(name) and (step.change != :rename_choice or names.has(new_name)) {
+        names.push(name)
+      }
+
+      ancestors = earlier.filter(was => was.names.all(name => names.has(name)))
+      if ancestors is [was] {
+        expect (now.is_offered, now.states) == (was.is_offered, was.states)
+      } else {
+        expect step.change == :add_choice and names.has(new_name) and ancestors.is_empty()
+      }
+    }
+  }
+
+  expect json.decode<Draft>(json.encode(draft)) == draft
+}
