@@ -115,7 +115,12 @@ pub fn Answers.outcome(self, field: Field, variant: [ChoiceId]) -> Outcome {
 
 // Whether widening would take a decision from the seller. An answer for Copper competes with one
 // for 40 cm, but once it's widened to everything, it just loses.
-pub fn Answers.is_decided_by_widening(self, id: ChoiceId, field: Field, variant: [ChoiceId]) -> Bool {
+pub fn Answers.is_decided_by_widening(
+  self,
+  id: ChoiceId,
+  field: Field,
+  variant: [ChoiceId],
+) -> Bool {
   standing = @standing(field, variant)
   standing.any(loser => standing.any(winner => is_narrower_without(winner.scope, loser.scope, id)))
     and @outcome(field, variant) is not :settled(_)

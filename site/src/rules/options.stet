@@ -1,8 +1,10 @@
 // A product's options, such as size and color, and the choices that each one offers.
 import json { Json }
 import unicode
-import ./scopes { ChoiceId, Scope, Variant }
+import ./scopes { ChoiceId, Scope, Variant, is_same }
 import ./values { Field }
+
+part proofs/options
 
 // Options multiply quickly, and past these limits nobody could check the result.
 pub const max_options = 5
@@ -46,6 +48,19 @@ pub type Options {
   // An id is never given out twice, so a new choice can't pick up an old one's answers.
   claim every option in @all { Int(option.id) < @next_id }
   claim every choice in @choices { Int(choice.id) < @next_id }
+  // No two options have the same id or name.
+  // allow(slow-guard): there are at most 5 options.
+  claim every j in 0..@all.size {
+    every i in 0..j { @all[i].id != @all[j].id and @all[i].name != @all[j].name }
+  }
+  // Nor do two choices, except that those of different options may share a name.
+  // allow(slow-guard): 250 variants have at most 254 choices.
+  claim every j in 0..@choices.size {
+    every i in 0..j {
+      @choices[i].id != @choices[j].id
+        and (@choices[i].option != @choices[j].option or @choices[i].name != @choices[j].name)
+    }
+  }
 
 pub Options is Json
 
@@ -64,11 +79,63 @@ pub fn Options.in_use(self) -> List<Option> {
   @all.filter(option => @choices.any(choice => choice.option == option.id))
 }
 
+pub spec fn Options.has_option(self, id: OptionId) -> Bool {
+  any option in @all { option.id == id }
+}
+
+pub spec fn Options.has_choice(self, option: OptionId, id: ChoiceId) -> Bool {
+  any choice in @choices { choice.option == option and choice.id == id }
+}
+
+// Whether these are exactly one choice of each option that has any, in whatever order.
+pub spec fn Options.is_combination(self, ids: [ChoiceId]) -> Bool {
+  are_known = every id in ids {
+    any option in @all { @has_choice(option.id, id) }
+  }
+
+  are_enough = every choice in @choices {
+    if @has_option(choice.option) {
+      any id in ids { @has_choice(choice.option, id) }
+    }
+  }
+
+  are_known and are_enough and every a in @choices {
+    every b in @choices {
+      if a.option == b.option and ids.has(a.id) and ids.has(b.id) { a.id == b.id }
+    }
+  }
+}
+
 pub fn Options.groups(self) -> List<List<ChoiceId>> {
+  // Each option that's in use has a group, with each of its choices once and nothing else.
+  claim result.size == @in_use().size
+  claim every i, group in result {
+    every id: ChoiceId { group.has(id) == @has_choice(@in_use()[i].id, id) }
+  }
+
+  claim every group in result { group.all_distinct(id => id) }
+
   @in_use().map(option => @choices_of(option.id).map(choice => choice.id))
 }
 
-pub fn Options.variants(self) -> List<Variant> { scopes.combinations(@groups()) }
+pub fn Options.variants(self) -> List<Variant> {
+  // These are all the combinations, and none is there twice, even in another order.
+  claim every variant in result { @is_combination(variant) }
+  claim every ids: Scope {
+    if @is_combination(ids) {
+      any variant in result { is_same(variant, ids) }
+    }
+  }
+
+  claim every j in 0..result.size {
+    every i in 0..j { not is_same(result[i], result[j]) }
+  }
+
+  groups = @groups()
+  found = scopes.combinations(groups)
+  proof groups_multiply(self, @in_use(), groups, found)
+  found
+}
 
 // Returns a scope's choices in the order of their options.
 pub fn Options.choices_in(self, scope: [ChoiceId]) -> List<Choice> {
@@ -173,6 +240,8 @@ pub fn Options.remove_option(edit self, id: OptionId) {
 
 // A buyer couldn't tell "Blue" from " blue", so those count as the same name.
 fn new_name(typed: Str, taken: [Text]) -> Text {
+  claim if succeeds { not taken.has(result) }
+
   name = unicode.words(typed).join(" ")
   if unicode.name_key(name).is_blank() { fail Refusal.blank_name }
   if taken.first_where(other => unicode.name_key(other) == unicode.name_key(name)) is some(other) {

@@ -17,7 +17,11 @@ pub fn covers(outer: [ChoiceId], inner: [ChoiceId]) -> Bool {
   outer.all(id => inner.has(id))
 }
 
-pub fn is_same(a: [ChoiceId], b: [ChoiceId]) -> Bool { covers(a, b) and covers(b, a) }
+pub fn is_same(a: [ChoiceId], b: [ChoiceId]) -> Bool {
+  claim result == every id: ChoiceId { a.has(id) == b.has(id) }
+
+  covers(a, b) and covers(b, a)
+}
 
 pub fn is_narrower(inner: [ChoiceId], outer: [ChoiceId]) -> Bool {
   claim result
@@ -48,6 +52,8 @@ pub fn combinations(groups: [List<ChoiceId>]) -> List<Variant> {
     if takes_one_from_each(variant, groups) { result.has(variant) }
   }
 
+  claim if every group in groups { group.all_distinct(id => id) } { result.all_distinct(it => it) }
+
   last = groups.last() else return [[]]
   earlier = groups[..groups.size - 1]
   starts = combinations(earlier)
@@ -66,5 +72,27 @@ fn extend_each(starts: [Variant], ends: [ChoiceId]) -> List<Variant> {
     every id in ends { result.has(start + [id]) }
   }
 
+  claim if starts.all_distinct(it => it) and ends.all_distinct(id => id) {
+    result.all_distinct(it => it)
+  }
+
+  proof extensions_differ(starts, ends)
   starts.flat_map(start => ends.map(id => start + [id]))
+}
+
+proof fn extensions_differ(starts: [Variant], ends: [ChoiceId]) {
+  claim if starts.all_distinct(it => it) and ends.all_distinct(id => id) {
+    starts.flat_map(start => ends.map(id => start + [id])).all_distinct(it => it)
+  }
+
+  last = starts.last() else return
+  earlier = starts[..starts.size - 1]
+  extensions_differ(earlier, ends)
+  before = earlier.flat_map(start => ends.map(id => start + [id]))
+  after = ends.map(id => last + [id])
+  prove starts.flat_map(start => ends.map(id => start + [id])) == before + after
+  prove every variant in before { earlier.has(variant[..variant.size - 1]) }
+  prove every i, variant in after {
+    variant[..variant.size - 1] == last and variant[last.size] == ends[i]
+  }
 }
