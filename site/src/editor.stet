@@ -7,6 +7,7 @@ import ./rules/draft { Draft }
 import ./rules/examples { Example }
 import ./rules/options { Refusal }
 import ./rules/problems { find }
+import ./rules/rearranging { Rearrangement }
 import ./rules/rows { rows_of }
 import ./rules/scopes { Scope }
 import ./rules/values { Field }
@@ -44,6 +45,8 @@ pub fn attempt(make_change: fn(edit Draft) fails Refusal) -> ignorable Bool {
 
   true
 }
+
+pub fn rearrange(how: Rearrangement) { attempt(it => rearranging.rearrange(edit it, how)) }
 
 pub fn answer(field: Field, scope: Scope, typed: Str) {
   change(it => it.answers.give(field, scope, field.tidy(typed)))

@@ -128,9 +128,12 @@ pub fn Answers.is_decided_by_widening(
 
 // Reordering the options reorders each variant's choices, and that can't change its values.
 pub proof fn order_is_ignored(answers: Answers, field: Field, a: [ChoiceId], b: [ChoiceId]) {
-  require is_permutation(a, b)
-  claim answers.outcome(field, a).value() == answers.outcome(field, b).value()
+  require is_same(a, b)
+  claim answers.outcome(field, a) == answers.outcome(field, b)
 
-  prove every id: ChoiceId { a.has(id) == b.has(id) }
-  prove every it in answers.all { answers.stands(it, field, a) == answers.stands(it, field, b) }
+  prove every it in answers.all { it.applies_to(field, a) == it.applies_to(field, b) }
+
+  filter_same(answers.all, it => it.applies_to(field, a), it => it.applies_to(field, b))
+  prove identical(answers.applying_to(field, a), answers.applying_to(field, b))
+  prove identical(answers.standing(field, a), answers.standing(field, b))
 }

@@ -87,6 +87,14 @@ pub spec fn Options.has_choice(self, option: OptionId, id: ChoiceId) -> Bool {
   any choice in @choices { choice.option == option and choice.id == id }
 }
 
+// Whether the two differ only in their names and their order.
+pub spec fn Options.has_same_choices_as(self, other: Options) -> Bool {
+  every option: OptionId {
+    @has_option(option) == other.has_option(option)
+      and every id: ChoiceId { @has_choice(option, id) == other.has_choice(option, id) }
+  }
+}
+
 // Whether these are exactly one choice of each option that has any, in whatever order.
 pub spec fn Options.is_combination(self, ids: [ChoiceId]) -> Bool {
   are_known = every id in ids {
@@ -139,6 +147,11 @@ pub fn Options.variants(self) -> List<Variant> {
 
 // Returns a scope's choices in the order of their options.
 pub fn Options.choices_in(self, scope: [ChoiceId]) -> List<Choice> {
+  claim every choice: Choice {
+    result.has(choice)
+      == (@choices.has(choice) and scope.has(choice.id) and @has_option(choice.option))
+  }
+
   found = @choices.filter(choice => scope.has(choice.id))
   @all.flat_map(option => found.filter(choice => choice.option == option.id))
 }
@@ -194,6 +207,13 @@ pub fn split_names(typed: Str) -> List<Text> {
 }
 
 pub fn Options.rename_option(edit self, id: OptionId, typed: Str) {
+  claim @has_same_choices_as(old self)
+  claim if fails {
+    identical(self, old self)
+  } else {
+    every now in @all { now.id != id or now.name == tidy_name(typed) }
+  }
+
   claim identical(@choices, old @choices) and @all.size == old @all.size
   claim every i, was in old @all { @all[i].id == was.id and (was.id == id or @all[i] == was) }
 
@@ -203,6 +223,13 @@ pub fn Options.rename_option(edit self, id: OptionId, typed: Str) {
 }
 
 pub fn Options.rename_choice(edit self, id: ChoiceId, typed: Str) {
+  claim @has_same_choices_as(old self)
+  claim if fails {
+    identical(self, old self)
+  } else {
+    every now in @choices { now.id != id or now.name == tidy_name(typed) }
+  }
+
   claim identical(@all, old @all) and @choices.size == old @choices.size
   claim every i, was in old @choices {
     @choices[i].id == was.id and @choices[i].option == was.option
@@ -217,6 +244,7 @@ pub fn Options.rename_choice(edit self, id: ChoiceId, typed: Str) {
 
 // Puts an option before another, or else last.
 pub fn Options.move_option(edit self, id: OptionId, before: OptionId?) {
+  claim @has_same_choices_as(old self)
   claim is_permutation(@all, old @all) and identical(@choices, old @choices)
 
   moved = @all.remove(@all.find_where(option => option.id == id) else return)
@@ -225,6 +253,7 @@ pub fn Options.move_option(edit self, id: OptionId, before: OptionId?) {
 
 // Puts a choice before another, or else last.
 pub fn Options.move_choice(edit self, id: ChoiceId, before: ChoiceId?) {
+  claim @has_same_choices_as(old self)
   claim is_permutation(@choices, old @choices) and identical(@all, old @all)
 
   moved = @choices.remove(@choices.find_where(choice => choice.id == id) else return)
@@ -238,11 +267,13 @@ pub fn Options.remove_option(edit self, id: OptionId) {
   @choices.retain(choice => choice.option != id)
 }
 
+pub fn tidy_name(typed: Str) -> Text { unicode.words(typed).join(" ") }
+
 // A buyer couldn't tell "Blue" from " blue", so those count as the same name.
 fn new_name(typed: Str, taken: [Text]) -> Text {
   claim if succeeds { not taken.has(result) }
 
-  name = unicode.words(typed).join(" ")
+  name = tidy_name(typed)
   if unicode.name_key(name).is_blank() { fail Refusal.blank_name }
   if taken.first_where(other => unicode.name_key(other) == unicode.name_key(name)) is some(other) {
     fail Refusal.name_taken(other)

@@ -22,6 +22,7 @@ pub fn Row.outcome(self, field: Field) -> read Outcome {
 
 pub spec fn Row.describes(self, draft: Draft) -> Bool {
   @is_offered == draft.offers.has(@variant)
+    and (every field: Field { draft.answers.outcome(field, @variant) returns _ })
     and @price == draft.answers.outcome(:price, @variant)
     and @weight == draft.answers.outcome(:weight, @variant)
     and @barcode == draft.answers.outcome(:barcode, @variant)

@@ -21,7 +21,7 @@ pub view OptionEditor(option: Option) {
       class="name"
       aria-label="Rename option {option.name}"
       value={option.name}
-      on.change={editor.attempt(it => it.options.rename_option(option.id, value))}
+      on.change={editor.rearrange(:rename_option(option.id, value))}
     />
     <div class="choices">
       if not @choices.is_empty() {
@@ -32,7 +32,7 @@ pub view OptionEditor(option: Option) {
           label="{option.name} choices"
           flow={:across}
           by_handle_only={true}
-          on.move={editor.change(it => it.options.move_choice(value.id, value.before))}
+          on.move={editor.rearrange(:move_choice(value.id, value.before))}
         >
           view row(choice) { <ChoiceEditor choice={choice}/> }
         </Sortable>
@@ -64,7 +64,7 @@ view ChoiceEditor(choice: Choice) {
     <input
       aria-label="Rename {choice.name}"
       value={choice.name}
-      on.change={editor.attempt(it => it.options.rename_choice(choice.id, value))}
+      on.change={editor.rearrange(:rename_choice(choice.id, value))}
     />
     <button
       class="ghost icon small"

@@ -22,7 +22,7 @@ pub view OptionsCard() {
         name={option => option.name}
         label="Options"
         by_handle_only={true}
-        on.move={editor.change(it => it.options.move_option(value.id, value.before))}
+        on.move={editor.rearrange(:move_option(value.id, value.before))}
       >
         view row(option) { <OptionEditor option={option}/> }
       </Sortable>
