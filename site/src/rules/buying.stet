@@ -1,13 +1,21 @@
 // How a buyer's picks narrow a listing down to one item.
 import ./listing { Item }
 import ./scopes { ChoiceId, Scope, covers }
-import ./values { Field }
+import ./values { Field, Value }
 
 pub fn matching(items: [Item], picks: [ChoiceId]) -> List<Item> {
+  claim every item: Item {
+    result.has(item) == (items.has(item) and every id in picks { item.variant.has(id) })
+  }
+
   items.filter(item => covers(picks, item.variant))
 }
 
 pub fn is_on_sale(items: [Item], picks: [ChoiceId]) -> Bool {
+  claim result == any item in items {
+    every id in picks { item.variant.has(id) }
+  }
+
   items.any(item => covers(picks, item.variant))
 }
 
@@ -28,9 +36,22 @@ pub fn pick(items: [Item], picks: [ChoiceId], id: ChoiceId) -> Scope {
   kept
 }
 
+// Returns the lowest price and the highest.
+fn price_limits(items: [Item]) -> (Value, Value)? {
+  claim (result is none) == items.is_empty()
+  claim if result is some((low, high)) {
+    (every item in items { low <= item.price <= high })
+      and (any item in items { item.price == low })
+      and (any item in items { item.price == high })
+  }
+
+  prices = items.map(item => item.price)
+  (try prices.min(), try prices.max())
+}
+
 // Returns a price, or a range of them, or none if there are no items.
 pub fn price_range(items: [Item]) -> Text? {
-  prices = items.map(item => item.price)
-  (low, high) = (Field.price.write(try prices.min()), Field.price.write(try prices.max()))
-  if low == high { low } else { "{low} to {high}" }
+  (low, high) = try price_limits(items)
+  from = Field.price.write(low)
+  if low == high { from } else { "{from} to {Field.price.write(high)}" }
 }

@@ -34,11 +34,70 @@ fn item_of(row: Row) -> Item? {
   }
 }
 
+// Whether it's an offered variant with its settled values, and no other offered one has its
+// barcode.
+pub spec fn Item.is_fit_to_sell(self, draft: Draft) -> Bool {
+  draft.options.variants().has(@variant)
+    and @is_true_to(draft)
+    and every other in draft.options.variants() {
+      other == @variant
+        or not draft.offers.has(other)
+        or draft.answers.outcome(:barcode, other) != :settled(@barcode)
+    }
+}
+
 // Returns the items that no problem affects, for a preview of a draft that may be unfinished.
 pub fn ready_items(rows: [Row], found: [Problem]) -> List<Item> {
-  rows
-    .filter(row => not found.any(problem => problem.variants.has(row.variant)))
-    .filter_map(item_of)
+  claim every item: Item {
+    result.has(item) == any row in rows { item_of(row) == item and not is_reported(row, found) }
+  }
+
+  claim if rows.all_distinct(row => row.variant) { result.all_distinct(item => item.variant) }
+
+  rows.filter(row => not is_reported(row, found)).filter_map(item_of)
+}
+
+fn is_reported(row: Row, found: [Problem]) -> Bool {
+  found.any(problem => problem.variants.has(row.variant))
+}
+
+// A buyer is shown all that's fit to sell, once each, and nothing else.
+pub proof fn buyer_sees_what_is_fit(
+  draft: Draft,
+  all_rows: List<Row>,
+  found: List<Problem>,
+  shown: List<Item>,
+) {
+  require rows_of(draft) returns _ and all_rows == rows_of(draft)
+  require problems.find(all_rows) returns _ and found == problems.find(all_rows)
+  require ready_items(all_rows, found) returns _ and shown == ready_items(all_rows, found)
+  claim every item: Item { shown.has(item) == item.is_fit_to_sell(draft) }
+  claim shown.all_distinct(item => item.variant)
+
+  prove all_rows.all_distinct(row => row.variant)
+  prove every row in all_rows { is_reported(row, found) == not is_sound(row, all_rows) } by {
+    if is_reported(row, found) {
+      prove any problem in found { is_affected(row, problem.cause, all_rows) }
+    } else {
+      unaffected_is_sound(row, all_rows)
+    }
+  }
+
+  prove every row in all_rows {
+    every item: Item {
+      if item_of(row) == item { is_sound(row, all_rows) == item.is_fit_to_sell(draft) }
+    }
+  } by {
+    sound_is_fit(draft, all_rows, row, item)
+  }
+
+  prove every item: Item {
+    if item.is_fit_to_sell(draft) {
+      any row in all_rows { item_of(row) == item }
+    }
+  } by {
+    prove any row in all_rows { row.variant == item.variant }
+  }
 }
 
 pub fn complete(draft: Draft) -> Listing? {
@@ -47,7 +106,7 @@ pub fn complete(draft: Draft) -> Listing? {
       and rows_of(draft).any(row => row.is_offered)
       and problems.find(rows_of(draft)).is_empty())
   claim if result is some(listing) {
-    every item in listing.items {
+    listing.title == draft.title and every item in listing.items {
       draft.options.variants().has(item.variant) and item.is_true_to(draft)
     }
   }
@@ -58,6 +117,11 @@ pub fn complete(draft: Draft) -> Listing? {
         any item in listing.items { item.variant == variant }
       }
     }
+  }
+
+  // So the listing has just the items that a buyer is shown.
+  claim if result is some(listing) {
+    every item: Item { listing.items.has(item) == item.is_fit_to_sell(draft) }
   }
 
   all_rows = rows_of(draft)
@@ -116,4 +180,16 @@ proof fn unaffected_is_sound(row: Row, rows: [Row]) {
   }
 
   if row.barcode is :settled(code) { prove not is_affected(row, :shared_barcode(code), rows) }
+}
+
+proof fn sound_is_fit(draft: Draft, rows: [Row], row: Row, item: Item) {
+  require rows.map(it => it.variant) == draft.options.variants()
+    and rows.all_distinct(it => it.variant)
+  require (every it in rows { it.describes(draft) }) and rows.has(row) and item_of(row) == item
+  claim is_sound(row, rows) == item.is_fit_to_sell(draft)
+
+  prove item.is_true_to(draft) and uses_barcode(row, item.barcode)
+  prove is_sound(row, rows) == every other in rows {
+    other.variant == row.variant or not uses_barcode(other, item.barcode)
+  }
 }

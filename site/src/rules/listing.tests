@@ -23,3 +23,12 @@ test "there's no listing while anything is wrong" {
 
   expect complete(draft) is none
 }
+
+test "a buyer isn't shown a barcode that an unfinished variant has too" {
+  var draft = finished_shirts()
+  give(edit draft, :barcode, "L Blue", codes[0])
+  give(edit draft, :price, "L", "dear")
+  all_rows = rows_of(draft)
+  expect ready_items(all_rows, problems.find(all_rows)).map(item => item.barcode % 100)
+    == [24, 31, 48]
+}
