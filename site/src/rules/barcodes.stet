@@ -18,7 +18,11 @@ pub fn check_digit(body: Size) -> Int {
 
 pub fn with_check_digit(body: Size) -> Int { body * 10 + check_digit(body) }
 
-pub fn write(code: Int) -> Text { code.zero_pad(length) }
+pub fn write(code: Int) -> Text {
+  claim if code >= 0 { result.parse_digits(10) == code }
+
+  code.zero_pad(length)
+}
 
 // Each digit's seven stripes in the left half of a barcode, where 1 is a dark one.
 const stripes_of_digit: List<Text> = [

@@ -87,6 +87,21 @@ pub spec fn Options.has_choice(self, option: OptionId, id: ChoiceId) -> Bool {
   any choice in @choices { choice.option == option and choice.id == id }
 }
 
+// Whether these are the names of a choice's option, and of the choice itself.
+pub spec fn Options.has_names(self, id: ChoiceId, option_name: Str, name: Str) -> Bool {
+  any choice in @choices {
+    choice.id == id
+      and choice.name == name
+      and any option in @all { option.id == choice.option and option.name == option_name }
+  }
+}
+
+// Whether a variant has a choice for each option that's in use, in their order.
+pub spec fn Options.is_in_order(self, variant: [ChoiceId]) -> Bool {
+  variant.size == @in_use().size
+    and every k, option in @in_use() { @has_choice(option.id, variant[k]) }
+}
+
 // Whether the two differ only in their names and their order.
 pub spec fn Options.has_same_choices_as(self, other: Options) -> Bool {
   every option: OptionId {
@@ -128,7 +143,7 @@ pub fn Options.groups(self) -> List<List<ChoiceId>> {
 
 pub fn Options.variants(self) -> List<Variant> {
   // These are all the combinations, and none is there twice, even in another order.
-  claim every variant in result { @is_combination(variant) }
+  claim every variant in result { @is_combination(variant) and @is_in_order(variant) }
   claim every ids: Scope {
     if @is_combination(ids) {
       any variant in result { is_same(variant, ids) }

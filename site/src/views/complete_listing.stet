@@ -33,7 +33,7 @@ pub view CompleteListing(listing: Listing) {
           "{listing.items.size.with_noun("variant", "variants")} for sale. Each has one price, and a barcode that no other uses."
         </p>
       </hgroup>
-      <button class="primary" on.click={download(listing)}>
+      <button class="primary" on.click={download()}>
         <Icon name={icons.download}/>"Download the listing"
       </button>
     </header>
@@ -50,7 +50,7 @@ pub view CompleteListing(listing: Listing) {
   </section>
 }
 
-fn download(listing: Listing) {
-  text = json.pretty(json.encode(document_of(listing, editor.options)))
-  Files.download(File([text], "listing.json"))
+fn download() {
+  finished = document_of(editor.draft) else return
+  Files.download(File([finished.file_text()], "listing.json"))
 }
