@@ -2,6 +2,8 @@
 import ./scopes { ChoiceId, Scope, covers, is_narrower, is_narrower_without, is_same }
 import ./values { Field, Reading, Value }
 
+part proofs/answers
+
 // The text is kept even if it can't be read, so that the seller can see their mistake and mend it.
 pub data Answer { field: Field, scope: Scope, text: Text }
 
@@ -102,6 +104,15 @@ pub fn Answers.outcome(self, field: Field, variant: [ChoiceId]) -> Outcome {
       == (@stands(answer, field, variant) and answer.reading() is :bad(_))
   }
 
+  // A value is missing only if nothing was said about it, and a contest leaves out no rival.
+  claim (result is :missing) == every answer in @all { not answer.applies_to(field, variant) }
+  claim if result is :competing(rivals) {
+    every answer: Answer {
+      rivals.has(answer) == (@all.has(answer) and @stands(answer, field, variant))
+    }
+  }
+
+  proof some_answer_stands(self, field, variant)
   standing = @standing(field, variant)
   first = standing.first() else return :missing
   unreadable = standing.filter(answer => answer.reading() is :bad(_))
@@ -136,4 +147,24 @@ pub proof fn order_is_ignored(answers: Answers, field: Field, a: [ChoiceId], b: 
   filter_same(answers.all, it => it.applies_to(field, a), it => it.applies_to(field, b))
   prove identical(answers.applying_to(field, a), answers.applying_to(field, b))
   prove identical(answers.standing(field, a), answers.standing(field, b))
+}
+
+// A value that's given for one variant is its value, whatever was answered before, and whatever is
+// answered afterward for anything else.
+pub fn own_value_stays(take before: Answers, own: Answer, afterward: [Answer]) -> Bool {
+  claim result
+
+  :good(value) = own.reading() else return true
+  var answers = before
+  answers.give(own.field, own.scope, own.text)
+  for later in afterward {
+    invariant answers.has_only(own)
+
+    if not own.is_for(later.field, later.scope) {
+      answers.give(later.field, later.scope, later.text)
+    }
+  }
+
+  proof own_answer_stands_alone(answers, own)
+  answers.outcome(own.field, own.scope) == :settled(value)
 }

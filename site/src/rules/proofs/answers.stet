@@ -1,0 +1,46 @@
+// Lemmas about which answers stand.
+part of answers
+
+// Each answer that applies either stands, or gives way to one that does.
+proof fn some_answer_stands(answers: Answers, field: Field, variant: [ChoiceId]) {
+  claim every answer in answers.all {
+    if answer.applies_to(field, variant) {
+      any other in answers.all {
+        answers.stands(other, field, variant) and covers(answer.scope, other.scope)
+      }
+    }
+  } by {
+    prove answers.stands(narrowest(answers.all, answer, variant), field, variant)
+  }
+}
+
+spec fn narrowest(others: [Answer], start: Answer, variant: [ChoiceId]) -> Answer {
+  claim result == start or (others.has(result) and result.applies_to(start.field, variant))
+  claim covers(start.scope, result.scope)
+  claim every other in others {
+    not (other.applies_to(start.field, variant) and is_narrower(other.scope, result.scope))
+  }
+
+  last = others.last() else return start
+  best = narrowest(others[..others.size - 1], start, variant)
+  if last.applies_to(start.field, variant) and is_narrower(last.scope, best.scope) {
+    last
+  } else {
+    best
+  }
+}
+
+// Whether this is the only answer for its field and scope.
+spec fn Answers.has_only(self, own: Answer) -> Bool {
+  @all.has(own) and every answer in @all {
+    if answer.is_for(own.field, own.scope) { answer.text == own.text }
+  }
+}
+
+proof fn own_answer_stands_alone(answers: Answers, own: Answer) {
+  require answers.has_only(own)
+  claim answers.stands(own, own.field, own.scope)
+  claim every answer in answers.all {
+    if answers.stands(answer, own.field, own.scope) { answer.text == own.text }
+  }
+}
