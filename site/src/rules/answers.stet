@@ -1,8 +1,9 @@
 // What a seller has said about a group of variants, and what that comes to for each of them.
-import ./scopes { ChoiceId, Scope, covers, is_narrower, is_narrower_without, is_same }
+import ./scopes { ChoiceId, Scope, covers, is_narrower, is_narrower_without, is_same, is_without }
 import ./values { Field, Reading, Value }
 
 part proofs/answers
+part proofs/widening
 
 // The text is kept even if it can't be read, so that the seller can see their mistake and mend it.
 pub data Answer { field: Field, scope: Scope, text: Text }
@@ -44,18 +45,60 @@ pub fn Answers.give(edit self, field: Field, scope: Scope, text: Str) {
 }
 
 // Drops the answers that name a choice.
-pub fn Answers.forget(edit self, id: ChoiceId) { @all.retain(answer => not answer.scope.has(id)) }
+pub fn Answers.forget(edit self, id: ChoiceId) {
+  claim every answer: Answer {
+    @all.has(answer) == ((old @all).has(answer) and not answer.scope.has(id))
+  }
+
+  claim every variant: Scope {
+    if not variant.has(id) { @say_the_same(variant, old self, variant) }
+  } by {
+    prove every field: Field { @say_the_same_of(field, variant, old self, variant) } by {
+      prove every it in old @all {
+        (old self).stands(it, field, variant) == (@all.has(it) and @stands(it, field, variant))
+      }
+
+      same_texts_settle_the_same(old self, self, field, variant, variant)
+    }
+  }
+
+  @all.retain(answer => not answer.scope.has(id))
+}
 
 // Takes out a choice that every variant had. Where that would leave two answers for one scope, the
 // one that named the choice is kept, since it was the narrower.
 pub fn Answers.widen(edit self, id: ChoiceId) {
-  naming = @all.filter(answer => answer.scope.has(id))
-  for narrower in naming {
-    wider = narrower.scope.filter(other => other != id)
-    @all.retain(answer => not answer.is_for(narrower.field, wider))
+  claim every was: Scope {
+    every now: Scope {
+      if was.has(id)
+          and is_without(now, was, id)
+          and every field: Field { (old self).can_widen(id, field, was) } {
+        @say_the_same(now, old self, was)
+      }
+    }
+  } by {
+    prove every field: Field { @say_the_same_of(field, now, old self, was) } by {
+      widening_keeps_readings(old self, self, id, field, was, now)
+    }
   }
 
-  for edit answer in @all { answer.scope.retain(other => other != id) }
+  spec before = self
+  naming = @all.filter(answer => answer.scope.has(id))
+  kept = @all.filter(answer => not naming.any(other => other.only_adds(id, answer)))
+  prove every answer: Answer {
+    kept.has(answer) == (before.all.has(answer) and not before.is_replaced(answer, id))
+  }
+
+  @all = kept.map(answer => Answer { ..answer, scope: scopes.without(answer.scope, id) })
+  prove every i, answer in kept { @all[i].is_widened_from(answer, id) }
+  prove @are_widened_from(before, id)
+}
+
+// Whether this is for the same field and choices as `wider`, and for one more choice.
+fn Answer.only_adds(self, id: ChoiceId, wider: Answer) -> Bool {
+  @field == wider.field
+    and is_narrower(@scope, wider.scope)
+    and @scope.all(other => other == id or wider.scope.has(other))
 }
 
 pub fn Answers.applying_to(self, field: Field, variant: [ChoiceId]) -> List<Answer> {
@@ -67,6 +110,39 @@ pub spec fn Answers.stands(self, answer: Answer, field: Field, variant: [ChoiceI
   answer.applies_to(field, variant) and every other in @all {
     not (other.applies_to(field, variant) and is_narrower(other.scope, answer.scope))
   }
+}
+
+pub spec fn Answers.stands_as(self, text: Text, field: Field, variant: [ChoiceId]) -> Bool {
+  any answer in @all { @stands(answer, field, variant) and answer.text == text }
+}
+
+pub spec fn Answers.settle_on(self, value: Value, field: Field, variant: [ChoiceId]) -> Bool {
+  (any answer in @all { @stands(answer, field, variant) }) and every answer in @all {
+    if @stands(answer, field, variant) { field.read(answer.text) == :good(value) }
+  }
+}
+
+// Whether `now` has the settled value that `was` had. If it had none, the same texts have to stand.
+pub spec fn Answers.say_the_same_of(
+  self,
+  field: Field,
+  now: [ChoiceId],
+  before: Answers,
+  was: [ChoiceId],
+) -> Bool {
+  opaque
+  was_settled = any value: Value { before.settle_on(value, field, was) }
+  (every value: Value {
+    @settle_on(value, field, now) == before.settle_on(value, field, was)
+  })
+    and (was_settled or every text: Text {
+      @stands_as(text, field, now) == before.stands_as(text, field, was)
+    })
+}
+
+pub spec fn Answers.say_the_same(self, now: [ChoiceId], before: Answers, was: [ChoiceId]) -> Bool {
+  opaque
+  every field: Field { @say_the_same_of(field, now, before, was) }
 }
 
 pub fn Answers.standing(self, field: Field, variant: [ChoiceId]) -> List<Answer> {
@@ -83,10 +159,7 @@ pub fn Answers.standing(self, field: Field, variant: [ChoiceId]) -> List<Answer>
 // other, so the variant is settled only if they agree.
 pub fn Answers.outcome(self, field: Field, variant: [ChoiceId]) -> Outcome {
   claim every value: Value {
-    (result == :settled(value))
-      == ((any answer in @all { @stands(answer, field, variant) }) and every answer in @all {
-        if @stands(answer, field, variant) { answer.reading() == :good(value) }
-      })
+    (result == :settled(value)) == @settle_on(value, field, variant)
   }
 
   // A variant never gets a value that nobody gave, or one that was given for other variants.
@@ -124,6 +197,18 @@ pub fn Answers.outcome(self, field: Field, variant: [ChoiceId]) -> Outcome {
   :competing(standing)
 }
 
+// Whether no answer that stands would beat another once it's widened, or else they all agree.
+pub spec fn Answers.can_widen(self, id: ChoiceId, field: Field, variant: [ChoiceId]) -> Bool {
+  opaque
+  (every a in @all {
+    every b in @all {
+      if @stands(a, field, variant) and @stands(b, field, variant) {
+        not is_narrower_without(a.scope, b.scope, id)
+      }
+    }
+  }) or any value: Value { @settle_on(value, field, variant) }
+}
+
 // Whether widening would take a decision from the seller. An answer for Copper competes with one
 // for 40 cm, but once it's widened to everything, it just loses.
 pub fn Answers.is_decided_by_widening(
@@ -132,7 +217,20 @@ pub fn Answers.is_decided_by_widening(
   field: Field,
   variant: [ChoiceId],
 ) -> Bool {
+  claim result == not @can_widen(id, field, variant)
+
   standing = @standing(field, variant)
+  prove (every a in standing {
+    every b in standing { not is_narrower_without(a.scope, b.scope, id) }
+  })
+    == every a in @all {
+      every b in @all {
+        if @stands(a, field, variant) and @stands(b, field, variant) {
+          not is_narrower_without(a.scope, b.scope, id)
+        }
+      }
+    }
+
   standing.any(loser => standing.any(winner => is_narrower_without(winner.scope, loser.scope, id)))
     and @outcome(field, variant) is not :settled(_)
 }

@@ -2,8 +2,8 @@
 import json { Json }
 import ./answers { Answers }
 import ./offers { Offers }
-import ./options { OptionId, Options, Refusal }
-import ./scopes { ChoiceId, Scope }
+import ./options { Choice, OptionId, Options, Refusal }
+import ./scopes { ChoiceId, Scope, is_without }
 import ./values { Field }
 
 pub table Picture | label: Str {
@@ -23,51 +23,122 @@ pub data Draft {
 
 pub Draft is Json
 
+// Whether the variant `now` is offered, and has its values and its open questions, just as `was`
+// had.
+pub spec fn Draft.says_the_same(self, now: [ChoiceId], before: Draft, was: [ChoiceId]) -> Bool {
+  @offers.has(now) == before.offers.has(was) and @answers.say_the_same(now, before.answers, was)
+}
+
+// Whether each variant that had a choice is the same without it.
+pub spec fn Draft.keeps_variants_of(self, id: ChoiceId, before: Draft) -> Bool {
+  every was in before.options.variants() {
+    every now: Scope {
+      if was.has(id) and is_without(now, was, id) { @says_the_same(now, before, was) }
+    }
+  }
+}
+
 // A choice's variants go, along with their answers. But an option's last choice is in every
 // variant, so those stay and keep their values.
 pub fn Draft.remove_choice(edit self, id: ChoiceId) {
-  choice = @options.choice(id) else return
-  if @options.choices_of(choice.option).size == 1 {
-    @refuse_to_decide(id)
-    @widen(id)
-  } else {
-    @forget(id)
+  spec is_last =
+    (old @options).choice(id) is some(it) and (old @options).choices_of(it.option).size == 1
+  claim if fails { is_last and identical(self, old self) }
+  claim if succeeds and is_last { @keeps_variants_of(id, old self) }
+  claim if not is_last {
+    every variant: Scope {
+      if not variant.has(id) { @says_the_same(variant, old self, variant) }
+    }
   }
 
+  choice = @options.choice(id) else return
+  if @options.choices_of(choice.option).size == 1 { @widen(id) } else { @forget(id) }
   @options.remove_choice(id)
 }
 
 // Variants that differ only in this option would merge, so the seller says whose values are kept.
 pub fn Draft.remove_option(edit self, id: OptionId, kept: ChoiceId?) {
-  if kept is some(last) { @refuse_to_decide(last) }
-  for choice in @options.choices_of(id) {
-    if choice.id != kept { @forget(choice.id) }
+  claim if fails { identical(self, old self) }
+  claim if succeeds and kept is some(last) and (old @options).has_choice(id, last) {
+    @keeps_variants_of(last, old self)
   }
 
+  removed = @options.choices_of(id)
   if kept is some(last) { @widen(last) }
+  spec widened = self
+  @forget_each(removed)
+  spec last = kept else ChoiceId(0)
+  prove every was in (old @options).variants() {
+    every now: Scope {
+      if kept == last
+          and (old @options).has_choice(id, last)
+          and was.has(last)
+          and is_without(now, was, last) {
+        @says_the_same(now, old self, was)
+      }
+    }
+  } by {
+    prove every choice in removed { not now.has(choice.id) }
+    prove @says_the_same(now, widened, now) and widened.says_the_same(now, old self, was)
+    sameness_carries_over(old self, widened, self, was, now)
+  }
+
   @options.remove_option(id)
 }
 
-// Fails if taking a choice out of its variants would pass over a rival or a bad answer. A withdrawn
-// variant counts, since it may be offered again.
-fn Draft.refuse_to_decide(self, id: ChoiceId) {
+// Takes a choice out of its variants, unless that would pass over a rival or a bad answer. A
+// withdrawn variant counts, since it may be offered again.
+fn Draft.widen(edit self, id: ChoiceId) {
+  claim succeeds == every variant in (old @options).variants() {
+    every field: Field {
+      if variant.has(id) { (old @answers).can_widen(id, field, variant) }
+    }
+  }
+
+  claim if fails { identical(self, old self) } else { @keeps_variants_of(id, old self) }
+
   for variant in @options.variants() {
     if not variant.has(id) { continue }
-    if Field.all.first_where(it => @answers.is_decided_by_widening(id, it, variant))
-        is some(field) {
+    decided = Field.all.first_where(field => @answers.is_decided_by_widening(id, field, variant))
+    if decided is some(field) {
       fail Refusal.undecided(field, @options.label(variant), @offers.has(variant))
     }
   }
+
+  @answers.widen(id)
+  @offers.widen(id)
 }
 
 fn Draft.forget(edit self, id: ChoiceId) {
+  claim every variant: Scope {
+    if not variant.has(id) { @says_the_same(variant, old self, variant) }
+  }
+
   @answers.forget(id)
   @offers.forget(id)
 }
 
-fn Draft.widen(edit self, id: ChoiceId) {
-  @answers.widen(id)
-  @offers.widen(id)
+fn Draft.forget_each(edit self, choices: [Choice]) {
+  claim every variant: Scope {
+    if every choice in choices { not variant.has(choice.id) } {
+      @says_the_same(variant, old self, variant)
+    }
+  }
+
+  for at, choice in choices {
+    invariant every variant: Scope {
+      if every done in choices[..at] { not variant.has(done.id) } {
+        @says_the_same(variant, old self, variant)
+      }
+    }
+
+    @forget(choice.id)
+  }
+}
+
+proof fn sameness_carries_over(first: Draft, second: Draft, third: Draft, was: Scope, now: Scope) {
+  require second.says_the_same(now, first, was) and third.says_the_same(now, second, now)
+  claim third.says_the_same(now, first, was)
 }
 
 // Returns the scopes of several choices that have an answer, in the order of those choices.

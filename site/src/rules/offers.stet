@@ -1,5 +1,5 @@
 // Which combinations are for sale. All are, until the seller says otherwise.
-import ./scopes { ChoiceId, Scope, covers }
+import ./scopes { ChoiceId, Scope, covers, is_without }
 
 pub data Decision { scope: Scope, is_offered: Bool }
 
@@ -22,10 +22,26 @@ pub fn Offers.set(edit self, scope: Scope, is_offered: Bool) {
 
 // Drops the decisions that name a choice.
 pub fn Offers.forget(edit self, id: ChoiceId) {
+  claim every variant: Scope {
+    if not variant.has(id) { @has(variant) == (old self).has(variant) }
+  }
+
   @decisions.retain(decision => not decision.scope.has(id))
 }
 
 // Takes out a choice that every variant had.
 pub fn Offers.widen(edit self, id: ChoiceId) {
-  for edit decision in @decisions { decision.scope.retain(other => other != id) }
+  claim every was: Scope {
+    every now: Scope {
+      if was.has(id) and is_without(now, was, id) { @has(now) == (old self).has(was) }
+    }
+  } by {
+    prove every i, decision in old @decisions {
+      covers(@decisions[i].scope, now) == covers(decision.scope, was)
+    }
+  }
+
+  spec before = @decisions
+  @decisions = @decisions.map(it => Decision { ..it, scope: scopes.without(it.scope, id) })
+  prove every i, decision in before { is_without(@decisions[i].scope, decision.scope, id) }
 }

@@ -36,6 +36,17 @@ pub fn is_narrower_without(inner: [ChoiceId], outer: [ChoiceId], ignored: Choice
     and inner.any(id => id != ignored and not outer.has(id))
 }
 
+// Whether `now` is `was` without the choice `removed`.
+pub spec fn is_without(now: [ChoiceId], was: [ChoiceId], removed: ChoiceId) -> Bool {
+  every id: ChoiceId { now.has(id) == (was.has(id) and id != removed) }
+}
+
+pub fn without(scope: [ChoiceId], removed: ChoiceId) -> Scope {
+  claim is_without(result, scope, removed)
+
+  scope.filter(id => id != removed)
+}
+
 // A text that tells scopes apart, whatever order their choices are in.
 pub fn key(scope: [ChoiceId]) -> Text {
   scope.map(id => Int(id)).sorted().map(id => "{id}").join("-")
