@@ -3,7 +3,10 @@
 import json
 import ./draft { Draft }
 import ./examples { Example }
-import ./helpers { codes, finished_shirts, give }
+import ./fixes
+import ./problems { Problem }
+import ./rows { rows_of }
+import ./helpers { add_option, codes, finished_shirts, give }
 import ./options { OptionId }
 import ./scopes { ChoiceId, Scope }
 import ./values { Field }
@@ -210,6 +213,11 @@ test "no change to the options alters a value, an open question or what's offere
       continue
     }
 
+    // The form has one field for each scope, so a second answer there could never be cleared.
+    keys = draft.answers.all.map(it => (it.field, scopes.key(it.scope)))
+    expect Set.of(keys).size == keys.size
+    expect draft.answers.all.all(it => draft.options.choices_in(it.scope).size == it.scope.size)
+
     (earlier, later) = (shown(before), shown(draft))
     expect plain_options(draft) == model
     expect later.map(it => it.names) == plain_variants(model)
@@ -229,4 +237,49 @@ test "no change to the options alters a value, an open question or what's offere
   }
 
   expect json.decode<Draft>(json.encode(draft)) == draft
+}
+
+fn answered_fan(steps: [Step]) -> Draft {
+  var draft = Example.fan.draft()
+  for step in steps.first_items(6) { answer_and_offer(edit draft, step) }
+  draft
+}
+
+fn problems_in(draft: Draft) -> List<Problem> { problems.find(rows_of(draft)) }
+
+test "settling any contest settles its variants, and alters nothing else" (steps: List<Step>) {
+  before = answered_fan(steps)
+  for problem in problems_in(before).filter(it => it.cause is :competing(_)) {
+    field = problem.cause.field()
+    found = fixes.contests(before, problem)
+    expect found.sum(it => it.variants.size) == problem.variants.size
+    for contest in found {
+      :good(value) = contest.rivals[0].reading() else panic("a rival is readable")
+      var draft = copy before, expected = shown(before)
+      for i, variant in before.options.variants() {
+        if contest.variants.has(variant) { expected[i].states[Int(field)] = :settled(value) }
+      }
+
+      fixes.settle(edit draft, field, contest, contest.rivals[0].text)
+      expect shown(draft) == expected
+    }
+  }
+}
+
+test "sharing out split barcodes loses none, and new ones mend the rest" (
+  steps: List<Step>,
+  keeper: Pick,
+) {
+  var draft = answered_fan(steps)
+  add_option(edit draft, "Plug", ["Two pins", "Three pins"])
+  texts = draft.answers.all.map(it => it.text).sorted()
+  if fixes.find_split(draft, problems_in(draft)) is some(split) {
+    choices = draft.options.choices_of(split.option.id)
+    fixes.assign_split(edit draft, split, choices[keeper % choices.size])
+    expect draft.answers.all.map(it => it.text).sorted() == texts
+  }
+
+  faulty = problems_in(draft).filter(it => it.cause.field() == :barcode)
+  fixes.make_barcodes(edit draft, faulty.flat_map(it => it.variants))
+  expect problems_in(draft).all(it => it.cause.field() != :barcode)
 }

@@ -1,5 +1,5 @@
 // The ways that the form offers to mend a problem in one step.
-import ./answers { Answer }
+import ./answers { Answer, Answers }
 import ./barcodes
 import ./draft { Draft }
 import ./options { Choice, Option }
@@ -26,10 +26,18 @@ pub fn settle(edit draft: Draft, field: Field, contest: Contest, text: Str) {
   var proposed = copy draft.answers
   proposed.give(field, contest.scope, text)
   others = draft.options.variants().filter(variant => not contest.variants.has(variant))
-  if others.all(it => proposed.outcome(field, it) == draft.answers.outcome(field, it)) {
+  if others.all(it => is_undisturbed(it, field, draft.answers, proposed)) {
     draft.answers = proposed
   } else {
     for variant in contest.variants { draft.answers.give(field, variant, text) }
+  }
+}
+
+// A bad answer's outcome doesn't show the rivals behind it, so comparing outcomes wouldn't do.
+fn is_undisturbed(variant: Variant, field: Field, before: Answers, after: Answers) -> Bool {
+  match before.outcome(field, variant) {
+    :settled(value) => after.outcome(field, variant) == :settled(value)
+    else => after.standing(field, variant) == before.standing(field, variant)
   }
 }
 

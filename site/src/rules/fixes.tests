@@ -32,6 +32,14 @@ test "settling a contest doesn't unsettle a variant beside it" {
   expect values_of(draft, :price)[..2] == [300, 100]
 }
 
+test "settling a contest doesn't decide one that's hidden behind a bad answer" {
+  var draft = contested()
+  give(edit draft, :price, "Long", "free")
+  settle_first(edit draft, "3")
+  give(edit draft, :price, "Long", "")
+  expect values_of(draft, :price)[..2] == [300, 0]
+}
+
 test "new barcodes are valid, and avoid even a withdrawn variant's" {
   var draft = finished_shirts()
   give(edit draft, :barcode, "L Blue", "2000000000022")
