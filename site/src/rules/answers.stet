@@ -90,7 +90,6 @@ pub fn Answers.widen(edit self, id: ChoiceId) {
   }
 
   @all = kept.map(answer => Answer { ..answer, scope: scopes.without(answer.scope, id) })
-  prove every i, answer in kept { @all[i].is_widened_from(answer, id) }
   prove @are_widened_from(before, id)
 }
 
@@ -220,19 +219,24 @@ pub fn Answers.is_decided_by_widening(
   claim result == not @can_widen(id, field, variant)
 
   standing = @standing(field, variant)
-  prove (every a in standing {
-    every b in standing { not is_narrower_without(a.scope, b.scope, id) }
-  })
-    == every a in @all {
-      every b in @all {
-        if @stands(a, field, variant) and @stands(b, field, variant) {
-          not is_narrower_without(a.scope, b.scope, id)
-        }
+  has_loser = standing.any(
+    loser => standing.any(winner => is_narrower_without(winner.scope, loser.scope, id))
+  )
+  prove every a in standing {
+    every b in standing { has_loser or not is_narrower_without(a.scope, b.scope, id) }
+  }
+
+  prove every a in @all {
+    every b in @all {
+      if @stands(a, field, variant) and @stands(b, field, variant) {
+        has_loser or not is_narrower_without(a.scope, b.scope, id)
       }
     }
+  } by {
+    prove standing.has(a) and standing.has(b)
+  }
 
-  standing.any(loser => standing.any(winner => is_narrower_without(winner.scope, loser.scope, id)))
-    and @outcome(field, variant) is not :settled(_)
+  has_loser and @outcome(field, variant) is not :settled(_)
 }
 
 // Reordering the options reorders each variant's choices, and that can't change its values.
@@ -240,10 +244,7 @@ pub proof fn order_is_ignored(answers: Answers, field: Field, a: [ChoiceId], b: 
   require is_same(a, b)
   claim answers.outcome(field, a) == answers.outcome(field, b)
 
-  prove every it in answers.all { it.applies_to(field, a) == it.applies_to(field, b) }
-
   filter_same(answers.all, it => it.applies_to(field, a), it => it.applies_to(field, b))
-  prove identical(answers.applying_to(field, a), answers.applying_to(field, b))
   prove identical(answers.standing(field, a), answers.standing(field, b))
 }
 

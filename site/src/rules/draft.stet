@@ -79,7 +79,6 @@ pub fn Draft.remove_option(edit self, id: OptionId, kept: ChoiceId?) {
     }
   } by {
     prove every choice in removed { not now.has(choice.id) }
-    prove @says_the_same(now, widened, now) and widened.says_the_same(now, old self, was)
     sameness_carries_over(old self, widened, self, was, now)
   }
 
@@ -125,15 +124,7 @@ fn Draft.forget_each(edit self, choices: [Choice]) {
     }
   }
 
-  for at, choice in choices {
-    invariant every variant: Scope {
-      if every done in choices[..at] { not variant.has(done.id) } {
-        @says_the_same(variant, old self, variant)
-      }
-    }
-
-    @forget(choice.id)
-  }
+  for choice in choices { @forget(choice.id) }
 }
 
 proof fn sameness_carries_over(first: Draft, second: Draft, third: Draft, was: Scope, now: Scope) {

@@ -76,11 +76,7 @@ pub proof fn buyer_sees_what_is_fit(
 
   prove all_rows.all_distinct(row => row.variant)
   prove every row in all_rows { is_reported(row, found) == not is_sound(row, all_rows) } by {
-    if is_reported(row, found) {
-      prove any problem in found { is_affected(row, problem.cause, all_rows) }
-    } else {
-      unaffected_is_sound(row, all_rows)
-    }
+    if not is_reported(row, found) { unaffected_is_sound(row, all_rows) }
   }
 
   prove every row in all_rows {
@@ -188,7 +184,6 @@ proof fn sound_is_fit(draft: Draft, rows: [Row], row: Row, item: Item) {
   require (every it in rows { it.describes(draft) }) and rows.has(row) and item_of(row) == item
   claim is_sound(row, rows) == item.is_fit_to_sell(draft)
 
-  prove item.is_true_to(draft) and uses_barcode(row, item.barcode)
   prove is_sound(row, rows) == every other in rows {
     other.variant == row.variant or not uses_barcode(other, item.barcode)
   }

@@ -41,7 +41,5 @@ pub fn Offers.widen(edit self, id: ChoiceId) {
     }
   }
 
-  spec before = @decisions
   @decisions = @decisions.map(it => Decision { ..it, scope: scopes.without(it.scope, id) })
-  prove every i, decision in before { is_without(@decisions[i].scope, decision.scope, id) }
 }

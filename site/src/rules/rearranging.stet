@@ -14,6 +14,8 @@ pub type Rearrangement =
 pub fn rearrange(edit draft: Draft, change: Rearrangement) {
   // The draft has the same variants as before, with the same values, contests and bad answers.
   claim are_all_in(rows_of(old draft), rows_of(draft)) by { rows_are_kept(old draft, draft) }
+
+  // And it has no others.
   claim are_all_in(rows_of(draft), rows_of(old draft)) by { rows_are_kept(draft, old draft) }
   claim identical(draft, Draft { ..old draft, options: draft.options })
 
@@ -45,7 +47,6 @@ proof fn rows_are_kept(a: Draft, b: Draft) {
   prove every row in rows_of(a) {
     any other in rows_of(b) { is_same(row.variant, other.variant) }
   } by {
-    prove a.options.variants().has(row.variant)
     combination_is_kept(a.options, b.options, row.variant)
   }
 
@@ -62,10 +63,7 @@ proof fn combination_is_kept(a: Options, b: Options, ids: [ChoiceId]) {
   require a.has_same_choices_as(b) and a.is_combination(ids)
   claim b.is_combination(ids)
 
-  prove every option in a.all { b.has_option(option.id) } by { prove a.has_option(option.id) }
-  prove every choice in b.choices { a.has_choice(choice.option, choice.id) } by {
-    prove b.has_choice(choice.option, choice.id)
-  }
+  prove every choice in b.choices { a.has_choice(choice.option, choice.id) }
 }
 
 proof fn row_ignores_order(draft: Draft, a: Row, b: Row) {
@@ -73,6 +71,8 @@ proof fn row_ignores_order(draft: Draft, a: Row, b: Row) {
   claim is_same_row(a, b)
 
   order_is_ignored(draft.answers, :price, a.variant, b.variant)
+
+  // The same goes for the other two fields.
   order_is_ignored(draft.answers, :weight, a.variant, b.variant)
   order_is_ignored(draft.answers, :barcode, a.variant, b.variant)
 }

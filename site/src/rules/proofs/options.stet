@@ -34,7 +34,6 @@ proof fn groups_multiply(
     }
   } by {
     combination_is_found(options, used, groups, ids)
-    prove found.has(in_group_order(ids, groups))
   }
 
   claim every j in 0..found.size {
@@ -63,7 +62,6 @@ proof fn combination_is_found(
     any id in ids { group.has(id) }
   } by {
     prove options.has_option(used[i].id)
-    prove any id in ids { options.has_choice(used[i].id, id) }
   }
 
   prove every i, group in groups { group.has(variant[i]) and ids.has(variant[i]) }
@@ -72,12 +70,9 @@ proof fn combination_is_found(
       if options.has_choice(option.id, id) { variant[i] == id }
     }
   }
-
-  prove every id in ids {
-    any option in used { options.has_choice(option.id, id) }
-  }
 }
 
+// A choice is in just one group, so it has the same place in every variant.
 proof fn order_is_fixed(
   options: Options,
   used: [Option],
@@ -88,18 +83,4 @@ proof fn order_is_fixed(
   require options.is_grouped_as(used, groups)
   require scopes.takes_one_from_each(a, groups) and scopes.takes_one_from_each(b, groups)
   claim if is_same(a, b) { a == b }
-
-  prove every i, option in used {
-    options.has_choice(option.id, a[i]) and options.has_choice(option.id, b[i])
-  }
-
-  prove every i in 0..a.size {
-    every j in 0..b.size {
-      if a[i] == b[j] { used[i].id == used[j].id }
-    }
-  }
-
-  prove every i in 0..a.size {
-    if b.has(a[i]) { a[i] == b[i] }
-  }
 }

@@ -126,9 +126,6 @@ proof fn an_heir_stands(
   }
 
   scope_is_kept(before, after, id, answer)
-  prove every wide in after.all {
-    if is_without(wide.scope, answer.scope, id) { covers(wide.scope, now) }
-  }
 
   prove any wide in after.all {
     wide.applies_to(answer.field, now) and wide.is_heir_of(answer, id)
