@@ -1,6 +1,6 @@
 import test_tabs { css, open_tab }
 import ./navigation { Step }
-import ./views/helpers { enter, go_to, start_from }
+import ./views/helpers { enter, go_to, start_from, tiles }
 
 with test_tabs
 
@@ -69,6 +69,16 @@ test "the largest listing has one error for a bad price, and can be completed" {
   enter(tab, "Price for Everything", "99")
   go_to(tab, "Preview")
   expect tab.has_text(css(".complete hgroup"), "250 variants for sale.")
+
+  // A paste reaches the lines that aren't drawn too, and its exceptions outlast an option.
+  go_to(tab, "Variants")
+  tab.click(css(".variant", text: "Size 0 · Color 0 · Material 0"))
+  tab.press("right")
+  tab.paste(css("[role=grid]"), "R$ 99,00\t1,0 kg\n".repeat(250))
+  go_to(tab, "Options")
+  tab.click("Remove option Material")
+  tab.click("Keep Material 4")
+  expect tiles(tab).count(text => text.ends_with(": R$ 99,00 its own")) == 50
 }
 
 test "no step panics under random use" {
