@@ -63,3 +63,16 @@ test "several names can be typed at once" {
   expect split_names("S,M, L; Café,") == ["S", "M", "L", "Café"]
   expect split_names("1,5 L, 2 L") == ["1,5 L", "2 L"]
 }
+
+test "saved options aren't read if an id or a name is repeated" {
+  saved = json.encode(shirts())
+  expect json.try_decode<Options>(saved) == shirts()
+  for (was, now) in [
+    (`"id":2`, `"id":1`),
+    (`"id":6`, `"id":3`),
+    ("Color", "Size"),
+    ("Blue", "Red"),
+  ] {
+    expect json.try_decode<Options>(saved.replace(was, now)) is none
+  }
+}
