@@ -236,7 +236,10 @@ pub fn Answers.is_decided_by_widening(
     prove standing.has(a) and standing.has(b)
   }
 
-  has_loser and @outcome(field, variant) is not :settled(_)
+  if not has_loser { return false }
+  :settled(_agreed) = @outcome(field, variant) else return true
+  proof settled_can_widen(self, id, field, variant, _agreed)
+  false
 }
 
 // Reordering the options reorders each variant's choices, and that can't change its values.

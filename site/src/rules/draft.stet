@@ -38,12 +38,22 @@ pub spec fn Draft.keeps_variants_of(self, id: ChoiceId, before: Draft) -> Bool {
   }
 }
 
+// Whether a choice can be taken out of its variants without deciding any of their open questions.
+pub spec fn Draft.can_take_out(self, id: ChoiceId) -> Bool {
+  every variant in @options.variants() {
+    every field: Field {
+      if variant.has(id) { @answers.can_widen(id, field, variant) }
+    }
+  }
+}
+
 // A choice's variants go, along with their answers. But an option's last choice is in every
 // variant, so those stay and keep their values.
 pub fn Draft.remove_choice(edit self, id: ChoiceId) {
   spec is_last =
     (old @options).choice(id) is some(it) and (old @options).choices_of(it.option).size == 1
-  claim if fails { is_last and identical(self, old self) }
+  claim fails == (is_last and not (old self).can_take_out(id))
+  claim if fails { identical(self, old self) }
   claim if succeeds and is_last { @keeps_variants_of(id, old self) }
   claim if not is_last {
     every variant: Scope {
@@ -58,6 +68,7 @@ pub fn Draft.remove_choice(edit self, id: ChoiceId) {
 
 // Variants that differ only in this option would merge, so the seller says whose values are kept.
 pub fn Draft.remove_option(edit self, id: OptionId, kept: ChoiceId?) {
+  claim fails == (kept is some(last) and not (old self).can_take_out(last))
   claim if fails { identical(self, old self) }
   claim if succeeds and kept is some(last) and (old @options).has_choice(id, last) {
     @keeps_variants_of(last, old self)
@@ -88,12 +99,7 @@ pub fn Draft.remove_option(edit self, id: OptionId, kept: ChoiceId?) {
 // Takes a choice out of its variants, unless that would pass over a rival or a bad answer. A
 // withdrawn variant counts, since it may be offered again.
 fn Draft.widen(edit self, id: ChoiceId) {
-  claim succeeds == every variant in (old @options).variants() {
-    every field: Field {
-      if variant.has(id) { (old @answers).can_widen(id, field, variant) }
-    }
-  }
-
+  claim succeeds == (old self).can_take_out(id)
   claim if fails { identical(self, old self) } else { @keeps_variants_of(id, old self) }
 
   for variant in @options.variants() {

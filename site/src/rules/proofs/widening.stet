@@ -195,3 +195,14 @@ proof fn it_stood_before(
     }
   }
 }
+
+proof fn settled_can_widen(
+  answers: Answers,
+  id: ChoiceId,
+  field: Field,
+  variant: [ChoiceId],
+  value: Value,
+) {
+  require answers.settle_on(value, field, variant)
+  claim answers.can_widen(id, field, variant)
+}
