@@ -29,38 +29,72 @@ It's written in Stet, whose pages are experimental. It has been tried only in Ch
   checked, so a bad answer that reaches none of them is marked but doesn't block the listing.
 - **Which answer causes a contest?** Here, the newest, so that one answer that clashes with several
   is one error.
+- **What if removing an option would end a contest?** Once Copper is the only color, its price is
+  the price for everything, and would lose to the one for 40 cm. Here, the removal is refused until
+  the seller has decided, and so is one that would pass over a bad answer. A withdrawn variant counts
+  too, since it may be offered again.
 
 ## The rules
 
 ### Proved
 
-- **Renaming or reordering never moves a value.** A rename changes one name at most, and a reorder
-  changes only the order. Answers are tied to choices' ids, and a variant's settled values don't
-  depend on the order of its choices. A new choice's id isn't that of any other choice. Turning ids
-  back into names is only tested.
+The proofs are about the functions in site/src/rules, for the calls that return. They all stop at
+the views: that the page calls those functions with the right values, and draws what they return, is
+only tested.
+
+- **The variants are all the ways to take one choice from each option that has any,** and none is
+  there twice, even in another order.
+- **Renaming or reordering never moves a value.** Afterward the draft has the same variants, each
+  with the same values, contests and bad answers, and offered or not as before. A rename changes just
+  the one name, or nothing if it's refused. Which names are refused, and where a moved item lands, are
+  only tested.
+- **Removing a choice or an option leaves the variants that remain as they were.** A settled value is
+  the same, an open question has the same texts standing, and what's offered doesn't change. Removing
+  an option, or its last choice, is refused exactly when one of the answers that stand for an
+  unsettled variant would then beat another, and a refusal changes nothing.
+  Which variants remain is only tested.
 - **A variant's value is settled exactly when** at least one answer stands for it, and all that do
-  are readable and agree. It never gets a value that was given for other variants, and a bad answer
-  never falls back on a wider one. Giving an answer leaves the other answers alone, and withdrawing a
-  variant withdraws no other. Reading what was typed is only tested.
+  are readable and agree. It never gets a value that was given for other variants, a bad answer never
+  falls back on a wider one, and it's missing only if no answer applies. Giving an answer leaves the
+  other answers alone, and withdrawing a variant withdraws no other. Reading what was typed is only
+  tested.
+- **A readable value that's given for one variant is its value,** whatever is answered for anything
+  else, before or after. The way from the grid to that answer is only tested.
 - **In the complete listing, each offered combination appears once,** with its settled price and
   weight, and a barcode that no other there uses. Nothing else is in it. The listing exists exactly
-  when there's a title, an offered variant and no problem. Multiplying groups of choices misses no
-  combination, but sorting the choices into those groups is only tested.
+  when there's a title, an offered variant and no problem.
+- **The downloaded text reads back as that listing.** It has the title, and a line for each item with
+  its values and the names of its choices, each under the right option. No two lines have the same
+  names or barcode, and each option lists just the choices that some line has. The JSON's keys, and
+  a barcode's leading zeros, are only tested.
 - **A bad shared answer is one error.** No cause is reported twice or left out, and each lists all
   the offered variants that it affects, and no others. An unreadable answer doesn't also show up as
   a missing or competing value. A readable barcode for a group can be both repeated and competing,
   and those are two causes.
+- **The buyer's preview has exactly the offered variants** whose three values are settled, and whose
+  barcode isn't another offered variant's settled one. Each is there once, with those values, so once
+  the listing is complete, the two have the same items. A range of prices runs from the lowest that
+  matches the buyer's picks to the highest. Writing it in reais is only tested.
 - **A buyer who picks a choice that's on sale** is left with picks that match something for sale, and
   nothing is picked for them.
 
+### Checked as the page runs
+
+- Settling a contest doesn't disturb other variants. One answer for the rivals' overlap is tried
+  against every other variant, and if it would disturb one, the contest's variants each get their own.
+- A saved draft is read only if its options' ids and names don't repeat, and nor do its choices' ids,
+  or their names within an option. Otherwise the page opens on the fan.
+
 ### Only tested
 
-- Adding or removing an option or a choice leaves the remaining variants' settled prices, and what's
-  offered, as they were. This is tried on generated series of edits. Removing a choice drops its
-  answers, and removing an option asks whose values to keep.
+- Adding an option or a choice leaves the existing variants' values, open questions and what's
+  offered as they were. Generated series of edits try this, along with every kind of rename, move and
+  removal, on prices, weights and barcodes that are good, bad, missing or competing.
+- A value that's pasted or typed into the grid becomes that variant's own, even if it's the one that
+  it inherited. A blank takes its own answer away, and a cell that's only opened is left alone.
 - A new option leaves several variants with each barcode, so the form asks which choice keeps them.
-- Settling a contest doesn't disturb other variants, and new in-store barcodes, which start with 2,
-  differ from all the others in the draft.
+- Settling a contest settles all its variants, and new in-store barcodes, which start with 2, differ
+  from all the others in the draft.
 - Numbers are read as in Brazil (`1.299,90`), or with a decimal point where it could be one, and are
   never rounded. They have to be above zero. A weight is in kilograms unless it says `g`.
 - A barcode is an EAN-13 or a 12-digit UPC with the right check digit. A UPC is the same barcode with
@@ -68,16 +102,19 @@ It's written in Stet, whose pages are experimental. It has been tried only in Ch
 - A name can't be blank, or repeat another but for capitals. Commas separate new choices, except
   between two digits, so `1,5 L` is one choice and `36, 37` is two.
 - There are at most 5 options and 250 variants.
-- All that the page draws and downloads, along with saving and Undo.
+- All that the page draws, such as the labels of variants, along with saving and Undo.
 
 ## The code
 
 site/src/rules has the rules and their claims, with no vars or views. Start with scopes.stet, and
-then read answers.stet, problems.stet and listing.stet. editor.stet holds the draft,
-navigation.stet says what's being looked at, and site/src/views draws them.
+then read answers.stet, problems.stet and listing.stet. rearranging.stet, draft.stet and
+document.stet have the claims about renames, removals and the download. The longer lemmas are in
+rules/proofs, and the generated edits in edits.tests. editor.stet holds the draft, navigation.stet
+says what's being looked at, and site/src/views draws them.
 
 The page uses Stet's look, data_table and its grid, sortable, undo, icons, dialog, toasts, tabs,
-menus, tooltips and shortcuts. These parts were left:
+menus, tooltips and shortcuts. The grid reports only cells whose text changes, so variant_grid.stet
+gives it a field of its own and repeats each paste. These parts were left:
 
 - **combobox's MultiSelect,** for an option's choices. A typed chip's text is its identity, so a
   rename would look like a removal and lose the choice's answers.
