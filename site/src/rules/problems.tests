@@ -40,6 +40,21 @@ test "an answer that competes with several others is one problem" {
   expect summary(draft) == ["rival 55: M Blue, L Blue"]
 }
 
+test "so is one that was given before them" {
+  var draft = finished_shirts()
+  give(edit draft, :price, "Blue", "55")
+  give(edit draft, :price, "M", "60")
+  give(edit draft, :price, "L", "70")
+  expect summary(draft) == ["rival 55: M Blue, L Blue"]
+}
+
+test "of two rivals that compete only with each other, the newer is blamed" {
+  var draft = finished_shirts()
+  give(edit draft, :price, "Blue", "55")
+  give(edit draft, :price, "M", "60")
+  expect summary(draft) == ["rival 60: M Blue"]
+}
+
 test "a barcode is shared however it's spelled, but only among offered variants" {
   var draft = finished_shirts()
   give(edit draft, :barcode, "L Blue", "789 0000 00001 7")
