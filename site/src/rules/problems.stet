@@ -118,6 +118,31 @@ pub proof fn a_bad_answer_has_one_cause(draft: Draft, answer: Answer, row: Row, 
   }
 }
 
+pub fn is_rival_in(row: Row, answer: Answer) -> Bool {
+  claim result
+    == (row.is_offered and row.outcome(answer.field) is :competing(rivals) and rivals.has(answer))
+
+  row.is_offered and row.outcome(answer.field) is :competing(rivals) and rivals.has(answer)
+}
+
+// An answer that clashes with several others isn't reported as an error for each of them. Here
+// `wide` is a rival wherever `narrow` is, and elsewhere too, so `narrow` is never blamed.
+pub proof fn a_rival_of_many_takes_the_blame(
+  draft: Draft,
+  wide: Answer,
+  narrow: Answer,
+  row: Row,
+  rows: [Row],
+) {
+  require row.describes(draft) and rows.has(row) and wide.field == narrow.field
+  require every it in rows {
+    if is_rival_in(it, narrow) { is_rival_in(it, wide) }
+  }
+
+  require any it in rows { is_rival_in(it, wide) and not is_rival_in(it, narrow) }
+  claim not is_affected(row, :competing(narrow), rows)
+}
+
 data Finding { variant: Variant, causes: List<Cause> }
 
 fn group(findings: [Finding]) -> List<Problem> {

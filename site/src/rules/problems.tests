@@ -1,5 +1,6 @@
 import ./draft { Draft }
-import ./helpers { codes, finished_shirts, give, named, shirts }
+import ./scopes { Scope }
+import ./helpers { add_option, codes, finished_shirts, give, named, shirts }
 
 // Each problem as its cause, followed by its variants.
 fn summary(draft: Draft) -> List<Text> {
@@ -73,4 +74,54 @@ test "a barcode for a whole size is one problem, and so is each unanswered quest
     "no price: S Blue, M Blue, L Blue",
     "no barcode: M Red, M Blue, L Red, L Blue",
   ]
+}
+
+// The errors that some answer has caused.
+fn errors_in(draft: Draft) -> List<Problem> {
+  find(rows.rows_of(draft)).filter(problem => problem.cause is not :missing(_))
+}
+
+// The offered variants that have an answer, and can't be sold with it.
+fn spoiled_in(draft: Draft, field: Field) -> List<Variant> {
+  offered = draft.options.variants().filter(variant => draft.offers.has(variant))
+  offered.filter(variant => draft.answers.outcome(field, variant) is :unreadable(_) | :competing(_))
+}
+
+fn every_scope(draft: Draft) -> List<Scope> {
+  var found: List<Scope> = [[]]
+  for choices in draft.options.groups() {
+    found += found.flat_map(start => choices.map(id => start + [id]))
+  }
+
+  found
+}
+
+type FewAnswers = List<(u8, u8)> where it.size <= 12
+
+test "one more answer, of any age, makes at most one error, which lists all that it spoils" (
+  answers: FewAnswers,
+  withdrawn: u8,
+) {
+  field = Field.price
+  var sound = shirts()
+  add_option(edit sound, "Sleeve", ["Short", "Long"])
+  sound.offers.set(sound.options.variants()[withdrawn % 12], false)
+  all_scopes = every_scope(sound)
+  for (at, text) in answers {
+    var tried = copy sound
+    tried.answers.give(field, all_scopes[Int(at) % all_scopes.size], codes[text % 6])
+    if errors_in(tried).is_empty() { sound = tried }
+  }
+
+  for scope in all_scopes.filter(it => sound.answers.given_for(field, it) is none) {
+    for text in [codes[0], "wrong"] {
+      for age in 0..=sound.answers.all.size {
+        var draft = copy sound
+        draft.answers.all.insert(age, Answer { field, scope, text })
+        spoiled = spoiled_in(draft, field)
+        expected: List<List<Variant>> = if spoiled.is_empty() { [] } else { [spoiled] }
+        expect errors_in(draft).map(problem => problem.variants) == expected
+      }
+    }
+  }
 }
