@@ -27,8 +27,8 @@ It's written in Stet, whose pages are experimental. It has been tried only in Ch
   that one's choices and more. Otherwise both *stand*, and if they differ, the seller has to decide.
 - **May a withdrawn variant share an offered one's barcode?** Here, yes. Only offered variants are
   checked, so a bad answer that reaches none of them is marked but doesn't block the listing.
-- **Which answer causes a contest?** Here, the newest, so that one answer that clashes with several
-  is one error.
+- **Which answer causes a contest?** Here, the rival that competes in the most variants, so that one
+  answer that clashes with several is one error. If that's a tie, it's the newest.
 - **What if removing an option would end a contest?** Once Copper is the only color, its price is
   the price for everything, and would lose to the one for 40 cm. Here, the removal is refused until
   the seller has decided, and so is one that would pass over a bad answer. A withdrawn variant counts

@@ -170,7 +170,7 @@ proof fn unaffected_is_sound(row: Row, rows: [Row]) {
       :missing => { prove is_affected(row, :missing(field), rows) }
       :unreadable(bad) => { prove is_affected(row, :unreadable(bad[0]), rows) }
       :competing(rivals) => {
-        prove is_affected(row, :competing(rivals[rivals.size - 1]), rows)
+        prove is_affected(row, :competing(problems.blamed(rivals, rows)), rows)
       }
     }
   }

@@ -1,16 +1,11 @@
 // What's wrong with the offered variants, grouped by its cause.
-import ./answers { Answer }
+import ./answers { Answer, Culprits }
 import ./draft { Draft }
 import ./rows { Row }
 import ./scopes { Variant }
 import ./values { Field, Value }
 
-pub type Cause =
-  | unreadable(Answer)
-  // The newest of the rivals takes the blame, so one answer that clashes with several is one error.
-  | competing(Answer)
-  | shared_barcode(Value)
-  | missing(Field)
+pub type Cause = unreadable(Answer) | competing(Answer) | shared_barcode(Value) | missing(Field)
 
 pub data Problem { cause: Cause, variants: List<Variant> }
 
@@ -38,7 +33,7 @@ pub spec fn is_affected(row: Row, cause: Cause, rows: [Row]) -> Bool {
       row.outcome(field) is :unreadable(bad) and bad.has(answer)
     }
     :competing(answer) => any field: Field {
-      row.outcome(field) is :competing(rivals) and rivals.last() == answer
+      row.outcome(field) is :competing(rivals) and blamed(rivals, rows) == answer
     }
     :shared_barcode(code) =>
       row.barcode == :settled(code) and rows.count(other => uses_barcode(other, code)) > 1
@@ -52,12 +47,27 @@ pub fn uses_barcode(row: Row, code: Value) -> Bool {
   row.is_offered and row.barcode.value() == code
 }
 
-fn causes_in(row: Row, field: Field) -> List<Cause> {
+pub fn is_rival_in(row: Row, answer: Answer) -> Bool {
+  row.is_offered and row.outcome(answer.field) is :competing(rivals) and rivals.has(answer)
+}
+
+// The rival that competes in the most variants takes the blame, so one answer that clashes with
+// several is one error. If that's a tie, it's the newest.
+pub fn blamed(rivals: Culprits, rows: [Row]) -> Answer {
+  claim rivals.has(result) and every other in rivals {
+    rows.count(row => is_rival_in(row, other)) <= rows.count(row => is_rival_in(row, result))
+  }
+
+  rivals.reversed().max_by(rival => rows.count(row => is_rival_in(row, rival)))
+    else panic("a contest has rivals")
+}
+
+fn causes_in(row: Row, field: Field, rows: [Row]) -> List<Cause> {
   match row.outcome(field) {
     :settled(_) => []
     :missing => [:missing(field)]
     :unreadable(bad) => bad.map(answer => Cause.unreadable(answer))
-    :competing(rivals) => if rivals.last() is some(newest) { [:competing(newest)] } else { [] }
+    :competing(rivals) => [:competing(blamed(rivals, rows))]
   }
 }
 
@@ -65,7 +75,8 @@ fn causes_of(row: Row, rows: [Row]) -> List<Cause> {
   claim every cause: Cause { result.has(cause) == is_affected(row, cause, rows) }
 
   if not row.is_offered { return [] }
-  var causes = causes_in(row, :price) + causes_in(row, :weight) + causes_in(row, :barcode)
+  var causes =
+    causes_in(row, :price, rows) + causes_in(row, :weight, rows) + causes_in(row, :barcode, rows)
   if row.barcode is :settled(code) and rows.count(other => uses_barcode(other, code)) > 1 {
     causes.push(:shared_barcode(code))
   }
@@ -116,13 +127,6 @@ pub proof fn a_bad_answer_has_one_cause(draft: Draft, answer: Answer, row: Row, 
   claim if draft.answers.stands(answer, answer.field, row.variant) {
     row.outcome(answer.field) is :unreadable(_)
   }
-}
-
-pub fn is_rival_in(row: Row, answer: Answer) -> Bool {
-  claim result
-    == (row.is_offered and row.outcome(answer.field) is :competing(rivals) and rivals.has(answer))
-
-  row.is_offered and row.outcome(answer.field) is :competing(rivals) and rivals.has(answer)
 }
 
 // An answer that clashes with several others isn't reported as an error for each of them. Here
