@@ -76,6 +76,15 @@ test "a barcode for a whole size is one problem, and so is each unanswered quest
   ]
 }
 
+test "a barcode for a whole color is one problem, even where it also competes" {
+  var draft = finished_shirts()
+  for variant in ["S Red", "M Red", "L Red"] { give(edit draft, :barcode, variant, "") }
+  give(edit draft, :barcode, "S", codes[0])
+  expect summary(draft) == ["no barcode: M Red, L Red"]
+  give(edit draft, :barcode, "Red", codes[2])
+  expect summary(draft) == ["shared 7890000000031: S Red, M Red, L Red"]
+}
+
 // The errors that some answer has caused.
 fn errors_in(draft: Draft) -> List<Problem> {
   find(rows.rows_of(draft)).filter(problem => problem.cause is not :missing(_))
