@@ -93,7 +93,12 @@ fn errors_in(draft: Draft) -> List<Problem> {
 // The offered variants that have an answer, and can't be sold with it.
 fn spoiled_in(draft: Draft, field: Field) -> List<Variant> {
   offered = draft.options.variants().filter(variant => draft.offers.has(variant))
-  offered.filter(variant => draft.answers.outcome(field, variant) is :unreadable(_) | :competing(_))
+  outcomes = offered.map(variant => draft.answers.outcome(field, variant))
+  offered.filter(variant => match draft.answers.outcome(field, variant) {
+    :missing => false
+    :settled(value) => field == :barcode and outcomes.count(it => it == :settled(value)) > 1
+    :unreadable(_) | :competing(_) => true
+  })
 }
 
 fn every_scope(draft: Draft) -> List<Scope> {
@@ -111,11 +116,13 @@ test "one more answer, of any age, makes at most one error, which lists all that
   answers: FewAnswers,
   withdrawn: u8,
 ) {
-  field = Field.price
+  field = each(Field.price, Field.barcode)
   var sound = shirts()
   add_option(edit sound, "Sleeve", ["Short", "Long"])
   sound.offers.set(sound.options.variants()[withdrawn % 12], false)
   all_scopes = every_scope(sound)
+
+  // A barcode's digits can be read as a price too.
   for (at, text) in answers {
     var tried = copy sound
     tried.answers.give(field, all_scopes[Int(at) % all_scopes.size], codes[text % 6])
