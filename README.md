@@ -69,8 +69,9 @@ only tested.
   a barcode's leading zeros, are only tested.
 - **A bad shared answer is one error.** No cause is reported twice or left out, and each lists all
   the offered variants that it affects, and no others. An unreadable answer doesn't also show up as
-  a missing or competing value. A readable barcode for a group can be both repeated and competing,
-  and those are two causes.
+  a missing or competing value, and a repeated barcode doesn't also show up as a contest. An answer is
+  never blamed for a contest if one rival is in all of its contests and more. That ties leave just one
+  error is only tested.
 - **The buyer's preview has exactly the offered variants** whose three values are settled, and whose
   barcode isn't another offered variant's settled one. Each is there once, with those values, so once
   the listing is complete, the two have the same items. A range of prices runs from the lowest that

@@ -61,7 +61,10 @@ pub fn make_barcodes(edit draft: Draft, variants: [Variant]) {
 pub data Split { option: Option, barcodes: List<Answer> }
 
 pub fn find_split(draft: Draft, found: [Problem]) -> Split? {
-  sharing = found.filter(it => it.cause is :shared_barcode(_)).flat_map(it => it.variants)
+  sharing = found
+    .filter(it => it.cause is :shared_barcode(_))
+    .flat_map(it => it.variants)
+    .filter(variant => draft.answers.outcome(:barcode, variant) is :settled(_))
   heirs = sharing.group_by(variant => draft.answers.standing(:barcode, variant)[0])
   for position, option in draft.options.in_use() {
     split = heirs.filter((_, variants) => variants.any(it => it[position] != variants[0][position]))

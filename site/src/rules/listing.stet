@@ -162,6 +162,7 @@ proof fn unaffected_is_sound(row: Row, rows: [Row]) {
   require every cause: Cause { not is_affected(row, cause, rows) }
   claim is_sound(row, rows)
 
+  prove every code: Value { not is_affected(row, :shared_barcode(code), rows) }
   prove every field: Field {
     if row.is_offered { row.outcome(field) is :settled(_) }
   } by {

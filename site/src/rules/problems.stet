@@ -33,12 +33,35 @@ pub spec fn is_affected(row: Row, cause: Cause, rows: [Row]) -> Bool {
       row.outcome(field) is :unreadable(bad) and bad.has(answer)
     }
     :competing(answer) => any field: Field {
-      row.outcome(field) is :competing(rivals) and blamed(rivals, rows) == answer
+      row.outcome(field) is :competing(rivals)
+        and blamed(rivals, rows) == answer
+        and not (field == :barcode and any code: Value { repeats(row, code, rows) })
     }
-    :shared_barcode(code) =>
-      row.barcode == :settled(code) and rows.count(other => uses_barcode(other, code)) > 1
+    :shared_barcode(code) => repeats(row, code, rows)
     :missing(field) => row.outcome(field) is :missing
   }
+}
+
+// Whether several offered variants have settled on a barcode, and this row has it too. It counts if
+// it's a rival there, since that contest would be a second error for the same answer.
+pub spec fn repeats(row: Row, code: Value, rows: [Row]) -> Bool {
+  rows.count(other => uses_barcode(other, code)) > 1 and match row.barcode {
+    :settled(own) => own == code
+    :competing(rivals) => any rival in rivals { rival.reading() == :good(code) }
+    :missing | :unreadable(_) => false
+  }
+}
+
+fn repeated_barcodes(row: Row, rows: [Row]) -> List<Value> {
+  claim every code: Value { result.has(code) == repeats(row, code, rows) }
+
+  codes: List<Value> = match row.barcode {
+    :settled(code) => [code]
+    :competing(rivals) => rivals.filter_map(rival => rival.reading().value())
+    :missing | :unreadable(_) => []
+  }
+
+  codes.filter(code => rows.count(other => uses_barcode(other, code)) > 1)
 }
 
 pub fn uses_barcode(row: Row, code: Value) -> Bool {
@@ -75,13 +98,9 @@ fn causes_of(row: Row, rows: [Row]) -> List<Cause> {
   claim every cause: Cause { result.has(cause) == is_affected(row, cause, rows) }
 
   if not row.is_offered { return [] }
-  var causes =
-    causes_in(row, :price, rows) + causes_in(row, :weight, rows) + causes_in(row, :barcode, rows)
-  if row.barcode is :settled(code) and rows.count(other => uses_barcode(other, code)) > 1 {
-    causes.push(:shared_barcode(code))
-  }
-
-  causes
+  repeated = repeated_barcodes(row, rows).map(code => Cause.shared_barcode(code))
+  of_barcode = if repeated.is_empty() { causes_in(row, :barcode, rows) } else { repeated }
+  causes_in(row, :price, rows) + causes_in(row, :weight, rows) + of_barcode
 }
 
 pub fn find(rows: [Row]) -> List<Problem> {

@@ -18,6 +18,10 @@ pub type Value = Int where it > 0
 pub type Flaw = not_a_price | not_a_weight | not_a_barcode | zero | wrong_check_digit
 pub type Reading = good(Value) | bad(Flaw)
 
+pub fn Reading.value(self) -> Value? {
+  if self is :good(value) { value } else { none }
+}
+
 pub table explain(flaw: Flaw) -> Str {
   :not_a_price       => "Write a price in reais, such as 1.299,90."
   :not_a_weight      => "Write a weight such as 2,5 kg or 850 g."
