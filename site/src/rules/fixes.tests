@@ -60,6 +60,15 @@ test "split barcodes go to the choice that the seller names" {
   expect problems_in(draft).map(it => it.cause) == [:missing(:barcode)]
 }
 
+test "so does the barcode of a variant that's withdrawn, or partly so" {
+  var draft = finished_shirts()
+  add_option(edit draft, "Sleeve", ["Short", "Long"])
+  draft.offers.set(named(draft, each("S Red", "S Red Short")), false)
+  split = find_split(draft, problems_in(draft)) else panic("the sleeves split every variant")
+  assign_split(edit draft, split, copy draft.options.choices[5])
+  expect values_of(draft, :barcode)[..2] == [7890000000017, 0]
+}
+
 test "a split barcode never replaces one that the choice already has" {
   var draft = finished_shirts()
   add_option(edit draft, "Sleeve", ["Short", "Long", "Half"])
