@@ -283,3 +283,23 @@ test "sharing out split barcodes loses none, and new ones mend the rest" (
   fixes.make_barcodes(edit draft, faulty.flat_map(it => it.variants))
   expect problems_in(draft).all(it => it.cause.field() != :barcode)
 }
+
+test "once the seller says whose barcodes they were, that choice has them all and no other has any" (
+  steps: List<Step>,
+  withdrawn: List<u8>,
+) {
+  before = answered_fan(steps)
+  var draft = copy before
+  add_option(edit draft, "Plug", ["Two pins", "Three pins"])
+  variants = draft.options.variants()
+  for at in withdrawn { draft.offers.set(variants[Int(at) % variants.size], false) }
+  split = fixes.find_split(draft, problems_in(draft)) else return
+  if split.option.name != "Plug" { return }
+
+  plugs = draft.options.choices_of(split.option.id)
+  fixes.assign_split(edit draft, split, plugs[1])
+  for was in before.options.variants() {
+    expect state_of(draft, :barcode, was + [plugs[0].id]) == :missing
+    expect state_of(draft, :barcode, was + [plugs[1].id]) == state_of(before, :barcode, was)
+  }
+}
