@@ -94,6 +94,7 @@ only tested.
 - A value that's pasted or typed into the grid becomes that variant's own, even if it's the one that
   it inherited. A blank takes its own answer away, and a cell that's only opened is left alone.
 - A new option leaves several variants with each barcode, so the form asks which choice keeps them.
+  The answer goes for every barcode that names none of its choices, even a withdrawn variant's.
 - Settling a contest settles all its variants, and new in-store barcodes, which start with 2, differ
   from all the others in the draft.
 - Numbers are read as in Brazil (`1.299,90`), or with a decimal point where it could be one, and are

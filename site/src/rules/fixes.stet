@@ -67,11 +67,21 @@ pub fn find_split(draft: Draft, found: [Problem]) -> Split? {
     .filter(variant => draft.answers.outcome(:barcode, variant) is :settled(_))
   heirs = sharing.group_by(variant => draft.answers.standing(:barcode, variant)[0])
   for position, option in draft.options.in_use() {
-    split = heirs.filter((_, variants) => variants.any(it => it[position] != variants[0][position]))
-    if not split.is_empty() { return Split { option, barcodes: split.keys() } }
+    if heirs.any((_, variants) => variants.any(it => it[position] != variants[0][position])) {
+      return Split { option, barcodes: barcodes_across(draft, option) }
+    }
   }
 
   none
+}
+
+// Returns the barcodes that name none of an option's choices. One that isn't repeated today counts
+// too, or a withdrawn variant's barcode would go to whichever of its parts was offered first.
+fn barcodes_across(draft: Draft, option: Option) -> List<Answer> {
+  choices = draft.options.choices_of(option.id)
+  draft.answers.all.filter(
+    answer => answer.field == :barcode and not choices.any(choice => answer.scope.has(choice.id))
+  )
 }
 
 // Narrows the split barcodes to one choice. If that choice has a barcode already, both are left as

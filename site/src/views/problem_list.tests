@@ -58,7 +58,7 @@ test "a new option asks which choice the barcodes were for, and the rest can be 
   start_from(tab, "A T-shirt that's ready to sell")
   enter(tab, "New option", "Sleeve")
   enter(tab, "New Sleeve choices", "Long, Short")
-  expect tab.has_text(css(".split-question"), "11 barcodes cover more than one Sleeve.")
+  expect tab.has_text(css(".split-question"), "12 barcodes cover more than one Sleeve.")
   tab.click("They're for Short")
   go_to(tab, "Problems")
   expect headlines(tab) == ["The barcode is missing"]
