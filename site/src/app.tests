@@ -12,6 +12,13 @@ test "a change is kept after a reload" {
   expect tab.value("Title") == "Desk fan"
 }
 
+test "so is a title that was still being typed" {
+  tab = open_tab("/")
+  tab.type("Title", "Desk fan")
+  tab.reload()
+  expect tab.value("Title") == "Desk fan"
+}
+
 test "starting over can be undone and redone, by button or by keys" {
   tab = open_tab("/")
   expect tab.is_disabled("Undo")

@@ -1,4 +1,4 @@
-import test_tabs { css, open_tab }
+import test_tabs { becomes_true, css, open_tab }
 import ./helpers { enter, open_variant, tile }
 
 with test_tabs
@@ -25,6 +25,22 @@ test "closing the sheet keeps what was being typed" {
   open_variant(tab, "30 cm · Black · 127 V")
   tab.type("Price for 30 cm · Black · 127 V", "99")
   tab.click("Close")
+  expect tile(tab, "30 cm · Black · 127 V") == "R$ 99,00 its own"
+}
+
+test "so does closing it by Escape, or pushing it away with a finger" {
+  tab = open_tab("/")
+  open_variant(tab, "30 cm · Black · 127 V")
+  tab.type("Price for 30 cm · Black · 127 V", "99")
+  if each(true, false) {
+    tab.press("escape")
+  } else {
+    tab.finger_down(css("dialog"), 20.0, 500.0)
+    tab.finger_move(css("dialog"), 370.0, 500.0)
+    tab.finger_up()
+  }
+
+  expect becomes_true(2s, () => tab.count(css("dialog")) == 0)
   expect tile(tab, "30 cm · Black · 127 V") == "R$ 99,00 its own"
 }
 
