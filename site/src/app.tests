@@ -1,6 +1,6 @@
 import test_tabs { css, open_tab }
 import ./navigation { Step }
-import ./views/helpers { enter, go_to, start_from, tiles }
+import ./views/helpers { enter, go_to, open_variant, start_from, tiles }
 
 with test_tabs
 
@@ -17,6 +17,29 @@ test "so is a title that was still being typed" {
   tab.type("Title", "Desk fan")
   tab.reload()
   expect tab.value("Title") == "Desk fan"
+}
+
+table Typing | step: Str  | field: Str                        | saved: Str {
+  title      | "Options"  | "Title"                           | "77"
+  option     | "Options"  | "Rename option Color"             | "77"
+  choice     | "Options"  | "Rename Black"                    | "77"
+  new_choice | "Options"  | "New Size choices"                | "77"
+  answer     | "Answers"  | "Price for White"                 | "R$ 77,00"
+  cell       | "Variants" | "Price for 30 cm · White · 220 V" | "R$ 77,00"
+  correction | "Problems" | "Weight for 50 cm"                | "77,0 kg"
+  sheet      | "Options"  | "Price for 30 cm · White · 220 V" | "R$ 77,00"
+}
+
+test "every field that has no button of its own is saved if the page is left while it has the focus" {
+  set_time_limit(120s)
+  typing = Typing.all[each(0..8)]
+  tab = open_tab("/")
+  go_to(tab, typing.step)
+  if typing == :sheet { open_variant(tab, "30 cm · White · 220 V") }
+  if typing == :cell { tab.double_click(css(".price b", text: "R$ 159,90")) }
+  tab.type(typing.field, "77")
+  tab.reload()
+  expect (tab.stored(:local, "draft") else "").contains("\"{typing.saved}\"")
 }
 
 test "starting over can be undone and redone, by button or by keys" {
