@@ -11,8 +11,9 @@ table fan that has three mistakes to find. **Start over** has a finished T-shirt
 4. **Problems.** Each cause appears once, with every variant that it affects and a way to mend it.
 5. **Preview.** Shop as a buyer would, and download the complete listing as JSON.
 
-There's no server. The draft is saved in the browser, and Undo goes back up to 200 changes, until
-the page is reloaded or another tab changes the draft.
+There's no server. The draft is saved in the browser, along with a field that's still being typed in
+when its sheet or the page is closed, unless that field has a button of its own, such as **Set**. Undo
+goes back up to 200 changes, until the page is reloaded or another tab changes the draft.
 
 It's written in Stet, whose pages are experimental. It has been tried only in Chromium.
 

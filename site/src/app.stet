@@ -4,6 +4,7 @@ import widgets/toasts
 import widgets/tooltips
 import ./editor
 import ./navigation
+import ./typing
 import ./views/answers_card { AnswersCard }
 import ./views/options_card { OptionsCard }
 import ./views/preview { Preview }
@@ -22,6 +23,14 @@ const commands: List<shortcuts.Command<Shortcut>> = [
   shortcuts.Command { id: Shortcut.undo, label: "Undo", keys: "mod+z" },
   shortcuts.Command { id: Shortcut.redo, label: "Redo", keys: "mod+shift+z" },
 ]
+
+// A phone's browser may send only the second of these.
+task save_on_leaving {
+  loop {
+    await Window.wait_for(["beforeunload", "pagehide"])
+    typing.finish()
+  }
+}
 
 view Page() {
   var listener = shortcuts.Listener()

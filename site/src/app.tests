@@ -32,14 +32,14 @@ table Typing | step: Str  | field: Str                        | saved: Str {
 
 test "every field that has no button of its own is saved if the page is left while it has the focus" {
   set_time_limit(120s)
-  typing = Typing.all[each(0..8)]
+  kind = Typing.all[each(0..8)]
   tab = open_tab("/")
-  go_to(tab, typing.step)
-  if typing == :sheet { open_variant(tab, "30 cm · White · 220 V") }
-  if typing == :cell { tab.double_click(css(".price b", text: "R$ 159,90")) }
-  tab.type(typing.field, "77")
+  go_to(tab, kind.step)
+  if kind == :sheet { open_variant(tab, "30 cm · White · 220 V") }
+  if kind == :cell { tab.double_click(css(".price b", text: "R$ 159,90")) }
+  tab.type(kind.field, "77")
   tab.reload()
-  expect (tab.stored(:local, "draft") else "").contains("\"{typing.saved}\"")
+  expect (tab.stored(:local, "draft") else "").contains("\"{kind.saved}\"")
 }
 
 test "starting over can be undone and redone, by button or by keys" {

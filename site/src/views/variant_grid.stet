@@ -101,7 +101,12 @@ view CellEditor(cursor: grid.cursor<Line>, editing: grid.Editing<Line>) {
     autocomplete="off"
     value={edit @typed}
     on.input={cursor.set_text(as_changed(value))}
-    on.blur={_ = cursor.keep()}
+    on.blur={
+      _ = cursor.keep()
+
+      // The page may be closing, so this can't wait.
+      give_unsaved()
+    }
   />
 }
 
@@ -169,6 +174,10 @@ action save(edits: List<grid.Edit<Line>>) {
   }
 
   await sleep(0ms)
+  give_unsaved()
+}
+
+fn give_unsaved() {
   entered = replace(edit @unsaved, [])
   if entered.is_empty() { return }
   editor.change(draft => {

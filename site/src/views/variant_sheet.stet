@@ -7,6 +7,7 @@ import ../rules/cells { cell_of }
 import ../rules/rows { Row }
 import ../rules/scopes
 import ../rules/values { Field }
+import ../typing
 import ./answer_field { AnswerField }
 
 pub view VariantSheet() {
@@ -14,11 +15,11 @@ pub view VariantSheet() {
   row = editor.rows.first_where(it => scopes.is_same(it.variant, opened)) else return
   label = editor.options.label(row.variant)
 
-  <dialog.Sheet side={:right} aria-label={label} on.close={navigation.close_variant()}>
+  <dialog.Sheet side={:right} aria-label={label} on.close={close()}>
     <div class="stack">
       <div class="row">
         <h2>{label}</h2>
-        <button class="ghost icon end" aria-label="Close" on.click={navigation.close_variant()}>
+        <button class="ghost icon end" aria-label="Close" on.click={close()}>
           <Icon name={icons.x}/>
         </button>
       </div>
@@ -40,6 +41,14 @@ pub view VariantSheet() {
       }
     </div>
   </dialog.Sheet>
+}
+
+action close() {
+  skip if running
+
+  typing.finish()
+  await next_draw()
+  navigation.close_variant()
 }
 
 view Question(row: Row, field: Field) {
