@@ -1,5 +1,5 @@
 import test_tabs { BrowserTab, css, open_tab, wait }
-import ./helpers { go_to, mend_the_fan, tile }
+import ./helpers { enter, go_to, mend_the_fan, tile }
 
 with test_tabs
 
@@ -18,6 +18,14 @@ test "a list with a repeated name adds nothing, and stays to be corrected" {
   tab.press("enter")
   expect tab.is_visible("“Black” is already there.")
   expect tab.count(css(".choice")) == 8 and tab.value("New Color choices") == "Green, black"
+}
+
+test "a refused list can be entered again once there's room for it" {
+  tab = open_tab("/")
+  enter(tab, "New Color choices", "Green, black")
+  tab.click("Remove Black")
+  tab.press_in("New Color choices", "enter")
+  expect tab.count(css(".choice")) == 9 and tab.value("New Color choices") == ""
 }
 
 test "a refused rename puts the name back" {
