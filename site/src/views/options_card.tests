@@ -28,6 +28,23 @@ test "a refused list can be entered again once there's room for it" {
   expect tab.count(css(".choice")) == 9 and tab.value("New Color choices") == ""
 }
 
+test "whatever is refused and stays in its field is taken at the next try" {
+  sizes = List.filled_by(39, n => "{n} mm").join(", ")
+  (field, text, remedy, key) = each(
+    ("New Size choices", sizes, "Remove White", "enter"),
+    ("New Color choices", "white", "Remove White", "tab"),
+    ("New option", "voltage", "Remove option Voltage", "enter"),
+  )
+
+  tab = open_tab("/")
+  enter(tab, field, text)
+  expect tab.value(field) == text
+  tab.click(remedy)
+  if field == "New option" { tab.click("Keep 127 V") }
+  tab.press_in(field, key)
+  expect tab.value(field) == ""
+}
+
 test "a refused rename puts the name back" {
   tab = open_tab("/")
   tab.type("Rename White", " ")
