@@ -91,6 +91,7 @@ view NewChoices(option: Option) {
   var typed = ""
 
   fn add() {
+    if @typed.is_empty() { return }
     names = options.split_names(@typed)
     is_added = editor.attempt(it => {
       for name in names { _ = it.options.add_choice(option.id, name) }
@@ -100,6 +101,7 @@ view NewChoices(option: Option) {
   }
 
   // Leaving the field adds its names just as Enter does, so they aren't lost on the way to Next.
+  // on.change wouldn't do, since a refused list may be tried again as it is.
   <input
     class="new"
     id="new-choice-{Int(option.id)}"
@@ -107,7 +109,8 @@ view NewChoices(option: Option) {
     placeholder="+ Add: one, two…"
     enterkeyhint="done"
     value={edit @typed}
-    on.change={add()}
+    on.keydown.enter={add()}
+    on.blur={add()}
   />
 }
 
