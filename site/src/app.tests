@@ -1,4 +1,4 @@
-import test_tabs { css, open_tab }
+import test_tabs { BrowserTab, css, open_tab }
 import ./navigation { Step }
 import ./views/helpers { enter, go_to, open_variant, start_from, tiles }
 
@@ -66,6 +66,31 @@ test "two tabs share the draft, and neither can undo the other's work" {
   second.press("enter")
   expect first.value("Title") == "Steel kettle" and first.is_disabled("Undo")
   expect second.value("Picture") == "kettle"
+}
+
+// Another tab retitles the draft while this one is frozen, so this one doesn't hear of it.
+fn retitle_unheard(tab: BrowserTab) {
+  other = open_tab("/", browser: "other")
+  enter(other, "Title", "Newer")
+  tab.store(:local, "draft", other.stored(:local, "draft"), is_heard: false)
+}
+
+test "a tab that slept through another's work doesn't save over it" {
+  tab = open_tab("/")
+  retitle_unheard(tab)
+  tab.type("Picture", "Kettle")
+  tab.reload()
+  expect tab.value("Title") == "Newer"
+}
+
+test "changes add up even while they can't be saved" {
+  tab = open_tab("/")
+  enter(tab, "Title", "Saved")
+  tab.set_storage_full(true)
+  enter(tab, "Title", "Unsaved")
+  tab.type("Picture", "Kettle")
+  expect tab.value("Title") == "Unsaved" and tab.value("Picture") == "kettle"
+  expect tab.has_text(css("body"), "Your changes couldn't be saved on this device.")
 }
 
 test "every step fits a phone, even with a long name" {
