@@ -83,6 +83,26 @@ test "a tab that slept through another's work doesn't save over it" {
   expect tab.value("Title") == "Newer"
 }
 
+test "whatever such a tab does first, it catches up instead, and says so" {
+  tab = open_tab("/")
+  for title in ["First", "Second"] { enter(tab, "Title", title) }
+  tab.click("Undo")
+  retitle_unheard(tab)
+  newer = tab.stored(:local, "draft")
+  match each(0..5) {
+    0 => tab.click("Undo")
+    1 => tab.click("Redo")
+    2 => tab.click("Remove Copper")
+    3 => enter(tab, "New Size choices", "60 cm")
+    else => start_from(tab, "A blank listing")
+  }
+
+  expect tab.stored(:local, "draft") == newer and tab.value("Title") == "Newer"
+  expect tab.is_visible("Another tab has changed this listing. Check it, and then try again.")
+  expect tab.is_disabled("Undo") and tab.is_disabled("Redo")
+  expect not tab.has_text(css("body"), "Started over") and not tab.has_text(css("body"), "Removed")
+}
+
 test "changes add up even while they can't be saved" {
   tab = open_tab("/")
   enter(tab, "Title", "Saved")
