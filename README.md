@@ -13,7 +13,8 @@ table fan that has three mistakes to find. **Start over** has a finished T-shirt
 
 There's no server. The draft is saved in the browser, along with a field that's still being typed in
 when its sheet or the page is closed, unless that field has a button of its own, such as **Set**. Undo
-goes back up to 200 changes, until the page is reloaded or another tab changes the draft.
+goes back up to 200 changes, until the page is reloaded or another tab changes the draft. A tab that
+has missed such a change catches up, and asks the seller to try again.
 
 It's written in Stet, whose pages are experimental. It has been tried only in Chromium.
 

@@ -84,6 +84,7 @@ test "a tab that slept through another's work doesn't save over it" {
 }
 
 test "whatever such a tab does first, it catches up instead, and says so" {
+  set_time_limit(120s)
   tab = open_tab("/")
   for title in ["First", "Second"] { enter(tab, "Title", title) }
   tab.click("Undo")

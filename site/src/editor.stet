@@ -29,21 +29,31 @@ pub live problem_count = @problems.size + [@lacks_title, @offers_nothing].count(
 pub live can_undo = @history.can_undo()
 pub live can_redo = @history.can_redo()
 
-// If `make_change` fails, none of it happens.
-pub fn change<E>(make_change: fn(edit Draft) fails E) fails E {
+// A tab that was frozen may have missed another's changes. What the seller asks for is then about a
+// draft that's gone, and its ids may mean other variants now, so it mustn't be done.
+fn was_stale() -> Bool {
+  seen = copy @draft
+  @saved.read_again()
+  if @draft == seen { return false }
+  toasts.show("Another tab has changed this listing. Check it, and then try again.", kind: :warning)
+  true
+}
+
+// Returns false if this tab had to catch up instead. If `make_change` fails, none of it happens.
+pub fn change<E>(make_change: fn(edit Draft) fails E) -> ignorable Bool fails E {
+  if was_stale() { return false }
   var next = copy @draft
   @history.change(edit next, make_change)
   @saved.set(next)
+  true
 }
 
 // Makes a change that may be refused. If it is, this tells the seller why and returns false.
 pub fn attempt(make_change: fn(edit Draft) fails Refusal) -> ignorable Bool {
   change(make_change) catch refusal {
     toasts.show(refusal.explain(), kind: :warning)
-    return false
+    false
   }
-
-  true
 }
 
 pub fn rearrange(how: Rearrangement) { attempt(it => rearranging.rearrange(edit it, how)) }
@@ -53,11 +63,13 @@ pub fn answer(field: Field, scope: Scope, typed: Str) {
 }
 
 pub fn undo_change() {
+  if was_stale() { return }
   var earlier = copy @draft
   if @history.undo(edit earlier) { @saved.set(earlier) }
 }
 
 pub fn redo_change() {
+  if was_stale() { return }
   var later = copy @draft
   if @history.redo(edit later) { @saved.set(later) }
 }

@@ -78,7 +78,7 @@ view ChoiceEditor(choice: Choice) {
 
 fn remove_choice(choice: Choice) {
   count = editor.draft.answers.all.size
-  editor.attempt(it => it.remove_choice(choice.id))
+  if not editor.attempt(it => it.remove_choice(choice.id)) { return }
   lost = count - editor.draft.answers.all.size
   if lost > 0 {
     toasts.show(

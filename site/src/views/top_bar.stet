@@ -38,7 +38,7 @@ pub view TopBar() {
 }
 
 fn start_from(example: Example) {
-  editor.change(it => it = example.draft())
+  if not editor.change(it => it = example.draft()) { return }
   navigation.go_to(:options)
   toasts.show("Started over. Undo brings your last listing back.")
 }
