@@ -82,6 +82,16 @@ test "so does a typed one, but a cell that's only opened goes on inheriting" {
   expect prices_once_copper_is_400(tab) == ["R$ 400,00 for Copper", "R$ 269,90 its own"]
 }
 
+test "so does one that takes a single key" {
+  tab = open_tab("/")
+  go_to(tab, "Answers")
+  enter(tab, "Price for Copper", "0")
+  go_to(tab, "Variants")
+  tab.click(css(".price b", text: "R$ 159,90"))
+  for key in ["down", "0", "enter"] { tab.press(key) }
+  expect prices_once_copper_is_400(tab) == ["0 not valid", "R$ 400,00 for Copper"]
+}
+
 test "inherited values can be copied, and pasting them back makes them the variants' own" {
   tab = open_at_copper()
   for key in ["shift+down", "shift+right", "ctrl+c"] { tab.press(key) }
