@@ -92,6 +92,26 @@ test "so does one that takes a single key" {
   expect prices_once_copper_is_400(tab) == ["0 not valid", "R$ 400,00 for Copper"]
 }
 
+test "however an entry is begun and ended, the variant has what was typed" {
+  set_time_limit(120s)
+  (keys, own) = each(
+    ("x tab", "x not valid"),
+    ("x", "x not valid"),
+    ("f2 backspace x enter", "x not valid"),
+    ("x backspace 1 2 enter", "R$ 12,00 its own"),
+    ("x escape", "R$ 400,00 for Copper"),
+    ("f2 enter", "R$ 400,00 for Copper"),
+  )
+
+  tab = open_tab("/")
+  go_to(tab, "Answers")
+  enter(tab, "Price for Copper", "x")
+  go_to(tab, "Variants")
+  tab.click(css(".price b", text: "R$ 159,90"))
+  for key in "down {keys}".words() { tab.press(key) }
+  expect prices_once_copper_is_400(tab) == [own, "R$ 400,00 for Copper"]
+}
+
 test "inherited values can be copied, and pasting them back makes them the variants' own" {
   tab = open_at_copper()
   for key in ["shift+down", "shift+right", "ctrl+c"] { tab.press(key) }
