@@ -93,7 +93,7 @@ pub view VariantGrid() {
 fn as_changed(text: Str) -> Text { "{text} " }
 
 view CellEditor(cursor: grid.cursor<Line>, editing: grid.Editing<Line>) {
-  var typed = editing.text
+  var typed: Text = editing.text.trim()
 
   <input
     id={cursor.editor_id}
@@ -146,7 +146,9 @@ fn line_of(row: Row) -> Line {
 fn editable_text(row: Row, field: Field) -> Text {
   match row.outcome(field) {
     :settled(value) => field.write(value)
-    :unreadable(bad) => bad[0].text
+    // The key that begins an entry doesn't go through `as_changed`, so no cell's text may be one
+    // key.
+    :unreadable(bad) => " {bad[0].text}"
     :missing | :competing(_) => ""
   }
 }
