@@ -76,3 +76,11 @@ test "saved options aren't read if an id or a name is repeated" {
     expect json.try_decode<Options>(saved.replace(was, now)) is none
   }
 }
+
+test "a choice is labeled with its option if another option has one of that name" {
+  var options = shirts()
+  trim = options.add_option("Trim")
+  for name in ["red", "Gold"] { _ = options.add_choice(trim, name) }
+  expect labels(options)[..3]
+    == ["S · Color: Red · Trim: red", "S · Color: Red · Gold", "S · Blue · Trim: red"]
+}
