@@ -84,3 +84,17 @@ test "a choice is labeled with its option if another option has one of that name
   expect labels(options)[..3]
     == ["S · Color: Red · Trim: red", "S · Color: Red · Gold", "S · Blue · Trim: red"]
 }
+
+type Name = black | brown | gold | everything
+type FewNames = List<Name> where it.size <= 3
+
+test "no two groups of variants have the same label" (a: FewNames, b: FewNames, c: FewNames) {
+  var options = Options(), all_scopes: List<Scope> = [[]]
+  for (option, names) in [("Frame", a), ("Lens", b), ("Case", c)] {
+    id = options.add_option(option)
+    choices = Set.of(names).keys().map(name => options.add_choice(id, name.name))
+    all_scopes += all_scopes.flat_map(start => choices.map(choice => start + [choice]))
+  }
+
+  expect Set.of(all_scopes.map(scope => options.label(scope).lower_ascii())).size == all_scopes.size
+}
