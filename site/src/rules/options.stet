@@ -10,6 +10,9 @@ part proofs/options
 pub const max_options = 5
 pub const max_variants = 250
 
+// The label of the empty scope.
+const everything = "Everything"
+
 pub type OptionId = distinct Int
 pub data Option { key id: OptionId, name: Text }
 pub data Choice { key id: ChoiceId, option: OptionId, name: Text }
@@ -173,8 +176,19 @@ pub fn Options.choices_in(self, scope: [ChoiceId]) -> List<Choice> {
 
 // Names a scope or a variant, as in "40 cm · Black".
 pub fn Options.label(self, scope: [ChoiceId]) -> Text {
-  if scope.is_empty() { return "Everything" }
-  @choices_in(scope).map(choice => choice.name).join(" · ")
+  if scope.is_empty() { return everything }
+  @choices_in(scope).map(choice => @label_of(choice)).join(" · ")
+}
+
+// Adds the option where a name alone could mean something else, as in "Lens: Black".
+fn Options.label_of(self, choice: Choice) -> Text {
+  is_ambiguous = unicode.equals_no_case(choice.name, everything)
+    or @choices.any(
+      it => it.option != choice.option and unicode.equals_no_case(it.name, choice.name)
+    )
+  if not is_ambiguous { return choice.name }
+  option = @all.first_where(it => it.id == choice.option) else panic("choices_in found its option")
+  "{option.name}: {choice.name}"
 }
 
 pub fn Options.add_option(edit self, typed: Str) -> OptionId {
