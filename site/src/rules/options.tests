@@ -98,3 +98,10 @@ test "no two groups of variants have the same label" (a: FewNames, b: FewNames, 
 
   expect Set.of(all_scopes.map(scope => options.label(scope).lower_ascii())).size == all_scopes.size
 }
+
+test "an invisible character doesn't make a name new, or make a blank one a name" {
+  var options = shirts()
+  color = options.all[1].id
+  expect options.add_choice(color, "Red\u{200e}") fails Refusal.name_taken("Red")
+  expect options.add_choice(color, "\u{200e}") fails Refusal.blank_name
+}
