@@ -52,6 +52,26 @@ test "a refused rename puts the name back" {
   expect tab.is_visible("A name can't be blank.") and tab.value("Rename White") == "White"
 }
 
+test "no name or title counts a character that can't be seen" {
+  mark = each("\u{200b}", "\u{200e}", "\u{ad}", "\u{2060}", "\u{3164}")
+  tab = open_tab("/")
+  for (field, taken) in [
+    ("Rename White", "Black"),
+    ("Rename option Color", "Size"),
+    ("New Color choices", "Black"),
+    ("New option", "Size"),
+  ] {
+    for name in [mark, "{mark} {taken}", "{taken[..2]}{mark}{taken[2..]}"] {
+      enter(tab, field, name)
+    }
+  }
+
+  expect tab.is_disabled("Undo")
+  enter(tab, "Title", "{mark} {mark}")
+  go_to(tab, "Problems")
+  expect tab.is_visible("The listing has no title")
+}
+
 test "removing a choice says what went with it" {
   tab = open_tab("/")
   tab.click("Remove Copper")
