@@ -103,8 +103,8 @@ only tested.
   never rounded. They have to be above zero. A weight is in kilograms unless it says `g`.
 - A barcode is an EAN-13 or a 12-digit UPC with the right check digit. A UPC is the same barcode with
   or without a zero before it.
-- A name can't be blank, or repeat another but for capitals. Commas separate new choices, except
-  between two digits, so `1,5 L` is one choice and `36, 37` is two.
+- A name can't be blank, or repeat another but for capitals and invisible characters. Commas separate
+  new choices, except between two digits, so `1,5 L` is one choice and `36, 37` is two.
 - Where two options have a choice of the same name, the form says which it means, as in `Lens: Black`.
 - There are at most 5 options and 250 variants.
 - All that the page draws, such as the labels of variants, along with saving and Undo.

@@ -1,6 +1,7 @@
 // A product's options, such as size and color, and the choices that each one offers.
 import json { Json }
 import unicode
+import ./names
 import ./scopes { ChoiceId, Scope, Variant, is_same }
 import ./values { Field }
 
@@ -298,13 +299,13 @@ pub fn Options.remove_option(edit self, id: OptionId) {
 
 pub fn tidy_name(typed: Str) -> Text { unicode.words(typed).join(" ") }
 
-// A buyer couldn't tell "Blue" from " blue", so those count as the same name.
 fn new_name(typed: Str, taken: [Text]) -> Text {
   claim if succeeds { not taken.has(result) }
 
   name = tidy_name(typed)
-  if unicode.name_key(name).is_blank() { fail Refusal.blank_name }
-  if taken.first_where(other => unicode.name_key(other) == unicode.name_key(name)) is some(other) {
+  if names.looks_blank(name) { fail Refusal.blank_name }
+  name_key = names.key(name)
+  if taken.first_where(other => names.key(other) == name_key) is some(other) {
     fail Refusal.name_taken(other)
   }
 

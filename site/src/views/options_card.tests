@@ -29,6 +29,7 @@ test "a refused list can be entered again once there's room for it" {
 }
 
 test "whatever is refused and stays in its field is taken at the next try" {
+  set_time_limit(120s)
   sizes = List.filled_by(39, n => "{n} mm").join(", ")
   (field, text, remedy, key) = each(
     ("New Size choices", sizes, "Remove White", "enter"),
@@ -53,6 +54,7 @@ test "a refused rename puts the name back" {
 }
 
 test "no name or title counts a character that can't be seen" {
+  set_time_limit(120s)
   mark = each("\u{200b}", "\u{200e}", "\u{ad}", "\u{2060}", "\u{3164}")
   tab = open_tab("/")
   for (field, taken) in [

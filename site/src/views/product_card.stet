@@ -1,6 +1,7 @@
 import unicode
 import ../editor
 import ../rules/draft { Picture }
+import ../rules/names
 
 pub view ProductCard() {
   <section class="panel">
@@ -23,7 +24,11 @@ pub view TitleField() {
     <input
       placeholder="As a buyer would search for it"
       value={editor.draft.title}
-      on.change={editor.change(it => it.title = unicode.trim(value))}
+      on.change={retitle(value)}
     />
   </label>
+}
+
+fn retitle(typed: Str) {
+  editor.change(it => it.title = if names.looks_blank(typed) { "" } else { unicode.trim(typed) })
 }
