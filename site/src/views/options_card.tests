@@ -1,5 +1,5 @@
 import test_tabs { BrowserTab, css, open_tab, wait }
-import ./helpers { enter, go_to, mend_the_fan, tile }
+import ./helpers { enter, go_to, mend_the_fan, start_from, tile }
 
 with test_tabs
 
@@ -78,6 +78,20 @@ test "removing a choice says what went with it" {
   tab = open_tab("/")
   tab.click("Remove Copper")
   expect tab.is_visible("Removed Copper and its 7 answers. You can undo this.")
+}
+
+test "removing an option's last choice doesn't say that its price went, since that stays" {
+  tab = open_tab("/")
+  start_from(tab, "A T-shirt that's ready to sell")
+  for size in ["P", "M", "G", "GG"] {
+    tab.click("Remove {size}")
+    wait(1s)
+  }
+
+  expect tile(tab, "Navy") == "R$ 69,90 for everything"
+  expect tab.is_visible(
+    "Removed GG. Its answers stay, in place of 2 that they overrode. You can undo this."
+  )
 }
 
 test "removing an option asks whose values to keep" {
