@@ -94,6 +94,23 @@ test "removing an option's last choice doesn't say that its price went, since th
   )
 }
 
+test "however an option's only choice goes, the seller hears of the answers that it replaces" {
+  tab = open_tab("/")
+  enter(tab, "New option", "Plug")
+  enter(tab, "New Plug choices", "Flat")
+  go_to(tab, "Answers")
+  tab.click("Weight")
+  for scope in ["40 cm", "50 cm"] { enter(tab, "Weight for {scope}", "") }
+  enter(tab, "Weight for Flat", "3")
+  go_to(tab, "Options")
+  (button, name) = each(("Remove option Plug", "Plug"), ("Remove Flat", "Flat"))
+  tab.click(button)
+  expect tile(tab, "30 cm · Black · 127 V") == "3,0 kg for everything"
+  expect tab.is_visible(
+    "Removed {name}. Its answers stay, in place of 1 that they overrode. You can undo this."
+  )
+}
+
 test "removing an option asks whose values to keep" {
   tab = open_tab("/")
   tab.click("Remove option Voltage")
