@@ -3,7 +3,8 @@ import extra/sortable { Sortable }
 import widgets/dialog
 import widgets/toasts
 import ../editor
-import ../rules/options { Choice, Option }
+import ../rules/draft { Draft }
+import ../rules/options { Choice, Option, Refusal }
 import ../rules/scopes { ChoiceId }
 import ./swatch { Swatch }
 
@@ -11,9 +12,14 @@ pub view OptionEditor(option: Option) {
   var is_removing = false
   live choices = editor.options.choices_of(option.id)
 
-  fn remove(kept: ChoiceId?) {
+  fn remove(kept: ChoiceId) {
     @is_removing = false
     editor.attempt(it => it.remove_option(option.id, kept))
+  }
+
+  fn remove_unasked() {
+    kept = @choices.first()?.id
+    remove_and_tell(option.name, true, it => it.remove_option(option.id, kept))
   }
 
   <div class="option">
@@ -43,7 +49,7 @@ pub view OptionEditor(option: Option) {
       class="ghost icon"
       aria-label="Remove option {option.name}"
       data-tip="Remove this option"
-      on.click={if @choices.size > 1 { @is_removing = true } else { remove(@choices.first()?.id) }}
+      on.click={if @choices.size > 1 { @is_removing = true } else { remove_unasked() }}
     >
       <Icon name={icons.trash_2}/>
     </button>
@@ -77,14 +83,23 @@ view ChoiceEditor(choice: Choice) {
 }
 
 fn remove_choice(choice: Choice) {
+  is_last = editor.options.choices_of(choice.option).size == 1
+  remove_and_tell(choice.name, is_last, it => it.remove_choice(choice.id))
+}
+
+// An option's last choice leaves its answers behind, so any that go are the wider ones.
+fn remove_and_tell(name: Str, is_last_choice: Bool, remove: fn(edit Draft) fails Refusal) {
   count = editor.draft.answers.all.size
-  if not editor.attempt(it => it.remove_choice(choice.id)) { return }
+  if not editor.attempt(remove) { return }
   lost = count - editor.draft.answers.all.size
-  if lost > 0 {
-    toasts.show(
-      "Removed {choice.name} and its {lost.with_noun("answer", "answers")}. You can undo this."
-    )
+  if lost == 0 { return }
+  news = if is_last_choice {
+    "Removed {name}. Its answers stay, in place of {lost} that they overrode."
+  } else {
+    "Removed {name} and its {lost.with_noun("answer", "answers")}."
   }
+
+  toasts.show("{news} You can undo this.")
 }
 
 view NewChoices(option: Option) {
