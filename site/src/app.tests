@@ -114,6 +114,16 @@ test "changes add up even while they can't be saved" {
   expect tab.has_text(css("body"), "Your changes couldn't be saved on this device.")
 }
 
+const unreadable_notice = "The listing that was saved here couldn't be read, so this is a sample."
+
+test "the seller is told if the sample stands in for a draft that can't be read" {
+  tab = open_tab("/")
+  expect not tab.is_visible(unreadable_notice)
+  tab.store(:local, "draft", "nonsense")
+  tab.reload()
+  expect tab.is_visible(unreadable_notice)
+}
+
 test "every step fits a phone, even with a long name" {
   tab = open_tab("/")
   tab.resize(360, 800)
