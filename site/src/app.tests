@@ -124,6 +124,24 @@ test "the seller is told if the sample stands in for a draft that can't be read"
   expect tab.is_visible(unreadable_notice)
 }
 
+test "however a draft is damaged, the seller is told, and its text outlasts the next save" {
+  set_time_limit(120s)
+  tab = open_tab("/")
+  enter(tab, "Title", "Mine")
+  saved = tab.stored(:local, "draft") else ""
+  damaged = each(
+    Text(saved.first_bytes(200)),
+    saved.replace("White", "Black"),
+    saved.replace(`"fan"`, `"toaster"`),
+  )
+
+  tab.store(:local, "draft", damaged)
+  tab.reload()
+  expect tab.is_visible(unreadable_notice)
+  enter(tab, "Title", "Another")
+  expect not tab.is_visible(unreadable_notice) and tab.stored(:local, "draft.unread") == damaged
+}
+
 test "every step fits a phone, even with a long name" {
   tab = open_tab("/")
   tab.resize(360, 800)
