@@ -86,7 +86,7 @@ only tested.
 - Settling a contest doesn't disturb other variants. One answer for the rivals' overlap is tried
   against every other variant, and if it would disturb one, the contest's variants each get their own.
 - A saved draft is read only if its options' ids and names don't repeat, and nor do its choices' ids,
-  or their names within an option. Otherwise the page opens on the fan.
+  or their names within an option. Otherwise the page opens on the fan, and says so.
 
 ### Only tested
 

@@ -45,6 +45,11 @@ view Page() {
         </hgroup>
         <StepTabs/>
       </header>
+      if editor.is_unreadable {
+        <p class="alert warning" role="alert">
+          "The listing that was saved here couldn't be read, so this is a sample."
+        </p>
+      }
       <tabs.Panel id="steps"><CurrentStep/></tabs.Panel>
     </main>
     <VariantSheet/>

@@ -20,6 +20,7 @@ var history = undo.History<Draft>.new(max_steps: undo_steps)
 live saved = storage.slot("draft", Example.fan.draft(), on.outside_change: @history.clear())
 
 pub live draft = @saved.value
+pub live is_unreadable = @saved.is_unreadable
 pub live options = @draft.options
 pub live rows = rows_of(@draft)
 pub live problems = find(@rows)
