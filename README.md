@@ -35,6 +35,18 @@ It's written in Stet, whose pages are experimental. It has been tried only in Ch
   the price for everything, and would lose to the one for 40 cm. Here, the removal is refused until
   the seller has decided, and so is one that would pass over a bad answer. A withdrawn variant counts
   too, since it may be offered again.
+- **Should a paste go by the variants' names?** Here, no: it goes by position, as in a spreadsheet,
+  and a column of names is ignored. So lines that were copied out, and then sorted there or reordered
+  here, put their values on other variants when they're pasted back, and no error shows. The grid
+  could match the names instead, or refuse the paste.
+- **Should barcodes outlast an option's last choice?** Here, yes, like its other answers. So a seller
+  who removes every color and then adds Green finds the last color's barcodes and prices on Green.
+  The form could ask first.
+- **Do in-store barcodes have to differ between listings?** Here, no. The page holds one listing, and
+  each starts again from 2000000000015, so two of a seller's products can have the same code.
+- **What does an unclear number mean?** Here, a weight of `850` is 850 kg, `1.250 kg` is 1,25 kg, and
+  the sizes `36,37,38` are one choice. Each is shown as it was understood, but could be refused.
+- **Are barcodes of 8 or 14 digits needed?** Here, they're refused.
 
 ## The rules
 
@@ -69,11 +81,11 @@ only tested.
   its values and the names of its choices, each under the right option. No two lines have the same
   names or barcode, and each option lists just the choices that some line has. The JSON's keys, and
   a barcode's leading zeros, are only tested.
-- **A bad shared answer is one error.** No cause is reported twice or left out, and each lists all
-  the offered variants that it affects, and no others. An unreadable answer doesn't also show up as
-  a missing or competing value, and a repeated barcode doesn't also show up as a contest. An answer is
-  never blamed for a contest if one rival is in all of its contests and more. That ties leave just one
-  error is only tested.
+- **No cause of an error is reported twice or left out,** and each lists all the offered variants that
+  it affects, and no others. An unreadable answer is one error, and doesn't also show up as a missing
+  or competing value. Nor does a repeated barcode also show up as a contest. An answer isn't blamed
+  for a contest if one rival of it competes in all the same variants and more. That any one bad answer
+  always comes to exactly one error is only tested.
 - **The buyer's preview has exactly the offered variants** whose three values are settled, and whose
   barcode isn't another offered variant's settled one. Each is there once, with those values, so once
   the listing is complete, the two have the same items. A range of prices runs from the lowest that
@@ -90,6 +102,8 @@ only tested.
 
 ### Only tested
 
+- One more price or barcode in a sound draft makes at most one error, which lists every variant that
+  it spoils, whenever it was given.
 - Adding an option or a choice leaves the existing variants' values, open questions and what's
   offered as they were. Generated series of edits try this, along with every kind of rename, move and
   removal, on prices, weights and barcodes that are good, bad, missing or competing.
@@ -115,7 +129,8 @@ site/src/rules has the rules and their claims, with no vars or views. Start with
 then read answers.stet, problems.stet and listing.stet. rearranging.stet, draft.stet and
 document.stet have the claims about renames, removals and the download. The longer lemmas are in
 rules/proofs, and the generated edits in edits.tests. editor.stet holds the draft, navigation.stet
-says what's being looked at, and site/src/views draws them.
+says what's being looked at, and site/src/views draws them. typing.stet saves a field that's about to
+go.
 
 The page uses Stet's look, data_table and its grid, sortable, undo, icons, dialog, toasts, tabs,
 menus, tooltips and shortcuts. The grid reports only cells whose text changes, so variant_grid.stet
