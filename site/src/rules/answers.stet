@@ -90,6 +90,8 @@ pub fn Answers.widen(edit self, id: ChoiceId) {
   }
 
   @all = kept.map(answer => Answer { ..answer, scope: scopes.without(answer.scope, id) })
+
+  // This is all that the lemma above needs to know about the new answers.
   prove @are_widened_from(before, id)
 }
 

@@ -175,8 +175,6 @@ proof fn unaffected_is_sound(row: Row, rows: [Row]) {
       }
     }
   }
-
-  if row.barcode is :settled(code) { prove not is_affected(row, :shared_barcode(code), rows) }
 }
 
 proof fn sound_is_fit(draft: Draft, rows: [Row], row: Row, item: Item) {

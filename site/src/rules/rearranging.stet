@@ -15,7 +15,7 @@ pub fn rearrange(edit draft: Draft, change: Rearrangement) {
   // The draft has the same variants as before, with the same values, contests and bad answers.
   claim are_all_in(rows_of(old draft), rows_of(draft)) by { rows_are_kept(old draft, draft) }
 
-  // And it has no others.
+  // And it has no others, by the same lemma the other way round.
   claim are_all_in(rows_of(draft), rows_of(old draft)) by { rows_are_kept(draft, old draft) }
   claim identical(draft, Draft { ..old draft, options: draft.options })
 

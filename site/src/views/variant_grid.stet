@@ -146,8 +146,7 @@ fn line_of(row: Row) -> Line {
 fn editable_text(row: Row, field: Field) -> Text {
   match row.outcome(field) {
     :settled(value) => field.write(value)
-    // The key that begins an entry doesn't go through `as_changed`, so no cell's text may be one
-    // key.
+    // An entry's first key skips `as_changed`, so this space keeps "x" from matching a typed "x".
     :unreadable(bad) => " {bad[0].text}"
     :missing | :competing(_) => ""
   }
