@@ -44,6 +44,14 @@ test "so does closing it by Escape, or pushing it away with a finger" {
   expect tile(tab, "30 cm · Black · 127 V") == "R$ 99,00 its own"
 }
 
+test "the focus goes back to the tile that opened the sheet" {
+  tab = open_tab("/")
+  open_variant(tab, "30 cm · Black · 127 V")
+  tab.type("Price for 30 cm · Black · 127 V", "99")
+  tab.press("escape")
+  expect tab.is_focused(css(".tile", text: "30 cm · Black · 127 V: R$ 99,00 its own"))
+}
+
 test "a withdrawn variant has its exception when it's offered again" {
   tab = open_tab("/")
   open_variant(tab, "30 cm · White · 220 V")
