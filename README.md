@@ -25,16 +25,6 @@ It's written in Stet, whose pages are experimental. It has been tried only in Ch
 
 ## Questions that the brief leaves open
 
-- **Does a size's price beat a color's?** Here, no. An answer beats another only if it names all of
-  that one's choices and more. Otherwise both *stand*, and if they differ, the seller has to decide.
-- **May a withdrawn variant share an offered one's barcode?** Here, yes. Only offered variants are
-  checked, so a bad answer that reaches none of them is marked but doesn't block the listing.
-- **Which answer causes a contest?** Here, the rival that competes in the most variants, so that one
-  answer that clashes with several is one error. If that's a tie, it's the newest.
-- **What if removing an option would end a contest?** Once Copper is the only color, its price is
-  the price for everything, and would lose to the one for 40 cm. Here, the removal is refused until
-  the seller has decided, and so is one that would pass over a bad answer. A withdrawn variant counts
-  too, since it may be offered again.
 - **Should a paste go by the variants' names?** Here, no: it goes by position, as in a spreadsheet,
   and a column of names is ignored. So lines that were copied out, and then sorted there or reordered
   here, put their values on other variants when they're pasted back, and no error shows. The grid
@@ -42,13 +32,27 @@ It's written in Stet, whose pages are experimental. It has been tried only in Ch
 - **Should barcodes outlast an option's last choice?** Here, yes, like its other answers. So a seller
   who removes every color and then adds Green finds the last color's barcodes and prices on Green.
   The form could ask first.
-- **Do in-store barcodes have to differ between listings?** Here, no. The page holds one listing, and
-  each starts again from 2000000000015, so two of a seller's products can have the same code.
-- **What does an unclear number mean?** Here, a weight of `850` is 850 kg, `1.250 kg` is 1,25 kg, and
-  the sizes `36,37,38` are one choice. Each is shown as it was understood, but could be refused.
-- **Are barcodes of 8 or 14 digits needed?** Here, they're refused.
+- **What does an unclear number mean?** Here, a weight of `850` is 850 kg, and the sizes `36,37,38`
+  are one choice. Each is shown as it was understood, but could be refused.
 
 ## The rules
+
+### Where the brief is silent
+
+- **A size's price doesn't beat a color's.** An answer beats another only if it names all of that
+  one's choices and more. Otherwise both *stand*, and if they differ, the seller has to decide.
+- **A withdrawn variant may share an offered one's barcode.** Only offered variants are checked, so a
+  bad answer that reaches none of them is marked but doesn't block the listing.
+- **A contest's cause is the rival that competes in the most variants,** so that one answer that
+  clashes with several is one error. If that's a tie, it's the newest.
+- **Removing an option never ends a contest.** Once Copper is the only color, its price is the price
+  for everything, and would lose to the one for 40 cm. So the removal is refused until the seller has
+  decided, and so is one that would pass over a bad answer. A withdrawn variant counts too, since it
+  may be offered again.
+- **In-store barcodes are unique only within one listing.** Each listing starts again from
+  2000000000015, so two of a seller's products can have the same code.
+- **A dot in a weight in kilograms is a decimal point where it could be one,** so `1.250 kg` is 1,25 kg.
+- **Barcodes of 8 or 14 digits are refused.**
 
 ### Proved
 

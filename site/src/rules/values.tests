@@ -31,6 +31,8 @@ test "a barcode needs its length and its check digit" {
   expect Field.barcode.read("4006381333931") == :good(4_006_381_333_931)
   expect Field.barcode.read("7891000100104") == :bad(:wrong_check_digit)
   expect Field.barcode.read("78910001001") == :bad(:not_a_barcode)
+  expect Field.barcode.read("96385074") == :bad(:not_a_barcode)
+  expect Field.barcode.read("17891000100100") == :bad(:not_a_barcode)
   expect Field.barcode.read("78910001001O3") == :bad(:not_a_barcode)
   expect Field.barcode.read("0000000000000") == :bad(:zero)
 }
