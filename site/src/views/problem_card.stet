@@ -98,7 +98,10 @@ view Verdict(field: Field, contest: Contest) {
 
 view BarcodeOffer(variants: [Variant]) {
   <div class="offer">
-    <p>"Pick a variant to type its barcode. If the maker gave it none, use an in-store code."</p>
+    <p>
+      "Pick a variant to type its barcode. If the maker gave it none, use an in-store code. "
+      "In-store codes are unique only within this listing."
+    </p>
     <button on.click={editor.change(it => fixes.make_barcodes(edit it, variants))}>
       "Make {variants.size.with_noun("in-store code", "in-store codes")}"
     </button>

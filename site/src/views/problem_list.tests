@@ -62,6 +62,7 @@ test "a new option asks which choice the barcodes were for, and the rest can be 
   tab.click("They're for Short")
   go_to(tab, "Problems")
   expect headlines(tab) == ["The barcode is missing"]
+  expect tab.has_text(css(".offer"), "In-store codes are unique only within this listing.")
   tab.click("Make 11 in-store codes")
   expect tab.is_visible("Nothing left to fix")
   expect tile(tab, "P · Yellow · Long") == "2000000000015 its own"
