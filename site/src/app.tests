@@ -114,6 +114,24 @@ test "changes add up even while they can't be saved" {
   expect tab.has_text(css("body"), "Your changes couldn't be saved on this device.")
 }
 
+// The page saved this when it still took "36,37,38" for one size, and "180" for a weight.
+const older_draft = [
+  `{"title":"Old","picture":"box","options":{"all":[{"id":1,"name":"Size"}],"choices":[`,
+  `{"id":2,"option":1,"name":"36,37,38"},{"id":3,"option":1,"name":"39"}],"next_id":4},`,
+  `"answers":{"all":[{"field":"price","scope":[],"text":"R$ 99,00"},`,
+  `{"field":"weight","scope":[],"text":"180,0 kg"},`,
+  `{"field":"weight","scope":[3],"text":"1,25 kg"}]},"offers":{"decisions":[]}}`,
+].join("")
+
+test "a draft that an earlier version saved opens with the same values" {
+  tab = open_tab("/")
+  tab.store(:local, "draft", older_draft)
+  tab.reload()
+  expect tiles(tab) == ["36,37,38: R$ 99,00 for everything", "39: R$ 99,00 for everything"]
+  tab.click("Show each weight")
+  expect tiles(tab) == ["36,37,38: 180,0 kg for everything", "39: 1,25 kg its own"]
+}
+
 const unreadable_notice = "The listing that was saved here couldn't be read, so this is a sample."
 
 test "the seller is told if the sample stands in for a draft that can't be read" {
