@@ -83,3 +83,24 @@ test "a blank listing needs a title, its three answers and something on offer" {
   enter(tab, "Price for Everything", "25")
   expect headlines(tab) == ["The weight is missing", "The barcode is missing"]
 }
+
+test "a weight of 180 is one error that asks for its unit, and isn't listed as 180 kg" {
+  tab = open_tab("/")
+  start_from(tab, "A T-shirt that's ready to sell")
+  go_to(tab, "Answers")
+  tab.click("Weight")
+  enter(tab, "Weight for Everything", "180")
+  go_to(tab, "Problems")
+  expect headlines(tab) == ["The weight for everything isn't valid"]
+  expect tab.texts(css(".remedy small")) == ["Is that in kg or g? Write the unit after the number."]
+  expect affected(tab, 1).join(", ")
+    == "Affects 8 variants:, P · Yellow, P · Green, M · Yellow, M · Green, M · Navy, G · Yellow, G · Green, G · Navy"
+
+  go_to(tab, "Answers")
+  for (typed, weight) in [
+    ("180 g", "180 g"), ("1.250", "1,25 kg"), ("0,18", "180 g"), ("3 kg", "3,0 kg"),
+  ] {
+    enter(tab, "Weight for Everything", typed)
+    expect tile(tab, "M · Green") == "{weight} for everything"
+  }
+}
