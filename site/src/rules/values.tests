@@ -26,6 +26,33 @@ test "a weight is in kilograms unless it says grams" {
   }
 }
 
+type Whole = Int where 1 <= it < 1_000_000_000_000
+
+// A single dot is left out, since it could be a decimal point.
+fn spellings_of(number: Whole) -> List<Text> {
+  plain: List<Text> = ["{number}", "0{number}", " {number}\u{a0}", "{number},", "{number}."]
+  if number < 1_000_000 { plain } else { plain + [amounts.write(number, 0)] }
+}
+
+test "no whole number is taken for kilograms or for grams unless it says which" (number: Whole) {
+  for typed in spellings_of(number) {
+    expect Field.weight.read(typed) is :bad(flaw) and explain(flaw).contains("kg or g")
+    expect Field.weight.read(Field.weight.tidy(typed)) is :bad(_)
+    expect Field.weight.read("{typed} g") == :good(number)
+    expect Field.weight.read("{typed}kg") == :good(number * 1000)
+  }
+}
+
+type Thousandths = Int where 0 <= it < 1000
+
+test "a number with decimals is in kilograms" (whole: Whole, thousandths: Thousandths) {
+  for mark in [",", "."] {
+    expect Field.weight.read("{whole}{mark}{thousandths.zero_pad(3)}")
+      == :good(whole * 1000 + thousandths)
+    expect Field.weight.read("{whole}{mark}0") == :good(whole * 1000)
+  }
+}
+
 test "a barcode needs its length and its check digit" {
   expect Field.barcode.read("7 891000 100103") == :good(7_891_000_100_103)
   expect Field.barcode.read("4006381333931") == :good(4_006_381_333_931)
