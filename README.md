@@ -32,8 +32,7 @@ It's written in Stet, whose pages are experimental. It has been tried only in Ch
 - **Should barcodes outlast an option's last choice?** Here, yes, like its other answers. So a seller
   who removes every color and then adds Green finds the last color's barcodes and prices on Green.
   The form could ask first.
-- **What does an unclear number mean?** Here, a weight of `850` is 850 kg, and the sizes `36,37,38`
-  are one choice. Each is shown as it was understood, but could be refused.
+- **What does an unclear number mean?** Here, the sizes `36,37,38` are one choice.
 
 ## The rules
 
@@ -51,7 +50,9 @@ It's written in Stet, whose pages are experimental. It has been tried only in Ch
   may be offered again.
 - **In-store barcodes are unique only within one listing.** Each listing starts again from
   2000000000015, so two of a seller's products can have the same code.
-- **A dot in a weight in kilograms is a decimal point where it could be one,** so `1.250 kg` is 1,25 kg.
+- **A whole number needs `kg` or `g` to be a weight,** since `180` could be either. A number with
+  decimals is in kilograms unless it says `g`. In kilograms, a dot is a decimal point where it could be
+  one, so `1.250` and `1.250 kg` are both 1,25 kg.
 - **Barcodes of 8 or 14 digits are refused.**
 
 ### Proved
@@ -118,7 +119,7 @@ only tested.
 - Settling a contest settles all its variants, and new in-store barcodes, which start with 2, differ
   from all the others in the draft.
 - Numbers are read as in Brazil (`1.299,90`), or with a decimal point where it could be one, and are
-  never rounded. They have to be above zero. A weight is in kilograms unless it says `g`.
+  never rounded. They have to be above zero, and a whole weight has to have its unit.
 - A barcode is an EAN-13 or a 12-digit UPC with the right check digit. A UPC is the same barcode with
   or without a zero before it.
 - A name can't be blank, or repeat another but for capitals and invisible characters. Commas separate

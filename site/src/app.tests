@@ -26,7 +26,7 @@ table Typing | step: Str  | field: Str                        | saved: Str {
   new_choice | "Options"  | "New Size choices"                | "77"
   answer     | "Answers"  | "Price for White"                 | "R$ 77,00"
   cell       | "Variants" | "Price for 30 cm · White · 220 V" | "R$ 77,00"
-  correction | "Problems" | "Weight for 50 cm"                | "77,0 kg"
+  correction | "Problems" | "Weight for 50 cm"                | "77"
   sheet      | "Options"  | "Price for 30 cm · White · 220 V" | "R$ 77,00"
 }
 
@@ -183,7 +183,7 @@ test "the largest listing has one error for a bad price, and can be completed" {
   enter(tab, "New Size choices", "One more")
   expect tab.is_visible("A listing can have up to 250 variants.")
   go_to(tab, "Problems")
-  enter(tab, "Weight for Everything", "1")
+  enter(tab, "Weight for Everything", "1 kg")
   tab.click("Make 250 in-store codes")
   enter(tab, "Price for Everything", "cheap")
   expect tab.texts(css(".problem h2")) == ["The price for everything isn't valid"]

@@ -12,6 +12,12 @@ pub fn read(text: Str, places: Places) -> Int? {
   "{digits}{fraction.pad_end(places, fill: '0')}".parse_digits(10)
 }
 
+// Whether this is a number with no decimals, where it could have had up to `places` of them.
+pub fn is_whole(text: Str, places: Places) -> Bool {
+  (_, fraction) = split_at_decimal_mark(text, places)
+  fraction.is_empty() and read(text, places) is not none
+}
+
 fn split_at_decimal_mark(text: Str, places: Places) -> (Str, Str) {
   if text.cut(',') is (whole, some(fraction)) { return (whole, fraction) }
   if text.cut('.') is (whole, some(fraction)) and fraction.size <= places {

@@ -49,8 +49,8 @@ test "a withdrawn variant stays so when it splits, and its parts come back one a
 
 test "a removal that would pass over a rival or a bad answer is refused, and changes nothing" {
   var draft = shirts()
-  give(edit draft, :weight, "L", "1")
-  give(edit draft, :weight, "Blue", each("2", "heavy"))
+  give(edit draft, :weight, "L", "1 kg")
+  give(edit draft, :weight, "Blue", each("2 kg", "heavy"))
   is_offered = each(true, false)
   draft.offers.set(named(draft, "L Blue"), is_offered)
   before = copy draft
@@ -68,7 +68,7 @@ test "a removal that would pass over a rival or a bad answer is refused, and cha
 test "answers that agree don't stop a removal, and nor does a contest that outlasts it" {
   var draft = shirts()
   add_option(edit draft, "Sleeve", ["Short", "Long"])
-  for names in ["L", "Blue"] { give(edit draft, :weight, names, "1") }
+  for names in ["L", "Blue"] { give(edit draft, :weight, names, "1 kg") }
   give(edit draft, :price, "L", "1")
   give(edit draft, :price, "Blue Long", "2")
   draft.remove_option(draft.options.all[1].id, named(draft, "Blue")[0])

@@ -39,7 +39,7 @@ fn pick<T: Copy>(items: [T], at: Pick) -> T? { items.get(at % max(items.size, 1)
 fn texts_for(field: Field) -> List<Text> {
   match field {
     :price => ["1", "R$ 1,00", "2", "free", "0", ""]
-    :weight => ["1", "1000 g", "2", "9 lb", "0", ""]
+    :weight => ["1 kg", "1000 g", "2 kg", "9 lb", "0 g", ""]
     :barcode => ["036000291452", "0036000291452", codes[0], "123", "7890000000018", ""]
   }
 }
@@ -186,8 +186,8 @@ fn contested_shirts() -> Draft {
     give(edit draft, :price, names, price)
   }
 
-  give(edit draft, :weight, "M", "1")
-  give(edit draft, :weight, "Red", "2")
+  give(edit draft, :weight, "M", "1 kg")
+  give(edit draft, :weight, "Red", "2 kg")
   draft
 }
 

@@ -67,7 +67,7 @@ test "a barcode is shared however it's spelled, but only among offered variants"
 test "a barcode for a whole size is one problem, and so is each unanswered question" {
   var draft = shirts()
   give(edit draft, :price, "Red", "50")
-  give(edit draft, :weight, "", "1")
+  give(edit draft, :weight, "", "1 kg")
   give(edit draft, :barcode, "S", codes[0])
   expect summary(draft) == [
     "shared 7890000000017: S Red, S Blue",

@@ -15,7 +15,7 @@ pub Field is Json
 // A price in centavos, a weight in grams, or a barcode's number.
 pub type Value = Int where it > 0
 
-pub type Flaw = not_a_price | not_a_weight | not_a_barcode | zero | wrong_check_digit
+pub type Flaw = not_a_price | not_a_weight | no_unit | not_a_barcode | zero | wrong_check_digit
 pub type Reading = good(Value) | bad(Flaw)
 
 pub fn Reading.value(self) -> Value? {
@@ -25,6 +25,7 @@ pub fn Reading.value(self) -> Value? {
 pub table explain(flaw: Flaw) -> Str {
   :not_a_price       => "Write a price in reais, such as 1.299,90."
   :not_a_weight      => "Write a weight such as 2,5 kg or 850 g."
+  :no_unit           => "Is that in kg or g? Write the unit after the number."
   :not_a_barcode     => "A barcode has 13 digits, or 12 if it's a UPC."
   :zero              => "It has to be more than zero."
   :wrong_check_digit => "The last digit doesn't match the rest, so one of them is mistyped."
@@ -34,6 +35,8 @@ pub fn Field.read(self, typed: Str) -> Reading {
   text = unicode.trim(typed).lower_ascii()
   match self {
     :price => reading_of(read_centavos(text), :not_a_price)
+    // A T-shirt's 180 is in grams, and a fan's 3 is in kilograms.
+    :weight if amounts.is_whole(text, 3) => :bad(:no_unit)
     :weight => reading_of(read_grams(text), :not_a_weight)
     :barcode => read_barcode(text)
   }

@@ -16,7 +16,7 @@ test "a price is never guessed at or rounded" {
   expect Field.price.read("0,00") == :bad(:zero)
 }
 
-test "a weight is in kilograms unless it says grams" {
+test "a weight with decimals is in kilograms unless it says grams" {
   for typed in ["1,25", "1.250", "1,25 KG", "1250g", "1.250 g"] {
     expect Field.weight.read(typed) == :good(1250)
   }

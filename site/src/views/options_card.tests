@@ -101,7 +101,7 @@ test "however an option's only choice goes, the seller hears of the answers that
   go_to(tab, "Answers")
   tab.click("Weight")
   for scope in ["40 cm", "50 cm"] { enter(tab, "Weight for {scope}", "") }
-  enter(tab, "Weight for Flat", "3")
+  enter(tab, "Weight for Flat", "3 kg")
   go_to(tab, "Options")
   (button, name) = each(("Remove option Plug", "Plug"), ("Remove Flat", "Flat"))
   tab.click(button)

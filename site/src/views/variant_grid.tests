@@ -39,7 +39,7 @@ test "Delete makes a cell inherit, and typing makes an exception" {
   tab.click(css(".price b", text: "R$ 159,90"))
   tab.press("delete")
   expect column(tab, "price")[3] == "R$ 189,90 for everything"
-  for key in ["right", "5", "enter"] { tab.press(key) }
+  for key in ["right", "5", "k", "g", "enter"] { tab.press(key) }
   expect column(tab, "weight")[2..4] == ["2,4 kg for everything", "5,0 kg its own"]
 }
 
