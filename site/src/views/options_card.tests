@@ -12,6 +12,18 @@ test "a new option takes the focus, and several choices at once" {
   expect tab.value("Rename Steel") == "Steel" and tab.value("New Material choices") == ""
 }
 
+test "the shoe sizes 36,37,38 are three choices, but a decimal comma doesn't separate" {
+  tab = open_tab("/")
+  start_from(tab, "A blank listing")
+  tab.click("Add Size")
+  for (typed, total) in [("36,37,38", 3), ("1,5 L,2,5 L", 5), ("40,41", 6)] {
+    enter(tab, "New Size choices", typed)
+    expect tab.count(css(".choice")) == total
+  }
+
+  expect tab.texts(css(".map .line")) == ["36", "37", "38", "1,5 L", "2,5 L", "40,41"]
+}
+
 test "a list with a repeated name adds nothing, and stays to be corrected" {
   tab = open_tab("/")
   tab.type("New Color choices", "Green, black")
