@@ -64,6 +64,28 @@ test "several names can be typed at once" {
   expect split_names("1,5 L, 2 L") == ["1,5 L", "2 L"]
 }
 
+// A part of a typed list. Only `numbers`, which has three or more, is several names.
+type Typed = word | decimal(u8, u8) | measure(u8, u8) | numbers(u8, u8, u8, List<u8>)
+
+test "a list is split into the names that it was made from" (parts: List<(Typed, Bool)>) {
+  var typed = "", expected = List<Text>()
+  for (part, has_space) in parts {
+    meant: List<Text> = match part {
+      :word => ["Café"]
+      :decimal(whole, fraction) => ["{whole},{fraction}"]
+      :measure(whole, fraction) => ["{whole},{fraction} L"]
+      :numbers(a, b, c, more) => ([a, b, c] + more).map(number => "{number}")
+    }
+
+    // A bare comma after a digit could join two parts into one run.
+    needs_space = part is :decimal(_, _) | :numbers(_, _, _, _)
+    typed += meant.join(",") + if has_space or needs_space { ", " } else { "," }
+    expected += meant
+  }
+
+  expect split_names(typed) == expected
+}
+
 test "saved options aren't read if an id or a name is repeated" {
   saved = json.encode(shirts())
   expect json.try_decode<Options>(saved) == shirts()
