@@ -32,7 +32,6 @@ It's written in Stet, whose pages are experimental. It has been tried only in Ch
 - **Should barcodes outlast an option's last choice?** Here, yes, like its other answers. So a seller
   who removes every color and then adds Green finds the last color's barcodes and prices on Green.
   The form could ask first.
-- **What does an unclear number mean?** Here, the sizes `36,37,38` are one choice.
 
 ## The rules
 
@@ -53,6 +52,9 @@ It's written in Stet, whose pages are experimental. It has been tried only in Ch
 - **A whole number needs `kg` or `g` to be a weight,** since `180` could be either. A number with
   decimals is in kilograms unless it says `g`. In kilograms, a dot is a decimal point where it could be
   one, so `1.250` and `1.250 kg` are both 1,25 kg.
+- **Commas separate new choices, unless one could be a decimal mark.** That's a comma between two
+  digits, with no other such comma in its run of digits and commas. So `36,37,38` is three choices,
+  and `1,5 L,2,5 L` is two. The limit is that `36,37` is one choice. For two, write `36, 37`.
 - **Barcodes of 8 or 14 digits are refused.**
 
 ### Proved
@@ -122,8 +124,8 @@ only tested.
   never rounded. They have to be above zero, and a whole weight has to have its unit.
 - A barcode is an EAN-13 or a 12-digit UPC with the right check digit. A UPC is the same barcode with
   or without a zero before it.
-- A name can't be blank, or repeat another but for capitals and invisible characters. Commas separate
-  new choices, except between two digits, so `1,5 L` is one choice and `36, 37` is two.
+- A name can't be blank, or repeat another but for capitals and invisible characters.
+- A typed list is split into choices at the commas that aren't decimal marks.
 - Where two options have a choice of the same name, the form says which it means, as in `Lens: Black`.
 - There are at most 5 options and 250 variants.
 - All that the page draws, such as the labels of variants, along with saving and Undo.

@@ -225,12 +225,22 @@ pub fn Options.add_choice(edit self, option: OptionId, typed: Str) -> ChoiceId {
   id
 }
 
-// Splits a list such as "S, M, L". A comma between two digits is a decimal mark, as in "1,5 L".
+const digits_and_commas = ascii_set("0123456789,")
+
+// Splits a list such as "S, M, L". A comma between two digits is a decimal mark, as in "1,5 L",
+// unless its run of digits and commas has another, as in "36,37,38".
 pub fn split_names(typed: Str) -> List<Text> {
-  var marked = typed.bytes.list()
-  for i, byte in typed.bytes {
-    is_decimal = 0 < i < typed.size - 1 and typed[i - 1].is_digit() and typed[i + 1].is_digit()
-    if byte == ',' and not is_decimal { marked[i] = ';' }
+  var marked = typed.bytes.list(), start = 0
+  while start < typed.size {
+    end = typed.bytes.skip(start, digits_and_commas)
+    commas = List.filled_by(end - start, i => start + i).filter(at => typed[at] == ',')
+    between_digits =
+      commas.filter(at => start < at < end - 1 and typed[at - 1] != ',' and typed[at + 1] != ',')
+    for at in commas {
+      if between_digits != [at] { marked[at] = ';' }
+    }
+
+    start = end + 1
   }
 
   marked.split(';').list().map(name => name.trim().utf8_lossy()).filter(name => not name.is_empty())

@@ -62,6 +62,9 @@ test "there are at most 250 variants and 5 options" {
 test "several names can be typed at once" {
   expect split_names("S,M, L; Café,") == ["S", "M", "L", "Café"]
   expect split_names("1,5 L, 2 L") == ["1,5 L", "2 L"]
+  expect split_names(",36,37,") == ["36,37"]
+  expect split_names("1,5;2,5") == ["1,5", "2,5"]
+  expect split_names("36,37,,38,39 BR") == ["36", "37", "38", "39 BR"]
 }
 
 // A part of a typed list. Only `numbers`, which has three or more, is several names.
