@@ -1,5 +1,5 @@
 import test_tabs { BrowserTab, css, open_tab }
-import ./helpers { enter, go_to }
+import ./helpers { enter, go_to, start_from }
 
 with test_tabs
 
@@ -168,4 +168,81 @@ test "what's being typed in a cell is kept when the seller goes to another step"
   tab = open_at_copper()
   for key in ["1", "2", "3"] { tab.press(key) }
   expect prices_once_copper_is_400(tab) == ["R$ 123,00 its own", "R$ 400,00 for Copper"]
+}
+
+fn open_shirt_grid() -> BrowserTab {
+  tab = open_tab("/")
+  tab.resize(1280, 1400)
+  start_from(tab, "A T-shirt that's ready to sell")
+  go_to(tab, "Variants")
+  tab
+}
+
+// In these lines, | stands for a tab.
+fn paste_at(tab: BrowserTab, name: Str, lines: [Text]) {
+  tab.click(css(".variant", text: name))
+  tab.paste(css("[role=grid]"), lines.join("\n").replace("|", "\t"))
+}
+
+// What each variant's line shows after its name.
+fn values_by_name(tab: BrowserTab) -> Map<Text, Text> {
+  columns = ["price", "weight", "barcode", "status"].map(name => column(tab, name))
+  var found = Map<Text, Text>()
+  for i, name in column(tab, "variant") { found[name] = columns.map(it => it[i]).join("|") }
+  found
+}
+
+test "pasted lines go to the variants that they name, and one Undo takes them back" {
+  tab = open_shirt_grid()
+  before = values_by_name(tab)
+  expect before["P · Green"]
+    == "R$ 59,90 for everything|180 g for everything|7890004560029 its own|Ready"
+  paste_at(tab, "P · Yellow", [
+    "GG · Green|79,90|230 g|7890004560111",
+    "yellow · p|49,90|170 g|7890004560012",
+  ])
+
+  var expected = copy before
+  expected["GG · Green"] = "R$ 79,90 its own|230 g its own|7890004560111 its own|Ready"
+  expected["P · Yellow"] = "R$ 49,90 its own|170 g its own|7890004560012 its own|Ready"
+  expect values_by_name(tab) == expected and tab.count(css(".problem-count")) == 0
+  tab.click("Undo")
+  expect values_by_name(tab) == before
+}
+
+test "copied lines find their variants after a reorder, even those that a search hides" {
+  tab = open_shirt_grid()
+  tab.click(css(".variant", text: "P · Yellow"))
+  for key in ["ctrl+shift+end", "ctrl+c"] { tab.press(key) }
+  go_to(tab, "Options")
+  tab.drag("Move GG", "Move P")
+  tab.drag("Move Color", "Move Size")
+  go_to(tab, "Variants")
+  expect column(tab, "variant")[..2] == ["Yellow · GG", "Yellow · P"]
+  before = values_by_name(tab)
+  tab.type(css("input[type=search]"), "Navy")
+  paste_at(tab, "Navy · G", [tab.copied() else ""])
+  tab.type(css("input[type=search]"), "")
+
+  after = values_by_name(tab)
+  for name, was in before {
+    expect after[name] == was.replace("for everything", "its own").replace("for GG", "its own")
+  }
+
+  expect after["Green · GG"] == "R$ 69,90 its own|220 g its own|7890004560111 its own|Ready"
+  expect after["Navy · P"] == "R$ 59,90|180 g|7890004560036|Not offered"
+}
+
+test "a name that's unknown, partial or repeated stops the whole paste, and is given" {
+  tab = open_shirt_grid()
+  before = tab.stored(:local, "draft")
+  for (name, reason) in [
+    ("XG · Green", "No variant is named “XG · Green”."),
+    ("Green", "No variant is named “Green”."),
+    ("Yellow · P", "The same variant is on more than one line: “P · Yellow”, “Yellow · P”."),
+  ] {
+    paste_at(tab, "M · Green", ["P · Yellow|49,90", "{name}|79,90"])
+    expect tab.stored(:local, "draft") == before
+    expect tab.is_visible("Nothing was pasted. {reason}")
+  }
 }
