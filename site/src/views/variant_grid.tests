@@ -1,4 +1,5 @@
-import test_tabs { BrowserTab, css, open_tab }
+import random
+import test_tabs { BrowserTab, css, open_tab, role }
 import ./helpers { enter, go_to, start_from }
 
 with test_tabs
@@ -245,4 +246,30 @@ test "a name that's unknown, partial or repeated stops the whole paste, and is g
     expect tab.stored(:local, "draft") == before
     expect tab.is_visible("Nothing was pasted. {reason}")
   }
+}
+
+test "whatever the order of the lines, their choices and the grid, only the named variants change" {
+  set_time_limit(120s)
+  var rng = random.new(each(1, 2, 3, 4))
+  tab = open_grid()
+  names = column(tab, "variant")
+  var expected = column(tab, "price"), lines = List<Text>()
+  for i, name in names {
+    if rng.below(3) == 0 { continue }
+    var choices = name.split_text(" · ").list()
+    rng.shuffle(edit choices)
+    spelled = choices.join(" · ")
+    lines.push(" {if rng.below(2) == 0 { spelled.upper_ascii() } else { spelled }} |{i + 1}")
+    is_offered = name != "50 cm · Copper · 220 V"
+    expected[i] = "R$ {i + 1},00{if is_offered { " its own" } else { "" }}"
+  }
+
+  rng.shuffle(edit lines)
+  for _ in 0..rng.below(3) { tab.click(role(:button, "Variant")) }
+  tab.type(css("input[type=search]"), ["", "white", "127", "problem"][rng.below(4)])
+  shown = column(tab, "variant")
+  paste_at(tab, shown[rng.below(shown.size)], lines)
+  tab.reload()
+  go_to(tab, "Variants")
+  expect column(tab, "price") == expected
 }
