@@ -7,7 +7,7 @@ table fan that has three mistakes to find. **Start over** has a finished T-shirt
 1. **Options.** Add, rename and drag options and their choices. The map beside them shows each
    variant's value and where it came from. Pick a tile to edit that variant or withdraw it.
 2. **Answers.** Give a price, weight or barcode for everything, for one choice or for a combination.
-3. **Variants.** Type exceptions into a grid, or paste a column from a spreadsheet.
+3. **Variants.** Type exceptions into a grid, or paste from a spreadsheet.
 4. **Problems.** Each cause appears once, with every variant that it affects and a way to mend it.
 5. **Preview.** Shop as a buyer would, and download the complete listing as JSON.
 
@@ -25,10 +25,6 @@ It's written in Stet, whose pages are experimental. It has been tried only in Ch
 
 ## Questions that the brief leaves open
 
-- **Should a paste go by the variants' names?** Here, no: it goes by position, as in a spreadsheet,
-  and a column of names is ignored. So lines that were copied out, and then sorted there or reordered
-  here, put their values on other variants when they're pasted back, and no error shows. The grid
-  could match the names instead, or refuse the paste.
 - **Should barcodes outlast an option's last choice?** Here, yes, like its other answers. So a seller
   who removes every color and then adds Green finds the last color's barcodes and prices on Green.
   The form could ask first.
@@ -47,6 +43,12 @@ It's written in Stet, whose pages are experimental. It has been tried only in Ch
   for everything, and would lose to the one for 40 cm. So the removal is refused until the seller has
   decided, and so is one that would pass over a bad answer. A withdrawn variant counts too, since it
   may be offered again.
+- **A paste that starts in the Variant column goes by the names there,** wherever the cursor is, and
+  even to a variant that's withdrawn or hidden. A name has one choice of each option, with `·` between
+  them. Their order, capitals and outer spaces don't count. The other cells fill the columns that
+  show, and Status is ignored. If a line doesn't name exactly one variant, which a blank line doesn't,
+  or two lines name the same one, nothing changes and a message gives those names. A paste that starts
+  in another column goes by position.
 - **In-store barcodes are unique only within one listing.** Each listing starts again from
   2000000000015, so two of a seller's products can have the same code.
 - **A whole number needs `kg` or `g` to be a weight,** since `180` could be either. A number with
@@ -81,6 +83,9 @@ only tested.
   tested.
 - **A readable value that's given for one variant is its value,** whatever is answered for anything
   else, before or after. The way from the grid to that answer is only tested.
+- **Lines that are pasted by name give their values to the variants that were found for those names,**
+  and to no others. They're refused exactly when a name finds no variant or several, or two names find
+  the same one. Finding a name's variants, and the way from the clipboard to the draft, are only tested.
 - **In the complete listing, each offered combination appears once,** with its settled price and
   weight, and a barcode that no other there uses. Nothing else is in it. The listing exists exactly
   when there's a title, an offered variant and no problem.
@@ -141,7 +146,8 @@ go.
 
 The page uses Stet's look, data_table and its grid, sortable, undo, icons, dialog, toasts, tabs,
 menus, tooltips and shortcuts. The grid reports only cells whose text changes, so variant_grid.stet
-gives it a field of its own and repeats each paste. These parts were left:
+gives it a field of its own and repeats each paste. The grid pastes only by position, so a paste that
+starts at the names is taken from it, and read by rules/pasting.stet. These parts were left:
 
 - **combobox's MultiSelect,** for an option's choices. A typed chip's text is its identity, so a
   rename would look like a removal and lose the choice's answers.

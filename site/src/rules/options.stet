@@ -12,7 +12,7 @@ pub const max_options = 5
 pub const max_variants = 250
 
 // The label of the empty scope.
-const everything = "Everything"
+pub const everything = "Everything"
 
 pub type OptionId = distinct Int
 pub data Option { key id: OptionId, name: Text }
@@ -182,7 +182,7 @@ pub fn Options.label(self, scope: [ChoiceId]) -> Text {
 }
 
 // Adds the option where a name alone could mean something else, as in "Lens: Black".
-fn Options.label_of(self, choice: Choice) -> Text {
+pub fn Options.label_of(self, choice: Choice) -> Text {
   is_ambiguous = unicode.equals_no_case(choice.name, everything)
     or @choices.any(
       it => it.option != choice.option and unicode.equals_no_case(it.name, choice.name)

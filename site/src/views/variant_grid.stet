@@ -1,13 +1,16 @@
 // Every variant as a line of a spreadsheet. What's typed or pasted here is that variant's own
 // answer.
+import browser
 import fields
 import extra/data_table
 import extra/data_table/clipboard_text
 import extra/data_table/grid
+import widgets/toasts
 import ../editor
 import ../navigation
 import ../rules/answers { Answer }
 import ../rules/cells { cell_of }
+import ../rules/pasting { Directory, Entry, NamedLine }
 import ../rules/rows { Row }
 import ../rules/scopes
 import ../rules/values { Field }
@@ -27,6 +30,7 @@ live rows_by_key = Map.of(editor.rows, row => (scopes.key(row.variant), row))
 live faulty = Set.of(editor.problems.flat_map(problem => problem.variants))
 
 pub view VariantGrid() {
+  var refusal: Text? = none
   live lines = editor.rows.map(row => line_of(row))
   live columns = [data_table.column("label", "Variant")]
     + Field.all.map(field => data_table.column(field.name, field.label, sortable: false))
@@ -49,6 +53,17 @@ pub view VariantGrid() {
     @table.clear_selection()
   }
 
+  // The grid's own paste goes by position, so it mustn't hear of one that starts at the names.
+  fn take_named_paste(event: ClipboardEvent) {
+    @refusal = none
+    if @cursor.block?.left != 0 or @cursor.editing is not none { return }
+    event.prevent_default()
+    event.stop_propagation()
+    @cursor.cancel()  // This clears what the grid last said, such as "Changed 2 cells".
+    text = event.clipboard_data?.get_data("text/plain") else ""
+    if not text.is_empty() { @refusal = paste_by_name(text, @table.visible_columns) }
+  }
+
   // This runs just after the grid's own paste, which has skipped the cells that it wouldn't change.
   fn paste_every_cell(event: TextEvent) {
     if event.in_text_field or event.text.is_empty() { return }
@@ -60,9 +75,14 @@ pub view VariantGrid() {
     <hgroup>
       <h2>"Every variant"</h2>
       <p>
-        "Type over a cell to make an exception, or paste a column from a spreadsheet. Delete takes a variant's own answer away."
+        "Type over a cell to make an exception, or paste from a spreadsheet. Delete takes a variant's own answer away."
+      </p>
+      <p>
+        "A paste that starts in the Variant column goes by the names there, even to variants that are hidden. "
+        "One that starts in another column goes by position."
       </p>
     </hgroup>
+    if @refusal is some(reason) { <p class="alert warning" role="alert">{reason}</p> }
     <data_table.Toolbar table={@table}>
       <button disabled={@table.selected.is_empty()} on.click={offer_ticked(true)}>
         "Offer ticked"
@@ -76,6 +96,7 @@ pub view VariantGrid() {
       table={@table}
       cursor={@cursor}
       label="Every variant"
+      on.mount={element.on_paste(event => take_named_paste(event), capture: true)}
       on.paste={paste_every_cell(event)}
     >
       view cell(line, column) {
@@ -85,6 +106,35 @@ pub view VariantGrid() {
     </grid.Grid>
     <data_table.Footer table={@table}/>
   </section>
+}
+
+// Returns the reason if it's refused.
+fn paste_by_name(text: Str, columns: [data_table.Column]) -> Text? {
+  pasted = clipboard_text.read(text)
+  if pasted.any(texts => texts.size > columns.size) {
+    return "Nothing was pasted, since a line has more cells than there are columns."
+  }
+
+  lines = pasted.map(texts => named_line(texts, columns))
+  entered = pasting.answers_in(lines, Directory(editor.options)) catch misnamed {
+    return misnamed.explain()
+  }
+
+  if give(entered) {
+    toasts.show("Pasted {lines.size.with_noun("line", "lines")} by name.")
+  }
+
+  none
+}
+
+fn named_line(texts: [Text], columns: [data_table.Column]) -> NamedLine {
+  var entries = List<Entry>()
+  for i, text in texts {
+    field = Field.from_name(columns[i].field) else continue
+    entries.push(Entry { field, text: field.tidy(text) })
+  }
+
+  NamedLine { name: texts[0], entries }
 }
 
 // The grid reports a cell only if its text changes, but a value that's entered has to become the
@@ -178,10 +228,11 @@ action save(edits: List<grid.Edit<Line>>) {
   give_unsaved()
 }
 
-fn give_unsaved() {
-  entered = replace(edit @unsaved, [])
-  if entered.is_empty() { return }
-  editor.change(draft => {
+fn give_unsaved() { give(replace(edit @unsaved, [])) }
+
+// Returns whether the answers were given.
+fn give(entered: [Answer]) -> ignorable Bool {
+  not entered.is_empty() and editor.change(draft => {
     for answer in entered { draft.answers.give(answer.field, answer.scope, answer.text) }
   })
 }

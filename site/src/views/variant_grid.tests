@@ -273,3 +273,51 @@ test "whatever the order of the lines, their choices and the grid, only the name
   go_to(tab, "Variants")
   expect column(tab, "price") == expected
 }
+
+test "a named line's cells fill the columns that show, and a blank one makes its variant inherit" {
+  tab = open_shirt_grid()
+  paste_at(tab, "P · Yellow", ["M · Navy|1|2 kg|123|Not offered", "G · Navy|3"])
+  expect values_by_name(tab)["M · Navy"]
+    == "R$ 1,00 its own|2,0 kg its own|123 not valid|Has a problem"
+  expect tab.is_visible("Pasted 2 lines by name.")
+  tab.click("Columns")
+  tab.click(role(:checkbox, "Price"))
+  tab.press("escape")
+  paste_at(tab, "P · Yellow", ["M · Navy||7890004560067"])
+  tab.reload()
+  go_to(tab, "Variants")
+  expect values_by_name(tab)["M · Navy"]
+    == "R$ 1,00 its own|180 g for everything|7890004560067 its own|Ready"
+  expect values_by_name(tab)["G · Navy"]
+    == "R$ 3,00 its own|180 g for everything|7890004560098 its own|Ready"
+}
+
+test "a named line that's too long is refused, and the next paste clears the message" {
+  tab = open_shirt_grid()
+  before = values_by_name(tab)
+  paste_at(tab, "P · Yellow", ["G · Navy|3", "M · Navy|1|2 kg|123|Ready|extra"])
+  message = "Nothing was pasted, since a line has more cells than there are columns."
+  expect values_by_name(tab) == before and tab.is_visible(message)
+  paste_at(tab, "P · Green", ["G · Navy|3"])
+  expect not tab.is_visible(message)
+}
+
+test "a selection that takes in the names goes by them, unless a cell is being typed in" {
+  tab = open_shirt_grid()
+  tab.click(css(".variant", text: "P · Yellow"))
+  tab.press("shift+right")
+  tab.paste(css("[role=grid]"), "P · Green\t5")
+  expect column(tab, "price")[..2] == ["R$ 59,90 for everything", "R$ 5,00 its own"]
+  tab.press("4")
+  tab.paste("Price for P · Yellow", "9,90")
+  tab.press("enter")
+  expect column(tab, "price")[..2] == ["R$ 49,90 its own", "R$ 5,00 its own"]
+}
+
+test "a refused paste doesn't leave the grid saying that it changed cells" {
+  tab = open_at_copper()
+  tab.paste(css("[role=grid]"), "5\n6")
+  expect tab.is_visible("Changed 2 cells")
+  paste_at(tab, "30 cm · Black · 127 V", ["5", "6"])
+  expect not tab.is_visible("Changed 2 cells")
+}
