@@ -1,5 +1,5 @@
 import test_tabs { BrowserTab, css, open_tab, wait }
-import ./helpers { enter, go_to, mend_the_fan, start_from, tile }
+import ./helpers { enter, go_to, mend_the_fan, start_from, tile, tiles }
 
 with test_tabs
 
@@ -90,6 +90,59 @@ test "removing a choice says what went with it" {
   tab = open_tab("/")
   tab.click("Remove Copper")
   expect tab.is_visible("Removed Copper and its 7 answers. You can undo this.")
+}
+
+// Removes the T-shirt's colors, up to the question about the last.
+fn open_at_navy() -> BrowserTab {
+  tab = open_tab("/")
+  start_from(tab, "A T-shirt that's ready to sell")
+  for color in ["Yellow", "Green", "Navy"] {
+    expect tab.count(css("dialog")) == 0
+    tab.click("Remove {color}")
+    wait(1s)
+  }
+
+  tab
+}
+
+test "removing an option's last choice asks first, and after Drop a new one has nothing of it" {
+  tab = open_at_navy()
+  expect tab.has_text(css("dialog"), "4 answers and 1 withdrawal name Navy")
+  tab.click("Cancel")
+  expect tile(tab, "P · Navy") == "Not offered"
+  tab.click("Remove Navy")
+  tab.click("Drop")
+  enter(tab, "New Color choices", "Red")
+  expect tiles(tab) == [
+    "P · Red: R$ 59,90 for everything",
+    "M · Red: R$ 59,90 for everything",
+    "G · Red: R$ 59,90 for everything",
+    "GG · Red: R$ 69,90 for GG",
+  ]
+
+  tab.click("Show each weight")
+  expect ["P", "M", "G"].all(size => tile(tab, "{size} · Red") == "180 g for everything")
+  expect tile(tab, "GG · Red") == "220 g for GG"
+  go_to(tab, "Problems")
+  expect tab.texts(css(".problem h2")) == ["The barcode is missing"]
+  expect tab.texts(css(".affected button")) == ["P · Red", "M · Red", "G · Red", "GG · Red"]
+}
+
+test "after Keep, a new choice has the last one's barcodes and withdrawals" {
+  tab = open_at_navy()
+  tab.click("Keep")
+  enter(tab, "New Color choices", "Red")
+  tab.click("Show each barcode")
+  expect tile(tab, "P · Red") == "Not offered" and tile(tab, "M · Red") == "7890004560067 for M"
+}
+
+test "Keep and Drop are each one step of Undo" {
+  tab = open_at_navy()
+  before = tab.stored(:local, "draft")
+  tab.click(each("Keep", "Drop"))
+  expect tab.stored(:local, "draft") != before
+  tab.click("Undo")
+  expect tab.stored(:local, "draft") == before and tab.count(css("dialog")) == 0
 }
 
 test "removing an option's last choice doesn't say that its price went, since that stays" {
