@@ -1,4 +1,7 @@
+import json
 import test_tabs { BrowserTab, css, open_tab, wait }
+import ../rules/helpers as drafts
+import ../rules/draft { Draft }
 import ./helpers { enter, go_to, mend_the_fan, start_from, tile, tiles }
 
 with test_tabs
@@ -143,6 +146,38 @@ test "Keep and Drop are each one step of Undo" {
   expect tab.stored(:local, "draft") != before
   tab.click("Undo")
   expect tab.stored(:local, "draft") == before and tab.count(css("dialog")) == 0
+}
+
+test "whatever names an option's last choice, no new choice gets it unless the seller says so" {
+  set_time_limit(120s)
+  var draft = Draft {}
+  drafts.add_option(edit draft, "Size", ["S", "M"])
+  drafts.add_option(edit draft, "Color", ["Blue"])
+  drafts.give(edit draft, :price, "M", "R$ 2,00")
+  draft.offers.set(drafts.named(draft, "M Blue"), true)
+  count = each("1 answer names", "2 answers name", "1 withdrawal names", "")
+  match count {
+    "1 answer names" => drafts.give(edit draft, :price, "Blue", "free")
+    "2 answers name" => {
+      drafts.give(edit draft, :price, "M Blue", "R$ 3,00")
+      drafts.give(edit draft, :weight, "Blue", "1 kg")
+    }
+    "1 withdrawal names" => draft.offers.set(drafts.named(draft, "S Blue"), false)
+    else => {}
+  }
+
+  tab = open_tab("/")
+  tab.store(:local, "draft", json.encode(draft))
+  tab.click("Remove Blue")
+  if not count.is_empty() {
+    expect tab.count(css("dialog"), showing: "{count} Blue") == 1
+    tab.click("Drop")
+  }
+
+  enter(tab, "New Color choices", "Red")
+  expect tiles(tab) == ["S · Red: No price", "M · Red: R$ 2,00 for M"]
+  tab.click("Show each weight")
+  expect tiles(tab) == ["S · Red: No weight", "M · Red: No weight"]
 }
 
 test "removing an option's last choice doesn't say that its price went, since that stays" {
