@@ -23,12 +23,6 @@ It's written in Stet, whose pages are experimental. It has been tried only in Ch
     stet test           # runs the tests, and needs Chromium
     stet release        # writes the site to site/dist
 
-## Questions that the brief leaves open
-
-- **Should barcodes outlast an option's last choice?** Here, yes, like its other answers. So a seller
-  who removes every color and then adds Green finds the last color's barcodes and prices on Green.
-  The form could ask first.
-
 ## The rules
 
 ### Where the brief is silent
@@ -43,6 +37,9 @@ It's written in Stet, whose pages are experimental. It has been tried only in Ch
   for everything, and would lose to the one for 40 cm. So the removal is refused until the seller has
   decided, and so is one that would pass over a bad answer. A withdrawn variant counts too, since it
   may be offered again.
+- **Removing an option's last choice asks first,** if any answer or withdrawal names it. **Keep**
+  leaves those to the variants that remain, and so to any choice that's added later, and may be
+  refused like the removal of an option. **Drop** takes them away, and is never refused.
 - **A paste that starts in the Variant column goes by the names there,** wherever the cursor is, and
   even to a variant that's withdrawn or hidden. A name has one choice of each option, with `·` between
   them. Their order, capitals and outer spaces don't count. The other cells fill the columns that
@@ -71,11 +68,13 @@ only tested.
   with the same values, contests and bad answers, and offered or not as before. A rename changes just
   the one name, or nothing if it's refused. Which names are refused, and where a moved item lands, are
   only tested.
-- **Removing a choice or an option leaves the variants that remain as they were.** A settled value is
-  the same, an open question has the same texts standing, and what's offered doesn't change. Removing
-  an option, or its last choice, is refused exactly when one of the answers that stand for an
-  unsettled variant would then beat another, and a refusal changes nothing.
-  Which variants remain is only tested.
+- **Removing a choice or an option leaves the variants that remain as they were,** unless the seller
+  drops an option's last choice. A settled value is the same, an open question has the same texts
+  standing, and what's offered doesn't change. Removing an option, or its last choice with Keep, is
+  refused exactly when one of the answers that stand for an unsettled variant would then beat another,
+  and a refusal changes nothing. Which variants remain is only tested.
+- **Drop takes away the choice, and just the answers and withdrawals that name it.** So no choice
+  that's added later can get one of those. When the question is asked, and its counts, are only tested.
 - **A variant's value is settled exactly when** at least one answer stands for it, and all that do
   are readable and agree. It never gets a value that was given for other variants, a bad answer never
   falls back on a wider one, and it's missing only if no answer applies. Giving an answer leaves the

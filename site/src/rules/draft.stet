@@ -47,6 +47,34 @@ pub spec fn Draft.can_take_out(self, id: ChoiceId) -> Bool {
   }
 }
 
+// How many answers and withdrawals name a choice.
+pub data Mentions { answers: Size, withdrawals: Size }
+
+pub fn Draft.mentions_of(self, id: ChoiceId) -> Mentions {
+  Mentions {
+    answers: @answers.all.count(answer => answer.scope.has(id)),
+    withdrawals: @offers.decisions.count(it => it.scope.has(id) and not it.is_offered),
+  }
+}
+
+// Removes a choice with all that names it, even if it's its option's last.
+pub fn Draft.drop_choice(edit self, id: ChoiceId) {
+  claim every choice: Choice {
+    @options.choices.has(choice) == ((old @options).choices.has(choice) and choice.id != id)
+  }
+
+  claim @answers.all == (old @answers).all.filter(answer => not answer.scope.has(id))
+  claim @offers.decisions == (old @offers).decisions.filter(it => not it.scope.has(id))
+
+  // Whatever choices are added later, their variants have nothing that was said about this one.
+  claim every variant: Scope {
+    if not variant.has(id) { @says_the_same(variant, old self, variant) }
+  }
+
+  @forget(id)
+  @options.remove_choice(id)
+}
+
 // A choice's variants go, along with their answers. But an option's last choice is in every
 // variant, so those stay and keep their values.
 pub fn Draft.remove_choice(edit self, id: ChoiceId) {

@@ -303,3 +303,16 @@ test "once the seller says whose barcodes they were, that choice has them all an
     expect state_of(draft, :barcode, was + [plugs[1].id]) == state_of(before, :barcode, was)
   }
 }
+
+test "once an option's choices are all dropped, a new one has just what it would have had beside them" (
+  steps: List<Step>,
+  at: Pick,
+) {
+  var dropped = answered_fan(steps)
+  option = dropped.options.all[at % 3].id
+  var beside = copy dropped
+  _ = beside.options.add_choice(option, "New")
+  for choice in dropped.options.choices_of(option) { dropped.drop_choice(choice.id) }
+  _ = dropped.options.add_choice(option, "New")
+  expect shown(dropped) == shown(beside).filter(it => it.names.has("New"))
+}

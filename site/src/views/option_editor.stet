@@ -3,13 +3,14 @@ import extra/sortable { Sortable }
 import widgets/dialog
 import widgets/toasts
 import ../editor
-import ../rules/draft { Draft }
+import ../rules/draft { Draft, Mentions }
 import ../rules/options { Choice, Option, Refusal }
 import ../rules/scopes { ChoiceId }
 import ./swatch { Swatch }
 
 pub view OptionEditor(option: Option) {
   var is_removing = false
+  var asked_about: ChoiceId? = none
   live choices = editor.options.choices_of(option.id)
 
   fn remove(kept: ChoiceId) {
@@ -20,6 +21,26 @@ pub view OptionEditor(option: Option) {
   fn remove_unasked() {
     kept = @choices.first()?.id
     remove_and_tell(option.name, true, it => it.remove_option(option.id, kept))
+  }
+
+  fn remove_choice(choice: Choice) {
+    if @choices.size > 1 {
+      drop(choice)
+    } else if editor.draft.mentions_of(choice.id) == Mentions { answers: 0, withdrawals: 0 } {
+      keep_answers_of(choice)
+    } else {
+      @asked_about = choice.id
+    }
+  }
+
+  fn drop(choice: Choice) {
+    @asked_about = none
+    remove_and_tell(choice.name, false, it => it.drop_choice(choice.id))
+  }
+
+  fn keep_answers_of(choice: Choice) {
+    @asked_about = none
+    remove_and_tell(choice.name, true, it => it.remove_choice(choice.id))
   }
 
   <div class="option">
@@ -40,7 +61,7 @@ pub view OptionEditor(option: Option) {
           by_handle_only={true}
           on.move={editor.rearrange(:move_choice(value.id, value.before))}
         >
-          view row(choice) { <ChoiceEditor choice={choice}/> }
+          view row(choice) { <ChoiceEditor choice={choice} on.remove={remove_choice(choice)}/> }
         </Sortable>
       }
       <NewChoices option={option}/>
@@ -62,9 +83,20 @@ pub view OptionEditor(option: Option) {
       on.close={@is_removing = false}
     />
   }
+
+  // Another tab may add a choice meanwhile, and then there would be nothing to keep.
+  if @choices is [last] and @asked_about == last.id {
+    <KeepOrDrop
+      option={option}
+      choice={last}
+      on.keep={keep_answers_of(last)}
+      on.discard={drop(last)}
+      on.close={@asked_about = none}
+    />
+  }
 }
 
-view ChoiceEditor(choice: Choice) {
+view ChoiceEditor(choice: Choice, on.remove) {
   <span class="choice">
     <Swatch name={choice.name}/>
     <input
@@ -75,25 +107,20 @@ view ChoiceEditor(choice: Choice) {
     <button
       class="ghost icon small"
       aria-label="Remove {choice.name}"
-      on.click={remove_choice(choice)}
+      on.click={on.remove()}
     >
       <Icon name={icons.x}/>
     </button>
   </span>
 }
 
-fn remove_choice(choice: Choice) {
-  is_last = editor.options.choices_of(choice.option).size == 1
-  remove_and_tell(choice.name, is_last, it => it.remove_choice(choice.id))
-}
-
-// An option's last choice leaves its answers behind, so any that go are the wider ones.
-fn remove_and_tell(name: Str, is_last_choice: Bool, remove: fn(edit Draft) fails Refusal) {
+// Where a choice's answers are kept, any that go are the wider ones.
+fn remove_and_tell(name: Str, keeps_answers: Bool, remove: fn(edit Draft) fails Refusal) {
   count = editor.draft.answers.all.size
   if not editor.attempt(remove) { return }
   lost = count - editor.draft.answers.all.size
   if lost == 0 { return }
-  news = if is_last_choice {
+  news = if keeps_answers {
     "Removed {name}. Its answers stay, in place of {lost} that they overrode."
   } else {
     "Removed {name} and its {lost.with_noun("answer", "answers")}."
@@ -144,4 +171,31 @@ view WhichToKeep(option: Option, choices: [Choice], on.keep: ChoiceId, on.close)
       </div>
     </div>
   </dialog.Dialog>
+}
+
+view KeepOrDrop(option: Option, choice: Choice, on.keep, on.discard, on.close) {
+  <dialog.Dialog aria-label="Remove {choice.name}" on.close={on.close()}>
+    <div class="stack">
+      <h2>"Remove {choice.name}, the last {option.name}?"</h2>
+      <p>
+        "{count_mentions(choice)} "
+        "If you keep what was said about it, that will go for any {option.name} that you add later. "
+        "If you drop it, a new {option.name} starts afresh."
+      </p>
+      <div class="row">
+        <button on.click={on.keep()}>"Keep"</button>
+        <button on.click={on.discard()}>"Drop"</button>
+        <button class="ghost end" autofocus on.click={on.close()}>"Cancel"</button>
+      </div>
+    </div>
+  </dialog.Dialog>
+}
+
+// As in "4 answers and 1 withdrawal name Navy."
+fn count_mentions(choice: Choice) -> Text {
+  Mentions { answers, withdrawals } = editor.draft.mentions_of(choice.id)
+  var counts = List<Text>()
+  if answers > 0 { counts.push(answers.with_noun("answer", "answers")) }
+  if withdrawals > 0 { counts.push(withdrawals.with_noun("withdrawal", "withdrawals")) }
+  "{counts.join(" and ")} {if answers + withdrawals == 1 { "names" } else { "name" }} {choice.name}."
 }

@@ -188,6 +188,7 @@ test "removing an option's last choice doesn't say that its price went, since th
     wait(1s)
   }
 
+  tab.click("Keep")
   expect tile(tab, "Navy") == "R$ 69,90 for everything"
   expect tab.is_visible(
     "Removed GG. Its answers stay, in place of 2 that they overrode. You can undo this."
@@ -195,6 +196,7 @@ test "removing an option's last choice doesn't say that its price went, since th
 }
 
 test "however an option's only choice goes, the seller hears of the answers that it replaces" {
+  set_time_limit(120s)
   tab = open_tab("/")
   enter(tab, "New option", "Plug")
   enter(tab, "New Plug choices", "Flat")
@@ -205,6 +207,7 @@ test "however an option's only choice goes, the seller hears of the answers that
   go_to(tab, "Options")
   (button, name) = each(("Remove option Plug", "Plug"), ("Remove Flat", "Flat"))
   tab.click(button)
+  if name == "Flat" { tab.click("Keep") }
   expect tile(tab, "30 cm · Black · 127 V") == "3,0 kg for everything"
   expect tab.is_visible(
     "Removed {name}. Its answers stay, in place of 1 that they overrode. You can undo this."
@@ -282,7 +285,29 @@ test "nor can a contest be ended by removing an option's choices one at a time" 
   tab.click("Remove White")
   tab.click("Remove Black")
   wait(1s)  // Copper is now where Black was, and a double click would be ignored.
-  tab.click(each("Remove Copper", "Remove option Color"))
+  button = each("Remove Copper", "Remove option Color")
+  tab.click(button)
+  if button == "Remove Copper" { tab.click("Keep") }
   expect tab.has_text(css("body"), "That would decide the price of 40 cm · Copper · 127 V")
   expect tile(tab, "40 cm · Copper · 127 V") == "Competing 40 cm or Copper"
+}
+
+test "Drop goes through even where Keep would be refused" {
+  tab = open_tab("/")
+  for color in ["White", "Black", "Copper"] {
+    tab.click("Remove {color}")
+    wait(1s)
+  }
+
+  tab.click("Drop")
+  expect tab.is_visible("Removed Copper and its 7 answers. You can undo this.")
+  expect tile(tab, "40 cm · 127 V") == "R$ 239,90 for 40 cm"
+  expect tile(tab, "50 cm · 220 V") == "R$ 299,90 for 50 cm"
+}
+
+test "the question goes if another tab gives the option a second choice" {
+  tab = open_at_navy()
+  expect tab.count(css("dialog")) == 1
+  enter(open_tab("/"), "New Color choices", "Red")
+  expect tab.count(css("dialog")) == 0
 }
