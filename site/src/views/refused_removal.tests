@@ -1,4 +1,9 @@
+import json
+import random
 import test_tabs { BrowserTab, css, open_tab }
+import ../rules/draft { Draft }
+import ../rules/helpers as drafts
+import ../rules/values { Field }
 import ./helpers { enter, tiles }
 
 with test_tabs
@@ -45,4 +50,54 @@ test "a refusal lists every variant that's in the way, and each can be decided f
     "40 cm · 220 V: R$ 2,00 its own",
     "50 cm · 220 V: Not offered",
   ]
+}
+
+// The shirts with a contest in M Blue, and drawn answers and withdrawals besides.
+fn drawn_shirts(seed: Int) -> Draft {
+  var draft = drafts.shirts(), rng = random.new(seed)
+  drafts.give(edit draft, :price, "M", "7")
+  drafts.give(edit draft, :price, "Blue", "8")
+  drafts.give(edit draft, :weight, "Blue", "1 kg")
+  for size in ["S", "M", "L"] {
+    drafts.give(edit draft, :weight, size, ["", "1000 g", "2 kg", "heavy"][rng.below(4)])
+    if size != "M" {
+      drafts.give(edit draft, :price, size, ["", "8", "9", "free"][rng.below(4)])
+    }
+
+    draft.offers.set(drafts.named(draft, "{size} Blue"), rng.below(2) == 0)
+  }
+
+  draft
+}
+
+test "one refusal is enough: it lists just what the removal would alter, and then that goes through" {
+  set_time_limit(120s)
+  draft = drawn_shirts(each(1, 2, 3, 4))
+  var forced = copy draft.answers, expected = List<Text>(), altered = List<(Text, List<Field>)>()
+  forced.widen(drafts.named(draft, "Blue")[0])
+  for size in ["S", "M", "L"] {
+    variant = drafts.named(draft, "{size} Blue")
+    fields = Field.all.filter(field => {
+      draft.answers.outcome(field, variant).value() is none
+        and forced.standing(field, variant).size != draft.answers.standing(field, variant).size
+    })
+
+    if fields.is_empty() { continue }
+    mark = if draft.offers.has(variant) { "" } else { " Not offered" }
+    expected.push("{size} · Blue {fields.map(field => field.name).join(", ")}{mark}")
+    altered.push(("{size} · Blue", fields))
+  }
+
+  tab = open_tab("/")
+  tab.store(:local, "draft", json.encode(draft))
+  remove_color(tab, "Blue")
+  expect in_the_way(tab) == expected
+  for (label, fields) in altered {
+    tab.click(css(".refusal li b", text: label))
+    for field in fields { enter(tab, "{field.label} for {label}", "1,5") }
+    tab.click("Close")
+  }
+
+  remove_color(tab, "Blue")
+  expect tiles(tab).size == 3
 }
