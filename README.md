@@ -36,7 +36,8 @@ It's written in Stet, whose pages are experimental. It has been tried only in Ch
 - **Removing an option never ends a contest.** Once Copper is the only color, its price is the price
   for everything, and would lose to the one for 40 cm. So the removal is refused until the seller has
   decided, and so is one that would pass over a bad answer. A withdrawn variant counts too, since it
-  may be offered again.
+  may be offered again. The refusal lists every variant that's in the way, with the fields in question,
+  and marks those that aren't offered. Picking one opens its sheet, which has its fields either way.
 - **Removing an option's last choice asks first,** if any answer or withdrawal names it. **Keep**
   leaves those to the variants that remain, and so to any choice that's added later, and may be
   refused like the removal of an option. **Drop** takes them away, and is never refused.
@@ -73,6 +74,7 @@ only tested.
   standing, and what's offered doesn't change. Removing an option, or its last choice with Keep, is
   refused exactly when one of the answers that stand for an unsettled variant would then beat another,
   and a refusal changes nothing. Which variants remain is only tested.
+- **What's listed as in the way of a removal** is exactly the variants and fields that make it refused.
 - **Drop takes away the choice, and just the answers and withdrawals that name it.** So no choice
   that's added later can get one of those. When the question is asked, and its counts, are only tested.
 - **A variant's value is settled exactly when** at least one answer stands for it, and all that do

@@ -1,5 +1,5 @@
 // Which part of the form the seller is looking at. None of this is saved.
-import ./rules/scopes { Scope, Variant }
+import ./rules/scopes { ChoiceId, Scope, Variant }
 import ./rules/values { Field }
 
 pub table Step | label: Str {
@@ -17,10 +17,16 @@ pub var opened: Variant? = none
 // The map dims the variants that are outside this scope.
 pub var spotlight: Scope = []
 
+// The choice whose values couldn't be kept, if the last removal was refused.
+pub var refused: ChoiceId? = none
+
 pub fn go_to(chosen: Step) {
   @step = chosen
   @spotlight = []
+  @refused = none
 }
+
+pub fn show_refusal(choice: ChoiceId?) { @refused = choice }
 
 pub fn show_field(chosen: Field) { @field = chosen }
 

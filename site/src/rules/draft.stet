@@ -2,8 +2,8 @@
 import json { Json }
 import ./answers { Answers }
 import ./offers { Offers }
-import ./options { Choice, OptionId, Options, Refusal }
-import ./scopes { ChoiceId, Scope, is_without }
+import ./options { Choice, OptionId, Options }
+import ./scopes { ChoiceId, Scope, Variant, is_without }
 import ./values { Field }
 
 pub table Picture | label: Str {
@@ -45,6 +45,56 @@ pub spec fn Draft.can_take_out(self, id: ChoiceId) -> Bool {
       if variant.has(id) { @answers.can_widen(id, field, variant) }
     }
   }
+}
+
+// An open question that would be decided by taking out one of its variant's choices.
+pub data Obstacle { variant: Variant, field: Field }
+
+// A removal was refused, because `obstacles_to` this choice found some.
+pub data Undecided { choice: ChoiceId }
+
+// A withdrawn variant counts, since it may be offered again.
+pub fn Draft.obstacles_to(self, id: ChoiceId) -> List<Obstacle> {
+  claim result.is_empty() == @can_take_out(id)
+  claim every it: Obstacle {
+    result.has(it)
+      == (@options.variants().has(it.variant)
+        and it.variant.has(id)
+        and not @answers.can_widen(id, it.field, it.variant))
+  }
+
+  var found = List<Obstacle>()
+  variants = @options.variants()
+  for at, variant in variants {
+    invariant every it: Obstacle {
+      found.has(it)
+        == (variants[..at].has(it.variant)
+          and it.variant.has(id)
+          and not @answers.can_widen(id, it.field, it.variant))
+    }
+
+    if variant.has(id) { found += @obstacles_in(variant, id) }
+  }
+
+  prove every variant in variants {
+    every field: Field {
+      if variant.has(id) and not @answers.can_widen(id, field, variant) {
+        found.has(Obstacle { variant, field })
+      }
+    }
+  }
+
+  found
+}
+
+fn Draft.obstacles_in(self, variant: Variant, id: ChoiceId) -> List<Obstacle> {
+  claim every it: Obstacle {
+    result.has(it) == (it.variant == variant and not @answers.can_widen(id, it.field, variant))
+  }
+
+  Field.all
+    .filter(field => @answers.is_decided_by_widening(id, field, variant))
+    .map(field => Obstacle { variant, field })
 }
 
 // How many answers and withdrawals name a choice.
@@ -124,20 +174,12 @@ pub fn Draft.remove_option(edit self, id: OptionId, kept: ChoiceId?) {
   @options.remove_option(id)
 }
 
-// Takes a choice out of its variants, unless that would pass over a rival or a bad answer. A
-// withdrawn variant counts, since it may be offered again.
+// Takes a choice out of its variants, unless that would pass over a rival or a bad answer.
 fn Draft.widen(edit self, id: ChoiceId) {
   claim succeeds == (old self).can_take_out(id)
   claim if fails { identical(self, old self) } else { @keeps_variants_of(id, old self) }
 
-  for variant in @options.variants() {
-    if not variant.has(id) { continue }
-    decided = Field.all.first_where(field => @answers.is_decided_by_widening(id, field, variant))
-    if decided is some(field) {
-      fail Refusal.undecided(field, @options.label(variant), @offers.has(variant))
-    }
-  }
-
+  if not @obstacles_to(id).is_empty() { fail Undecided { choice: id } }
   @answers.widen(id)
   @offers.widen(id)
 }

@@ -54,10 +54,9 @@ test "a removal that would pass over a rival or a bad answer is refused, and cha
   is_offered = each(true, false)
   draft.offers.set(named(draft, "L Blue"), is_offered)
   before = copy draft
-  expect draft.remove_option(
-    before.options.all[1].id,
-    named(before, "Blue")[0],
-  ) fails Refusal.undecided(:weight, "L · Blue", is_offered)
+  blue = named(before, "Blue")[0]
+  expect draft.remove_option(before.options.all[1].id, blue) fails Undecided { choice: blue }
+  expect draft.obstacles_to(blue) == [Obstacle { variant: named(draft, "L Blue"), field: :weight }]
   expect draft == before
 
   // The contest goes along with its variant.

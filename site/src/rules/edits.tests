@@ -1,13 +1,13 @@
 // Generated series of edits. The options are followed by their names alone, in plain lists, so that
 // a mistake about ids can't be in both the code and the test.
 import json
-import ./draft { Draft }
+import ./draft { Draft, Undecided }
 import ./examples { Example }
 import ./fixes
 import ./problems { Problem }
 import ./rows { rows_of }
 import ./helpers { add_option, codes, finished_shirts, give }
-import ./options { OptionId }
+import ./options { OptionId, Refusal }
 import ./scopes { ChoiceId, Scope }
 import ./values { Field }
 
@@ -204,10 +204,12 @@ test "no change to the options alters a value, an open question or what's offere
       expect draft == before
       choices = pick(model, step.option)?.choices else []
       expect match refusal {
-        :too_many_options => model.size == 5
-        :too_many_variants => plain_variants(model).size / choices.size * (choices.size + 1) > 250
-        :undecided(_, _, _) => would_alter(draft, choices[step.choice % choices.size])
-        :blank_name | :name_taken(_) => false
+        Refusal(:too_many_options) => model.size == 5
+        Refusal(:too_many_variants) => {
+          plain_variants(model).size / choices.size * (choices.size + 1) > 250
+        }
+        Refusal(:blank_name | :name_taken(_)) => false
+        Undecided(_) => would_alter(draft, choices[step.choice % choices.size])
       }
 
       continue

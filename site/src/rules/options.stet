@@ -3,7 +3,6 @@ import json { Json }
 import unicode
 import ./names
 import ./scopes { ChoiceId, Scope, Variant, is_same }
-import ./values { Field }
 
 part proofs/options
 
@@ -18,12 +17,7 @@ pub type OptionId = distinct Int
 pub data Option { key id: OptionId, name: Text }
 pub data Choice { key id: ChoiceId, option: OptionId, name: Text }
 
-pub type Refusal =
-  | blank_name
-  | name_taken(Text)
-  | too_many_options
-  | too_many_variants
-  | undecided(field: Field, variant: Text, is_offered: Bool)
+pub type Refusal = blank_name | name_taken(Text) | too_many_options | too_many_variants
 
 pub fn Refusal.explain(self) -> Text {
   match self {
@@ -31,15 +25,6 @@ pub fn Refusal.explain(self) -> Text {
     :name_taken(name) => "“{name}” is already there."
     :too_many_options => "A listing can have up to {max_options} options."
     :too_many_variants => "A listing can have up to {max_variants} variants."
-    :undecided(field, variant, is_offered) => {
-      advice = if is_offered {
-        "Settle it first, under Problems."
-      } else {
-        "It isn't offered, so settle it under Variants."
-      }
-
-      "That would decide the {field.name} of {variant} for you. {advice}"
-    }
   }
 }
 

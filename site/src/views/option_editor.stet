@@ -3,8 +3,9 @@ import extra/sortable { Sortable }
 import widgets/dialog
 import widgets/toasts
 import ../editor
-import ../rules/draft { Draft, Mentions }
-import ../rules/options { Choice, Option, Refusal }
+import ../navigation
+import ../rules/draft { Draft, Mentions, Undecided }
+import ../rules/options { Choice, Option }
 import ../rules/scopes { ChoiceId }
 import ./swatch { Swatch }
 
@@ -15,7 +16,7 @@ pub view OptionEditor(option: Option) {
 
   fn remove(kept: ChoiceId) {
     @is_removing = false
-    editor.attempt(it => it.remove_option(option.id, kept))
+    attempt_removal(it => it.remove_option(option.id, kept))
   }
 
   fn remove_unasked() {
@@ -61,7 +62,9 @@ pub view OptionEditor(option: Option) {
           by_handle_only={true}
           on.move={editor.rearrange(:move_choice(value.id, value.before))}
         >
-          view row(choice) { <ChoiceEditor choice={choice} on.remove={remove_choice(choice)}/> }
+          view row(choice) {
+            <ChoiceEditor choice={choice} on.remove={remove_choice(choice)}/>
+          }
         </Sortable>
       }
       <NewChoices option={option}/>
@@ -104,20 +107,26 @@ view ChoiceEditor(choice: Choice, on.remove) {
       value={choice.name}
       on.change={editor.rearrange(:rename_choice(choice.id, value))}
     />
-    <button
-      class="ghost icon small"
-      aria-label="Remove {choice.name}"
-      on.click={on.remove()}
-    >
+    <button class="ghost icon small" aria-label="Remove {choice.name}" on.click={on.remove()}>
       <Icon name={icons.x}/>
     </button>
   </span>
 }
 
+// If it's refused, this shows what's in the way and returns false.
+fn attempt_removal(remove: fn(edit Draft) fails Undecided) -> ignorable Bool {
+  navigation.show_refusal(none)
+  editor.change(remove) catch undecided {
+    navigation.show_refusal(undecided.choice)
+    Window.focus("refusal")
+    false
+  }
+}
+
 // Where a choice's answers are kept, any that go are the wider ones.
-fn remove_and_tell(name: Str, keeps_answers: Bool, remove: fn(edit Draft) fails Refusal) {
+fn remove_and_tell(name: Str, keeps_answers: Bool, remove: fn(edit Draft) fails Undecided) {
   count = editor.draft.answers.all.size
-  if not editor.attempt(remove) { return }
+  if not attempt_removal(remove) { return }
   lost = count - editor.draft.answers.all.size
   if lost == 0 { return }
   news = if keeps_answers {
@@ -179,7 +188,7 @@ view KeepOrDrop(option: Option, choice: Choice, on.keep, on.discard, on.close) {
       <h2>"Remove {choice.name}, the last {option.name}?"</h2>
       <p>
         "{count_mentions(choice)} "
-        "If you keep what was said about it, that will go for any {option.name} that you add later. "
+        "If you keep what was said about it, that will apply to any {option.name} that you add later. "
         "If you drop it, a new {option.name} starts afresh."
       </p>
       <div class="row">
@@ -196,6 +205,9 @@ fn count_mentions(choice: Choice) -> Text {
   Mentions { answers, withdrawals } = editor.draft.mentions_of(choice.id)
   var counts = List<Text>()
   if answers > 0 { counts.push(answers.with_noun("answer", "answers")) }
-  if withdrawals > 0 { counts.push(withdrawals.with_noun("withdrawal", "withdrawals")) }
+  if withdrawals > 0 {
+    counts.push(withdrawals.with_noun("withdrawal", "withdrawals"))
+  }
+
   "{counts.join(" and ")} {if answers + withdrawals == 1 { "names" } else { "name" }} {choice.name}."
 }

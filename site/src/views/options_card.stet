@@ -3,6 +3,7 @@ import unicode
 import extra/sortable { Sortable }
 import ../editor
 import ./option_editor { OptionEditor }
+import ./refused_removal { RefusedRemoval }
 
 const suggestions: List<Text> = ["Size", "Color", "Voltage", "Material"]
 
@@ -27,6 +28,7 @@ pub view OptionsCard() {
         view row(option) { <OptionEditor option={option}/> }
       </Sortable>
     }
+    <RefusedRemoval/>
     <NewOption/>
   </section>
 }

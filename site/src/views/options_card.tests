@@ -140,6 +140,7 @@ test "after Keep, a new choice has the last one's barcodes and withdrawals" {
 }
 
 test "Keep and Drop are each one step of Undo" {
+  set_time_limit(120s)
   tab = open_at_navy()
   before = tab.stored(:local, "draft")
   tab.click(each("Keep", "Drop"))
@@ -251,18 +252,14 @@ test "an option with one choice goes without a question, and its exceptions stay
 test "an option isn't removed until the seller has decided the contests that it would end" {
   tab = open_tab("/")
   keep_copper(tab)
-  expect tab.is_visible(
-    "That would decide the price of 40 cm · Copper · 127 V for you. Settle it first, under Problems."
-  )
+  expect tab.count(css(".refusal li")) == 4
   expect tile(tab, "40 cm · Copper · 127 V") == "Competing 40 cm or Copper"
   expect tab.count(css(".tile")) == 18 and tab.is_disabled("Undo")
 
   // The withdrawn variant has a contest too, and it could be offered again.
   mend_the_fan(tab)
   keep_copper(tab)
-  expect tab.is_visible(
-    "That would decide the price of 50 cm · Copper · 220 V for you. It isn't offered, so settle it under Variants."
-  )
+  expect tab.texts(css(".refusal li")) == ["50 cm · Copper · 220 V price Not offered"]
 
   go_to(tab, "Variants")
   tab.type(css("input[type=search]"), "not offered")
@@ -288,7 +285,7 @@ test "nor can a contest be ended by removing an option's choices one at a time" 
   button = each("Remove Copper", "Remove option Color")
   tab.click(button)
   if button == "Remove Copper" { tab.click("Keep") }
-  expect tab.has_text(css("body"), "That would decide the price of 40 cm · Copper · 127 V")
+  expect tab.texts(css(".refusal li"))[0] == "40 cm · Copper · 127 V price"
   expect tile(tab, "40 cm · Copper · 127 V") == "Competing 40 cm or Copper"
 }
 

@@ -4,7 +4,7 @@ import test_tabs { BrowserTab, css, open_tab }
 import ../rules/draft { Draft }
 import ../rules/helpers as drafts
 import ../rules/values { Field }
-import ./helpers { enter, tiles }
+import ./helpers { enter, start_from, tiles }
 
 with test_tabs
 
@@ -100,4 +100,20 @@ test "one refusal is enough: it lists just what the removal would alter, and the
 
   remove_color(tab, "Blue")
   expect tiles(tab).size == 3
+}
+
+test "a refusal takes the focus, so it's seen on a phone, and goes when it's dismissed or outdated" {
+  set_time_limit(120s)
+  tab = open_tab("/")
+  tab.resize(360, 600)
+  remove_color(tab, "Copper")
+  expect tab.is_focused(css(".refusal")) and 0.0 <= tab.bounding_box(css(".refusal")).y < 500.0
+  expect not tab.overflows_horizontally(css("html"))
+  if each(true, false) {
+    tab.click("Dismiss the refusal")
+  } else {
+    start_from(tab, "A fan, with three problems to fix")
+  }
+
+  expect tab.count(css(".refusal")) == 0
 }

@@ -32,13 +32,12 @@ pub view VariantSheet() {
         />
         "Offer this variant"
       </label>
-      if row.is_offered {
-        for field in Field.all { <Question row={row} field={field}/> }
-      } else {
+      if not row.is_offered {
         <p class="muted">
           "Buyers can't choose it. Its answers are kept in case you offer it again."
         </p>
       }
+      for field in Field.all { <Question row={row} field={field}/> }
     </div>
   </dialog.Sheet>
 }
@@ -52,7 +51,8 @@ action close() {
 }
 
 view Question(row: Row, field: Field) {
-  live cell = cell_of(editor.draft, editor.problems, row, field)
+  // A withdrawn variant's open questions show too, since they can stop a removal.
+  live cell = cell_of(editor.draft, editor.problems, Row { ..row, is_offered: true }, field)
   live applying =
     editor.draft.answers.applying_to(field, row.variant).sorted_by(it => it.scope.size)
   live standing = editor.draft.answers.standing(field, row.variant)
