@@ -134,6 +134,7 @@ only tested.
 - A typed list is split into choices at the commas that aren't decimal marks.
 - Where two options have a choice of the same name, the form says which it means, as in `Lens: Black`.
 - There are at most 5 options and 250 variants.
+- The grid and the map say "More lines below" whenever their last line is cut off or out of view.
 - All that the page draws, such as the labels of variants, along with saving and Undo.
 
 ## The code

@@ -14,6 +14,7 @@ import ../rules/pasting { Directory, Entry, NamedLine }
 import ../rules/rows { Row }
 import ../rules/scopes
 import ../rules/values { Field }
+import ./more_below { MoreBelow }
 import ./swatch { Swatch }
 
 // The last three fields are named after the cases of Field.
@@ -91,19 +92,21 @@ pub view VariantGrid() {
         "Withdraw ticked"
       </button>
     </data_table.Toolbar>
-    <grid.Grid
-      class="sheet"
-      table={@table}
-      cursor={@cursor}
-      label="Every variant"
-      on.mount={element.on_paste(event => take_named_paste(event), capture: true)}
-      on.paste={paste_every_cell(event)}
-    >
-      view cell(line, column) {
-        if @rows_by_key.get(line.key) is some(row) { <GridCell row={row} column={column}/> }
-      }
-      view editor(editing) { <CellEditor cursor={@cursor} editing={editing}/> }
-    </grid.Grid>
+    <MoreBelow>
+      <grid.Grid
+        class="sheet"
+        table={@table}
+        cursor={@cursor}
+        label="Every variant"
+        on.mount={element.on_paste(event => take_named_paste(event), capture: true)}
+        on.paste={paste_every_cell(event)}
+      >
+        view cell(line, column) {
+          if @rows_by_key.get(line.key) is some(row) { <GridCell row={row} column={column}/> }
+        }
+        view editor(editing) { <CellEditor cursor={@cursor} editing={editing}/> }
+      </grid.Grid>
+    </MoreBelow>
     <data_table.Footer table={@table}/>
   </section>
 }

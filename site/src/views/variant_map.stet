@@ -8,6 +8,7 @@ import ../rules/cells { Tone, cell_of }
 import ../rules/rows { Row }
 import ../rules/scopes
 import ../rules/values { Field }
+import ./more_below { MoreBelow }
 import ./swatch { Swatch }
 
 data Line { key: Text, label: Text, position: Int }
@@ -63,18 +64,20 @@ pub view VariantMap() {
         }
       </div>
     </header>
-    <data_table.Table class="tiles pin-first" table={@table} label="Variant map" cards={false}>
-      view cell(line, column) {
-        if column.to_int() is some(position) {
-          // The first option changes slowest in the list of variants.
-          if editor.rows.get(position * @down.size + line.position) is some(row) {
-            <Tile row={row}/>
+    <MoreBelow>
+      <data_table.Table class="tiles pin-first" table={@table} label="Variant map" cards={false}>
+        view cell(line, column) {
+          if column.to_int() is some(position) {
+            // The first option changes slowest in the list of variants.
+            if editor.rows.get(position * @down.size + line.position) is some(row) {
+              <Tile row={row}/>
+            }
+          } else {
+            <span class="line"><Swatch name={line.label}/>{line.label}</span>
           }
-        } else {
-          <span class="line"><Swatch name={line.label}/>{line.label}</span>
         }
-      }
-    </data_table.Table>
+      </data_table.Table>
+    </MoreBelow>
     <ul class="legend" aria-label="Legend">
       for tone in Tone.all { <li><i class="tone-{tone.name}"></i>{tone.label}</li> }
     </ul>
