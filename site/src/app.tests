@@ -1,5 +1,8 @@
+import json
 import test_tabs { BrowserTab, css, open_tab }
 import ./navigation { Step }
+import ./rules/draft { Draft }
+import ./rules/helpers as drafts
 import ./views/helpers { enter, go_to, open_variant, start_from, tiles }
 
 with test_tabs
@@ -201,6 +204,30 @@ test "the largest listing has one error for a bad price, and can be completed" {
   tab.click("Remove option Material")
   tab.click("Keep Material 4")
   expect tiles(tab).count(text => text.ends_with(": R$ 99,00 its own")) == 50
+}
+
+test "all 250 variants can be in the way of a removal, and be decided by one paste of their names" {
+  set_time_limit(120s)
+  var draft = Draft {}
+  for (option, count) in [("A", 10), ("B", 5), ("C", 5), ("D", 1), ("E", 1)] {
+    drafts.add_option(edit draft, option, List.filled_by(count, n => "{option}{n}"))
+  }
+
+  for n in 0..10 { drafts.give(edit draft, :price, "A{n}", "R$ 1,00") }
+  drafts.give(edit draft, :price, "E0", "R$ 2,00")
+  tab = open_tab("/")
+  tab.store(:local, "draft", json.encode(draft))
+  tab.click("Remove option E")
+  expect tab.count(css(".refusal li")) == 250
+
+  lines = List.filled_by(250, n => "e0 · d0 · c{n % 5} · b{n / 5 % 5} · a{n / 25}\t{n + 1}\t1 kg")
+  go_to(tab, "Variants")
+  tab.paste(css("[role=grid]"), lines.reversed().join("\n"))
+  go_to(tab, "Options")
+  tab.click("Remove option E")
+  saved = json.decode<Draft>(tab.stored(:local, "draft") else "")
+  expect saved.options.all.size == 4
+  expect drafts.values_of(saved, :price) == List.filled_by(250, n => (n + 1) * 100)
 }
 
 test "no step panics under random use" {
