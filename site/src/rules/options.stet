@@ -167,7 +167,7 @@ pub fn Options.label(self, scope: [ChoiceId]) -> Text {
 }
 
 // Adds the option where a name alone could mean something else, as in "Lens: Black".
-pub fn Options.label_of(self, choice: Choice) -> Text {
+fn Options.label_of(self, choice: Choice) -> Text {
   is_ambiguous = unicode.equals_no_case(choice.name, everything)
     or @choices.any(
       it => it.option != choice.option and unicode.equals_no_case(it.name, choice.name)

@@ -83,7 +83,8 @@ data Found { line: NamedLine, variants: List<Variant> }
 
 fn names_of(found: [Found]) -> List<Text> { found.map(it => options.tidy_name(it.line.name)) }
 
-// A choice's own name may have a "·" in it, so it's a list of parts.
+// One way to write a choice, as "Black" or as "Lens: Black". Its own name may have a "·" in it, so
+// it's a list of parts.
 data Spelling { choice: Choice, parts: List<Text> }
 
 // Finds variants by their names.
@@ -91,7 +92,7 @@ pub type Directory { variants: List<Variant>, in_use: List<OptionId>, spellings:
 
 pub fn Directory.new(options: Options) -> Directory {
   spellings = options.choices.flat_map(choice => {
-    texts = Set.of([choice.name, options.label_of(choice)]).keys()
+    texts = Set.of([choice.name, options.label([choice.id])]).keys()
     texts.map(text => Spelling { choice, parts: parts_of(text) })
   })
 
