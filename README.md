@@ -44,9 +44,9 @@ It's written in Stet, whose pages are experimental. It has been tried only in Ch
 - **A paste that starts in the Variant column goes by the names there,** wherever the cursor is, and
   even to a variant that's withdrawn or hidden. A name has one choice of each option, with `·` between
   them. Their order, capitals and outer spaces don't count. The other cells fill the columns that
-  show, and Status is ignored. If a line doesn't name exactly one variant, which a blank line doesn't,
-  or two lines name the same one, nothing changes and a message gives those names. A paste that starts
-  in another column goes by position.
+  show, and Status is ignored. If a line is blank or doesn't name exactly one variant, or two lines
+  name the same one, nothing changes and a message gives those names. A paste that starts in another
+  column goes by position.
 - **In-store barcodes are unique only within one listing.** Each listing starts again from
   2000000000015, so two of a seller's products can have the same code.
 - **A whole number needs `kg` or `g` to be a weight,** since `180` could be either. A number with
@@ -74,7 +74,8 @@ only tested.
   standing, and what's offered doesn't change. Removing an option, or its last choice with Keep, is
   refused exactly when one of the answers that stand for an unsettled variant would then beat another,
   and a refusal changes nothing. Which variants remain is only tested.
-- **What's listed as in the way of a removal** is exactly the variants and fields that make it refused.
+- **What's found to be in the way of a removal** is every variant and field that would be decided by
+  it, and no other. The list that the seller sees, and its marks, are only tested.
 - **Drop takes away the choice, and just the answers and withdrawals that name it.** So no choice
   that's added later can get one of those. When the question is asked, and its counts, are only tested.
 - **A variant's value is settled exactly when** at least one answer stands for it, and all that do
@@ -133,6 +134,7 @@ only tested.
 - A name can't be blank, or repeat another but for capitals and invisible characters.
 - A typed list is split into choices at the commas that aren't decimal marks.
 - Where two options have a choice of the same name, the form says which it means, as in `Lens: Black`.
+  A pasted name may leave the option out, if only one variant then fits.
 - There are at most 5 options and 250 variants.
 - The grid and the map say "More lines below" whenever their last line is cut off or out of view.
 - All that the page draws, such as the labels of variants, along with saving and Undo.

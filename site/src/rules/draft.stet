@@ -76,14 +76,6 @@ pub fn Draft.obstacles_to(self, id: ChoiceId) -> List<Obstacle> {
     if variant.has(id) { found += @obstacles_in(variant, id) }
   }
 
-  prove every variant in variants {
-    every field: Field {
-      if variant.has(id) and not @answers.can_widen(id, field, variant) {
-        found.has(Obstacle { variant, field })
-      }
-    }
-  }
-
   found
 }
 
