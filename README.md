@@ -7,6 +7,7 @@ table fan that has three mistakes to find. **Start over** has a finished T-shirt
 1. **Options.** Add, rename and drag options and their choices. The map beside them shows each
    variant's value and where it came from. Pick a tile to edit that variant or withdraw it.
 2. **Answers.** Give a price, weight or barcode for everything, for one choice or for a combination.
+   A price or weight with a sign, such as `+80`, is an extra.
 3. **Variants.** Type exceptions into a grid, or paste from a spreadsheet.
 4. **Problems.** Each cause appears once, with every variant that it affects and a way to mend it.
 5. **Preview.** Shop as a buyer would, and download the complete listing as JSON.
@@ -25,9 +26,44 @@ It's written in Stet, whose pages are experimental. It has been tried only in Ch
 
 ## The rules
 
+### Extras
+
+- **A price or weight that starts with `+`, `-` or `−` is an *extra*,** wherever it's typed or pasted,
+  and in a saved draft too. Any other is a *full answer*. The rest is read as usual, so `+0` and the
+  weight `+20` are bad extras. So is any extra for everything. Barcodes have no extras.
+- **A variant's value is its settled full answer plus each extra that stands for it.** An extra beats
+  nothing and competes with nothing. A full answer beats one by naming all of its choices and more.
+- **Extras alone leave the value missing, and a total of zero or less isn't a value.** Such totals are
+  one error for prices and one for weights, which lists each offered variant with its sum.
+- **Settling a contest chooses the full value,** and each of its variants gets that plus the extras
+  that stood for it.
+- **A contest's error offers to make the blamed answer an extra,** if it names one choice and differs
+  from a good answer for everything, unless that would change any variant's settled value.
+- **When a removal keeps a choice, its extras lose its name.** Each is added into the full answers that
+  would now beat or replace it, two that land on the same choices are summed, and one that named only
+  that choice goes. If a value or an open question would still change, the removal is refused.
+- **The map and the grid show totals, and mark those that include an extra.** A variant's sheet shows
+  the sum. Copying, the preview and the download give totals only.
+
+Where the ticket for extras was silent:
+
+- **An open question is the same after a removal** if each rival still comes to the same total, and the
+  same bad answers stand. So a contest doesn't stop an extra from being added into all of its rivals.
+- **An extra can't be added into a bad answer, or bring a full answer to zero or less.** That answer is
+  left as it is, so the removal is refused if any variant relies on it.
+- **A missing value doesn't stop a removal.** An extra that named only the kept choice goes even if
+  there's no full answer to add it into. Two extras that sum to zero both go.
+- **The answer that settles a contest includes the extras that it beats or replaces.** If it can't, as
+  when the sum is zero or less or what was typed is bad, nothing changes and a message says why. An
+  extra that's typed there is refused too, since it would settle nothing.
+- **A withdrawn variant's settled value counts** against the offer of an extra.
+- **A total that's too large to hold is an error of its own.** That's over 2⁶³ − 1 centavos or grams,
+  the most that could be typed.
+- **A variant with no total is copied as a blank,** since a negative sum would paste back as an extra.
+
 ### Where the brief is silent
 
-- **A size's price doesn't beat a color's.** An answer beats another only if it names all of that
+- **A size's price doesn't beat a color's.** A full answer beats another only if it names all of that
   one's choices and more. Otherwise both *stand*, and if they differ, the seller has to decide.
 - **A withdrawn variant may share an offered one's barcode.** Only offered variants are checked, so a
   bad answer that reaches none of them is marked but doesn't block the listing.
