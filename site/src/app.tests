@@ -135,6 +135,14 @@ test "a draft that an earlier version saved opens with the same values" {
   expect tiles(tab) == ["36,37,38: 180,0 kg for everything", "39: 1,25 kg its own"]
 }
 
+test "a signed answer that an earlier version saved as a bad one opens as an extra" {
+  tab = open_tab("/")
+  tab.store(:local, "draft", older_draft.replace("1,25 kg", "- 500g"))
+  tab.reload()
+  tab.click("Show each weight")
+  expect tab.texts(css(".tile b")) == ["180,0 kg", "179,5 kg"]
+}
+
 const unreadable_notice = "The listing that was saved here couldn't be read, so this is a sample."
 
 test "the seller is told if the sample stands in for a draft that can't be read" {

@@ -3,6 +3,7 @@
 import storage
 import extra/undo
 import widgets/toasts
+import ./rules/answers { Answer }
 import ./rules/draft { Draft }
 import ./rules/examples { Example }
 import ./rules/options { Refusal }
@@ -60,7 +61,7 @@ pub fn attempt(make_change: fn(edit Draft) fails Refusal) -> ignorable Bool {
 pub fn rearrange(how: Rearrangement) { attempt(it => rearranging.rearrange(edit it, how)) }
 
 pub fn answer(field: Field, scope: Scope, typed: Str) {
-  change(it => it.answers.give(field, scope, field.tidy(typed)))
+  change(it => it.answers.give(field, scope, Answer { field, scope, text: typed }.tidy_text()))
 }
 
 pub fn undo_change() {

@@ -36,8 +36,13 @@ fn without_thousands_marks(whole: Str) -> Text? {
   whole.replace(".", "")
 }
 
-pub fn write(amount: Int, places: Places) -> Text {
+pub fn write(amount: i128, places: Places) -> Text {
   unit = Int(10).pow(places)
-  whole = (amount / unit).with_commas().replace(",", ".")
-  if places == 0 { whole } else { "{whole},{(amount % unit).zero_pad(places)}" }
+  whole = with_thousands_marks(amount / unit)
+  if places == 0 { whole } else { "{whole},{Int(amount % unit).zero_pad(places)}" }
+}
+
+fn with_thousands_marks(whole: i128) -> Text {
+  if whole < 1000 { return "{whole}" }
+  "{with_thousands_marks(whole / 1000)}.{Int(whole % 1000).zero_pad(3)}"
 }

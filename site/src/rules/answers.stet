@@ -1,6 +1,7 @@
 // What a seller has said about a group of variants, and what that comes to for each of them.
+import unicode
 import ./scopes { ChoiceId, Scope, covers, is_narrower, is_narrower_without, is_same, is_without }
-import ./values { Field, Reading, Value }
+import ./values { Field, Reading, Sum, Value }
 
 part proofs/answers
 part proofs/widening
@@ -9,13 +10,49 @@ part proofs/widening
 pub data Answer { field: Field, scope: Scope, text: Text }
 
 pub type Culprits = List<Answer> where it.size > 0
-pub type Outcome = settled(Value) | missing | unreadable(Culprits) | competing(Culprits)
+
+pub type Outcome =
+  | settled(Value)
+  | missing
+  | unreadable(Culprits)
+  | competing(Culprits)
+  | out_of_range(Sum)
 
 pub fn Outcome.value(self) -> Value? {
   if self is :settled(value) { value } else { none }
 }
 
-pub fn Answer.reading(self) -> Reading { @field.read(@text) }
+// What the full value and the extras add up to, even if that can't be a value.
+pub fn Outcome.total(self) -> Sum? {
+  match self {
+    :settled(value) => Sum(value)
+    :out_of_range(sum) => sum
+    :missing | :unreadable(_) | :competing(_) => none
+  }
+}
+
+// An answer that isn't an extra is a full answer.
+pub fn Answer.is_extra(self) -> Bool { @field.is_extra(@text) }
+
+pub fn Answer.reading(self) -> Reading {
+  if @scope.is_empty() and @is_extra() { :bad(:nothing_to_add_to) } else { @field.read(@text) }
+}
+
+// An extra for everything is left as it was typed, like any other bad answer.
+pub fn Answer.tidy_text(self) -> Text {
+  if @reading() is :bad(_) { unicode.trim(@text) } else { @field.tidy(@text) }
+}
+
+// This is 0 for anything but a good extra.
+pub fn Answer.adds(self) -> Int {
+  if @reading() is :extra(amount) { amount } else { 0 }
+}
+
+pub fn sum_of_extras(answers: [Answer]) -> Sum { answers.sum(answer => Sum(answer.adds())) }
+
+pub fn Answer.beats(self, other: Answer) -> Bool {
+  is_narrower(@scope, other.scope) and not @is_extra()
+}
 
 pub fn Answer.applies_to(self, field: Field, variant: [ChoiceId]) -> Bool {
   @field == field and covers(@scope, variant)
@@ -106,10 +143,11 @@ pub fn Answers.applying_to(self, field: Field, variant: [ChoiceId]) -> List<Answ
   @all.filter(answer => answer.applies_to(field, variant))
 }
 
-// An answer stands for a variant unless another one names all of its choices and more.
+// An answer stands for a variant unless a full answer names all of its choices and more.
 pub spec fn Answers.stands(self, answer: Answer, field: Field, variant: [ChoiceId]) -> Bool {
   answer.applies_to(field, variant) and every other in @all {
-    not (other.applies_to(field, variant) and is_narrower(other.scope, answer.scope))
+    other.is_extra()
+      or not (other.applies_to(field, variant) and is_narrower(other.scope, answer.scope))
   }
 }
 
@@ -117,9 +155,24 @@ pub spec fn Answers.stands_as(self, text: Text, field: Field, variant: [ChoiceId
   any answer in @all { @stands(answer, field, variant) and answer.text == text }
 }
 
+// Whether some full answer stands, all those that do say `full`, and the extras that do are good.
+pub spec fn Answers.agree_on(self, full: Value, field: Field, variant: [ChoiceId]) -> Bool {
+  (any answer in @all { @stands(answer, field, variant) and not answer.is_extra() })
+    and every answer in @all {
+      if @stands(answer, field, variant) {
+        answer.reading() == :good(full) or answer.reading() is :extra(_)
+      }
+    }
+}
+
+// Each extra that stands, counted once.
+pub spec fn Answers.added_to(self, field: Field, variant: [ChoiceId]) -> Int {
+  @all.filter(answer => @stands(answer, field, variant)).sum(answer => answer.adds())
+}
+
 pub spec fn Answers.settle_on(self, value: Value, field: Field, variant: [ChoiceId]) -> Bool {
-  (any answer in @all { @stands(answer, field, variant) }) and every answer in @all {
-    if @stands(answer, field, variant) { field.read(answer.text) == :good(value) }
+  any full: Value {
+    @agree_on(full, field, variant) and value == full + @added_to(field, variant)
   }
 }
 
@@ -153,23 +206,33 @@ pub fn Answers.standing(self, field: Field, variant: [ChoiceId]) -> List<Answer>
   }
 
   applying = @applying_to(field, variant)
-  applying.filter(answer => not applying.any(other => is_narrower(other.scope, answer.scope)))
+  applying.filter(answer => not applying.any(other => other.beats(answer)))
 }
 
-// Two answers can both stand, such as one for a size and one for a color. Neither outranks the
-// other, so the variant is settled only if they agree.
+// Two full answers can both stand, such as one for a size and one for a color. Neither outranks the
+// other, so the variant is settled only if they agree. The extras are added to that.
 pub fn Answers.outcome(self, field: Field, variant: [ChoiceId]) -> Outcome {
   claim every value: Value {
     (result == :settled(value)) == @settle_on(value, field, variant)
   }
 
-  // A variant never gets a value that nobody gave, or one that was given for other variants.
+  // Apart from its extras, a variant never gets a value that nobody gave, or one that was given for
+  // other variants.
   claim if result is :settled(value) {
     any answer in @all {
       answer.field == field
-        and field.read(answer.text) == :good(value)
+        and field.read(answer.text) is :good(full)
+        and value == full + @added_to(field, variant)
         and every id in answer.scope { variant.has(id) }
     }
+  }
+
+  // A total is reported just when it can't be a value.
+  claim every sum: Sum {
+    (result == :out_of_range(sum))
+      == (not (0 < sum <= Int.max_value()) and any full: Value {
+        @agree_on(full, field, variant) and sum == full + @added_to(field, variant)
+      })
   }
 
   // An answer that can't be read is never passed over in favor of one that can.
@@ -178,24 +241,34 @@ pub fn Answers.outcome(self, field: Field, variant: [ChoiceId]) -> Outcome {
       == (@stands(answer, field, variant) and answer.reading() is :bad(_))
   }
 
-  // A value is missing only if nothing was said about it, and a contest leaves out no rival.
-  claim (result is :missing) == every answer in @all { not answer.applies_to(field, variant) }
+  // A value is missing only if it has nothing but good extras.
+  claim (result is :missing) == every answer in @all {
+    if answer.applies_to(field, variant) { answer.reading() is :extra(_) }
+  }
+
+  // A contest leaves out no full answer that stands, and has no extra.
   claim if result is :competing(rivals) {
     every answer: Answer {
-      rivals.has(answer) == (@all.has(answer) and @stands(answer, field, variant))
+      rivals.has(answer)
+        == (@all.has(answer) and @stands(answer, field, variant) and not answer.is_extra())
     }
   }
 
   proof some_answer_stands(self, field, variant)
-  standing = @standing(field, variant)
-  first = standing.first() else return :missing
+  outcome_of(@standing(field, variant))
+}
+
+fn outcome_of(standing: [Answer]) -> Outcome {
   unreadable = standing.filter(answer => answer.reading() is :bad(_))
   if not unreadable.is_empty() { return :unreadable(unreadable) }
-  if first.reading() is :good(agreed) and standing.all(it => it.reading() == :good(agreed)) {
-    return :settled(agreed)
+  full = standing.filter(answer => not answer.is_extra())
+  first = full.first() else return :missing
+  if first.reading() is :good(agreed) and full.all(it => it.reading() == :good(agreed)) {
+    total = agreed + sum_of_extras(standing)
+    return :settled(Value.of(total) else return :out_of_range(total))
   }
 
-  :competing(standing)
+  :competing(full)
 }
 
 // Whether no answer that stands would beat another once it's widened, or else they all agree.
@@ -253,8 +326,8 @@ pub proof fn order_is_ignored(answers: Answers, field: Field, a: [ChoiceId], b: 
   prove identical(answers.standing(field, a), answers.standing(field, b))
 }
 
-// A value that's given for one variant is its value, whatever was answered before, and whatever is
-// answered afterward for anything else.
+// A full answer that's given for one variant is its value, whatever was answered before, and
+// whatever is answered afterward for anything else.
 pub fn own_value_stays(take before: Answers, own: Answer, afterward: [Answer]) -> Bool {
   claim result
 

@@ -152,13 +152,20 @@ fn change_both(edit draft: Draft, edit model: List<PlainOption>, step: Step, nam
 }
 
 // An open question has all the answers that stand for it, oldest first.
-type State = settled(Int) | missing | unreadable(List<Text>) | competing(List<Text>)
+type State =
+  | settled(Int)
+  | out_of_range(i128)
+  | missing
+  | unreadable(List<Text>)
+  | competing(List<Text>)
+
 data Shown { names: List<Text>, is_offered: Bool, states: List<State> }
 
 fn state_of(draft: Draft, field: Field, variant: Scope) -> State {
   texts = draft.answers.standing(field, variant).map(answer => answer.text)
   match draft.answers.outcome(field, variant) {
     :settled(value) => :settled(value)
+    :out_of_range(sum) => :out_of_range(sum)
     :missing => :missing
     :unreadable(_) => :unreadable(texts)
     :competing(_) => :competing(texts)

@@ -5,7 +5,13 @@ import ./rows { Row }
 import ./scopes { Variant }
 import ./values { Field, Value }
 
-pub type Cause = unreadable(Answer) | competing(Answer) | shared_barcode(Value) | missing(Field)
+pub type Cause =
+  | unreadable(Answer)
+  | competing(Answer)
+  | shared_barcode(Value)
+  | missing(Field)
+  | zero_or_less(Field)
+  | too_large(Field)
 
 pub data Problem { cause: Cause, variants: List<Variant> }
 
@@ -13,7 +19,7 @@ pub fn Cause.field(self) -> Field {
   match self {
     :unreadable(answer) | :competing(answer) => answer.field
     :shared_barcode(_) => :barcode
-    :missing(field) => field
+    :missing(field) | :zero_or_less(field) | :too_large(field) => field
   }
 }
 
@@ -22,6 +28,8 @@ pub fn Cause.sort_key(self) -> (Int, Text) {
     :unreadable(answer) | :competing(answer) => scopes.key(answer.scope)
     :shared_barcode(code) => Field.barcode.write(code)
     :missing(_) => ""
+    :zero_or_less(_) => "zero or less"
+    :too_large(_) => "too large"
   }
 
   (Int(@field()), detail)
@@ -39,6 +47,8 @@ pub spec fn is_affected(row: Row, cause: Cause, rows: [Row]) -> Bool {
     }
     :shared_barcode(code) => repeats(row, code, rows)
     :missing(field) => row.outcome(field) is :missing
+    :zero_or_less(field) => row.outcome(field) is :out_of_range(sum) and sum <= 0
+    :too_large(field) => row.outcome(field) is :out_of_range(sum) and sum > 0
   }
 }
 
@@ -48,7 +58,7 @@ pub spec fn repeats(row: Row, code: Value, rows: [Row]) -> Bool {
   rows.count(other => uses_barcode(other, code)) > 1 and match row.barcode {
     :settled(own) => own == code
     :competing(rivals) => any rival in rivals { rival.reading() == :good(code) }
-    :missing | :unreadable(_) => false
+    :missing | :unreadable(_) | :out_of_range(_) => false
   }
 }
 
@@ -58,7 +68,7 @@ fn repeated_barcodes(row: Row, rows: [Row]) -> List<Value> {
   codes: List<Value> = match row.barcode {
     :settled(code) => [code]
     :competing(rivals) => rivals.filter_map(rival => rival.reading().value())
-    :missing | :unreadable(_) => []
+    :missing | :unreadable(_) | :out_of_range(_) => []
   }
 
   codes.filter(code => rows.count(other => uses_barcode(other, code)) > 1)
@@ -91,6 +101,7 @@ fn causes_in(row: Row, field: Field, rows: [Row]) -> List<Cause> {
     :missing => [:missing(field)]
     :unreadable(bad) => bad.map(answer => Cause.unreadable(answer))
     :competing(rivals) => [:competing(blamed(rivals, rows))]
+    :out_of_range(sum) => [if sum <= 0 { :zero_or_less(field) } else { :too_large(field) }]
   }
 }
 

@@ -10,6 +10,8 @@ fn summary(draft: Draft) -> List<Text> {
       :competing(answer) => "rival {answer.text}"
       :shared_barcode(code) => "shared {code}"
       :missing(field) => "no {field.name}"
+      :zero_or_less(field) => "low {field.name}"
+      :too_large(field) => "high {field.name}"
     }
 
     "{cause}: {problem.variants.map(it => draft.options.label(it).replace(" · ", " ")).join(", ")}"
@@ -85,6 +87,33 @@ test "a barcode for a whole color is one problem, even where it also competes" {
   expect summary(draft) == ["shared 7890000000031: S Red, M Red, L Red"]
 }
 
+test "a bad extra is one problem, for the offered variants where it stands" {
+  var draft = finished_shirts()
+  give(edit draft, :price, "Blue", "+abc")
+  give(edit draft, :price, "M Blue", "60")
+  give(edit draft, :price, "L", "70")
+  expect summary(draft) == ["bad +abc: S Blue, L Blue"]
+  draft.offers.set(named(draft, "S Blue"), false)
+  expect summary(draft) == ["bad +abc: L Blue"]
+}
+
+test "totals of zero or less are one problem for each field, whichever extras made them" {
+  var draft = finished_shirts()
+  give(edit draft, :price, "S", "-50")
+  give(edit draft, :price, "L Red", "-51")
+  give(edit draft, :price, "M", "-49,99")
+  give(edit draft, :weight, "Blue", "-1 kg")
+  draft.offers.set(named(draft, "S Blue"), false)
+  expect summary(draft) == ["low price: S Red, L Red", "low weight: M Blue, L Blue"]
+}
+
+test "a total that's too large to hold is a problem too" {
+  var draft = finished_shirts()
+  give(edit draft, :weight, "S Red", "+{Int.max_value()} g")
+  for names in ["L", "Blue"] { give(edit draft, :weight, names, "-{Int.max_value()} g") }
+  expect summary(draft) == ["high weight: S Red", "low weight: S Blue, M Blue, L Red, L Blue"]
+}
+
 // The errors that some answer has caused.
 fn errors_in(draft: Draft) -> List<Problem> {
   find(rows.rows_of(draft)).filter(problem => problem.cause is not :missing(_))
@@ -97,7 +126,7 @@ fn spoiled_in(draft: Draft, field: Field) -> List<Variant> {
   offered.filter(variant => match draft.answers.outcome(field, variant) {
     :missing => false
     :settled(value) => field == :barcode and outcomes.count(it => it == :settled(value)) > 1
-    :unreadable(_) | :competing(_) => true
+    :unreadable(_) | :competing(_) | :out_of_range(_) => true
   })
 }
 

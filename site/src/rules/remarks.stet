@@ -8,19 +8,22 @@ import ./values
 pub data Remark { text: Text, is_wrong: Bool = false }
 
 pub fn remark_on(answer: Answer, draft: Draft, rows: [Row], found: [Problem]) -> Remark {
-  value = match answer.reading() {
-    :good(it) => it
-    :bad(flaw) => return Remark { text: values.explain(flaw), is_wrong: true }
-  }
-
+  reading = answer.reading()
+  if reading is :bad(flaw) { return Remark { text: values.explain(flaw), is_wrong: true } }
   reached = rows.filter(row => row.is_offered and reaches(answer, draft, row))
   if reached.is_empty() { return Remark { text: "No offered variant uses this" } }
   contested = reached.count(row => row.outcome(answer.field) is :competing(_))
-  if contested > 0 {
+  if contested > 0 and not answer.is_extra() {
     return Remark { text: "Competes in {variants(contested)}", is_wrong: true }
   }
 
+  sunk = reached.count(row => row.outcome(answer.field) is :out_of_range(sum) and sum <= 0)
+  if sunk > 0 and answer.adds() < 0 {
+    return Remark { text: "Brings {variants(sunk)} to zero or less", is_wrong: true }
+  }
+
   if answer.field == :barcode
+      and reading is :good(value)
       and found.first_where(it => it.cause == :shared_barcode(value)) is some(shared) {
     return Remark { text: "{variants(shared.variants.size)} share this", is_wrong: true }
   }

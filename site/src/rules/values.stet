@@ -15,8 +15,20 @@ pub Field is Json
 // A price in centavos, a weight in grams, or a barcode's number.
 pub type Value = Int where it > 0
 
-pub type Flaw = not_a_price | not_a_weight | no_unit | not_a_barcode | zero | wrong_check_digit
-pub type Reading = good(Value) | bad(Flaw)
+// Several prices or weights added up. It may be too small or too large to be a Value.
+pub type Sum = i128
+
+pub type Flaw =
+  | not_a_price
+  | not_a_weight
+  | no_unit
+  | not_a_barcode
+  | zero
+  | wrong_check_digit
+  | nothing_to_add_to
+
+// `good` is a full answer. An extra's amount is negative if it takes some off.
+pub type Reading = good(Value) | extra(Int) | bad(Flaw)
 
 pub fn Reading.value(self) -> Value? {
   if self is :good(value) { value } else { none }
@@ -29,9 +41,35 @@ pub table explain(flaw: Flaw) -> Str {
   :not_a_barcode     => "A barcode has 13 digits, or 12 if it's a UPC."
   :zero              => "It has to be more than zero."
   :wrong_check_digit => "The last digit doesn't match the rest, so one of them is mistyped."
+  :nothing_to_add_to => "An extra for everything has nothing to add to. Leave out the sign."
+}
+
+// Whether it's meant as an extra, even if the rest of it can't be read.
+pub fn Field.is_extra(self, typed: Str) -> Bool {
+  self != :barcode and split_sign(typed) is not none
+}
+
+// Returns whether the sign is a minus, and what follows it.
+fn split_sign(typed: Str) -> (Bool, Str)? {
+  text = unicode.trim(typed)
+  if text.strip_prefix("+") is some(rest) { return (false, rest) }
+  if text.strip_prefix("-") is some(rest) { return (true, rest) }
+  (true, try text.strip_prefix("−"))
 }
 
 pub fn Field.read(self, typed: Str) -> Reading {
+  claim if @is_extra(typed) { result is not :good(_) } else { result is not :extra(_) }
+
+  if self == :barcode { return @read_unsigned(typed) }
+  (is_minus, rest) = split_sign(typed) else return @read_unsigned(typed)
+  reading = @read_unsigned(rest)
+  :good(size) = reading else return reading
+  :extra(if is_minus { -size } else { size })
+}
+
+fn Field.read_unsigned(self, typed: Str) -> Reading {
+  claim result is not :extra(_)
+
   text = unicode.trim(typed).lower_ascii()
   match self {
     :price => reading_of(read_centavos(text), :not_a_price)
@@ -65,20 +103,29 @@ fn read_barcode(text: Str) -> Reading {
   reading_of(code, :not_a_barcode)
 }
 
-pub fn Field.write(self, value: Value) -> Text {
+pub fn Field.write(self, value: Sum) -> Text {
+  if value < 0 { return "−{@write(-value)}" }
   match self {
     :price => "R$ {amounts.write(value, 2)}"
     :weight => write_weight(value)
-    :barcode => barcodes.write(value)
+    :barcode => barcodes.write(Int(value))
   }
+}
+
+pub fn Field.write_extra(self, amount: Sum) -> Text {
+  if amount < 0 { @write(amount) } else { "+{@write(amount)}" }
 }
 
 // Rewrites what was typed in the usual way, so the seller sees how it was understood.
 pub fn Field.tidy(self, typed: Str) -> Text {
-  if @read(typed) is :good(value) { @write(value) } else { unicode.trim(typed) }
+  match @read(typed) {
+    :good(value) => @write(value)
+    :extra(amount) => @write_extra(amount)
+    :bad(_) => unicode.trim(typed)
+  }
 }
 
-fn write_weight(grams: Value) -> Text {
+fn write_weight(grams: Sum) -> Text {
   if grams < 1000 { return "{grams} g" }
   if grams % 100 == 0 { return "{amounts.write(grams / 100, 1)} kg" }
   if grams % 10 == 0 { return "{amounts.write(grams / 10, 2)} kg" }

@@ -8,7 +8,7 @@ test "a price is read as Brazilians write it, or with a decimal point" {
 }
 
 test "a price is never guessed at or rounded" {
-  for typed in ["", "R$", ",", "12,999", "1,299.90", "12.99,90", "0.299", "-5", "12,9O", "1 2"] {
+  for typed in ["", "R$", ",", "12,999", "1,299.90", "12.99,90", "0.299", "5-", "12,9O", "1 2"] {
     expect Field.price.read(typed) == :bad(:not_a_price)
   }
 
@@ -95,4 +95,35 @@ test "a barcode reads back as it was written, but not with one digit wrong" (bod
 test "a price or a weight reads back as it was written" (value: Value) {
   expect Field.price.read(Field.price.write(value)) == :good(value)
   expect Field.weight.read(Field.weight.write(value)) == :good(value)
+}
+
+test "a price or a weight that starts with a sign is an extra, and the rest is read as usual" {
+  expect Field.price.read("+80") == :extra(8000) and Field.price.read("-5") == :extra(-500)
+  expect Field.price.read("- R$ 5,50") == :extra(-550)
+  expect Field.price.read("\u{a0}−1.299,90 ") == :extra(-129_990)
+  expect Field.weight.read("+200 g") == :extra(200) and Field.weight.read("−0,2") == :extra(-200)
+  expect Field.price.read("+0") == :bad(:zero) and Field.weight.read("+20") == :bad(:no_unit)
+  for typed in ["+", "+abc", "+-5", "--5", "+1,234"] {
+    expect Field.price.is_extra(typed) and Field.price.read(typed) == :bad(:not_a_price)
+  }
+
+  expect not Field.price.is_extra("R$ -5") and Field.price.read("R$ -5") == :bad(:not_a_price)
+}
+
+test "a barcode is never an extra" {
+  expect Field.barcode.read("-4006381333931") == :good(4_006_381_333_931)
+  expect Field.barcode.read("+4006381333931") == :bad(:not_a_barcode)
+  expect not Field.barcode.is_extra("+4006381333931")
+}
+
+test "an extra is written with its sign, and so is a sum below zero" {
+  expect Field.price.tidy("+80") == "+R$ 80,00" and Field.price.tidy("- r$5,5") == "−R$ 5,50"
+  expect Field.weight.tidy("+1200g") == "+1,2 kg" and Field.weight.tidy(" +20 ") == "+20"
+  expect Field.price.write(0) == "R$ 0,00" and Field.weight.write(-20) == "−20 g"
+  expect Field.price.write(Sum(Int.max_value()) * -2) == "−R$ 184.467.440.737.095.516,14"
+}
+
+test "an extra reads back as it was written" (size: Value) {
+  (field, amount) = (each(Field.price, Field.weight), size * each(1, -1))
+  expect field.read(field.write_extra(amount)) == :extra(amount)
 }

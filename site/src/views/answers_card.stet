@@ -12,6 +12,12 @@ table question(field: Field) -> Str {
   :barcode => "What are its barcodes?"
 }
 
+table examples_of_extras(field: Field) -> Str? {
+  :price   => "+80 or −5,50"
+  :weight  => "+200 g or −0,5 kg"
+  :barcode => none
+}
+
 pub view AnswersCard() {
   <section class="panel">
     <header>
@@ -49,6 +55,13 @@ view Levels(field: Field) {
   }
   if @in_use.size > 1 { <Combinations field={field}/> }
   <p class="muted">"A narrower answer beats a wider one. Clear an answer to inherit again."</p>
+  if examples_of_extras(field) is some(examples) {
+    <p class="muted about-extras">
+      "Start with + or − to give an extra, as in {examples}. "
+      "Extras add up on top of the full {field.name}, whatever else is picked, and never compete. "
+      "A full {field.name} that names all of an extra's choices and more already includes it."
+    </p>
+  }
 }
 
 view Combinations(field: Field) {

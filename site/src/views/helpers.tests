@@ -27,6 +27,26 @@ pub fn open_variant(tab: BrowserTab, variant: Str) {
 
 pub fn go_to(tab: BrowserTab, step: Str) { tab.click(css(".step-name", text: step)) }
 
+// Gives answers on the Answers step. A combination is written as in "40 cm · Any Color · 220 V".
+pub fn answer(tab: BrowserTab, field: Str, given: [(Text, Text)]) {
+  go_to(tab, "Answers")
+  tab.click(field)
+  for (choices, text) in given {
+    if not choices.contains("·") {
+      enter(tab, "{field} for {choices}", text)
+      continue
+    }
+
+    for i, choice in choices.split_text(" · ").list() {
+      tab.type("Which {["Size", "Color", "Voltage"][i]}", choice)
+    }
+
+    enter(tab, "{field} for the combination", text)
+  }
+}
+
+pub fn headlines(tab: BrowserTab) -> List<Text> { tab.texts(css(".problem h2")) }
+
 pub fn mend_the_fan(tab: BrowserTab) {
   go_to(tab, "Problems")
   enter(tab, "Barcode for 30 cm · Black · 220 V", "4006381333931")

@@ -23,6 +23,10 @@ pub view ProblemCard(problem: Problem) {
       for variant in problem.variants key scopes.key(variant) {
         <button class="small" on.click={navigation.open_variant(variant)}>
           {editor.options.label(variant)}
+          if problem.cause is :zero_or_less(_) | :too_large(_)
+              and editor.draft.answers.outcome(field, variant).total() is some(sum) {
+            " " <b>{field.write(sum)}</b>
+          }
         </button>
       }
     </div>
@@ -36,6 +40,8 @@ fn headline(problem: Problem) -> Text {
     :competing(answer) => "{subject(answer)} competes with another"
     :shared_barcode(code) => "Barcode {Field.barcode.write(code)} is used more than once"
     :missing(field) => "The {field.name} is missing"
+    :zero_or_less(field) => "The {field.name} comes to zero or less"
+    :too_large(field) => "The {field.name} comes to more than the form can hold"
   }
 }
 
@@ -50,9 +56,9 @@ view Remedy(problem: Problem) {
     :competing(answer) => for contest in fixes.contests(editor.draft, problem) key contest.rivals {
       <Verdict field={answer.field} contest={contest}/>
     }
-    :shared_barcode(_) => {
-      holders =
-        problem.variants.flat_map(variant => editor.draft.answers.standing(:barcode, variant))
+    :shared_barcode(_) | :zero_or_less(_) | :too_large(_) => {
+      field = problem.cause.field()
+      holders = problem.variants.flat_map(variant => editor.draft.answers.standing(field, variant))
       for answer in Set.of(holders) key answer.scope { <Correction answer={answer}/> }
     }
     :missing(:barcode) => <BarcodeOffer variants={problem.variants}/>

@@ -1,9 +1,7 @@
 import test_tabs { BrowserTab, css, open_tab }
-import ./helpers { enter, go_to, mend_the_fan, open_variant, start_from, tile }
+import ./helpers { enter, go_to, headlines, mend_the_fan, open_variant, start_from, tile }
 
 with test_tabs
-
-fn headlines(tab: BrowserTab) -> List<Text> { tab.texts(css(".problem h2")) }
 
 fn affected(tab: BrowserTab, card: Int) -> List<Text> {
   tab.texts(css(".problem:nth-child({card}) .affected > *"))

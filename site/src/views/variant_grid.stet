@@ -134,14 +134,14 @@ fn named_line(texts: [Text], columns: [data_table.Column]) -> NamedLine {
   var entries = List<Entry>()
   for i, text in texts {
     field = Field.from_name(columns[i].field) else continue
-    entries.push(Entry { field, text: field.tidy(text) })
+    entries.push(Entry { field, text })
   }
 
   NamedLine { name: texts[0], entries }
 }
 
 // The grid reports a cell only if its text changes, but a value that's entered has to become the
-// variant's own even if it's the one that was inherited. No cell's text ends in a space, and `save`
+// variant's own even if it's the one that was inherited. No cell's text ends in a space, and `give`
 // trims this one off.
 fn as_changed(text: Str) -> Text { "{text} " }
 
@@ -201,7 +201,7 @@ fn editable_text(row: Row, field: Field) -> Text {
     :settled(value) => field.write(value)
     // An entry's first key skips `as_changed`, so this space keeps "x" from matching a typed "x".
     :unreadable(bad) => " {bad[0].text}"
-    :missing | :competing(_) => ""
+    :missing | :competing(_) | :out_of_range(_) => ""
   }
 }
 
@@ -223,7 +223,7 @@ action save(edits: List<grid.Edit<Line>>) {
   for edited in edits {
     scope = @rows_by_key[edited.before.key].variant
     for field in edited.fields.filter_map(name => Field.from_name(name)) {
-      @unsaved.push(Answer { field, scope, text: field.tidy(edited.after.text_of(field)) })
+      @unsaved.push(Answer { field, scope, text: edited.after.text_of(field) })
     }
   }
 
@@ -236,6 +236,8 @@ fn give_unsaved() { give(replace(edit @unsaved, [])) }
 // Returns whether the answers were given.
 fn give(entered: [Answer]) -> ignorable Bool {
   not entered.is_empty() and editor.change(draft => {
-    for answer in entered { draft.answers.give(answer.field, answer.scope, answer.text) }
+    for answer in entered {
+      draft.answers.give(answer.field, answer.scope, answer.tidy_text())
+    }
   })
 }
