@@ -1,6 +1,9 @@
 // Extras, followed from where they're typed to where they're shown.
+import json
 import test_tabs { BrowserTab, css, open_tab }
-import ./views/helpers { answer, enter, go_to, headlines, start_from, tile }
+import extra/data_table/clipboard_text
+import ./rules/document { Document }
+import ./views/helpers { answer, enter, go_to, headlines, open_variant, start_from, tile }
 
 with test_tabs
 
@@ -43,6 +46,104 @@ test "the Answers step explains extras for prices and weights, but not for barco
   expect tab.has_text(css(".about-extras"), "as in +200 g")
   tab.click("Barcode")
   expect tab.count(css(".about-extras")) == 0
+}
+
+test "extras add up, a full price beats those that it names, and the sheet shows the sum" {
+  tab = open_tab("/")
+  answer(tab, "Price", [
+    ("Copper", "+80"), ("220 V", "+10"), ("White", "-5"), ("50 cm · Copper", "+20"),
+  ])
+  expect tile(tab, "40 cm · White · 220 V") == "R$ 244,90 for 40 cm + 220 V + White"
+  expect tile(tab, "50 cm · Copper · 127 V") == "R$ 399,90 for 50 cm + Copper + 50 cm · Copper"
+  expect tile(tab, "30 cm · White · 220 V") == "R$ 159,90 its own"
+  answer(tab, "Price", [("40 cm · Copper", "300")])
+  expect tile(tab, "40 cm · Copper · 127 V") == "R$ 300,00 for 40 cm · Copper"
+  expect tile(tab, "40 cm · Copper · 220 V") == "R$ 310,00 for 40 cm · Copper + 220 V"
+  expect tab.texts(css(".tile:not(:has(.extra-mark)) .sr-only")) == [
+    "30 cm · Black · 127 V:", "40 cm · Black · 127 V:", "50 cm · Black · 127 V:",
+    "30 cm · White · 220 V:", "40 cm · Copper · 127 V:", "50 cm · Copper · 220 V:",
+  ]
+
+  open_variant(tab, "40 cm · Copper · 220 V")
+  expect tab.texts(css(".ladder li"))[..8] == [
+    "Everything R$ 189,90 (overridden)",
+    "40 cm R$ 239,90 (overridden)",
+    "40 cm · Copper R$ 300,00",
+    "Copper +R$ 80,00 (overridden)",
+    "220 V +R$ 10,00",
+    "Total R$ 310,00",
+    "Everything 2,4 kg (overridden)",
+    "40 cm 3,1 kg",
+  ]
+
+  expect tab.count(css(".ladder .total")) == 1
+}
+
+// Puts the grid's cursor on a variant's price.
+fn go_to_price(tab: BrowserTab, variant: Str) {
+  tab.resize(1280, 1400)
+  go_to(tab, "Variants")
+  tab.click(css(".variant", text: variant))
+  tab.press("right")
+}
+
+test "an extra can be typed in the grid, and what's copied, shown and downloaded is the total" {
+  tab = open_shirt()
+  answer(tab, "Price", [("Navy", "+5")])
+  answer(tab, "Weight", [("Navy", "+20 g")])
+  go_to_price(tab, "GG · Navy")
+  for key in ["+", "2", ",", "5", "0", "enter"] { tab.press(key) }
+  expect tab.texts(css("td .price:has(.extra-mark)")) == [
+    "R$ 64,90",
+    "R$ 64,90 for everything + Navy",
+    "R$ 64,90 for everything + Navy",
+    "R$ 77,40 for GG + Navy + its own",
+  ]
+
+  expect tab.texts(css("td .weight:has(.extra-mark) b")) == ["200 g", "200 g", "240 g"]
+  tab.click(css(".variant", text: "GG · Navy"))
+  for key in ["shift+end", "ctrl+c"] { tab.press(key) }
+  expect clipboard_text.read(tab.copied() else "")
+    == [["GG · Navy", "R$ 77,40", "240 g", "7890004560128", "Ready"]]
+
+  go_to(tab, "Preview")
+  expect tab.texts(css(".asking-price")) == ["R$ 59,90 to R$ 77,40"]
+  tab.click("Download the listing")
+  line = json.decode<Document>(tab.downloads()[0].body).variants[10]
+  expect line.choices == ["GG", "Navy"] and (line.price_centavos, line.weight_grams) == (7740, 240)
+
+  answer(tab, "Weight", [("Navy", "+20")])
+  go_to(tab, "Problems")
+  expect headlines(tab) == ["The weight for Navy isn't valid"]
+  expect tab.has_text(css(".remedy"), "Is that in kg or g?")
+  expect affected(tab) == ["M · Navy", "G · Navy", "GG · Navy"]
+}
+
+test "extras can be pasted, by position or by name" {
+  tab = open_shirt()
+  go_to_price(tab, "P · Yellow")
+  tab.paste(css("[role=grid]"), "+1\t-10 g\n'-2\t−0,1")
+  tab.click(css(".variant", text: "P · Yellow"))
+  tab.paste(css("[role=grid]"), "M · Green\t- R$ 5,50\t+200 g")
+  expect tab.texts(css("td .price:has(.extra-mark) b")) == ["R$ 60,90", "R$ 57,90", "R$ 54,40"]
+  expect tab.texts(css("td .weight:has(.extra-mark) b")) == ["170 g", "80 g", "380 g"]
+}
+
+test "Delete takes away a variant's own extra, even where it has no total to copy" {
+  set_time_limit(120s)
+  (variant, extra, shown) = each(
+    ("30 cm · Black · 127 V", "-200", "−R$ 10,10 zero or less"),
+    ("40 cm · Copper · 127 V", "+1", "Competing 40 cm or Copper"),
+  )
+
+  tab = open_tab("/")
+  go_to_price(tab, variant)
+  tab.paste(css("[role=grid]"), extra)
+  expect tab.texts(css("td .price")).has(shown)
+  for key in ["ctrl+c", "delete"] { tab.press(key) }
+  expect clipboard_text.read(tab.copied() else "") == [[" "]]
+  go_to(tab, "Answers")
+  expect tab.count("Price for {variant}") == 0 and not tab.is_disabled("Undo")
 }
 
 test "totals of zero or less are one error with their sums, and can't be bought or downloaded" {

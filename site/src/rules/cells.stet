@@ -16,7 +16,7 @@ pub table Tone | label: Str {
   withdrawn    | "Not offered"
 }
 
-pub data Cell { text: Text, note: Text = "", tone: Tone }
+pub data Cell { text: Text, note: Text = "", tone: Tone, has_extra: Bool = false }
 
 pub fn cell_of(draft: Draft, found: [Problem], row: Row, field: Field) -> Cell {
   if not row.is_offered { return Cell { text: "Not offered", tone: :withdrawn } }
@@ -27,6 +27,7 @@ pub fn cell_of(draft: Draft, found: [Problem], row: Row, field: Field) -> Cell {
       text: field.write(sum),
       note: if sum <= 0 { "zero or less" } else { "too large" },
       tone: :wrong,
+      has_extra: true,
     }
     :competing(rivals) => Cell {
       text: "Competing",
@@ -40,17 +41,29 @@ pub fn cell_of(draft: Draft, found: [Problem], row: Row, field: Field) -> Cell {
   }
 }
 
+// The tone is the full value's, and the note goes on to the extras, as in "for GG + Navy".
 fn settled_cell(draft: Draft, row: Row, field: Field, text: Str) -> Cell {
   standing = draft.answers.standing(field, row.variant)
-  if scopes.is_same(standing[0].scope, row.variant) {
+  var cell = full_cell(draft, row, standing.filter(answer => not answer.is_extra()), text)
+  for extra in standing.filter(answer => answer.is_extra()) {
+    is_own = scopes.is_same(extra.scope, row.variant)
+    cell.note += " + {if is_own { "its own" } else { draft.options.label(extra.scope) }}"
+    cell.has_extra = true
+  }
+
+  cell
+}
+
+fn full_cell(draft: Draft, row: Row, full: [Answer], text: Str) -> Cell {
+  if scopes.is_same(full[0].scope, row.variant) {
     return Cell { text, note: "its own", tone: :own }
   }
 
-  if standing[0].scope.is_empty() {
+  if full[0].scope.is_empty() {
     return Cell { text, note: "for everything", tone: :everything }
   }
 
-  Cell { text, note: "for {sources(draft, standing).join(" and ")}", tone: :shared }
+  Cell { text, note: "for {sources(draft, full).join(" and ")}", tone: :shared }
 }
 
 fn sources(draft: Draft, answers: [Answer]) -> List<Text> {

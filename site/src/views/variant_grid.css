@@ -4,4 +4,5 @@
 .variant { white-space: normal; }
 .variant, .value { display: inline-flex; align-items: center; gap: 0.45rem; }
 .value b { padding: 0.1rem 0.45rem; border-radius: 0.4rem; font-variant-numeric: tabular-nums; }
-.value small { color: var(--muted-foreground); }
+.value { max-width: 100%; }
+.value small { overflow: hidden; color: var(--muted-foreground); text-overflow: ellipsis; }

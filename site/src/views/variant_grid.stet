@@ -14,6 +14,7 @@ import ../rules/pasting { Directory, Entry, NamedLine }
 import ../rules/rows { Row }
 import ../rules/scopes
 import ../rules/values { Field }
+import ./extra_mark { ExtraMark }
 import ./more_below { MoreBelow }
 import ./swatch { Swatch }
 
@@ -141,8 +142,8 @@ fn named_line(texts: [Text], columns: [data_table.Column]) -> NamedLine {
 }
 
 // The grid reports a cell only if its text changes, but a value that's entered has to become the
-// variant's own even if it's the one that was inherited. No cell's text ends in a space, and `give`
-// trims this one off.
+// variant's own even if it's the one that was inherited. No value's text ends in a space, and
+// `give` trims this one off.
 fn as_changed(text: Str) -> Text { "{text} " }
 
 view CellEditor(cursor: grid.cursor<Line>, editing: grid.Editing<Line>) {
@@ -165,13 +166,19 @@ view CellEditor(cursor: grid.cursor<Line>, editing: grid.Editing<Line>) {
 
 view GridCell(row: Row, column: Str) {
   if Field.from_name(column) is some(field) {
-    cell = cell_of(editor.draft, editor.problems, row, field)
+    // A withdrawn variant's total shows too, so it needs its mark.
+    cell = cell_of(editor.draft, editor.problems, Row { ..row, is_offered: true }, field)
     if row.is_offered {
       <span class="value {field.name}">
-        <b class="tone-{cell.tone.name}">{cell.text}</b> " " <small>{cell.note}</small>
+        <b class="tone-{cell.tone.name}">{cell.text}</b>
+        if cell.has_extra { <ExtraMark/> }
+        " " <small>{cell.note}</small>
       </span>
     } else {
-      <span class="value {field.name} muted">{editable_text(row, field)}</span>
+      <span class="value {field.name} muted">
+        {editable_text(row, field)}
+        if cell.has_extra { <ExtraMark/> }
+      </span>
     }
   } else if column == "status" {
     <span class="status {status_of(row).tone}">{status_of(row).label}</span>
@@ -201,7 +208,11 @@ fn editable_text(row: Row, field: Field) -> Text {
     :settled(value) => field.write(value)
     // An entry's first key skips `as_changed`, so this space keeps "x" from matching a typed "x".
     :unreadable(bad) => " {bad[0].text}"
-    :missing | :competing(_) | :out_of_range(_) => ""
+    // A sum below zero would be pasted back as an extra, so it's left out. Delete is reported only
+    // for a cell that has some text, so one with an extra of its own gets a space.
+    :missing | :competing(_) | :out_of_range(_) => {
+      if editor.draft.answers.given_for(field, row.variant) is none { "" } else { " " }
+    }
   }
 }
 

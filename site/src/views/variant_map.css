@@ -31,6 +31,7 @@
   transition: background-color 0.3s, opacity 0.15s;
 }
 
+.figure { display: flex; align-items: center; gap: 0.25rem; }
 .dimmed { opacity: 0.3; }
 
 .tile b, .tile small {

@@ -8,6 +8,7 @@ import ../rules/cells { Tone, cell_of }
 import ../rules/rows { Row }
 import ../rules/scopes
 import ../rules/values { Field }
+import ./extra_mark { ExtraMark }
 import ./more_below { MoreBelow }
 import ./swatch { Swatch }
 
@@ -80,6 +81,9 @@ pub view VariantMap() {
     </MoreBelow>
     <ul class="legend" aria-label="Legend">
       for tone in Tone.all { <li><i class="tone-{tone.name}"></i>{tone.label}</li> }
+      if editor.draft.answers.all.any(answer => answer.is_extra()) {
+        <li><ExtraMark/><span aria-hidden="true">{extra_mark.meaning}</span></li>
+      }
     </ul>
   </section>
 }
@@ -93,7 +97,10 @@ view Tile(row: Row) {
     on.click={navigation.open_variant(row.variant)}
   >
     <span class="sr-only">"{editor.options.label(row.variant)}: "</span>
-    <b>{@cell.text}</b>
+    <span class="figure">
+      <b>{@cell.text}</b>
+      if @cell.has_extra { <ExtraMark/> }
+    </span>
     if not @cell.note.is_empty() { " " <small>{@cell.note}</small> }
   </button>
 }

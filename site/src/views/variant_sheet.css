@@ -13,3 +13,4 @@ h3 span { padding: 0.2rem 0.6rem; border-radius: 0.5rem; overflow-wrap: anywhere
 }
 
 li:has(s) { color: var(--muted-foreground); }
+.total { padding-top: 0.15rem; border-top: 1px solid var(--border); }

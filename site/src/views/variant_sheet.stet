@@ -53,8 +53,8 @@ action close() {
 view Question(row: Row, field: Field) {
   // A withdrawn variant's open questions show too, since they can stop a removal.
   live cell = cell_of(editor.draft, editor.problems, Row { ..row, is_offered: true }, field)
-  live applying =
-    editor.draft.answers.applying_to(field, row.variant).sorted_by(it => it.scope.size)
+  live applying = editor.draft.answers.applying_to(field, row.variant)
+    .sorted_by(it => (it.is_extra(), it.scope.size))
   live standing = editor.draft.answers.standing(field, row.variant)
 
   <section>
@@ -65,11 +65,14 @@ view Question(row: Row, field: Field) {
           <span>{editor.options.label(answer.scope)}</span>
           " "
           if @standing.has(answer) {
-            <b>{answer.text}</b>
+            <b>{answer.tidy_text()}</b>
           } else {
-            <s>{answer.text} <span class="sr-only">" (overridden)"</span></s>
+            <s>{answer.tidy_text()} <span class="sr-only">" (overridden)"</span></s>
           }
         </li>
+      }
+      if @standing.any(it => it.is_extra()) and row.outcome(field).total() is some(total) {
+        <li class="total"><span>"Total"</span> " " <b>{field.write(total)}</b></li>
       }
     </ol>
     <AnswerField field={field} scope={row.variant}>"For this variant only"</AnswerField>
