@@ -22,3 +22,8 @@ main > :global([role="tabpanel"]) { padding: 0; }
   .beside-map { grid-template-columns: minmax(0, 6fr) minmax(0, 5fr); }
   .beside-map > :global(.map) { position: sticky; top: 1rem; }
 }
+
+/* The map's five columns need 600px, for the names and four barcodes, and it may have a scroll bar. */
+@media (min-width: 85rem) {
+  .beside-map { grid-template-columns: minmax(0, 1fr) 42rem; }
+}

@@ -72,3 +72,23 @@ test "a blank listing is one variant, and grows from there" {
   enter(tab, "New Flavor choices", "Açaí, Cupuaçu")
   expect tiles(tab) == ["Açaí: No price", "Cupuaçu: No price"]
 }
+
+test "four columns fit at 1400 × 1000, with whole barcodes, beside short names or long ones" {
+  set_time_limit(120s)
+  tab = open_tab("/")
+  tab.resize(1400, 1000)
+  (is_shirt, barcode) = each((true, "7890004560128"), (false, "7890001230178"))
+  if is_shirt {
+    start_from(tab, "A T-shirt that's ready to sell")
+  } else {
+    enter(tab, "New Size choices", "60 cm")
+    enter(tab, "New Color choices", "Brushed stainless steel, Red, Green, Blue")
+  }
+
+  for field in ["price", "weight", "barcode"] {
+    tab.click("Show each {field}")
+    expect tab.count(css(".map th")) == 5 and not tab.overflows_horizontally(css(".tiles"))
+  }
+
+  expect not tab.overflows_horizontally(css(".tile b", text: barcode))
+}
