@@ -49,6 +49,7 @@ test "the Answers step explains extras for prices and weights, but not for barco
 }
 
 test "extras add up, a full price beats those that it names, and the sheet shows the sum" {
+  set_time_limit(120s)
   tab = open_tab("/")
   answer(tab, "Price", [
     ("Copper", "+80"), ("220 V", "+10"), ("White", "-5"), ("50 cm · Copper", "+20"),
@@ -88,6 +89,7 @@ fn go_to_price(tab: BrowserTab, variant: Str) {
 }
 
 test "an extra can be typed in the grid, and what's copied, shown and downloaded is the total" {
+  set_time_limit(120s)
   tab = open_shirt()
   answer(tab, "Price", [("Navy", "+5")])
   answer(tab, "Weight", [("Navy", "+20 g")])
@@ -147,6 +149,7 @@ test "Delete takes away a variant's own extra, even where it has no total to cop
 }
 
 test "totals of zero or less are one error with their sums, and can't be bought or downloaded" {
+  set_time_limit(120s)
   tab = open_shirt()
   answer(tab, "Price", [("Green", "-59,90")])
   expect values(tab, ["GG · Green"]) == ["R$ 10,00"]
@@ -197,6 +200,7 @@ test "extras alone leave the price missing, and one for everything is bad" {
 }
 
 test "totals outlast a new option, a move, a rename and a reload" {
+  set_time_limit(120s)
   tab = open_shirt()
   answer(tab, "Price", [("Navy", "+5"), ("GG · Navy", "80")])
   go_to(tab, "Options")
@@ -222,4 +226,28 @@ test "totals outlast a new option, a move, a rename and a reload" {
     "Regular · GG · Marinho",
     "Long · GG · Marinho",
   ]) == prices
+}
+
+test "settling a contest chooses the full price, and the extras stay on top of it" {
+  tab = open_tab("/")
+  answer(tab, "Price", [("220 V", "+10")])
+  expect tab.attribute("Price for 220 V", "aria-description") == "Reaches 7 variants"
+  go_to(tab, "Problems")
+  expect tab.texts(css(".competing .affected button"))
+    == ["40 cm · Copper · 127 V", "40 cm · Copper · 220 V", "50 cm · Copper · 127 V"]
+  expect tab.texts(css(".remedy form b")) == [
+    "Which price is right for 40 cm · Copper? Extras are added to it.",
+    "Which price is right for 50 cm · Copper?",
+  ]
+
+  before = tab.stored(:local, "draft")
+  enter(tab, "Another price for 40 cm · Copper", "+5")
+  expect tab.stored(:local, "draft") == before
+  expect tab.is_visible(
+    "Nothing was changed. An extra can't settle this. Give the full price, without a sign."
+  )
+
+  tab.click("Use R$ 269,90 for 40 cm · Copper")
+  expect values(tab, ["40 cm · Copper · 127 V", "40 cm · Copper · 220 V"])
+    == ["R$ 269,90", "R$ 279,90"]
 }

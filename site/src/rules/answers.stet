@@ -50,6 +50,14 @@ pub fn Answer.adds(self) -> Int {
 
 pub fn sum_of_extras(answers: [Answer]) -> Sum { answers.sum(answer => Sum(answer.adds())) }
 
+// Returns a full answer with extras added in, or none if it's bad or its sum can't be a value.
+pub fn Answer.including(self, extras: [Answer]) -> Answer? {
+  added = sum_of_extras(extras)
+  if added == 0 { return self }
+  total = try Value.of(try @reading().value() + added)
+  Answer { ..self, text: @field.write(total) }
+}
+
 pub fn Answer.beats(self, other: Answer) -> Bool {
   is_narrower(@scope, other.scope) and not @is_extra()
 }

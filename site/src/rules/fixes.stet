@@ -5,14 +5,16 @@ import ./draft { Draft }
 import ./options { Choice, Option }
 import ./problems { Problem }
 import ./scopes { Scope, Variant }
-import ./values { Field }
+import ./values { Field, Flaw }
 
-// The variants in which the same answers compete. `scope` is where those answers overlap.
+// The variants in which the same full answers compete. `scope` is where those answers overlap.
 pub data Contest { scope: Scope, rivals: List<Answer>, variants: List<Variant> }
 
 pub fn contests(draft: Draft, problem: Problem) -> List<Contest> {
   field = problem.cause.field()
-  by_rivals = problem.variants.group_by(variant => draft.answers.standing(field, variant))
+  by_rivals = problem.variants.group_by(
+    variant => draft.answers.standing(field, variant).filter(answer => not answer.is_extra())
+  )
   by_rivals.map((rivals, variants) => Contest {
     scope: variants[0].filter(id => rivals.any(rival => rival.scope.has(id))),
     rivals,
@@ -20,17 +22,48 @@ pub fn contests(draft: Draft, problem: Problem) -> List<Contest> {
   })
 }
 
+// Why a contest can't be settled with what was chosen.
+pub type Unfit = extra | unreadable(Flaw) | out_of_range
+
+pub fn Unfit.explain(self, field: Field) -> Text {
+  match self {
+    :extra => "An extra can't settle this. Give the full {field.name}, without a sign."
+    :unreadable(flaw) => values.explain(flaw)
+    :out_of_range => "With its extras, that {field.name} comes to zero or less, or to too much."
+  }
+}
+
+// `text` is the full value, and the extras that stood are added to it.
+//
 // One answer for the overlap is tidiest, but it may reach a variant that's outside the contest. If
 // it would disturb that one, each variant in the contest gets an exception instead.
 pub fn settle(edit draft: Draft, field: Field, contest: Contest, text: Str) {
-  var proposed = copy draft.answers
-  proposed.give(field, contest.scope, text)
-  others = draft.options.variants().filter(variant => not contest.variants.has(variant))
-  if others.all(it => is_undisturbed(it, field, draft.answers, proposed)) {
-    draft.answers = proposed
-  } else {
-    for variant in contest.variants { draft.answers.give(field, variant, text) }
+  claim if fails { identical(draft, old draft) }
+
+  if field.is_extra(text) { fail Unfit.extra }
+  if with_extras(Answer { field, scope: contest.scope, text }, draft.answers) is some(shared) {
+    var proposed = copy draft.answers
+    proposed.give(field, shared.scope, shared.text)
+    others = draft.options.variants().filter(variant => not contest.variants.has(variant))
+    if others.all(it => is_undisturbed(it, field, draft.answers, proposed)) {
+      draft.answers = proposed
+      return
+    }
   }
+
+  exceptions = contest.variants.map(variant => {
+    with_extras(Answer { field, scope: variant, text }, draft.answers) else {
+      fail if field.read(text) is :bad(flaw) { Unfit.unreadable(flaw) } else { Unfit.out_of_range }
+    }
+  })
+
+  for own in exceptions { draft.answers.give(field, own.scope, own.text) }
+}
+
+// A new full answer beats or replaces the extras that stand for its scope, so it has to include
+// them.
+fn with_extras(full: Answer, answers: Answers) -> Answer? {
+  full.including(answers.standing(full.field, full.scope))
 }
 
 // A bad answer's outcome doesn't show the rivals behind it, so comparing outcomes wouldn't do.

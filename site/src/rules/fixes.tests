@@ -40,6 +40,47 @@ test "settling a contest doesn't decide one that's hidden behind a bad answer" {
   expect values_of(draft, :price)[..2] == [300, 0]
 }
 
+test "an extra doesn't split a contest, and is still added once that's settled" {
+  var draft = contested()
+  give(edit draft, :price, "Long", "+0,10")
+  settle_first(edit draft, "3")
+  expect draft.answers.given_for(:price, named(draft, "S Red"))?.text == "3"
+  expect values_of(draft, :price)[..2] == [300, 310]
+}
+
+test "the answer that settles a contest includes the extras that it beats or replaces" {
+  var draft = contested()
+  give(edit draft, :price, "Red", "")
+  for (names, text) in [("Red Long", "2"), ("Long", "+0,10"), ("S Red Long", "+0,05")] {
+    give(edit draft, :price, names, text)
+  }
+
+  // The rival for Red Long had beaten the extra for Long, so that one didn't stand.
+  give(edit draft, :price, "S Long", "+0,20")
+  settle_first(edit draft, "3")
+  expect values_of(draft, :price)[..4] == [100, 325, 100, 130]
+}
+
+test "so does each exception, where one answer can't hold them or would disturb a variant" {
+  var draft = contested()
+  give(edit draft, :price, "S Red", "-5")
+  give(edit draft, :price, "Short", "+4")
+  give(edit draft, :price, "S Red Long", "+6")
+  settle_first(edit draft, "3")
+  expect values_of(draft, :price)[..2] == [200, 400]
+}
+
+test "a contest isn't settled by an extra, or by what can't include the extras that stood" {
+  var draft = contested()
+  give(edit draft, :price, "S Red", "-5")
+  give(edit draft, :price, "Short", "+4")
+  before = copy draft
+  expect settle_first(edit draft, "+9") fails Unfit.extra
+  expect settle_first(edit draft, "free") fails Unfit.unreadable(:not_a_price)
+  expect settle_first(edit draft, "5") fails Unfit.out_of_range
+  expect draft == before
+}
+
 test "new barcodes are valid, and avoid even a withdrawn variant's" {
   var draft = finished_shirts()
   give(edit draft, :barcode, "L Blue", "2000000000022")

@@ -1,4 +1,5 @@
 // One problem, with every variant that it affects and the means to mend it.
+import widgets/toasts
 import ../editor
 import ../navigation
 import ../rules/answers { Answer }
@@ -77,13 +78,21 @@ view Correction(answer: Answer) {
 view Verdict(field: Field, contest: Contest) {
   var other = ""
   live label = editor.options.label(contest.scope)
+  live has_extras = contest.variants.any(
+    variant => editor.draft.answers.standing(field, variant).any(answer => answer.is_extra())
+  )
 
   fn settle(text: Str) {
-    editor.change(it => fixes.settle(edit it, field, contest, field.tidy(text)))
+    editor.change(it => fixes.settle(edit it, field, contest, field.tidy(text))) catch unfit {
+      toasts.show("Nothing was changed. {unfit.explain(field)}", kind: :warning)
+    }
   }
 
   <form on.submit={settle(@other)}>
-    <b>"Which {field.name} is right for {@label}?"</b>
+    <b>
+      "Which {field.name} is right for {@label}?"
+      if @has_extras { " " <small>"Extras are added to it."</small> }
+    </b>
     for rival in contest.rivals key rival.scope {
       <button
         type="button"
