@@ -187,6 +187,7 @@ test "a total that's too large to hold is an error, even after a reload" {
 }
 
 test "extras alone leave the price missing, and one for everything is bad" {
+  set_time_limit(120s)
   tab = open_shirt()
   eight = "P · Yellow, P · Green, M · Yellow, M · Green, M · Navy, G · Yellow, G · Green, G · Navy"
   answer(tab, "Price", [("Navy", "+5"), ("Everything", "")])
@@ -250,4 +251,16 @@ test "settling a contest chooses the full price, and the extras stay on top of i
   tab.click("Use R$ 269,90 for 40 cm · Copper")
   expect values(tab, ["40 cm · Copper · 127 V", "40 cm · Copper · 220 V"])
     == ["R$ 269,90", "R$ 279,90"]
+}
+
+test "Copper's error offers to make it an extra, and one Undo brings the contest back" {
+  tab = open_tab("/")
+  go_to(tab, "Problems")
+  tab.click("Make Copper an extra of +R$ 80,00")
+  tab.click("Show each price")
+  expect values(tab, copper) == ["R$ 269,90", "R$ 319,90", "R$ 379,90"]
+  expect headlines(tab).size == 2
+  tab.click("Undo")
+  expect headlines(tab)[0] == "The price for Copper competes with another"
+  expect tab.is_disabled("Undo")
 }

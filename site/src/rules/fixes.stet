@@ -74,6 +74,24 @@ fn is_undisturbed(variant: Variant, field: Field, before: Answers, after: Answer
   }
 }
 
+// Returns the extra that could take the place of an answer for one choice: its difference from the
+// answer for everything.
+pub fn as_extra(draft: Draft, blamed: Answer) -> Answer? {
+  if blamed.field == :barcode or blamed.scope.size != 1 { return none }
+  base = try draft.answers.given_for(blamed.field, [])
+  difference = try blamed.reading().value() - try base.reading().value()
+  if difference == 0 { return none }
+  extra = Answer { ..blamed, text: blamed.field.write_extra(difference) }
+  var proposed = copy draft.answers
+  proposed.give(extra.field, extra.scope, extra.text)
+  for variant in draft.options.variants().filter(it => extra.applies_to(extra.field, it)) {
+    :settled(value) = draft.answers.outcome(extra.field, variant) else continue
+    if proposed.outcome(extra.field, variant) != :settled(value) { return none }
+  }
+
+  extra
+}
+
 // GS1 sets aside the barcodes that start with 2 for use within a business.
 const first_in_store_code = 200_000_000_001
 

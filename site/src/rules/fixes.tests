@@ -81,6 +81,39 @@ test "a contest isn't settled by an extra, or by what can't include the extras t
   expect draft == before
 }
 
+fn offer_for(draft: Draft, field: Field, names: Str) -> Text? {
+  blamed = draft.answers.given_for(field, named(draft, names)) else panic("it was given")
+  as_extra(draft, blamed)?.text
+}
+
+test "an answer for one choice can become its difference from the answer for everything" {
+  var draft = contested()
+  expect offer_for(draft, :price, "Red") == "−R$ 48,00"
+  give(edit draft, :weight, "Red", "1,5 kg")
+  expect offer_for(draft, :weight, "Red") == "+1,3 kg"
+}
+
+test "no extra is offered without a good answer for everything that differs" {
+  var draft = contested()
+  give(edit draft, :price, "", each("", "free", "+5", "R$ 2,00"))
+  expect offer_for(draft, :price, "Red") is none
+}
+
+test "nor for a combination or a barcode" {
+  var draft = contested()
+  give(edit draft, :price, "Red Long", "7")
+  give(edit draft, :barcode, "", "2000000000022")
+  give(edit draft, :barcode, "Red", "2000000000015")
+  expect offer_for(draft, :price, "Red Long") is none and offer_for(draft, :barcode, "Red") is none
+}
+
+test "nor if it would change a settled value, even a withdrawn variant's" {
+  var draft = contested()
+  give(edit draft, :price, "M", "2")
+  draft.offers.set(named(draft, "M Red"), each(true, false))
+  expect offer_for(draft, :price, "Red") is none
+}
+
 test "new barcodes are valid, and avoid even a withdrawn variant's" {
   var draft = finished_shirts()
   give(edit draft, :barcode, "L Blue", "2000000000022")

@@ -54,8 +54,11 @@ fn subject(answer: Answer) -> Text {
 view Remedy(problem: Problem) {
   match problem.cause {
     :unreadable(answer) => <Correction answer={answer}/>
-    :competing(answer) => for contest in fixes.contests(editor.draft, problem) key contest.rivals {
-      <Verdict field={answer.field} contest={contest}/>
+    :competing(answer) => {
+      for contest in fixes.contests(editor.draft, problem) key contest.rivals {
+        <Verdict field={answer.field} contest={contest}/>
+      }
+      if fixes.as_extra(editor.draft, answer) is some(extra) { <ExtraOffer extra={extra}/> }
     }
     :shared_barcode(_) | :zero_or_less(_) | :too_large(_) => {
       field = problem.cause.field()
@@ -109,6 +112,17 @@ view Verdict(field: Field, contest: Contest) {
     />
     <button aria-label="Set it for {@label}" disabled={@other.is_blank()}>"Set"</button>
   </form>
+}
+
+view ExtraOffer(extra: Answer) {
+  label = editor.options.label(extra.scope)
+
+  <div class="offer">
+    <p>"Or does {label} change the {extra.field.name} by the same amount, whatever else is picked?"</p>
+    <button on.click={editor.answer(extra.field, extra.scope, extra.text)}>
+      "Make {label} an extra of {extra.text}"
+    </button>
+  </div>
 }
 
 view BarcodeOffer(variants: [Variant]) {
