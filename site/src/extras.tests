@@ -1,6 +1,6 @@
 // Extras, followed from where they're typed to where they're shown.
 import json
-import test_tabs { BrowserTab, css, open_tab }
+import test_tabs { BrowserTab, css, open_tab, wait }
 import extra/data_table/clipboard_text
 import ./rules/document { Document }
 import ./views/helpers { answer, enter, go_to, headlines, open_variant, start_from, tile }
@@ -263,4 +263,65 @@ test "Copper's error offers to make it an extra, and one Undo brings the contest
   tab.click("Undo")
   expect headlines(tab)[0] == "The price for Copper competes with another"
   expect tab.is_disabled("Undo")
+}
+
+fn begin_removing_color(tab: BrowserTab, extra: Str) {
+  answer(tab, "Price", [
+    ("Copper", extra),
+    ("Any Size · Copper · 220 V", "+10"),
+    ("40 cm · Any Color · 220 V", "250"),
+  ])
+
+  go_to(tab, "Options")
+  tab.click("Remove option Color")
+}
+
+test "keeping Copper adds its extras into the prices that remain" {
+  set_time_limit(120s)
+  tab = open_tab("/")
+  begin_removing_color(tab, "+80")
+  tab.click("Keep Copper")
+  expect values(tab, ["30 cm · 220 V"]) == ["R$ 279,90"]
+  go_to(tab, "Answers")
+  expect tab.count(css(".answer.given")) == 5
+  expect ["Everything", "40 cm", "50 cm", "40 cm · 220 V", "220 V"].map(
+    it => tab.value("Price for {it}")
+  ) == ["R$ 269,90", "R$ 319,90", "R$ 379,90", "R$ 340,00", "+R$ 10,00"]
+}
+
+test "but a bad extra for Copper stops that, and nothing changes" {
+  set_time_limit(120s)
+  tab = open_tab("/")
+  begin_removing_color(tab, "+abc")
+  before = tab.stored(:local, "draft")
+  tab.click("Keep Copper")
+  expect tab.stored(:local, "draft") == before
+  expect tab.texts(css(".refusal li")) == [
+    "30 cm · Copper · 127 V price",
+    "30 cm · Copper · 220 V price",
+    "40 cm · Copper · 127 V price",
+    "40 cm · Copper · 220 V price",
+    "50 cm · Copper · 127 V price",
+    "50 cm · Copper · 220 V price Not offered",
+  ]
+}
+
+test "an extra counts in the question about a last choice, and is kept or dropped with it" {
+  set_time_limit(120s)
+  tab = open_shirt()
+  answer(tab, "Price", [("Navy", "+5"), ("Green", "+7")])
+  go_to(tab, "Options")
+  for color in ["Yellow", "Green", "Navy"] {
+    tab.click("Remove {color}")
+    wait(1s)
+  }
+
+  expect tab.has_text(css("dialog"), "5 answers and 1 withdrawal name Navy")
+  (button, price, news) = each(
+    ("Keep", "R$ 74,90 its own", "Removed Navy. Its extras stay in the totals that had them."),
+    ("Drop", "R$ 69,90 its own", "Removed Navy and its 5 answers."),
+  )
+
+  tab.click(button)
+  expect tile(tab, "GG") == price and tab.is_visible("{news} You can undo this.")
 }

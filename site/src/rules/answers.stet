@@ -1,5 +1,6 @@
 // What a seller has said about a group of variants, and what that comes to for each of them.
 import unicode
+import ./merging
 import ./scopes { ChoiceId, Scope, covers, is_narrower, is_narrower_without, is_same, is_without }
 import ./values { Field, Reading, Sum, Value }
 
@@ -43,9 +44,9 @@ pub fn Answer.tidy_text(self) -> Text {
   if @reading() is :bad(_) { unicode.trim(@text) } else { @field.tidy(@text) }
 }
 
-// This is 0 for anything but a good extra.
+// This is 0 unless its text is a readable extra.
 pub fn Answer.adds(self) -> Int {
-  if @reading() is :extra(amount) { amount } else { 0 }
+  if @field.read(@text) is :extra(amount) { amount } else { 0 }
 }
 
 pub fn sum_of_extras(answers: [Answer]) -> Sum { answers.sum(answer => Sum(answer.adds())) }
@@ -60,6 +61,10 @@ pub fn Answer.including(self, extras: [Answer]) -> Answer? {
 
 pub fn Answer.beats(self, other: Answer) -> Bool {
   is_narrower(@scope, other.scope) and not @is_extra()
+}
+
+pub fn Answer.without(self, id: ChoiceId) -> Answer {
+  Answer { ..self, scope: scopes.without(@scope, id) }
 }
 
 pub fn Answer.applies_to(self, field: Field, variant: [ChoiceId]) -> Bool {
@@ -97,35 +102,22 @@ pub fn Answers.forget(edit self, id: ChoiceId) {
 
   claim every variant: Scope {
     if not variant.has(id) { @say_the_same(variant, old self, variant) }
-  } by {
-    prove every field: Field { @say_the_same_of(field, variant, old self, variant) } by {
-      prove every it in old @all {
-        (old self).stands(it, field, variant) == (@all.has(it) and @stands(it, field, variant))
-      }
-
-      same_texts_settle_the_same(old self, self, field, variant, variant)
-    }
   }
 
   @all.retain(answer => not answer.scope.has(id))
 }
 
-// Takes out a choice that every variant had. Where that would leave two answers for one scope, the
-// one that named the choice is kept, since it was the narrower.
-pub fn Answers.widen(edit self, id: ChoiceId) {
-  claim every was: Scope {
-    every now: Scope {
-      if was.has(id)
-          and is_without(now, was, id)
-          and every field: Field { (old self).can_widen(id, field, was) } {
-        @say_the_same(now, old self, was)
-      }
-    }
-  } by {
-    prove every field: Field { @say_the_same_of(field, now, old self, was) } by {
-      widening_keeps_readings(old self, self, id, field, was, now)
-    }
-  }
+// Takes out a choice that every variant had.
+pub fn Answers.widened(self, id: ChoiceId) -> Answers {
+  var answers = Answers { all: merging.merge_extras(@all, id) }
+  answers.widen(id)
+  answers
+}
+
+// This is for the full answers. Where it would leave two answers for one scope, the one that named
+// the choice is kept, since it was the narrower.
+fn Answers.widen(edit self, id: ChoiceId) {
+  claim @are_widened_from(old self, id)
 
   spec before = self
   naming = @all.filter(answer => answer.scope.has(id))
@@ -134,10 +126,7 @@ pub fn Answers.widen(edit self, id: ChoiceId) {
     kept.has(answer) == (before.all.has(answer) and not before.is_replaced(answer, id))
   }
 
-  @all = kept.map(answer => Answer { ..answer, scope: scopes.without(answer.scope, id) })
-
-  // This is all that the lemma above needs to know about the new answers.
-  prove @are_widened_from(before, id)
+  @all = kept.map(answer => answer.without(id))
 }
 
 // Whether this is for the same field and choices as `wider`, and for one more choice.
@@ -184,7 +173,7 @@ pub spec fn Answers.settle_on(self, value: Value, field: Field, variant: [Choice
   }
 }
 
-// Whether `now` has the settled value that `was` had. If it had none, the same texts have to stand.
+// Whether `now` has the settled value that `was` had, or else the same open question.
 pub spec fn Answers.say_the_same_of(
   self,
   field: Field,
@@ -193,13 +182,9 @@ pub spec fn Answers.say_the_same_of(
   was: [ChoiceId],
 ) -> Bool {
   opaque
-  was_settled = any value: Value { before.settle_on(value, field, was) }
-  (every value: Value {
+  @state(field, now) == before.state(field, was) and every value: Value {
     @settle_on(value, field, now) == before.settle_on(value, field, was)
-  })
-    and (was_settled or every text: Text {
-      @stands_as(text, field, now) == before.stands_as(text, field, was)
-    })
+  }
 }
 
 pub spec fn Answers.say_the_same(self, now: [ChoiceId], before: Answers, was: [ChoiceId]) -> Bool {
@@ -279,50 +264,32 @@ fn outcome_of(standing: [Answer]) -> Outcome {
   :competing(full)
 }
 
-// Whether no answer that stands would beat another once it's widened, or else they all agree.
-pub spec fn Answers.can_widen(self, id: ChoiceId, field: Field, variant: [ChoiceId]) -> Bool {
-  opaque
-  (every a in @all {
-    every b in @all {
-      if @stands(a, field, variant) and @stands(b, field, variant) {
-        not is_narrower_without(a.scope, b.scope, id)
-      }
-    }
-  }) or any value: Value { @settle_on(value, field, variant) }
+// A full answer is known by the total that it would give, since extras may get added into its text.
+pub type Candidate = rival(total: Sum) | bad_answer(text: Text, extras: Sum) | bad_extra(text: Text)
+
+// All that a change to the options has to leave as it is. A missing value has no candidates.
+pub type State = total(Sum) | open(List<Candidate>)
+
+pub fn Answers.state(self, field: Field, variant: [ChoiceId]) -> State {
+  state_of(@standing(field, variant))
 }
 
-// Whether widening would take a decision from the seller. An answer for Copper competes with one
+fn state_of(standing: [Answer]) -> State {
+  if outcome_of(standing).total() is some(total) { return :total(total) }
+  extras = sum_of_extras(standing)
+  :open(standing.filter(it => it.reading() is not :extra(_)).map(it => candidate_of(it, extras)))
+}
+
+fn candidate_of(answer: Answer, extras: Sum) -> Candidate {
+  if answer.reading() is :good(full) { return :rival(full + extras) }
+  if answer.is_extra() { :bad_extra(answer.text) } else { :bad_answer(answer.text, extras) }
+}
+
+// Whether a variant is the same once a choice is taken out. An answer for Copper competes with one
 // for 40 cm, but once it's widened to everything, it just loses.
-pub fn Answers.is_decided_by_widening(
-  self,
-  id: ChoiceId,
-  field: Field,
-  variant: [ChoiceId],
-) -> Bool {
-  claim result == not @can_widen(id, field, variant)
-
-  standing = @standing(field, variant)
-  has_loser = standing.any(
-    loser => standing.any(winner => is_narrower_without(winner.scope, loser.scope, id))
-  )
-  prove every a in standing {
-    every b in standing { has_loser or not is_narrower_without(a.scope, b.scope, id) }
-  }
-
-  prove every a in @all {
-    every b in @all {
-      if @stands(a, field, variant) and @stands(b, field, variant) {
-        has_loser or not is_narrower_without(a.scope, b.scope, id)
-      }
-    }
-  } by {
-    prove standing.has(a) and standing.has(b)
-  }
-
-  if not has_loser { return false }
-  :settled(_agreed) = @outcome(field, variant) else return true
-  proof settled_can_widen(self, id, field, variant, _agreed)
-  false
+pub spec fn Answers.can_widen(self, id: ChoiceId, field: Field, variant: [ChoiceId]) -> Bool {
+  opaque
+  @widened(id).state(field, variant) == @state(field, variant)
 }
 
 // Reordering the options reorders each variant's choices, and that can't change its values.

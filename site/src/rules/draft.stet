@@ -38,7 +38,7 @@ pub spec fn Draft.keeps_variants_of(self, id: ChoiceId, before: Draft) -> Bool {
   }
 }
 
-// Whether a choice can be taken out of its variants without deciding any of their open questions.
+// Whether a choice can be taken out of its variants without changing a value or an open question.
 pub spec fn Draft.can_take_out(self, id: ChoiceId) -> Bool {
   every variant in @options.variants() {
     every field: Field {
@@ -47,7 +47,7 @@ pub spec fn Draft.can_take_out(self, id: ChoiceId) -> Bool {
   }
 }
 
-// An open question that would be decided by taking out one of its variant's choices.
+// A value or an open question that would be changed by taking out one of its variant's choices.
 pub data Obstacle { variant: Variant, field: Field }
 
 // A removal was refused, because `obstacles_to` this choice found some.
@@ -64,7 +64,7 @@ pub fn Draft.obstacles_to(self, id: ChoiceId) -> List<Obstacle> {
   }
 
   var found = List<Obstacle>()
-  variants = @options.variants()
+  (variants, widened) = (@options.variants(), @answers.widened(id))
   for at, variant in variants {
     invariant every it: Obstacle {
       found.has(it)
@@ -73,19 +73,21 @@ pub fn Draft.obstacles_to(self, id: ChoiceId) -> List<Obstacle> {
           and not @answers.can_widen(id, it.field, it.variant))
     }
 
-    if variant.has(id) { found += @obstacles_in(variant, id) }
+    if variant.has(id) { found += @obstacles_in(variant, widened) }
   }
 
   found
 }
 
-fn Draft.obstacles_in(self, variant: Variant, id: ChoiceId) -> List<Obstacle> {
+fn Draft.obstacles_in(self, variant: Variant, widened: Answers) -> List<Obstacle> {
   claim every it: Obstacle {
-    result.has(it) == (it.variant == variant and not @answers.can_widen(id, it.field, variant))
+    result.has(it)
+      == (it.variant == variant
+        and widened.state(it.field, variant) != @answers.state(it.field, variant))
   }
 
   Field.all
-    .filter(field => @answers.is_decided_by_widening(id, field, variant))
+    .filter(field => widened.state(field, variant) != @answers.state(field, variant))
     .map(field => Obstacle { variant, field })
 }
 
@@ -166,13 +168,13 @@ pub fn Draft.remove_option(edit self, id: OptionId, kept: ChoiceId?) {
   @options.remove_option(id)
 }
 
-// Takes a choice out of its variants, unless that would pass over a rival or a bad answer.
+// Takes a choice out of its variants, unless that would change a value or an open question.
 fn Draft.widen(edit self, id: ChoiceId) {
   claim succeeds == (old self).can_take_out(id)
   claim if fails { identical(self, old self) } else { @keeps_variants_of(id, old self) }
 
   if not @obstacles_to(id).is_empty() { fail Undecided { choice: id } }
-  @answers.widen(id)
+  @answers = @answers.widened(id)
   @offers.widen(id)
 }
 

@@ -183,7 +183,7 @@ fn shown(draft: Draft) -> List<Shown> {
 // Whether a removal that went ahead regardless would alter a variant that has the kept choice.
 fn would_alter(draft: Draft, kept: Text) -> Bool {
   var forced = copy draft
-  forced.answers.widen(choice_id(draft, kept))
+  forced.answers = draft.answers.widened(choice_id(draft, kept))
   shown(forced).filter(it => it.names.has(kept)) != shown(draft).filter(it => it.names.has(kept))
 }
 

@@ -5,6 +5,7 @@ import widgets/toasts
 import ../editor
 import ../navigation
 import ../rules/draft { Draft, Mentions, Undecided }
+import ../rules/merging
 import ../rules/options { Choice, Option }
 import ../rules/scopes { ChoiceId }
 import ./swatch { Swatch }
@@ -21,7 +22,7 @@ pub view OptionEditor(option: Option) {
 
   fn remove_unasked() {
     kept = @choices.first()?.id
-    remove_and_tell(option.name, true, it => it.remove_option(option.id, kept))
+    remove_and_tell(option.name, kept, it => it.remove_option(option.id, kept))
   }
 
   fn remove_choice(choice: Choice) {
@@ -36,12 +37,12 @@ pub view OptionEditor(option: Option) {
 
   fn drop(choice: Choice) {
     @asked_about = none
-    remove_and_tell(choice.name, false, it => it.drop_choice(choice.id))
+    remove_and_tell(choice.name, none, it => it.drop_choice(choice.id))
   }
 
   fn keep_answers_of(choice: Choice) {
     @asked_about = none
-    remove_and_tell(choice.name, true, it => it.remove_choice(choice.id))
+    remove_and_tell(choice.name, choice.id, it => it.remove_choice(choice.id))
   }
 
   <div class="option">
@@ -123,18 +124,21 @@ fn attempt_removal(remove: fn(edit Draft) fails Undecided) -> ignorable Bool {
   }
 }
 
-// Where a choice's answers are kept, any that go are the wider ones.
-fn remove_and_tell(name: Str, keeps_answers: Bool, remove: fn(edit Draft) fails Undecided) {
-  count = editor.draft.answers.all.size
+// Where a choice's answers are kept, any that go are the wider ones, or extras that were merged.
+fn remove_and_tell(name: Str, kept: ChoiceId?, remove: fn(edit Draft) fails Undecided) {
+  before = copy editor.draft.answers.all
   if not attempt_removal(remove) { return }
-  lost = count - editor.draft.answers.all.size
-  if lost == 0 { return }
-  news = if keeps_answers {
-    "Removed {name}. Its answers stay, in place of {lost} that they overrode."
-  } else {
-    "Removed {name} and its {lost.with_noun("answer", "answers")}."
+  merged = kept.map(id => merging.merge_extras(before, id)) else before
+  lost = merged.size - editor.draft.answers.all.size
+  if lost == 0 and merged == before { return }
+  if kept is none {
+    toasts.show("Removed {name} and its {lost.with_noun("answer", "answers")}. You can undo this.")
+    return
   }
 
+  var news = "Removed {name}."
+  if lost > 0 { news += " Its answers stay, in place of {lost} that they overrode." }
+  if merged != before { news += " Its extras stay in the totals that had them." }
   toasts.show("{news} You can undo this.")
 }
 

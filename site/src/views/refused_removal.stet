@@ -25,6 +25,9 @@ view Refusal(choice: Choice) {
           <b>"Nothing was removed. "</b>
           "Keeping what was said about {choice.name} would decide "
           "{@by_variant.size.with_noun("variant", "variants")} for you. Pick each one to decide it first."
+          if editor.draft.answers.all.any(it => it.is_extra() and it.scope.has(choice.id)) {
+            " If its extras can't be added into the other answers, mend those, or give the variant a full value of its own."
+          }
         </p>
       }
       <button

@@ -73,8 +73,8 @@ fn drawn_shirts(seed: Int) -> Draft {
 test "one refusal is enough: it lists just what the removal would alter, and then that goes through" {
   set_time_limit(120s)
   draft = drawn_shirts(each(1, 2, 3, 4))
-  var forced = copy draft.answers, expected = List<Text>(), altered = List<(Text, List<Field>)>()
-  forced.widen(drafts.named(draft, "Blue")[0])
+  forced = draft.answers.widened(drafts.named(draft, "Blue")[0])
+  var expected = List<Text>(), altered = List<(Text, List<Field>)>()
   for size in ["S", "M", "L"] {
     variant = drafts.named(draft, "{size} Blue")
     fields = Field.all.filter(field => {
