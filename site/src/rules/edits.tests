@@ -4,6 +4,7 @@ import json
 import ./draft { Draft, Undecided }
 import ./examples { Example }
 import ./fixes
+import ./model { work_out }
 import ./problems { Problem }
 import ./rows { rows_of }
 import ./helpers { add_option, codes, finished_shirts, give }
@@ -44,7 +45,15 @@ fn texts_for(field: Field) -> List<Text> {
   }
 }
 
-fn answer_and_offer(edit draft: Draft, step: Step) {
+fn extras_for(field: Field) -> List<Text> {
+  match field {
+    :price => ["+1", "+R$ 2,00", "-1", "−2", "+0,50", "+x"]
+    :weight => ["+1 kg", "+2000 g", "-1 kg", "−2 kg", "+500 g", "+20"]
+    :barcode => []
+  }
+}
+
+fn answer_and_offer(edit draft: Draft, step: Step, has_extras: Bool = false) {
   variants = draft.options.variants()
   for given in step.given {
     var scope = Scope()
@@ -52,7 +61,9 @@ fn answer_and_offer(edit draft: Draft, step: Step) {
       if ((given.named >> i) & 1) == 1 { scope.push(id) }
     }
 
-    draft.answers.give(given.field, scope, texts_for(given.field)[given.text % 6])
+    var texts = texts_for(given.field)
+    if has_extras { texts += extras_for(given.field) }
+    draft.answers.give(given.field, scope, texts[given.text % texts.size])
   }
 
   if step.offer is some((at, is_offered)) {
@@ -246,6 +257,40 @@ test "no change to the options alters a value, an open question or what's offere
   }
 
   expect json.decode<Draft>(json.encode(draft)) == draft
+}
+
+test "nor does any change alter a total or an open question that has extras" (steps: List<Step>) {
+  set_time_limit(120s)
+  var draft = each(contested_shirts(), Example.fan.draft())
+  var model = plain_options(draft)
+  for field in [Field.price, Field.weight] {
+    draft.answers.give(field, [draft.options.choices.last()?.id else return], extras_for(field)[0])
+  }
+
+  for i, step in steps.first_items(16) {
+    answer_and_offer(edit draft, step, has_extras: true)
+    before = copy draft
+    replaced = change_both(edit draft, edit model, step, "new {i}") catch _ {
+      expect draft == before
+      continue
+    }
+
+    keys = draft.answers.all.map(it => (it.field, scopes.key(it.scope)))
+    expect Set.of(keys).size == keys.size
+    expect draft.answers.all.all(it => draft.options.choices_in(it.scope).size == it.scope.size)
+    for now in draft.options.variants() {
+      was = now
+        + if replaced is some(name) and step.change != :rename_choice {
+          [choice_id(before, name)]
+        } else {
+          []
+        }
+
+      for field in Field.all {
+        expect work_out(draft.answers.all, field, now) == work_out(before.answers.all, field, was)
+      }
+    }
+  }
 }
 
 fn answered_fan(steps: [Step]) -> Draft {
