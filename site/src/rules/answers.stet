@@ -36,6 +36,9 @@ pub fn Outcome.total(self) -> Sum? {
 pub fn Answer.is_extra(self) -> Bool { @field.is_extra(@text) }
 
 pub fn Answer.reading(self) -> Reading {
+  claim if @is_extra() { result is not :good(_) } else { result is not :extra(_) }
+  claim result is :bad(_) or result == @field.read(@text)
+
   if @scope.is_empty() and @is_extra() { :bad(:nothing_to_add_to) } else { @field.read(@text) }
 }
 
@@ -44,12 +47,17 @@ pub fn Answer.tidy_text(self) -> Text {
   if @reading() is :bad(_) { unicode.trim(@text) } else { @field.tidy(@text) }
 }
 
-// This is 0 unless its text is a readable extra.
-pub fn Answer.adds(self) -> Int {
-  if @field.read(@text) is :extra(amount) { amount } else { 0 }
+// Returns none unless its text is a readable extra.
+pub fn Answer.adds(self) -> Int? {
+  if @field.read(@text) is :extra(amount) { amount } else { none }
 }
 
-pub fn sum_of_extras(answers: [Answer]) -> Sum { answers.sum(answer => Sum(answer.adds())) }
+pub fn sum_of_extras(answers: [Answer]) -> Sum {
+  claim result == answers.sum(answer => answer.adds() else 0)
+  claim answers.size * Int.min_value() <= result <= answers.size * Int.max_value()
+
+  answers.sum(answer => Sum(answer.adds() else 0))
+}
 
 // Returns a full answer with extras added in, or none if it's bad or its sum can't be a value.
 pub fn Answer.including(self, extras: [Answer]) -> Answer? {
@@ -102,6 +110,17 @@ pub fn Answers.forget(edit self, id: ChoiceId) {
 
   claim every variant: Scope {
     if not variant.has(id) { @say_the_same(variant, old self, variant) }
+  } by {
+    prove every field: Field {
+      identical(@standing(field, variant), (old self).standing(field, variant))
+    } by {
+      filter_twice(
+        old @all,
+        it => not it.scope.has(id),
+        it => it.applies_to(field, variant),
+        it => it.applies_to(field, variant),
+      )
+    }
   }
 
   @all.retain(answer => not answer.scope.has(id))
@@ -109,6 +128,8 @@ pub fn Answers.forget(edit self, id: ChoiceId) {
 
 // Takes out a choice that every variant had.
 pub fn Answers.widened(self, id: ChoiceId) -> Answers {
+  claim every answer in result.all { not answer.scope.has(id) }
+
   var answers = Answers { all: merging.merge_extras(@all, id) }
   answers.widen(id)
   answers
@@ -152,44 +173,32 @@ pub spec fn Answers.stands_as(self, text: Text, field: Field, variant: [ChoiceId
   any answer in @all { @stands(answer, field, variant) and answer.text == text }
 }
 
-// Whether some full answer stands, all those that do say `full`, and the extras that do are good.
-pub spec fn Answers.agree_on(self, full: Value, field: Field, variant: [ChoiceId]) -> Bool {
+// Each extra that stands, counted once.
+pub spec fn Answers.added_to(self, field: Field, variant: [ChoiceId]) -> Int {
+  opaque
+  @all.filter(answer => @stands(answer, field, variant)).sum(answer => answer.adds() else 0)
+}
+
+// Whether a full answer stands, all that stands is readable, and each of the full answers comes to
+// `total` with the extras.
+pub spec fn Answers.settle_on(self, total: Int, field: Field, variant: [ChoiceId]) -> Bool {
   (any answer in @all { @stands(answer, field, variant) and not answer.is_extra() })
     and every answer in @all {
-      if @stands(answer, field, variant) {
-        answer.reading() == :good(full) or answer.reading() is :extra(_)
-      }
+      if @stands(answer, field, variant) { answer.agrees_with(total - @added_to(field, variant)) }
     }
 }
 
-// Each extra that stands, counted once.
-pub spec fn Answers.added_to(self, field: Field, variant: [ChoiceId]) -> Int {
-  @all.filter(answer => @stands(answer, field, variant)).sum(answer => answer.adds())
+// A good extra agrees with any full value.
+pub spec fn Answer.agrees_with(self, full: Int) -> Bool {
+  @reading() is :extra(_) or (@reading() is :good(value) and value == full)
 }
 
-pub spec fn Answers.settle_on(self, value: Value, field: Field, variant: [ChoiceId]) -> Bool {
-  any full: Value {
-    @agree_on(full, field, variant) and value == full + @added_to(field, variant)
-  }
-}
-
-// Whether `now` has the settled value that `was` had, or else the same open question.
-pub spec fn Answers.say_the_same_of(
-  self,
-  field: Field,
-  now: [ChoiceId],
-  before: Answers,
-  was: [ChoiceId],
-) -> Bool {
-  opaque
-  @state(field, now) == before.state(field, was) and every value: Value {
-    @settle_on(value, field, now) == before.settle_on(value, field, was)
-  }
-}
-
+// Whether `now` has the totals that `was` had, and the same open questions.
 pub spec fn Answers.say_the_same(self, now: [ChoiceId], before: Answers, was: [ChoiceId]) -> Bool {
   opaque
-  every field: Field { @say_the_same_of(field, now, before, was) }
+  every field: Field {
+    state_of(@standing(field, now)) == state_of(before.standing(field, was))
+  }
 }
 
 pub fn Answers.standing(self, field: Field, variant: [ChoiceId]) -> List<Answer> {
@@ -198,7 +207,15 @@ pub fn Answers.standing(self, field: Field, variant: [ChoiceId]) -> List<Answer>
     if @stands(answer, field, variant) { result.has(answer) }
   }
 
+  claim identical(result, @all.filter(answer => @stands(answer, field, variant)))
+
   applying = @applying_to(field, variant)
+  proof filter_twice(
+    @all,
+    it => it.applies_to(field, variant),
+    it => not applying.any(other => other.beats(it)),
+    it => @stands(it, field, variant),
+  )
   applying.filter(answer => not applying.any(other => other.beats(answer)))
 }
 
@@ -223,9 +240,7 @@ pub fn Answers.outcome(self, field: Field, variant: [ChoiceId]) -> Outcome {
   // A total is reported just when it can't be a value.
   claim every sum: Sum {
     (result == :out_of_range(sum))
-      == (not (0 < sum <= Int.max_value()) and any full: Value {
-        @agree_on(full, field, variant) and sum == full + @added_to(field, variant)
-      })
+      == (@settle_on(sum, field, variant) and not (0 < sum <= Int.max_value()))
   }
 
   // An answer that can't be read is never passed over in favor of one that can.
@@ -248,10 +263,37 @@ pub fn Answers.outcome(self, field: Field, variant: [ChoiceId]) -> Outcome {
   }
 
   proof some_answer_stands(self, field, variant)
-  outcome_of(@standing(field, variant))
+  standing = @standing(field, variant)
+  prove @added_to(field, variant) == standing.sum(answer => answer.adds() else 0)
+  outcome = outcome_of(standing)
+  prove every total: Sum {
+    (outcome.total() == total) == @settle_on(total, field, variant)
+  }
+
+  outcome
 }
 
 fn outcome_of(standing: [Answer]) -> Outcome {
+  spec added = standing.sum(answer => answer.adds() else 0)
+  claim every total: Sum {
+    (result.total() == total)
+      == ((any answer in standing { not answer.is_extra() })
+        and every answer in standing { answer.agrees_with(total - added) })
+  }
+
+  claim if result is :out_of_range(sum) { not (0 < sum <= Int.max_value()) }
+  claim (result is :missing) == every answer in standing { answer.reading() is :extra(_) }
+  claim every answer: Answer {
+    (result is :unreadable(bad) and bad.has(answer))
+      == (standing.has(answer) and answer.reading() is :bad(_))
+  }
+
+  claim if result is :competing(rivals) {
+    every answer: Answer {
+      rivals.has(answer) == (standing.has(answer) and not answer.is_extra())
+    }
+  }
+
   unreadable = standing.filter(answer => answer.reading() is :bad(_))
   if not unreadable.is_empty() { return :unreadable(unreadable) }
   full = standing.filter(answer => not answer.is_extra())
@@ -267,15 +309,14 @@ fn outcome_of(standing: [Answer]) -> Outcome {
 // A full answer is known by the total that it would give, since extras may get added into its text.
 pub type Candidate = rival(total: Sum) | bad_answer(text: Text, extras: Sum) | bad_extra(text: Text)
 
-// All that a change to the options has to leave as it is. A missing value has no candidates.
+// All that a change to the options has to leave as it is.
 pub type State = total(Sum) | open(List<Candidate>)
 
-pub fn Answers.state(self, field: Field, variant: [ChoiceId]) -> State {
-  state_of(@standing(field, variant))
-}
-
-fn state_of(standing: [Answer]) -> State {
-  if outcome_of(standing).total() is some(total) { return :total(total) }
+// Returns none if the value is missing.
+pub fn state_of(standing: [Answer]) -> State? {
+  outcome = outcome_of(standing)
+  if outcome is :missing { return none }
+  if outcome.total() is some(total) { return :total(total) }
   extras = sum_of_extras(standing)
   :open(standing.filter(it => it.reading() is not :extra(_)).map(it => candidate_of(it, extras)))
 }
@@ -289,7 +330,7 @@ fn candidate_of(answer: Answer, extras: Sum) -> Candidate {
 // for 40 cm, but once it's widened to everything, it just loses.
 pub spec fn Answers.can_widen(self, id: ChoiceId, field: Field, variant: [ChoiceId]) -> Bool {
   opaque
-  @widened(id).state(field, variant) == @state(field, variant)
+  state_of(@widened(id).standing(field, variant)) == state_of(@standing(field, variant))
 }
 
 // Reordering the options reorders each variant's choices, and that can't change its values.
@@ -318,5 +359,13 @@ pub fn own_value_stays(take before: Answers, own: Answer, afterward: [Answer]) -
   }
 
   proof own_answer_stands_alone(answers, own)
+  proof filter_sum(
+    answers.all,
+    it => answers.stands(it, own.field, own.scope),
+    it => it.adds() else 0,
+  )
+  proof sum_bounds(answers.standing(own.field, own.scope), it => it.adds() else 0, 0, 0)
+  prove answers.added_to(own.field, own.scope) == 0
+  prove answers.settle_on(value, own.field, own.scope)
   answers.outcome(own.field, own.scope) == :settled(value)
 }

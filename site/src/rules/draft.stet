@@ -1,6 +1,6 @@
 // All that the seller has entered. Everything else on the page is worked out from this.
 import json { Json }
-import ./answers { Answers }
+import ./answers { Answers, state_of, widening_keeps_states }
 import ./offers { Offers }
 import ./options { Choice, OptionId, Options }
 import ./scopes { ChoiceId, Scope, Variant, is_without }
@@ -83,11 +83,15 @@ fn Draft.obstacles_in(self, variant: Variant, widened: Answers) -> List<Obstacle
   claim every it: Obstacle {
     result.has(it)
       == (it.variant == variant
-        and widened.state(it.field, variant) != @answers.state(it.field, variant))
+        and state_of(widened.standing(it.field, variant))
+          != state_of(@answers.standing(it.field, variant)))
   }
 
   Field.all
-    .filter(field => widened.state(field, variant) != @answers.state(field, variant))
+    .filter(
+      field => state_of(widened.standing(field, variant))
+        != state_of(@answers.standing(field, variant))
+    )
     .map(field => Obstacle { variant, field })
 }
 
@@ -176,6 +180,15 @@ fn Draft.widen(edit self, id: ChoiceId) {
   if not @obstacles_to(id).is_empty() { fail Undecided { choice: id } }
   @answers = @answers.widened(id)
   @offers.widen(id)
+  prove every was in @options.variants() {
+    every now: Scope {
+      if was.has(id) and is_without(now, was, id) {
+        @answers.say_the_same(now, (old self).answers, was)
+      }
+    }
+  } by {
+    widening_keeps_states((old self).answers, @answers, id, was, now)
+  }
 }
 
 fn Draft.forget(edit self, id: ChoiceId) {

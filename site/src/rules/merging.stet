@@ -33,6 +33,6 @@ fn merged(answer: Answer, all: [Answer], moved: [Answer], id: ChoiceId) -> Answe
 // where it stood, even one that has no full answer.
 fn summed(extra: Answer, arriving: Answer) -> Answer? {
   :extra(amount) = arriving.reading() else return extra
-  sum = extra.adds().checked_add(amount) else return extra
+  sum = (extra.adds() else 0).checked_add(amount) else return extra
   if sum == 0 { none } else { Answer { ..extra, text: extra.field.write_extra(sum) } }
 }

@@ -175,6 +175,17 @@ pub proof fn a_rival_of_many_takes_the_blame(
 
   require any it in rows { is_rival_in(it, wide) and not is_rival_in(it, narrow) }
   claim not is_affected(row, :competing(narrow), rows)
+
+  prove rows.count(it => is_rival_in(it, narrow)) < rows.count(it => is_rival_in(it, wide))
+  prove every field: Field {
+    if row.outcome(field) is :competing(rivals) and rivals.has(narrow) { field == narrow.field }
+  }
+
+  prove if row.is_offered
+      and row.outcome(narrow.field) is :competing(rivals)
+      and rivals.has(narrow) {
+    rivals.has(wide)
+  }
 }
 
 data Finding { variant: Variant, causes: List<Cause> }

@@ -126,19 +126,23 @@ fn attempt_removal(remove: fn(edit Draft) fails Undecided) -> ignorable Bool {
 
 // Where a choice's answers are kept, any that go are the wider ones, or extras that were merged.
 fn remove_and_tell(name: Str, kept: ChoiceId?, remove: fn(edit Draft) fails Undecided) {
-  before = copy editor.draft.answers.all
+  before = editor.draft.answers.all
+  merged = kept.map(id => merging.merge_extras(before, id))
+  (count, had_extras) = (merged?.size else before.size, merged is some(all) and all != before)
   if not attempt_removal(remove) { return }
-  merged = kept.map(id => merging.merge_extras(before, id)) else before
-  lost = merged.size - editor.draft.answers.all.size
-  if lost == 0 and merged == before { return }
+  lost = count - editor.draft.answers.all.size
+  if lost == 0 and not had_extras { return }
   if kept is none {
     toasts.show("Removed {name} and its {lost.with_noun("answer", "answers")}. You can undo this.")
     return
   }
 
   var news = "Removed {name}."
-  if lost > 0 { news += " Its answers stay, in place of {lost} that they overrode." }
-  if merged != before { news += " Its extras stay in the totals that had them." }
+  if lost > 0 {
+    news += " Its answers stay, in place of {lost} that they overrode."
+  }
+
+  if had_extras { news += " Its extras stay in the totals that had them." }
   toasts.show("{news} You can undo this.")
 }
 

@@ -118,7 +118,9 @@ view ExtraOffer(extra: Answer) {
   label = editor.options.label(extra.scope)
 
   <div class="offer">
-    <p>"Or does {label} change the {extra.field.name} by the same amount, whatever else is picked?"</p>
+    <p>
+      "Or does {label} change the {extra.field.name} by the same amount, whatever else is picked?"
+    </p>
     <button on.click={editor.answer(extra.field, extra.scope, extra.text)}>
       "Make {label} an extra of {extra.text}"
     </button>
