@@ -5,6 +5,7 @@ import ./scopes { ChoiceId, Scope, covers, is_narrower, is_narrower_without, is_
 import ./values { Field, Reading, Sum, Value }
 
 part proofs/answers
+part proofs/no_extras
 part proofs/widening
 
 // The text is kept even if it can't be read, so that the seller can see their mistake and mend it.
@@ -129,6 +130,13 @@ pub fn Answers.forget(edit self, id: ChoiceId) {
 // Takes out a choice that every variant had.
 pub fn Answers.widened(self, id: ChoiceId) -> Answers {
   claim every answer in result.all { not answer.scope.has(id) }
+  claim if @has_no_extras() {
+    result.are_widened_from(self, id)
+      and identical(
+        result.all,
+        @all.filter(it => not @is_replaced(it, id)).map(it => it.without(id)),
+      )
+  }
 
   var answers = Answers { all: merging.merge_extras(@all, id) }
   answers.widen(id)
@@ -139,10 +147,19 @@ pub fn Answers.widened(self, id: ChoiceId) -> Answers {
 // the choice is kept, since it was the narrower.
 fn Answers.widen(edit self, id: ChoiceId) {
   claim @are_widened_from(old self, id)
+  claim identical(
+    @all,
+    (old @all).filter(it => not (old self).is_replaced(it, id)).map(it => it.without(id)),
+  )
 
   spec before = self
   naming = @all.filter(answer => answer.scope.has(id))
   kept = @all.filter(answer => not naming.any(other => other.only_adds(id, answer)))
+  proof filter_same(
+    @all,
+    answer => not naming.any(other => other.only_adds(id, answer)),
+    it => not before.is_replaced(it, id),
+  )
   prove every answer: Answer {
     kept.has(answer) == (before.all.has(answer) and not before.is_replaced(answer, id))
   }

@@ -5,6 +5,9 @@ import ./scopes { ChoiceId, covers }
 // Afterward no extra names the choice. Some may be lost, such as a bad one that named nothing else,
 // so the caller has to compare the variants before and after.
 pub fn merge_extras(all: [Answer], id: ChoiceId) -> List<Answer> {
+  // Without extras that name it, nothing changes.
+  claim if every it in all { not is_moving(it, id) } { identical(result, all.list()) }
+
   moved = all.filter(answer => is_moving(answer, id)).map(extra => extra.without(id))
   all.filter_map(answer => merged(answer, all, moved.filter(it => it.field == answer.field), id))
 }

@@ -25,6 +25,21 @@ pub proof fn widening_keeps_states(
   }
 }
 
+// What a seller would mind: a variant that says the same has the same settled value.
+pub proof fn sameness_keeps_values(
+  after: Answers,
+  before: Answers,
+  field: Field,
+  now: [ChoiceId],
+  was: [ChoiceId],
+) {
+  require after.say_the_same(now, before, was)
+  require state_of(before.standing(field, was)) is some(:total(_))
+  claim after.outcome(field, now) == before.outcome(field, was)
+
+  prove state_of(after.standing(field, now)) == state_of(before.standing(field, was))
+}
+
 spec fn Answer.is_widened_from(self, was: Answer, id: ChoiceId) -> Bool {
   @field == was.field and @text == was.text and is_without(@scope, was.scope, id)
 }
