@@ -160,9 +160,6 @@ fn Answers.widen(edit self, id: ChoiceId) {
     answer => not naming.any(other => other.only_adds(id, answer)),
     it => not before.is_replaced(it, id),
   )
-  prove every answer: Answer {
-    kept.has(answer) == (before.all.has(answer) and not before.is_replaced(answer, id))
-  }
 
   @all = kept.map(answer => answer.without(id))
 }
@@ -368,6 +365,7 @@ pub fn own_value_stays(take before: Answers, own: Answer, afterward: [Answer]) -
   var answers = before
   answers.give(own.field, own.scope, own.text)
   for later in afterward {
+    // No later answer takes this one's place.
     invariant answers.has_only(own)
 
     if not own.is_for(later.field, later.scope) {
@@ -376,11 +374,6 @@ pub fn own_value_stays(take before: Answers, own: Answer, afterward: [Answer]) -
   }
 
   proof own_answer_stands_alone(answers, own)
-  proof filter_sum(
-    answers.all,
-    it => answers.stands(it, own.field, own.scope),
-    it => it.adds() else 0,
-  )
   proof sum_bounds(answers.standing(own.field, own.scope), it => it.adds() else 0, 0, 0)
   prove answers.added_to(own.field, own.scope) == 0
   prove answers.settle_on(value, own.field, own.scope)

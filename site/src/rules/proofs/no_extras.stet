@@ -35,13 +35,10 @@ pub proof fn only_a_loser_stops_a_removal(
   losers_go(before, after, id, field, variant)
   if was.is_empty() { return }
   prove every it in was { not it.is_extra() }
-  prove every it in now { not it.is_extra() }
-  prove now.size > 0
   if every it in was { not it.would_lose(was, id) } {
     filter_all(was, it => not it.would_lose(was, id))
     scopes_are_ignored(was, now)
   } else {
-    prove now.size < was.size
     prove every it in now {
       any other in was { other.field == it.field and other.text == it.text }
     }
@@ -136,7 +133,6 @@ proof fn losers_go(
   was = before.standing(field, variant)
   kept = before.all.filter(it => not before.is_replaced(it, id))
   prove identical(after.all, kept.map(it => it.without(id)))
-  prove after.are_widened_from(before, id) and after.has_no_extras()
   prove every it in before.all {
     (not before.is_replaced(it, id) and after.stands(it.without(id), field, variant))
       == (before.stands(it, field, variant) and not it.would_lose(was, id))
@@ -223,10 +219,6 @@ proof fn it_stands_unless_it_loses(
   prove every rival in after.all {
     if rival.applies_to(field, variant) and is_narrower(rival.scope, wide.scope) { is_outdone }
   } by {
-    prove any other in before.all { rival.is_widened_from(other, id) } by {
-      unfold after.are_widened_from(before, id)
-    }
-
     prove every other in before.all {
       if rival.is_widened_from(other, id) {
         other.applies_to(field, variant) and is_narrower_without(other.scope, answer.scope, id)
@@ -234,10 +226,6 @@ proof fn it_stands_unless_it_loses(
     } by {
       widening_keeps_order(other.scope, rival.scope, answer.scope, wide.scope, variant, id)
     }
-  }
-
-  prove if answer.applies_to(field, variant) and not is_outdone {
-    before.stands(answer, field, variant) == not before.is_replaced(answer, id)
   }
 }
 
