@@ -1,6 +1,7 @@
 import json
 import test_tabs { BrowserTab, css, open_tab }
 import ./navigation { Step }
+import ./rules/document { Document }
 import ./rules/draft { Draft }
 import ./rules/helpers as drafts
 import ./views/helpers { enter, go_to, open_variant, start_from, tiles }
@@ -236,6 +237,37 @@ test "all 250 variants can be in the way of a removal, and be decided by one pas
   saved = json.decode<Draft>(tab.stored(:local, "draft") else "")
   expect saved.options.all.size == 4
   expect drafts.values_of(saved, :price) == List.filled_by(250, n => (n + 1) * 100)
+}
+
+test "the largest listing can have an extra for every choice and variant, and keep its totals" {
+  set_time_limit(180s)
+  var draft = Draft { title: "Shoes" }
+  for (option, count) in [("A", 10), ("B", 5), ("C", 5), ("D", 1), ("E", 1)] {
+    drafts.add_option(edit draft, option, List.filled_by(count, n => "{option}{n}"))
+  }
+
+  drafts.give(edit draft, :price, "", "100")
+  drafts.give(edit draft, :weight, "", "1 kg")
+  for choice in copy draft.options.choices {
+    drafts.give(edit draft, :price, choice.name, "+1")
+    drafts.give(edit draft, :weight, choice.name, "-10 g")
+  }
+
+  tab = open_tab("/")
+  tab.store(:local, "draft", json.encode(draft))
+  lines = List.filled_by(250, n => "e0 · d0 · c{n % 5} · b{n / 5 % 5} · a{n / 25}\t+{n + 1}\t+1 g")
+  go_to(tab, "Variants")
+  tab.paste(css("[role=grid]"), lines.join("\n"))
+  go_to(tab, "Problems")
+  tab.click("Make 250 in-store codes")
+  go_to(tab, "Options")
+  tab.click("Remove option E")
+  go_to(tab, "Preview")
+  tab.click("Download the listing")
+  listed = json.decode<Document>(tab.downloads()[0].body)
+  expect listed.options.size == 4
+  expect listed.variants.map(it => (it.price_centavos, it.weight_grams))
+    == List.filled_by(250, n => ((106 + n) * 100, 951))
 }
 
 test "no step panics under random use" {
