@@ -50,7 +50,8 @@ Where the ticket for extras was silent:
 - **An open question is the same after a removal** if each rival still comes to the same total, and the
   same bad answers stand. So a contest doesn't stop an extra from being added into all of its rivals.
 - **An extra can't be added into a bad answer, or bring a full answer to zero or less.** That answer is
-  left as it is, so the removal is refused if any variant relies on it.
+  left as it is, so the removal is refused if any variant relies on it. A bad extra goes if it lands on
+  another answer, which is refused in the same way.
 - **A missing value doesn't stop a removal.** An extra that named only the kept choice goes even if
   there's no full answer to add it into. Two extras that sum to zero both go.
 - **The answer that settles a contest includes the extras that it beats or replaces.** If it can't, as
@@ -106,21 +107,26 @@ only tested.
   the one name, or nothing if it's refused. Which names are refused, and where a moved item lands, are
   only tested.
 - **Removing a choice or an option leaves the variants that remain as they were,** unless the seller
-  drops an option's last choice. A settled value is the same, an open question has the same texts
-  standing, and what's offered doesn't change. Removing an option, or its last choice with Keep, is
-  refused exactly when one of the answers that stand for an unsettled variant would then beat another,
-  and a refusal changes nothing. Which variants remain is only tested.
-- **What's found to be in the way of a removal** is every variant and field that would be decided by
+  drops an option's last choice. A total is the same, an open question has the same bad answers and
+  rivals' totals, and what's offered doesn't change. Where a choice is kept, that holds because each
+  of its variants is compared before and after, on every call. The removal is refused exactly when one
+  would differ, and a refusal changes nothing. How extras are merged, and which variants remain, are
+  only tested.
+- **With no extras, a removal is refused exactly when** one of the answers that stand for an unsettled
+  variant would then beat another. The same texts stand afterward, but for those that are beaten.
+- **What's found to be in the way of a removal** is every variant and field that would be changed by
   it, and no other. The list that the seller sees, and its marks, are only tested.
 - **Drop takes away the choice, and just the answers and withdrawals that name it.** So no choice
   that's added later can get one of those. When the question is asked, and its counts, are only tested.
-- **A variant's value is settled exactly when** at least one answer stands for it, and all that do
-  are readable and agree. It never gets a value that was given for other variants, a bad answer never
-  falls back on a wider one, and it's missing only if no answer applies. Giving an answer leaves the
-  other answers alone, and withdrawing a variant withdraws no other. Reading what was typed is only
-  tested.
-- **A readable value that's given for one variant is its value,** whatever is answered for anything
-  else, before or after. The way from the grid to that answer is only tested.
+- **A variant's value is its full value plus each extra that stands, counted once, and is above zero.**
+  It's settled exactly when a full answer stands, all that stands is readable, the full answers agree,
+  and the total is above zero and not too large. It never gets a full value that was given for other
+  variants, a bad answer never falls back on a wider one, and no extra is a rival in a contest. It's
+  missing exactly when nothing but good extras applies. Giving an answer leaves the other answers
+  alone, and withdrawing a variant withdraws no other. Reading what was typed, and so telling an extra
+  from a full answer, is only tested.
+- **A readable full answer that's given for one variant is its value,** whatever is answered for
+  anything else, before or after. The way from the grid to that answer is only tested.
 - **Lines that are pasted by name give their values to the variants that were found for those names,**
   and to no others. They're refused exactly when a name finds no variant or several, or two names find
   the same one. Finding a name's variants, and the way from the clipboard to the draft, are only tested.
@@ -147,6 +153,8 @@ only tested.
 
 - Settling a contest doesn't disturb other variants. One answer for the rivals' overlap is tried
   against every other variant, and if it would disturb one, the contest's variants each get their own.
+- An extra is offered for a contest only once it's been tried against the settled variants that it
+  would reach.
 - A saved draft is read only if its options' ids and names don't repeat, and nor do its choices' ids,
   or their names within an option. Otherwise the page opens on the fan, and says so.
 
@@ -156,7 +164,10 @@ only tested.
   it spoils, whenever it was given.
 - Adding an option or a choice leaves the existing variants' values, open questions and what's
   offered as they were. Generated series of edits try this, along with every kind of rename, move and
-  removal, on prices, weights and barcodes that are good, bad, missing or competing.
+  removal, on prices, weights and barcodes that are good, bad, missing or competing, with and without
+  extras.
+- Totals, the merging of a kept choice's extras, the settling of contests and the offer of an extra
+  agree with a slow model, on generated drafts.
 - A value that's pasted or typed into the grid becomes that variant's own, even if it's the one that
   it inherited. A blank takes its own answer away, and a cell that's only opened is left alone.
 - A new option leaves several variants with each barcode, so the form asks which choice keeps them.
@@ -164,7 +175,7 @@ only tested.
 - Settling a contest settles all its variants, and new in-store barcodes, which start with 2, differ
   from all the others in the draft.
 - Numbers are read as in Brazil (`1.299,90`), or with a decimal point where it could be one, and are
-  never rounded. They have to be above zero, and a whole weight has to have its unit.
+  never rounded. They have to be above zero after any sign, and a whole weight has to have its unit.
 - A barcode is an EAN-13 or a 12-digit UPC with the right check digit. A UPC is the same barcode with
   or without a zero before it.
 - A name can't be blank, or repeat another but for capitals and invisible characters.
@@ -173,14 +184,16 @@ only tested.
   A pasted name may leave the option out, if only one variant then fits.
 - There are at most 5 options and 250 variants.
 - The grid and the map say "More lines below" whenever their last line is cut off or out of view.
+- At 1400 × 1000, the map fits four columns, even of barcodes.
 - All that the page draws, such as the labels of variants, along with saving and Undo.
 
 ## The code
 
 site/src/rules has the rules and their claims, with no vars or views. Start with scopes.stet, and
 then read answers.stet, problems.stet and listing.stet. rearranging.stet, draft.stet and
-document.stet have the claims about renames, removals and the download. The longer lemmas are in
-rules/proofs, and the generated edits in edits.tests. editor.stet holds the draft, navigation.stet
+document.stet have the claims about renames, removals and the download, and merging.stet moves a kept
+choice's extras. The longer lemmas are in rules/proofs, the generated edits in edits.tests, and the
+slow model of extras in model.tests. editor.stet holds the draft, navigation.stet
 says what's being looked at, and site/src/views draws them. typing.stet saves a field that's about to
 go.
 
