@@ -107,11 +107,11 @@ only tested.
   the one name, or nothing if it's refused. Which names are refused, and where a moved item lands, are
   only tested.
 - **Removing a choice or an option leaves the variants that remain as they were,** unless the seller
-  drops an option's last choice. A total is the same, an open question has the same bad answers and
-  rivals' totals, and what's offered doesn't change. Where a choice is kept, that holds because each
-  of its variants is compared before and after, on every call. The removal is refused exactly when one
-  would differ, and a refusal changes nothing. How extras are merged, and which variants remain, are
-  only tested.
+  drops an option's last choice. Their totals and open questions are the same, and so is what's
+  offered. Where a choice is kept, that holds because each of its variants is compared before and
+  after, on every call. The removal is refused exactly when one would differ, and a refusal changes
+  nothing. How extras are merged, what counts as the same open question once there are extras, and
+  which variants remain, are only tested.
 - **With no extras, a removal is refused exactly when** one of the answers that stand for an unsettled
   variant would then beat another. The same texts stand afterward, but for those that are beaten.
 - **What's found to be in the way of a removal** is every variant and field that would be changed by

@@ -109,19 +109,24 @@ pub fn Answers.forget(edit self, id: ChoiceId) {
     @all.has(answer) == ((old @all).has(answer) and not answer.scope.has(id))
   }
 
+  // The very same answers stand for the other variants.
+  claim every variant: Scope {
+    every field: Field {
+      if not variant.has(id) {
+        identical(@standing(field, variant), (old self).standing(field, variant))
+      }
+    }
+  } by {
+    filter_twice(
+      old @all,
+      it => not it.scope.has(id),
+      it => it.applies_to(field, variant),
+      it => it.applies_to(field, variant),
+    )
+  }
+
   claim every variant: Scope {
     if not variant.has(id) { @say_the_same(variant, old self, variant) }
-  } by {
-    prove every field: Field {
-      identical(@standing(field, variant), (old self).standing(field, variant))
-    } by {
-      filter_twice(
-        old @all,
-        it => not it.scope.has(id),
-        it => it.applies_to(field, variant),
-        it => it.applies_to(field, variant),
-      )
-    }
   }
 
   @all.retain(answer => not answer.scope.has(id))
@@ -181,10 +186,6 @@ pub spec fn Answers.stands(self, answer: Answer, field: Field, variant: [ChoiceI
     other.is_extra()
       or not (other.applies_to(field, variant) and is_narrower(other.scope, answer.scope))
   }
-}
-
-pub spec fn Answers.stands_as(self, text: Text, field: Field, variant: [ChoiceId]) -> Bool {
-  any answer in @all { @stands(answer, field, variant) and answer.text == text }
 }
 
 // Each extra that stands, counted once.

@@ -33,7 +33,8 @@ fn merged(answer: Answer, all: [Answer], moved: [Answer], id: ChoiceId) -> Answe
 }
 
 // Of a good extra and a bad one, the good one stays. Losing the bad one then shows in every variant
-// where it stood, even one that has no full answer. An extra that arrives for everything is bad too.
+// where it stood, even one that has no full answer. An extra that arrives for everything is bad
+// too.
 fn summed(extra: Answer, arriving: Answer) -> Answer? {
   :extra(amount) = arriving.reading() else return extra
   sum = (extra.adds() else 0).checked_add(amount) else return extra
