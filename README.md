@@ -4,8 +4,8 @@ A working model of a marketplace's hardest form. Sizes, colors and voltages mult
 which inherit shared answers and keep their own exceptions as the options change. It opens on a
 table fan that has three mistakes to find. **Start over** has a finished T-shirt and a blank form.
 
-1. **Options.** Add, rename and drag options and their choices. The map beside them shows each
-   variant's value and where it came from. Pick a tile to edit that variant or withdraw it.
+1. **Options.** Add, rename and drag options and their choices, or duplicate a choice. The map beside
+   them shows each variant's value and where it came from. Pick a tile to edit or withdraw it.
 2. **Answers.** Give a price, weight or barcode for everything, for one choice or for a combination.
    A price or weight with a sign, such as `+80`, is an extra.
 3. **Variants.** Type exceptions into a grid, or paste from a spreadsheet.
@@ -26,6 +26,26 @@ It's written in Stet, whose pages are experimental. It has been tried only in Ch
 
 ## The rules
 
+### Duplicating a choice
+
+- **Duplicate asks for one name,** commas and all. A blank or repeated name is refused, and the question
+  stays open. The new choice goes just after the original.
+- **Each new variant has the price and the weight of its *twin*,** which has the original in place of the
+  new choice, and is offered just when its twin is. Each price and weight that names the original is
+  copied, as a full answer or an extra. The others aren't, since they reach the new variants anyway.
+- **From then on the two are independent.** Changing an answer that names one of them, or renaming or
+  removing that choice, never changes the other's variants.
+- **It's one step of Undo.** A message names both choices, and says how many variants were added.
+
+Where the ticket for duplicating was silent:
+
+- **Barcodes aren't copied,** since no two offered variants may share one. The message says so. One that
+  doesn't name the original reaches the new variants, as it does when a choice is added bare.
+- **A bad or competing price or weight is copied too,** so a new variant has its twin's open question,
+  and doesn't fall back on a wider answer. The copy is an answer of its own, to be mended separately.
+- **A copy counts as given just after its original,** wherever it matters which is the newest.
+- **A duplicate that would make more than 250 variants is refused,** and the question stays open.
+
 ### Extras
 
 - **A price or weight that starts with `+`, `-` or `−` is an *extra*,** wherever it's typed or pasted,
@@ -42,8 +62,9 @@ It's written in Stet, whose pages are experimental. It has been tried only in Ch
 - **When a removal keeps a choice, its extras lose its name.** Each is added into the full answers that
   would now beat or replace it, two that land on the same choices are summed, and one that named only
   that choice goes. If a value or an open question would still change, the removal is refused.
-- **The map and the grid show totals, and mark those that include an extra.** A variant's sheet shows
-  the sum. Copying, the preview and the download give totals only.
+- **The map and the grid show totals, and mark those that include an extra.** Their notes put − before
+  an extra that takes some off, and + before any other, as in "for everything − White + 220 V". A
+  variant's sheet shows the sum. Copying, the preview and the download give totals only.
 
 Where the ticket for extras was silent:
 
@@ -184,7 +205,8 @@ only tested.
   A pasted name may leave the option out, if only one variant then fits.
 - There are at most 5 options and 250 variants.
 - The grid and the map say "More lines below" whenever their last line is cut off or out of view.
-- At 1400 × 1000, the map fits four columns, even of barcodes.
+- At 1400 × 1000, the map fits four columns, even of barcodes, and the grid shows the whole of the fan's
+  price notes, with up to two extras.
 - All that the page draws, such as the labels of variants, along with saving and Undo.
 
 ## The code
