@@ -54,7 +54,7 @@ test "extras add up, a full price beats those that it names, and the sheet shows
   answer(tab, "Price", [
     ("Copper", "+80"), ("220 V", "+10"), ("White", "-5"), ("50 cm · Copper", "+20"),
   ])
-  expect tile(tab, "40 cm · White · 220 V") == "R$ 244,90 for 40 cm + 220 V + White"
+  expect tile(tab, "40 cm · White · 220 V") == "R$ 244,90 for 40 cm + 220 V − White"
   expect tile(tab, "50 cm · Copper · 127 V") == "R$ 399,90 for 50 cm + Copper + 50 cm · Copper"
   expect tile(tab, "30 cm · White · 220 V") == "R$ 159,90 its own"
   answer(tab, "Price", [("40 cm · Copper", "300")])
@@ -119,6 +119,17 @@ test "an extra can be typed in the grid, and what's copied, shown and downloaded
   expect headlines(tab) == ["The weight for Navy isn't valid"]
   expect tab.has_text(css(".remedy"), "Is that in kg or g?")
   expect affected(tab) == ["M · Navy", "G · Navy", "GG · Navy"]
+}
+
+test "a note has − before each extra that takes some off, on the map and in the grid" {
+  tab = open_shirt()
+  answer(tab, "Price", [("Navy", "-5"), ("G", "+2"), ("G · Navy", "−1")])
+  expect tile(tab, "G · Navy") == "R$ 55,90 for everything − Navy + G − its own"
+  answer(tab, "Weight", [("Navy", "-20 g")])
+  expect tile(tab, "GG · Navy") == "200 g for GG − Navy"
+  go_to_price(tab, "G · Navy")
+  expect tab.texts(css("td .price")).has("R$ 55,90 for everything − Navy + G − its own")
+  expect tab.texts(css("td .weight")).has("200 g for GG − Navy")
 }
 
 test "extras can be pasted, by position or by name" {

@@ -41,13 +41,14 @@ pub fn cell_of(draft: Draft, found: [Problem], row: Row, field: Field) -> Cell {
   }
 }
 
-// The tone is the full value's, and the note goes on to the extras, as in "for GG + Navy".
+// The tone is the full value's, and the note goes on to the extras, as in "for GG + Navy − Long".
 fn settled_cell(draft: Draft, row: Row, field: Field, text: Str) -> Cell {
   standing = draft.answers.standing(field, row.variant)
   var cell = full_cell(draft, row, standing.filter(answer => not answer.is_extra()), text)
   for extra in standing.filter(answer => answer.is_extra()) {
     is_own = scopes.is_same(extra.scope, row.variant)
-    cell.note += " + {if is_own { "its own" } else { draft.options.label(extra.scope) }}"
+    sign = if extra.adds() is some(amount) and amount < 0 { "−" } else { "+" }
+    cell.note += " {sign} {if is_own { "its own" } else { draft.options.label(extra.scope) }}"
     cell.has_extra = true
   }
 
