@@ -1,6 +1,6 @@
 // Extras, followed from where they're typed to where they're shown.
 import json
-import test_tabs { BrowserTab, css, open_tab, wait }
+import test_tabs { BrowserTab, css, open_tab, role, wait }
 import extra/data_table/clipboard_text
 import ./rules/document { Document }
 import ./views/helpers { answer, enter, go_to, headlines, open_variant, start_from, tile }
@@ -130,6 +130,45 @@ test "a note has − before each extra that takes some off, on the map and in th
   go_to_price(tab, "G · Navy")
   expect tab.texts(css("td .price")).has("R$ 55,90 for everything − Navy + G − its own")
   expect tab.texts(css("td .weight")).has("200 g for GG − Navy")
+}
+
+test "at 1400 × 1000, the fan's price notes fit on one line of the grid, with two extras" {
+  set_time_limit(120s)
+  tab = open_tab("/")
+  tab.resize(1400, 1000)
+  answer(tab, "Price", [("Copper", "+80"), ("220 V", "+10"), ("White", "-5")])
+  expect tile(tab, "30 cm · White · 127 V") == "R$ 184,90 for everything − White"
+  expect not tab.overflows_horizontally(css(".tile small", text: "for everything − White"))
+  go_to(tab, "Variants")
+  prices = tab.texts(css("td .price"))
+  expect prices[2] == "R$ 184,90 for everything − White"
+  expect prices[5] == "R$ 279,90 for everything + Copper + 220 V"
+  notes = tab.bounding_boxes(css("td .price small"))
+  expect notes.size == 17 and notes.all(it => it.height < 20.0)
+  expect not tab.overflows_horizontally(css("td small", text: "for everything + Copper + 220 V"))
+  expect not tab.overflows_horizontally(css(".sheet"))
+}
+
+test "a longer note takes a second line, and its row is no taller" {
+  set_time_limit(120s)
+  tab = open_tab("/")
+  tab.resize(1400, 1000)
+  answer(tab, "Price", [
+    ("40 cm · Copper", "1.300"), ("40 cm · Any Color · 220 V", "1.300"),
+    ("Any Size · Copper · 220 V", "+1"), ("40 cm · Copper · 220 V", "+1"),
+  ])
+
+  go_to(tab, "Variants")
+  note = css("td small", text: "for 40 cm · Copper and 40 cm · 220 V + Copper · 220 V + its own")
+  wrapped = tab.bounding_box(note)
+  rows = tab.bounding_boxes(css(".sheet tr:has(.price)"))
+  expect rows.all(it => it.height == rows[0].height)
+
+  // With more room it's on one line, which shows that two were enough.
+  tab.click("Columns")
+  for column in ["Weight", "Barcode"] { tab.click(role(:checkbox, column)) }
+  whole = tab.bounding_box(note)
+  expect whole.height < 20.0 < wrapped.height and whole.width < wrapped.width * 1.5
 }
 
 test "extras can be pasted, by position or by name" {

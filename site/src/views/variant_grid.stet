@@ -28,15 +28,24 @@ table Status | label: Str      | tone: Literal {
   withdrawn  | "Not offered"   | "muted"
 }
 
+// Prices have the longest notes, so they get all the room that's left.
+table width_of(field: Field) -> data_table.Width? {
+  :price   => none
+  :weight  => 260
+  :barcode => 220
+}
+
 live rows_by_key = Map.of(editor.rows, row => (scopes.key(row.variant), row))
 live faulty = Set.of(editor.problems.flat_map(problem => problem.variants))
 
 pub view VariantGrid() {
   var refusal: Text? = none
   live lines = editor.rows.map(row => line_of(row))
-  live columns = [data_table.column("label", "Variant")]
-    + Field.all.map(field => data_table.column(field.name, field.label, sortable: false))
-    + [data_table.column("status", "Status", filter: true)]
+  live columns = [data_table.column("label", "Variant", width: 220)]
+    + Field.all.map(
+      field => data_table.column(field.name, field.label, sortable: false, width: width_of(field))
+    )
+    + [data_table.column("status", "Status", filter: true, width: 140)]
   live table =
     data_table.table(@lines, line => line.key, @columns, is_paged: false, selectable: true)
   live cursor = grid.cursor(
