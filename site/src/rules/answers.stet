@@ -132,6 +132,17 @@ pub fn Answers.forget(edit self, id: ChoiceId) {
   @all.retain(answer => not answer.scope.has(id))
 }
 
+// Says of a new choice what's said of the original, but for barcodes, which have to differ. Each
+// copy goes just after its original, so a new variant has its answers in the order that its twin has.
+pub fn Answers.duplicate(edit self, original: ChoiceId, added: ChoiceId) {
+  @all = @all.flat_map(answer => answer.with_copy(original, added))
+}
+
+fn Answer.with_copy(self, original: ChoiceId, added: ChoiceId) -> List<Answer> {
+  if @field == :barcode or not @scope.has(original) { return [self] }
+  [self, Answer { ..self, scope: scopes.swapped(@scope, original, added) }]
+}
+
 // Takes out a choice that every variant had.
 pub fn Answers.widened(self, id: ChoiceId) -> Answers {
   claim every answer in result.all { not answer.scope.has(id) }

@@ -95,6 +95,18 @@ fn Draft.obstacles_in(self, variant: Variant, widened: Answers) -> List<Obstacle
     .map(field => Obstacle { variant, field })
 }
 
+// Adds a choice that sells just like another. Each new variant has a twin, which has the original
+// in place of the new choice.
+pub fn Draft.duplicate_choice(edit self, original: ChoiceId, typed: Str) -> ChoiceId {
+  added = @options.add_choice_after(original, typed)
+
+  // Nothing checks that a saved draft names only the ids that have been given out.
+  @forget(added)
+  @answers.duplicate(original, added)
+  @offers.duplicate(original, added)
+  added
+}
+
 // How many answers and withdrawals name a choice.
 pub data Mentions { answers: Size, withdrawals: Size }
 

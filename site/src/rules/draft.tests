@@ -1,4 +1,7 @@
-import ./helpers { add_option, give, named, shirts, values_of }
+import ./helpers { add_option, codes, finished_shirts, give, named, shirts, values_of }
+import ./options { Refusal }
+import ./problems
+import ./rows { rows_of }
 
 fn priced() -> Draft {
   var draft = shirts()
@@ -73,4 +76,66 @@ test "answers that agree don't stop a removal, and nor does a contest that outla
   draft.remove_option(draft.options.all[1].id, named(draft, "Blue")[0])
   expect draft.answers.outcome(:weight, named(draft, "L Long")) == :settled(1000)
   expect draft.answers.outcome(:price, named(draft, "L Long")) is :competing(_)
+}
+
+fn duplicate(edit draft: Draft, original: Str, name: Str) {
+  _ = draft.duplicate_choice(named(draft, original)[0], name)
+}
+
+test "a duplicate goes just after its original, with a copy of each answer that names it" {
+  var draft = priced()
+  give(edit draft, :price, "Red", "+0,50")
+  give(edit draft, :weight, "M Red", "1 kg")
+  expected = draft.answers.all.map(it => (draft.options.label(it.scope), it.text))
+  duplicate(edit draft, "Red", " Pink ")
+  expect draft.options.choices.map(it => it.name) == ["S", "M", "L", "Red", "Pink", "Blue"]
+  expect draft.answers.all.map(it => (draft.options.label(it.scope), it.text))
+    == expected[..4].list() + [("Pink", "+0,50"), ("M · Red", "1 kg"), ("M · Pink", "1 kg")]
+  expect values_of(draft, :price) == [150, 150, 100, 150, 150, 100, 250, 250, 300]
+}
+
+test "barcodes aren't copied, so a finished listing lacks only the new ones" {
+  var draft = finished_shirts()
+  duplicate(edit draft, "L", "XL")
+  expect values_of(draft, :barcode) == codes.map(it => it.to_int() else panic("digits")) + [0, 0]
+  expect problems.find(rows_of(draft)).map(it => (it.cause, it.variants))
+    == [(:missing(:barcode), [named(draft, "XL Red"), named(draft, "XL Blue")])]
+}
+
+test "a bad answer is copied, so the new variants don't fall back on a wider one" {
+  var draft = priced()
+  give(edit draft, :price, "M", each("free", "+x"))
+  duplicate(edit draft, "M", "Tall")
+  expect draft.answers.outcome(:price, named(draft, "Tall Red")) is :unreadable(_)
+  give(edit draft, :price, "Tall", "4")
+  expect values_of(draft, :price) == [100, 100, 0, 0, 400, 400, 200, 300]
+}
+
+test "a withdrawal that was overruled is overruled for the duplicate too" {
+  var draft = shirts()
+  draft.offers.set(named(draft, "Red"), false)
+  draft.offers.set(named(draft, "M"), true)
+  draft.offers.set(named(draft, "L Red"), true)
+  duplicate(edit draft, "Red", "Pink")
+  expect offered(draft) == [false, false, true, true, true, true, true, true, true]
+}
+
+test "a duplicate that's refused changes nothing" {
+  var draft = priced()
+  add_option(edit draft, "Print", List.filled_by(41, n => "No. {n}"))
+  before = copy draft
+  expect duplicate(edit draft, "Red", " ") fails Refusal.blank_name
+  expect duplicate(edit draft, "Red", "red") fails Refusal.name_taken("Red")
+  expect duplicate(edit draft, "Red", "Pink") fails Refusal.too_many_variants
+  expect draft == before
+}
+
+test "a duplicate doesn't pick up what a damaged draft says about its id" {
+  var draft = priced()
+  stray = ChoiceId(Int(named(draft, "Blue")[0]) + 1)
+  draft.answers.give(:price, [stray], "9")
+  draft.offers.set([stray], false)
+  expect draft.duplicate_choice(named(draft, "Blue")[0], "Navy") == stray
+  expect values_of(draft, :price) == [100, 100, 100, 100, 100, 100, 200, 300, 300]
+  expect offered(draft).all(it => it)
 }

@@ -29,6 +29,17 @@ pub fn Offers.forget(edit self, id: ChoiceId) {
   @decisions.retain(decision => not decision.scope.has(id))
 }
 
+// Decides for a new choice as for the original. The latest decision counts, so each copy goes just
+// after its original.
+pub fn Offers.duplicate(edit self, original: ChoiceId, added: ChoiceId) {
+  @decisions = @decisions.flat_map(decision => decision.with_copy(original, added))
+}
+
+fn Decision.with_copy(self, original: ChoiceId, added: ChoiceId) -> List<Decision> {
+  if not @scope.has(original) { return [self] }
+  [self, Decision { ..self, scope: scopes.swapped(@scope, original, added) }]
+}
+
 // Takes out a choice that every variant had.
 pub fn Offers.widen(edit self, id: ChoiceId) {
   claim every was: Scope {

@@ -210,6 +210,15 @@ pub fn Options.add_choice(edit self, option: OptionId, typed: Str) -> ChoiceId {
   id
 }
 
+// Adds a choice to another's option, just after it.
+pub fn Options.add_choice_after(edit self, original: ChoiceId, typed: Str) -> ChoiceId {
+  at = @choices.find_where(choice => choice.id == original) else panic("no such choice")
+  id = @add_choice(@choices[at].option, typed)
+  added = @choices.remove(@choices.size - 1)
+  @choices.insert(at + 1, added)
+  id
+}
+
 const digits_and_commas = ascii_set("0123456789,")
 
 // Splits a list such as "S, M, L". A comma between two digits is a decimal mark, as in "1,5 L",

@@ -47,6 +47,10 @@ pub fn without(scope: [ChoiceId], removed: ChoiceId) -> Scope {
   scope.filter(id => id != removed)
 }
 
+pub fn swapped(scope: [ChoiceId], from: ChoiceId, to: ChoiceId) -> Scope {
+  scope.map(id => if id == from { to } else { id })
+}
+
 // A text that tells scopes apart, whatever order their choices are in.
 pub fn key(scope: [ChoiceId]) -> Text {
   scope.map(id => Int(id)).sorted().map(id => "{id}").join("-")
