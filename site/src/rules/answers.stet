@@ -133,7 +133,8 @@ pub fn Answers.forget(edit self, id: ChoiceId) {
 }
 
 // Says of a new choice what's said of the original, but for barcodes, which have to differ. Each
-// copy goes just after its original, so a new variant has its answers in the order that its twin has.
+// copy goes just after its original, so a new variant has its answers in the order that its twin
+// has.
 pub fn Answers.duplicate(edit self, original: ChoiceId, added: ChoiceId) {
   @all = @all.flat_map(answer => answer.with_copy(original, added))
 }

@@ -8,6 +8,7 @@ import ../rules/draft { Draft, Mentions, Undecided }
 import ../rules/merging
 import ../rules/options { Choice, Option }
 import ../rules/scopes { ChoiceId }
+import ./duplicate_button { DuplicateButton }
 import ./swatch { Swatch }
 
 pub view OptionEditor(option: Option) {
@@ -108,6 +109,7 @@ view ChoiceEditor(choice: Choice, on.remove) {
       value={choice.name}
       on.change={editor.rearrange(:rename_choice(choice.id, value))}
     />
+    <DuplicateButton choice={choice}/>
     <button class="ghost icon small" aria-label="Remove {choice.name}" on.click={on.remove()}>
       <Icon name={icons.x}/>
     </button>
