@@ -270,6 +270,38 @@ test "the largest listing can have an extra for every choice and variant, and ke
     == List.filled_by(250, n => ((106 + n) * 100, 951))
 }
 
+test "a duplicate can double a listing to 250 variants, each with answers of its own, but no further" {
+  set_time_limit(180s)
+  var draft = Draft { title: "Shoes" }
+  for (option, count) in [("A", 1), ("B", 5), ("C", 5), ("D", 5), ("E", 1)] {
+    drafts.add_option(edit draft, option, List.filled_by(count, n => "{option}{n}"))
+  }
+
+  drafts.give(edit draft, :weight, "A0", "1 kg")
+  for n, variant in draft.options.variants() {
+    draft.answers.give(:price, variant, "{n + 1}")
+    draft.answers.give(:weight, variant, "+{n + 1} g")
+    draft.offers.set(variant, n < 120)
+  }
+
+  tab = open_tab("/")
+  tab.store(:local, "draft", json.encode(draft))
+  tab.click("Duplicate A0")
+  enter(tab, "Name of the new choice", "A1")
+  expect tab.has_text(css("body"), "Duplicated A0 as A1. 125 variants were added.")
+  tab.click("Duplicate B0")
+  enter(tab, "Name of the new choice", "One more")
+  expect tab.texts(css("dialog [role=alert]")) == ["A listing can have up to 250 variants."]
+  tab.click("Cancel")
+  go_to(tab, "Problems")
+  tab.click("Make 240 in-store codes")
+  go_to(tab, "Preview")
+  tab.click("Download the listing")
+  listed = json.decode<Document>(tab.downloads()[0].body)
+  expect listed.variants.map(it => (it.choices[0], it.price_centavos, it.weight_grams))
+    == List.filled_by(240, n => ("A{n / 120}", (n % 120 + 1) * 100, 1001 + n % 120))
+}
+
 test "no step panics under random use" {
   set_time_limit(180s)
   tab = open_tab("/")
