@@ -127,6 +127,12 @@ only tested.
   with the same values, contests and bad answers, and offered or not as before. A rename changes just
   the one name, or nothing if it's refused. Which names are refused, and where a moved item lands, are
   only tested.
+- **Each of a duplicate's variants has a twin, and has its price and weight,** or the same open question,
+  and is offered just when it is. The new choice is just after the original, no other variant changes,
+  and no barcode is copied. A refusal changes nothing. When it's refused, and which answers are shown
+  as the new choice's own, are only tested.
+- **Giving, changing or clearing an answer changes no variant that lacks one of its choices.** With the
+  rules for renames and removals, that keeps a duplicate and its original independent.
 - **Removing a choice or an option leaves the variants that remain as they were,** unless the seller
   drops an option's last choice. Their totals and open questions are the same, and so is what's
   offered. Where a choice is kept, that holds because each of its variants is compared before and
@@ -187,6 +193,8 @@ only tested.
   offered as they were. Generated series of edits try this, along with every kind of rename, move and
   removal, on prices, weights and barcodes that are good, bad, missing or competing, with and without
   extras.
+- Twins, and the independence of the two choices, are also tried on generated drafts. A duplicate's
+  variants have the barcodes that they'd have had if it were added bare.
 - Totals, the merging of a kept choice's extras, the settling of contests and the offer of an extra
   agree with a slow model, on generated drafts.
 - A value that's pasted or typed into the grid becomes that variant's own, even if it's the one that
@@ -206,16 +214,16 @@ only tested.
 - There are at most 5 options and 250 variants.
 - The grid and the map say "More lines below" whenever their last line is cut off or out of view.
 - At 1400 × 1000, the map fits four columns, even of barcodes, and the grid shows the whole of the fan's
-  price notes, with up to two extras.
+  price notes, with up to two extras. A long note there takes a second line, and ends in "…" past that.
 - All that the page draws, such as the labels of variants, along with saving and Undo.
 
 ## The code
 
 site/src/rules has the rules and their claims, with no vars or views. Start with scopes.stet, and
 then read answers.stet, problems.stet and listing.stet. rearranging.stet, draft.stet and
-document.stet have the claims about renames, removals and the download, and merging.stet moves a kept
-choice's extras. The longer lemmas are in rules/proofs, the generated edits in edits.tests, and the
-slow model of extras in model.tests. editor.stet holds the draft, navigation.stet
+document.stet have the claims about renames, duplicates, removals and the download, and merging.stet
+moves a kept choice's extras. The longer lemmas are in rules/proofs, the generated edits in
+edits.tests, and the slow model of extras in model.tests. editor.stet holds the draft, navigation.stet
 says what's being looked at, and site/src/views draws them. typing.stet saves a field that's about to
 go.
 

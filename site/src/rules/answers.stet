@@ -1,10 +1,13 @@
 // What a seller has said about a group of variants, and what that comes to for each of them.
 import unicode
 import ./merging
-import ./scopes { ChoiceId, Scope, covers, is_narrower, is_narrower_without, is_same, is_without }
+import ./scopes {
+  ChoiceId, Scope, covers, is_narrower, is_narrower_without, is_same, is_twin, is_without,
+}
 import ./values { Field, Reading, Sum, Value }
 
 part proofs/answers
+part proofs/duplicating
 part proofs/no_extras
 part proofs/widening
 
@@ -76,6 +79,10 @@ pub fn Answer.without(self, id: ChoiceId) -> Answer {
   Answer { ..self, scope: scopes.without(@scope, id) }
 }
 
+fn Answer.swapped(self, from: ChoiceId, to: ChoiceId) -> Answer {
+  Answer { ..self, scope: scopes.swapped(@scope, from, to) }
+}
+
 pub fn Answer.applies_to(self, field: Field, variant: [ChoiceId]) -> Bool {
   @field == field and covers(@scope, variant)
 }
@@ -97,6 +104,22 @@ pub fn Answers.give(edit self, field: Field, scope: Scope, text: Str) {
   claim text.is_empty() or @all.has(Answer { field, scope, text })
   claim every now in @all {
     if now.is_for(field, scope) { now.text == text } else { (old @all).has(now) }
+  }
+
+  // The very same answers stand for a variant that lacks one of the scope's choices.
+  claim every variant: Scope {
+    every other: Field {
+      if not covers(scope, variant) {
+        identical(@standing(other, variant), (old self).standing(other, variant))
+      }
+    }
+  } by {
+    filter_twice(
+      old @all,
+      it => not it.is_for(field, scope),
+      it => it.applies_to(other, variant),
+      it => it.applies_to(other, variant),
+    )
   }
 
   @all.retain(answer => not answer.is_for(field, scope))
@@ -133,15 +156,45 @@ pub fn Answers.forget(edit self, id: ChoiceId) {
 }
 
 // Says of a new choice what's said of the original, but for barcodes, which have to differ. Each
-// copy goes just after its original, so a new variant has its answers in the order that its twin
-// has.
+// copy goes just after its original, so a new variant's answers are in the same order as its
+// twin's.
 pub fn Answers.duplicate(edit self, original: ChoiceId, added: ChoiceId) {
+  proved require every answer in @all { not answer.scope.has(added) }
+
+  claim every variant: Scope {
+    if not variant.has(added) { @say_the_same(variant, old self, variant) }
+  } by {
+    prove every field: Field {
+      identical(@standing(field, variant), (old self).standing(field, variant))
+    } by {
+      copies_miss_others(old @all, original, added, field, variant)
+    }
+  }
+
+  claim every was: Scope {
+    every now: Scope {
+      every field: Field {
+        if field != :barcode and is_twin(now, was, original, added) {
+          state_of(@standing(field, now)) == state_of((old self).standing(field, was))
+        }
+      }
+    }
+  } by {
+    copies_stand(old self, self, original, added, field, now, was)
+    swapping_keeps_state((old self).standing(field, was), @standing(field, now), original, added)
+  }
+
+  // Nothing is new but prices and weights that name the new choice.
+  claim every answer in @all {
+    (old @all).has(answer) or (answer.field != :barcode and answer.scope.has(added))
+  }
+
   @all = @all.flat_map(answer => answer.with_copy(original, added))
 }
 
 fn Answer.with_copy(self, original: ChoiceId, added: ChoiceId) -> List<Answer> {
   if @field == :barcode or not @scope.has(original) { return [self] }
-  [self, Answer { ..self, scope: scopes.swapped(@scope, original, added) }]
+  [self, @swapped(original, added)]
 }
 
 // Takes out a choice that every variant had.

@@ -2,8 +2,8 @@
 import json { Json }
 import ./answers { Answers, state_of, widening_keeps_states }
 import ./offers { Offers }
-import ./options { Choice, OptionId, Options }
-import ./scopes { ChoiceId, Scope, Variant, is_without }
+import ./options { Choice, OptionId, Options, tidy_name, twin_is_a_variant }
+import ./scopes { ChoiceId, Scope, Variant, is_twin, is_without }
 import ./values { Field }
 
 pub table Picture | label: Str {
@@ -98,6 +98,54 @@ fn Draft.obstacles_in(self, variant: Variant, widened: Answers) -> List<Obstacle
 // Adds a choice that sells just like another. Each new variant has a twin, which has the original
 // in place of the new choice.
 pub fn Draft.duplicate_choice(edit self, original: ChoiceId, typed: Str) -> ChoiceId {
+  claim if fails { identical(self, old self) }
+
+  claim if succeeds {
+    @options.are_extended_from(old @options, original, result, tidy_name(typed))
+  }
+
+  // Each new variant has a twin.
+  claim if succeeds {
+    every now in @options.variants() {
+      if now.has(result) {
+        any was in (old @options).variants() { is_twin(now, was, original, result) }
+      }
+    }
+  } by {
+    twin_is_a_variant(old @options, @options, original, result, tidy_name(typed), now)
+  }
+
+  // It's offered just when that twin was.
+  claim if succeeds {
+    every was: Scope {
+      every now: Scope {
+        if is_twin(now, was, original, result) { @offers.has(now) == (old @offers).has(was) }
+      }
+    }
+  }
+
+  // It has its twin's price and weight, or else the same open question.
+  claim if succeeds {
+    every was: Scope {
+      every now: Scope {
+        every field: Field {
+          if field != :barcode and is_twin(now, was, original, result) {
+            state_of(@answers.standing(field, now)) == state_of((old @answers).standing(field, was))
+          }
+        }
+      }
+    }
+  }
+
+  // No other variant changes, and no barcode is given a second time.
+  claim if succeeds {
+    every variant: Scope {
+      if not variant.has(result) { @says_the_same(variant, old self, variant) }
+    }
+  }
+
+  claim every answer in @answers.all { answer.field != :barcode or (old @answers).all.has(answer) }
+
   added = @options.add_choice_after(original, typed)
 
   // Nothing checks that a saved draft names only the ids that have been given out.

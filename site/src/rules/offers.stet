@@ -1,5 +1,5 @@
 // Which combinations are for sale. All are, until the seller says otherwise.
-import ./scopes { ChoiceId, Scope, covers, is_without }
+import ./scopes { ChoiceId, Scope, covers, is_twin, is_without }
 
 pub data Decision { scope: Scope, is_offered: Bool }
 
@@ -32,12 +32,47 @@ pub fn Offers.forget(edit self, id: ChoiceId) {
 // Decides for a new choice as for the original. The latest decision counts, so each copy goes just
 // after its original.
 pub fn Offers.duplicate(edit self, original: ChoiceId, added: ChoiceId) {
+  proved require every decision in @decisions { not decision.scope.has(added) }
+
+  claim every variant: Scope {
+    if not variant.has(added) { @has(variant) == (old self).has(variant) }
+  } by {
+    copies_decide_alike(old @decisions, original, added, variant, variant)
+  }
+
+  claim every was: Scope {
+    every now: Scope {
+      if is_twin(now, was, original, added) { @has(now) == (old self).has(was) }
+    }
+  } by {
+    copies_decide_alike(old @decisions, original, added, now, was)
+  }
+
   @decisions = @decisions.flat_map(decision => decision.with_copy(original, added))
 }
 
 fn Decision.with_copy(self, original: ChoiceId, added: ChoiceId) -> List<Decision> {
   if not @scope.has(original) { return [self] }
   [self, Decision { ..self, scope: scopes.swapped(@scope, original, added) }]
+}
+
+proof fn copies_decide_alike(
+  decisions: [Decision],
+  original: ChoiceId,
+  added: ChoiceId,
+  now: Scope,
+  was: Scope,
+) {
+  require every decision in decisions { not decision.scope.has(added) }
+  require is_twin(now, was, original, added) or (now == was and not was.has(added))
+  claim decisions
+      .flat_map(it => it.with_copy(original, added))
+      .last_where(it => covers(it.scope, now))?.is_offered
+    == decisions.last_where(it => covers(it.scope, was))?.is_offered
+
+  if decisions.size > 0 {
+    copies_decide_alike(decisions[..decisions.size - 1], original, added, now, was)
+  }
 }
 
 // Takes out a choice that every variant had.

@@ -2,7 +2,7 @@
 import json { Json }
 import unicode
 import ./names
-import ./scopes { ChoiceId, Scope, Variant, is_same }
+import ./scopes { ChoiceId, Scope, Variant, is_same, is_twin }
 
 part proofs/options
 
@@ -210,8 +210,33 @@ pub fn Options.add_choice(edit self, option: OptionId, typed: Str) -> ChoiceId {
   id
 }
 
-// Adds a choice to another's option, just after it.
+// Whether all that's new is a choice in the original's option, just after it, with an id of its
+// own.
+pub spec fn Options.are_extended_from(
+  self,
+  before: Options,
+  original: ChoiceId,
+  id: ChoiceId,
+  name: Text,
+) -> Bool {
+  identical(@all, before.all)
+    and (every choice in before.choices { choice.id != id })
+    and any at, was in before.choices {
+      was.id == original
+        and @choices
+          == before.choices[..at + 1]
+            + [Choice { id, option: was.option, name }]
+            + before.choices[at + 1..]
+    }
+}
+
 pub fn Options.add_choice_after(edit self, original: ChoiceId, typed: Str) -> ChoiceId {
+  claim if fails {
+    identical(self, old self)
+  } else {
+    @are_extended_from(old self, original, result, tidy_name(typed))
+  }
+
   at = @choices.find_where(choice => choice.id == original) else panic("no such choice")
   id = @add_choice(@choices[at].option, typed)
   added = @choices.remove(@choices.size - 1)

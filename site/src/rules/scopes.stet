@@ -47,7 +47,18 @@ pub fn without(scope: [ChoiceId], removed: ChoiceId) -> Scope {
   scope.filter(id => id != removed)
 }
 
+// Whether `was` has the choice `original` where `now` has `added`, and they're otherwise the same.
+pub spec fn is_twin(now: [ChoiceId], was: [ChoiceId], original: ChoiceId, added: ChoiceId) -> Bool {
+  was.has(original) and not was.has(added) and every id: ChoiceId {
+    now.has(id) == (id == added or (was.has(id) and id != original))
+  }
+}
+
 pub fn swapped(scope: [ChoiceId], from: ChoiceId, to: ChoiceId) -> Scope {
+  claim every id: ChoiceId {
+    result.has(id) == ((id == to and scope.has(from)) or (id != from and scope.has(id)))
+  }
+
   scope.map(id => if id == from { to } else { id })
 }
 

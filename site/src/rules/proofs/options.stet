@@ -84,3 +84,28 @@ proof fn order_is_fixed(
   require scopes.takes_one_from_each(a, groups) and scopes.takes_one_from_each(b, groups)
   claim if is_same(a, b) { a == b }
 }
+
+// Putting the original back in place of a duplicate gives one of the variants that there were.
+pub proof fn twin_is_a_variant(
+  before: Options,
+  after: Options,
+  original: ChoiceId,
+  added: ChoiceId,
+  name: Text,
+  now: Variant,
+) {
+  require after.are_extended_from(before, original, added, name)
+  require after.is_combination(now) and now.has(added)
+  claim any was in before.variants() { is_twin(now, was, original, added) }
+
+  twin = scopes.swapped(now, added, original)
+  first = before.choice(original) else return
+  second = Choice { id: added, option: first.option, name }
+  prove every choice: Choice {
+    after.choices.has(choice) == (before.choices.has(choice) or choice == second)
+  }
+
+  prove not now.has(original)
+  prove is_twin(now, twin, original, added)
+  prove before.is_combination(twin)
+}
