@@ -45,6 +45,7 @@ pub fn Offers.duplicate(edit self, original: ChoiceId, added: ChoiceId) {
       if is_twin(now, was, original, added) { @has(now) == (old self).has(was) }
     }
   } by {
+    // The last decision that covers a new variant is its twin's, or a copy of that.
     copies_decide_alike(old @decisions, original, added, now, was)
   }
 

@@ -99,13 +99,6 @@ pub proof fn twin_is_a_variant(
   claim any was in before.variants() { is_twin(now, was, original, added) }
 
   twin = scopes.swapped(now, added, original)
-  first = before.choice(original) else return
-  second = Choice { id: added, option: first.option, name }
-  prove every choice: Choice {
-    after.choices.has(choice) == (before.choices.has(choice) or choice == second)
-  }
-
-  prove not now.has(original)
   prove is_twin(now, twin, original, added)
   prove before.is_combination(twin)
 }
