@@ -117,46 +117,72 @@ Where the ticket for extras was silent:
 
 ### Proved
 
-The proofs are about the functions in site/src/rules, for the calls that return. They all stop at
-the views: that the page calls those functions with the right values, and draws what they return, is
-only tested.
+The proofs are about the functions in site/src/rules, for the calls that return. Three limits hold for
+all that follows.
+
+- **The page itself is only tested:** that it reads what's typed or pasted, tells an extra from a full
+  answer, calls those functions with the right values, and draws what they return.
+- **A variant is *unchanged*** if it's offered or not as before, and has the same values and the same
+  *open questions*, which are its contests and bad answers. Its errors may still change, since another
+  variant may come to share its barcode, or move the blame for a contest.
+- **Once there are extras, what counts as the same open question is only tested.**
+
+Changing the options:
 
 - **The variants are all the ways to take one choice from each option that has any,** and none is
   there twice, even in another order.
-- **Renaming or reordering never moves a value.** Afterward the draft has the same variants, each
-  with the same values, contests and bad answers, and offered or not as before. A rename changes just
-  the one name, or nothing if it's refused. Which names are refused, and where a moved item lands, are
-  only tested.
-- **Each of a duplicate's variants has a twin, and has its price and weight,** or the same open question,
-  and is offered just when it is. The new choice is just after the original, no other variant changes,
-  and no barcode is copied. A refusal changes nothing. When it's refused, and which answers are shown
-  as the new choice's own, are only tested.
-- **Giving, changing or clearing an answer changes no variant that lacks one of its choices.** With the
-  rules for renames and removals, that keeps a duplicate and its original independent.
-- **Removing a choice or an option leaves the variants that remain as they were,** unless the seller
-  drops an option's last choice. Their totals and open questions are the same, and so is what's
-  offered. Where a choice is kept, that holds because each of its variants is compared before and
-  after, on every call. The removal is refused exactly when one would differ, and a refusal changes
-  nothing. How extras are merged, what counts as the same open question once there are extras, and
-  which variants remain, are only tested.
-- **With no extras, a removal is refused exactly when** one of the answers that stand for an unsettled
-  variant would then beat another. The same texts stand afterward, but for those that are beaten.
-- **What's found to be in the way of a removal** is every variant and field that would be changed by
-  it, and no other. The list that the seller sees, and its marks, are only tested.
+- **Renaming or reordering never moves a value.** The draft has the same variants, all unchanged. A
+  rename changes just the one name, or nothing if it's refused. Which names are refused, and where a
+  moved item lands, are only tested.
+- **Each of a duplicate's variants has its twin's price and weight,** or the same open question, and is
+  offered just when its twin is. The new choice is just after the original, and the other variants are
+  unchanged. No barcode is copied, but one that doesn't name the original reaches the new variants too.
+  A refusal changes nothing. When it's refused, and which answers are shown as the new choice's own,
+  are only tested.
+- **Removing a choice or an option leaves the variants that remain unchanged,** unless the seller drops
+  an option's last choice. A value that's missing stays missing, but may lose an extra that was waiting
+  for it. Which variants remain, and how extras are merged, are only tested.
+- **A removal that keeps a choice is refused exactly when it would change one of that choice's
+  variants.** That's checked on every call, by comparing each before and after. The check finds every
+  variant and field that would change, and no other, and a refusal changes nothing. With no extras,
+  it's refused exactly when it would decide an open question for the seller, by letting one of its
+  answers beat another.
 - **Drop takes away the choice, and just the answers and withdrawals that name it.** So no choice
   that's added later can get one of those. When the question is asked, and its counts, are only tested.
-- **A variant's value is its full value plus each extra that stands, counted once, and is above zero.**
-  It's settled exactly when a full answer stands, all that stands is readable, the full answers agree,
-  and the total is above zero and not too large. It never gets a full value that was given for other
-  variants, a bad answer never falls back on a wider one, and no extra is a rival in a contest. It's
-  missing exactly when nothing but good extras applies. Giving an answer leaves the other answers
-  alone, and withdrawing a variant withdraws no other. Reading what was typed, and so telling an extra
-  from a full answer, is only tested.
+
+Answers:
+
+- **A variant's value is its full value plus each extra that stands, counted once.** It's settled
+  exactly when a full answer stands, all that stands is readable, the full answers agree, and the total
+  is above zero and not too large. It's missing exactly when nothing but good extras applies.
+- **A variant never gets a full value that was given for other variants.** A bad answer never falls
+  back on a wider one, and no extra is a rival in a contest.
+- **An answer changes only the variants that have all of its choices.** Giving, changing or clearing it
+  leaves the other variants unchanged, and the other answers alone. With the rules for renames and
+  removals, that keeps a duplicate and its original independent. Withdrawing a variant withdraws no
+  other.
 - **A readable full answer that's given for one variant is its value,** whatever is answered for
-  anything else, before or after. The way from the grid to that answer is only tested.
+  anything else, before or after. Once an option is added, it's an answer for a group like any other.
 - **Lines that are pasted by name give their values to the variants that were found for those names,**
   and to no others. They're refused exactly when a name finds no variant or several, or two names find
-  the same one. Finding a name's variants, and the way from the clipboard to the draft, are only tested.
+  the same one. Finding a name's variants is only tested.
+
+Errors:
+
+- **An unreadable answer is one error,** which lists just the offered variants that rely on it. They
+  aren't also reported as missing or competing in that field, so a contest there shows only once the
+  answer is mended.
+- **No cause of an error is reported twice or left out.** A repeated barcode, a missing value or a total
+  that's out of range lists just the offered variants that it affects. A variant that's listed for a
+  repeated barcode isn't also listed for a contest over it.
+- **Each offered variant's contest is listed under one rival,** the one that competes in the most
+  variants. So an error lists the variants where its answer takes the blame, which may be fewer than
+  those where it competes.
+- **The wider rule, that any one bad shared answer is exactly one error, is only tested,** and without
+  extras. REVIEWS.md has two cases that break it.
+
+The listing and the preview:
+
 - **In the complete listing, each offered combination appears once,** with its settled price and
   weight, and a barcode that no other there uses. Nothing else is in it. The listing exists exactly
   when there's a title, an offered variant and no problem.
@@ -164,17 +190,12 @@ only tested.
   its values and the names of its choices, each under the right option. No two lines have the same
   names or barcode, and each option lists just the choices that some line has. The JSON's keys, and
   a barcode's leading zeros, are only tested.
-- **No cause of an error is reported twice or left out,** and each lists all the offered variants that
-  it affects, and no others. An unreadable answer is one error, and doesn't also show up as a missing
-  or competing value. Nor does a repeated barcode also show up as a contest. An answer isn't blamed
-  for a contest if one rival of it competes in all the same variants and more. That any one bad answer
-  always comes to exactly one error is only tested.
 - **The buyer's preview has exactly the offered variants** whose three values are settled, and whose
   barcode isn't another offered variant's settled one. Each is there once, with those values, so once
   the listing is complete, the two have the same items. A range of prices runs from the lowest that
   matches the buyer's picks to the highest. Writing it in reais is only tested.
 - **A buyer who picks a choice that's on sale** is left with picks that match something for sale, and
-  nothing is picked for them.
+  nothing is picked for them. That their earlier picks stay where they can is only tested.
 
 ### Checked as the page runs
 
@@ -188,7 +209,7 @@ only tested.
 ### Only tested
 
 - One more price or barcode in a sound draft makes at most one error, which lists every variant that
-  it spoils, whenever it was given.
+  it spoils, whenever it was given. The test has no extras.
 - Adding an option or a choice leaves the existing variants' values, open questions and what's
   offered as they were. Generated series of edits try this, along with every kind of rename, move and
   removal, on prices, weights and barcodes that are good, bad, missing or competing, with and without
