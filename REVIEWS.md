@@ -67,3 +67,80 @@ wrong price or barcode in a listing that has no error.
    Undo brings the listing back, but not that this ends at a reload.
 8. **Some lists of choices become one choice.** `36,37` and `127,220 V` are one each. So is a column
    of sizes that's pasted from a spreadsheet, which gives the size "36 37 38".
+
+## 2027-01-08, a second review, at 5f04c24
+
+I drove the released page in headless Chromium, and looked where the review above didn't.
+
+- The question about whose barcodes they were, once some variants have barcodes of their own.
+- The grid's search, ticks, sorting and hidden columns. Scrolling, sorting or changing tabs while a cell
+  is open, and an input method.
+- Pasting by name with inch marks, quotes, `·` and option names in the choices, and with fewer cells
+  than columns.
+- Reordering by keyboard, cancelling that, undoing in the middle of it, and dragging a choice onto
+  another option. No value moved.
+- 63 random sessions, with about 7,400 clicks, keys and pastes in all. Nothing panicked. Undoing each
+  gave the first draft, and redoing it gave the last.
+- About 250 variants with 750 errors, or with 750 contests. No step took a second.
+- Full storage, which the page reports, and markup in names, which stays text.
+- Editing the grid by touch, and a screen 320 wide, where each step is 14 pixels too wide.
+
+I found three bugs. The first two can put a wrong value in the download, with no error.
+
+### Bugs
+
+**1. Barcodes that the seller says are for Short can go to Long.**
+
+- Input: on the T-shirt, add the option Sleeve with `Short, Long`. In the grid, make the barcode for
+  P · Yellow · Short `4006381333931`, as a seller would who's correcting it. In Problems, answer "Which
+  Sleeve were your barcodes for?" with Short, and press "Make 10 in-store codes".
+- Right: P · Yellow · Long needs a barcode of its own, like the other ten, or the form says that it has
+  kept the old one. The question says "The rest will need their own", and README.md says that the
+  answer goes for every barcode that names none of the option's choices.
+- Seen: "Nothing left to fix". The download gives P · Yellow · Long 7890004560012, which the seller has
+  just said was for Short. There's no message.
+- Also seen: with `Short, Long, None`, and `7890004560012` typed for P · Yellow · Short, the question
+  stays after it's answered, and pressing Short again does nothing.
+- The test "a split barcode never replaces one that the choice already has" expects the old barcode to
+  stay with the other choices, so it disagrees with README.md too.
+
+**2. After a look at another tab in mid-entry, the grid ignores what's typed.**
+
+- Input: on the T-shirt, click M · Yellow's price in the grid and type `64`. Go to another browser tab,
+  as to check a spreadsheet, and come back. Type `,90` and Enter, and then `65,90` and Enter for the
+  next line.
+- Right: the entry carries on, and the prices are R$ 64,90 and R$ 65,90. At the least, the cell that
+  has the cursor takes keys, since README.md says that what's typed into the grid becomes that
+  variant's own. It does if the tab is changed between two entries.
+- Seen: the half-typed `64` is saved. The cell still shows the cursor, but digits, Enter, F2, Delete and
+  the down arrow do nothing until a cell is clicked. A paste still lands there. The download has
+  R$ 64,00 for M · Yellow and R$ 59,90 for M · Green.
+
+**3. The preview draws the product in a color that the buyer didn't pick.**
+
+- Input: on the T-shirt, add the option Print with the one choice `Black`. In Preview, pick Yellow.
+- Right: a yellow shirt, since README.md says that the drawing is in the buyer's color.
+- Seen: a black shirt for Yellow and for Green, but a navy one for Navy. The dots in the grid are the
+  same. With the suggested option Material and the choice `Steel`, Green is drawn in silver. The
+  listing's values aren't affected.
+
+### For the owner to decide
+
+README.md allows each of these, or is silent. I saw them all. The first three can put a wrong price or
+barcode in a listing that has no error.
+
+1. **A sheet of names and barcodes, or names and weights, is pasted as prices.** On the T-shirt, paste
+   `P · Yellow`, a tab and `4006381333931` in the Variant column. Its price is R$ 4.006.381.333.931,00,
+   and it's Ready. A weight of `0,19` is R$ 0,19. The message is only "Pasted 2 lines by name", and the
+   download has both. With Price hidden, a price of `64,90` becomes 64,9 kg.
+2. **An in-store code is given out again, to a different product.** On the T-shirt, add Red, make its
+   codes and download. Remove Red, add the size XG and make its codes. XG · Yellow gets 2000000000015,
+   which was P · Red's, and may be on its labels.
+3. **The down arrow doesn't end an entry in the grid,** as it would in a spreadsheet. `15`, down, `16`,
+   down, `17` and Enter give one variant the price R$ 151.617,00.
+4. **Searching the fan for `30 cm` finds all 18 variants,** since every barcode has a 30 in it. Ticking
+   all that show and pressing "Withdraw ticked" then withdraws every size.
+5. **A withdrawal that was taken back can return.** On the T-shirt, add Sleeve with `Short, Long`, and
+   offer all 24 variants. Add the sleeve `None`. P · Navy · None isn't offered, with no message.
+6. **Changing tabs in the middle of a new choice's name makes two choices.** Type `Azul `, look at
+   another tab, and finish with `marinho` and Enter. The colors gain Azul and marinho.
