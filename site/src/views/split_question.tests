@@ -1,0 +1,57 @@
+import json
+import test_tabs { BrowserTab, css, open_tab }
+import ../rules/document { Document }
+import ./helpers { enter, go_to, headlines, open_variant, start_from, tile }
+
+with test_tabs
+
+// Adds sleeves to the T-shirt, and gives P · Yellow · Short a barcode before saying whose they
+// were.
+fn answer_short(sleeves: Str, barcode: Str) -> BrowserTab {
+  tab = open_tab("/")
+  start_from(tab, "A T-shirt that's ready to sell")
+  enter(tab, "New option", "Sleeve")
+  enter(tab, "New Sleeve choices", sleeves)
+  open_variant(tab, "P · Yellow · Short")
+  enter(tab, "Barcode for P · Yellow · Short", barcode)
+  tab.click("Close")
+  go_to(tab, "Problems")
+  tab.click("Show each barcode")
+  tab.click("They're for Short")
+  tab
+}
+
+test "a barcode that Short no longer needs is dropped with a message, and doesn't go to Long" {
+  set_time_limit(120s)
+  tab = answer_short("Short, Long", "4006381333931")
+  expect tile(tab, "P · Yellow · Long") == "No barcode"
+  expect tab.is_visible(
+    "Short keeps the barcode that it already had. Dropped 7890004560012 (P · Yellow). You can undo this."
+  )
+
+  expect headlines(tab) == ["The barcode is missing"]
+  missing = tab.texts(css(".affected button"))
+  expect missing.size == 11 and missing.all(name => name.ends_with("Long"))
+
+  tab.click("Make 11 in-store codes")
+  go_to(tab, "Preview")
+  tab.click("Download the listing")
+  download = tab.downloads()[0].body
+  lines = json.decode<Document>(download).variants
+  expect lines[0].choices == ["P", "Yellow", "Short"] and lines[0].barcode == "4006381333931"
+  expect lines[2].choices == ["P", "Green", "Short"] and lines[2].barcode == "7890004560029"
+  expect not download.contains("7890004560012")
+
+  go_to(tab, "Problems")
+  for _ in 0..2 { tab.click("Undo") }
+  expect tab.is_visible("Which Sleeve were your barcodes for?")
+  expect tile(tab, "P · Yellow · Long") == "7890004560012 for P · Yellow"
+}
+
+test "one answer ends the question with a third sleeve too, and the same barcode needs no message" {
+  set_time_limit(120s)
+  tab = answer_short("Short, Long, None", "7890004560012")
+  expect tab.count(css(".split-question")) == 0 and not tab.has_text(css("body"), "Dropped")
+  expect tile(tab, "P · Yellow · Short") == "7890004560012 its own"
+  expect headlines(tab) == ["The barcode is missing"] and tab.is_visible("Affects 22 variants:")
+}
