@@ -358,6 +358,32 @@ test "once the seller says whose barcodes they were, that choice has them all an
   }
 }
 
+test "whatever is answered before the question, it ends, and no other choice inherits a barcode" (
+  steps: List<Step>,
+  keeper: Pick,
+) {
+  var before = finished_shirts()
+  add_option(edit before, "Sleeve", ["Short", "Long", "None"])
+  for step in steps.first_items(6) { answer_and_offer(edit before, step) }
+  split = fixes.find_split(before, problems_in(before)) else return
+  choices = before.options.choices_of(split.option.id)
+  picked = choices[keeper % choices.size]
+  var draft = copy before
+  fixes.assign_split(edit draft, split, picked)
+
+  expect fixes.find_split(draft, problems_in(draft))?.option != split.option
+  for variant in before.options.variants() {
+    if variant.has(picked.id) {
+      was = before.answers.outcome(:barcode, variant).value() else continue
+      expect draft.answers.outcome(:barcode, variant).value() == was
+    } else {
+      expect draft.answers.applying_to(:barcode, variant)
+        == before.answers.applying_to(:barcode, variant)
+          .filter(answer => choices.any(choice => answer.scope.has(choice.id)))
+    }
+  }
+}
+
 test "once an option's choices are all dropped, a new one has just what it would have had beside them" (
   steps: List<Step>,
   at: Pick,

@@ -138,6 +138,20 @@ fn barcodes_across(draft: Draft, option: Option) -> List<Answer> {
 // Narrows the split barcodes to one choice. If that choice has a barcode already, both are left as
 // they are, so neither is lost.
 pub fn assign_split(edit draft: Draft, split: Split, choice: Choice) {
+  // No other choice inherits a barcode: one that reaches it names it, and was there before.
+  claim every answer in draft.answers.all {
+    if answer.field == :barcode and not answer.scope.has(choice.id) {
+      (old draft).answers.all.has(answer) and any other in draft.options.choices {
+        other.option == choice.option and answer.scope.has(other.id)
+      }
+    }
+  }
+
+  // Whatever already named the choice stays, and so does every price and weight.
+  claim every answer in (old draft).answers.all {
+    if answer.field != :barcode or answer.scope.has(choice.id) { draft.answers.all.has(answer) }
+  }
+
   for answer in split.barcodes {
     narrower = answer.scope + [choice.id]
     if draft.answers.given_for(:barcode, narrower) is not none { continue }
