@@ -105,6 +105,12 @@ Where the ticket for extras was silent:
   show, and Status is ignored. If a line is blank or doesn't name exactly one variant, or two lines
   name the same one, nothing changes and a message gives those names. A paste that starts in another
   column goes by position.
+- **A new option leaves several variants with each barcode, so the form asks which choice they were
+  for.** One answer ends the question. It goes for every barcode that names none of that option's
+  choices, even a withdrawn variant's, and no other choice inherits one.
+- **Where the picked choice already has a barcode, it keeps that,** even if it's bad. The older one is
+  dropped, and if the two differ, a message gives it and stays until it's dismissed. A barcode that
+  only competed with the older one, as Short's would with P · Yellow's, is overridden by it.
 - **In-store barcodes are unique only within one listing.** Each listing starts again from
   2000000000015, so two of a seller's products can have the same code.
 - **A whole number needs `kg` or `g` to be a weight,** since `180` could be either. A number with
@@ -163,6 +169,9 @@ Answers:
   other.
 - **A readable full answer that's given for one variant is its value,** whatever is answered for
   anything else, before or after. Once an option is added, it's an answer for a group like any other.
+- **Once the seller has said which choice their barcodes were for, no other choice inherits one.** Each
+  barcode that's left names that choice, or was already there and names another of its option's. Those
+  that already named the picked choice stay, and so does every price and weight.
 - **Lines that are pasted by name give their values to the variants that were found for those names,**
   and to no others. They're refused exactly when a name finds no variant or several, or two names find
   the same one. Finding a name's variants is only tested.
@@ -220,8 +229,8 @@ The listing and the preview:
   agree with a slow model, on generated drafts.
 - A value that's pasted or typed into the grid becomes that variant's own, even if it's the one that
   it inherited. A blank takes its own answer away, and a cell that's only opened is left alone.
-- A new option leaves several variants with each barcode, so the form asks which choice keeps them.
-  The answer goes for every barcode that names none of its choices, even a withdrawn variant's.
+- When the form asks which choice the barcodes were for, that the picked choice gets them, and which
+  are dropped and reported.
 - Settling a contest settles all its variants, and new in-store barcodes, which start with 2, differ
   from all the others in the draft.
 - Numbers are read as in Brazil (`1.299,90`), or with a decimal point where it could be one, and are

@@ -329,7 +329,7 @@ test "sharing out split barcodes loses none, and new ones mend the rest" (
   texts = draft.answers.all.map(it => it.text).sorted()
   if fixes.find_split(draft, problems_in(draft)) is some(split) {
     choices = draft.options.choices_of(split.option.id)
-    fixes.assign_split(edit draft, split, choices[keeper % choices.size])
+    expect fixes.assign_split(edit draft, choices[keeper % choices.size]).is_empty()
     expect draft.answers.all.map(it => it.text).sorted() == texts
   }
 
@@ -351,7 +351,7 @@ test "once the seller says whose barcodes they were, that choice has them all an
   if split.option.name != "Plug" { return }
 
   plugs = draft.options.choices_of(split.option.id)
-  fixes.assign_split(edit draft, split, plugs[1])
+  _ = fixes.assign_split(edit draft, plugs[1])
   for was in before.options.variants() {
     expect state_of(draft, :barcode, was + [plugs[0].id]) == :missing
     expect state_of(draft, :barcode, was + [plugs[1].id]) == state_of(before, :barcode, was)
@@ -369,7 +369,7 @@ test "whatever is answered before the question, it ends, and no other choice inh
   choices = before.options.choices_of(split.option.id)
   picked = choices[keeper % choices.size]
   var draft = copy before
-  fixes.assign_split(edit draft, split, picked)
+  _ = fixes.assign_split(edit draft, picked)
 
   expect fixes.find_split(draft, problems_in(draft))?.option != split.option
   for variant in before.options.variants() {

@@ -4,7 +4,7 @@ import ./barcodes
 import ./draft { Draft }
 import ./options { Choice, Option }
 import ./problems { Problem }
-import ./scopes { Scope, Variant }
+import ./scopes { Scope, Variant, covers }
 import ./values { Field, Flaw }
 
 // The variants in which the same full answers compete. `scope` is where those answers overlap.
@@ -119,25 +119,26 @@ pub fn find_split(draft: Draft, found: [Problem]) -> Split? {
   heirs = sharing.group_by(variant => draft.answers.standing(:barcode, variant)[0])
   for position, option in draft.options.in_use() {
     if heirs.any((_, variants) => variants.any(it => it[position] != variants[0][position])) {
-      return Split { option, barcodes: barcodes_across(draft, option) }
+      choices = draft.options.choices_of(option.id)
+      return Split { option, barcodes: draft.answers.all.filter(it => is_across(it, choices)) }
     }
   }
 
   none
 }
 
-// Returns the barcodes that name none of an option's choices. One that isn't repeated today counts
-// too, or a withdrawn variant's barcode would go to whichever of its parts was offered first.
-fn barcodes_across(draft: Draft, option: Option) -> List<Answer> {
-  choices = draft.options.choices_of(option.id)
-  draft.answers.all.filter(
-    answer => answer.field == :barcode and not choices.any(choice => answer.scope.has(choice.id))
-  )
+// Whether it's a barcode that names none of an option's choices. One that isn't repeated today
+// counts too, or a withdrawn variant's barcode would go to whichever of its parts was offered
+// first.
+fn is_across(answer: Answer, choices: [Choice]) -> Bool {
+  answer.field == :barcode and not choices.any(choice => answer.scope.has(choice.id))
 }
 
-// Narrows the split barcodes to one choice. If that choice has a barcode already, both are left as
-// they are, so neither is lost.
-pub fn assign_split(edit draft: Draft, split: Split, choice: Choice) {
+// Narrows the split barcodes to one choice, and drops any where that choice has its own already.
+// Returns those that were dropped for a different one.
+pub fn assign_split(edit draft: Draft, choice: Choice) -> List<Answer> {
+  require draft.options.choices_of(choice.option).any(it => it.id == choice.id)
+
   // No other choice inherits a barcode: one that reaches it names it, and was there before.
   claim every answer in draft.answers.all {
     if answer.field == :barcode and not answer.scope.has(choice.id) {
@@ -152,10 +153,20 @@ pub fn assign_split(edit draft: Draft, split: Split, choice: Choice) {
     if answer.field != :barcode or answer.scope.has(choice.id) { draft.answers.all.has(answer) }
   }
 
-  for answer in split.barcodes {
-    narrower = answer.scope + [choice.id]
-    if draft.answers.given_for(:barcode, narrower) is not none { continue }
-    draft.answers.give(:barcode, answer.scope, "")
-    draft.answers.give(:barcode, narrower, answer.text)
+  choices = draft.options.choices_of(choice.option)
+  variants = draft.options.variants()
+  var narrowed = List<Answer>(), lost = List<Answer>()
+  for answer in draft.answers.all.filter(it => is_across(it, choices)) {
+    scope = answer.scope + [choice.id]
+    own = draft.answers.all.filter(it => it.field == :barcode and covers(scope, it.scope))
+    heirs = variants.filter(variant => covers(scope, variant))
+    if heirs.any(variant => not own.any(it => covers(it.scope, variant))) {
+      narrowed.push(Answer { ..answer, scope })
+    } else if own.all(it => it.tidy_text() != answer.tidy_text()) {
+      lost.push(answer)
+    }
   }
+
+  draft.answers.all = draft.answers.all.filter(it => not is_across(it, choices)) + narrowed
+  lost
 }

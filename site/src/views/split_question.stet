@@ -1,5 +1,8 @@
+import widgets/toasts
 import ../editor
+import ../rules/answers { Answer }
 import ../rules/fixes
+import ../rules/options { Choice }
 
 pub view SplitQuestion() {
   live found = fixes.find_split(editor.draft, editor.problems)
@@ -14,14 +17,24 @@ pub view SplitQuestion() {
     </p>
     <div class="row">
       for choice in editor.options.choices_of(split.option.id) {
-        <button
-          class="primary"
-          aria-label="They're for {choice.name}"
-          on.click={editor.change(it => fixes.assign_split(edit it, split, choice))}
-        >
+        <button class="primary" aria-label="They're for {choice.name}" on.click={assign_to(choice)}>
           {choice.name}
         </button>
       }
     </div>
   </section>
+}
+
+fn assign_to(choice: Choice) {
+  var lost = List<Answer>()
+  editor.change(it => lost = fixes.assign_split(edit it, choice))
+  if lost.is_empty() { return }
+  kept = if lost.size == 1 { "barcode" } else { "barcodes" }
+  dropped = lost.map(it => "{it.text} ({editor.options.label(it.scope)})").join(", ")
+
+  // It stays until it's dismissed, since it may be the seller's only record of them.
+  toasts.show(
+    "{choice.name} keeps the {kept} that it already had. Dropped {dropped}. You can undo this.",
+    duration: 0s,
+  )
 }
