@@ -87,3 +87,57 @@ test("an entry is saved if the page is closed from another tab", async () => {
   await tab.goBehind(spreadsheet)
   assert.equal(priceFor(await draftAfterClosing(tab), "M", "Yellow"), "R$ 64,00")
 })
+
+// Each of these puts the caret in one kind of field. The last has a button of its own.
+const fields = {
+  title: ["Options", async tab => { await tab.click("input[placeholder^='As a buyer']") }],
+  option: ["Options", tab => select(tab, "Rename option Color")],
+  choice: ["Options", tab => select(tab, "Rename Navy")],
+  "new choice": ["Options", tab => select(tab, "New Size choices")],
+  answer: ["Answers", tab => select(tab, "Price for GG")],
+  cell: ["Variants", tab => tab.click("td .price")],
+  sheet: ["Options", async tab => { await tab.click(".tile"); await select(tab, "Price for P · Yellow") }],
+  "new option": ["Options", tab => select(tab, "New option")],
+}
+
+// A "|" is a look at another tab. The browser's own `change` is only sent for text that differs from
+// what it was at the last look, so most of these end with that text.
+const entries = [
+  "7 | 4 Enter",
+  "7 4 ArrowLeft | 1 | | Enter",
+  "7 | 4 Backspace Tab",
+  "7 | click",
+  "7 | Escape",
+  "7 | close",
+  "7 behind close",
+  "| Tab",
+]
+
+// Returns the draft that's saved, and the one that's a step of Undo before it.
+async function enter([step, begin], moves) {
+  const tab = await openAt(step)
+  await begin(tab)
+  for (const move of moves) {
+    if (move === "close") return [await draftAfterClosing(tab)]
+    if (move === "|") await lookAway(tab)
+    else if (move === "behind") await tab.goBehind(spreadsheet)
+    else if (move === "click") await tab.click("h1")
+    else await tab.press(move)
+  }
+
+  const saved = await tab.draft()
+  await tab.read(`document.querySelector("[aria-label=Undo]").click()`)
+  const undone = await tab.draft()
+  await tab.close()
+  return [saved, undone]
+}
+
+for (const [name, field] of Object.entries(fields)) {
+  test(`however an entry ends, it's the same without the looks: ${name}`, async () => {
+    for (const entry of entries) {
+      const moves = entry.split(" ")
+      const unbroken = moves.filter(move => move !== "|" && move !== "behind")
+      assert.deepEqual(await enter(field, moves), await enter(field, unbroken), entry)
+    }
+  })
+}
