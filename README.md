@@ -17,11 +17,15 @@ when its sheet or the page is closed, unless that field has a button of its own,
 goes back up to 200 changes, until the page is reloaded or another tab changes the draft. A tab that
 has missed such a change catches up, and asks the seller to try again.
 
+A look at another tab or window doesn't end an entry. The field keeps its text and its caret, and isn't
+saved until the seller ends the entry or closes the page, even from behind another tab. So the entry
+is lost if the browser kills the tab without telling the page.
+
 It's written in Stet, whose pages are experimental. It has been tried only in Chromium.
 
     stet run --watch    # serves it on port 8080, and needs Node 22.15 or later
     stet prove          # proves the claims
-    stet test           # runs the tests, and needs Chromium
+    stet test --scripts # runs the tests, and needs Chromium
     stet release        # writes the site to site/dist
 
 ## The rules
@@ -242,6 +246,8 @@ The listing and the preview:
 - Where two options have a choice of the same name, the form says which it means, as in `Lens: Black`.
   A pasted name may leave the option out, if only one variant then fits.
 - There are at most 5 options and 250 variants.
+- A look at another tab changes nothing that's entered, in each kind of field that saves by itself,
+  whether the entry ends by a key, a click or closing the page.
 - The grid and the map say "More lines below" whenever their last line is cut off or out of view.
 - At 1400 × 1000, the map fits four columns, even of barcodes, and the grid shows the whole of the fan's
   price notes, with up to two extras. A long note there takes a second line, and ends in "…" past that.
@@ -255,7 +261,8 @@ document.stet have the claims about renames, duplicates, removals and the downlo
 moves a kept choice's extras. The longer lemmas are in rules/proofs, the generated edits in
 edits.tests, and the slow model of extras in model.tests. editor.stet holds the draft, navigation.stet
 says what's being looked at, and site/src/views draws them. typing.stet saves a field that's about to
-go.
+go, and keeps its entry open while the page lacks the focus. A page test's tab never loses the focus,
+so test/another_tab.mjs drives Chromium itself.
 
 The page uses Stet's look, data_table and its grid, sortable, undo, icons, dialog, toasts, tabs,
 menus, tooltips and shortcuts. The grid reports only cells whose text changes, so variant_grid.stet

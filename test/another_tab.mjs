@@ -18,9 +18,12 @@ async function lookAway(tab) {
   await tab.comeBack()
 }
 
+// Loading a tab again is quicker than opening one.
+const spare = []
+
 async function openAt(step) {
-  const tab = await Tab.open(shirt)
-  await tab.click(".step-name", step)
+  const tab = spare.pop() ?? await Tab.open(shirt)
+  if (step !== "Options") await tab.click(".step-name", step)
   return tab
 }
 
@@ -88,9 +91,20 @@ test("an entry is saved if the page is closed from another tab", async () => {
   assert.equal(priceFor(await draftAfterClosing(tab), "M", "Yellow"), "R$ 64,00")
 })
 
+// Tabbing in from the address bar does this.
+test("an entry is saved if its field is left before the page gets the focus back", async () => {
+  const tab = await openAt("Answers")
+  await select(tab, "Price for GG")
+  await tab.press(..."74")
+  await tab.goBehind(spreadsheet)
+  await tab.read(`document.querySelector("h1").focus()`)
+  await tab.comeBack()
+  assert.equal(priceFor(await draftAfterClosing(tab), "GG"), "R$ 74,00")
+})
+
 // Each of these puts the caret in one kind of field. The last has a button of its own.
 const fields = {
-  title: ["Options", async tab => { await tab.click("input[placeholder^='As a buyer']") }],
+  title: ["Options", tab => tab.click("input[placeholder^='As a buyer']")],
   option: ["Options", tab => select(tab, "Rename option Color")],
   choice: ["Options", tab => select(tab, "Rename Navy")],
   "new choice": ["Options", tab => select(tab, "New Size choices")],
@@ -128,16 +142,19 @@ async function enter([step, begin], moves) {
   const saved = await tab.draft()
   await tab.read(`document.querySelector("[aria-label=Undo]").click()`)
   const undone = await tab.draft()
-  await tab.close()
+  await tab.load()
+  spare.push(tab)
   return [saved, undone]
 }
 
 for (const [name, field] of Object.entries(fields)) {
   test(`however an entry ends, it's the same without the looks: ${name}`, async () => {
+    const expected = {}
     for (const entry of entries) {
       const moves = entry.split(" ")
       const unbroken = moves.filter(move => move !== "|" && move !== "behind")
-      assert.deepEqual(await enter(field, moves), await enter(field, unbroken), entry)
+      expected[unbroken] ??= await enter(field, unbroken)
+      assert.deepEqual(await enter(field, moves), expected[unbroken], entry)
     }
   })
 }

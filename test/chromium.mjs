@@ -61,7 +61,7 @@ async function until(what, isTrue) {
 const keyCodes = { Backspace: 8, Tab: 9, Enter: 13, Escape: 27, ArrowLeft: 37 }
 
 export class Tab {
-  // The new tab comes to the front. `draft` is stored before the page loads.
+  // The new tab comes to the front. `draft` is stored each time before the page loads.
   static async open(draft) {
     const tab = await Tab.openBlank()
     if (draft) {
@@ -70,8 +70,7 @@ export class Tab {
       await tab.send("Page.addScriptToEvaluateOnNewDocument", { source })
     }
 
-    await tab.send("Page.navigate", { url: origin })
-    await until("the page", () => tab.read(`!!document.querySelector(".step-name") && document.hasFocus()`))
+    await tab.load()
     return tab
   }
 
@@ -83,6 +82,11 @@ export class Tab {
   }
 
   send(method, params) { return send(method, params, this.sessionId) }
+
+  async load() {
+    await this.send("Page.navigate", { url: origin })
+    await until("the page", () => this.read(`!!document.querySelector(".step-name") && document.hasFocus()`))
+  }
 
   async read(expression) {
     const { result, exceptionDetails } = await this.send("Runtime.evaluate", { expression, returnByValue: true, awaitPromise: true })
@@ -99,7 +103,7 @@ export class Tab {
     const found = `[...document.querySelectorAll(${JSON.stringify(selector)})].find(it => it.textContent.trim().startsWith(${JSON.stringify(text)}))`
     await until(`${selector} ${text}`, () => this.read(`!!${found}`))
     await this.read(`${found}.scrollIntoView({ block: "nearest" })`)
-    await this.read(`Promise.allSettled(document.getAnimations().map(it => it.finished))`)
+    await this.read(`document.getAnimations().forEach(it => it.finish())`)
     const box = await this.read(`${found}.getBoundingClientRect().toJSON()`)
     for (const type of ["mousePressed", "mouseReleased"]) {
       await this.send("Input.dispatchMouseEvent", { type, x: box.x + box.width / 2, y: box.y + box.height / 2, button: "left", clickCount: 1 })

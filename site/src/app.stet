@@ -24,9 +24,10 @@ const commands: List<shortcuts.Command<Shortcut>> = [
   shortcuts.Command { id: Shortcut.redo, label: "Redo", keys: "mod+shift+z" },
 ]
 
-// A phone's browser may send only the second of these.
-task save_on_leaving {
+task look_after_entries {
+  typing.bridge_pauses()
   loop {
+    // A phone's browser may send only the second of these.
     await Window.wait_for(["beforeunload", "pagehide"])
     typing.finish()
   }
