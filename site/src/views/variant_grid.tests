@@ -292,6 +292,24 @@ test "a named line's cells fill the columns that show, and a blank one makes its
     == "R$ 3,00 its own|180 g for everything|7890004560098 its own|Ready"
 }
 
+test "a sheet of names and barcodes is refused until the columns that it lacks are hidden" {
+  tab = open_shirt_grid()
+  before = tab.stored(:local, "draft")
+  paste_at(tab, "M · Green", ["P · Green|64,90", "P · Yellow|4006381333931"])
+  expect column(tab, "price")[..2] == ["R$ 59,90 for everything", "R$ 59,90 for everything"]
+  expect tab.stored(:local, "draft") == before
+  expect tab.texts(css(".alert")) == [
+    "Nothing was pasted. The line for “P · Yellow” would put a barcode in Price. Hide the columns that your sheet doesn't have, and paste again.",
+  ]
+
+  tab.click("Columns")
+  for name in ["Price", "Weight"] { tab.click(role(:checkbox, name)) }
+  tab.press("escape")
+  paste_at(tab, "M · Green", ["P · Yellow|4006381333931"])
+  expect column(tab, "barcode")[0] == "4006381333931 its own" and tab.count(css(".alert")) == 0
+  expect tab.is_visible("Pasted 1 line by name. Filled the Barcode column.")
+}
+
 test "a named line that's too long is refused, and the next paste clears the message" {
   tab = open_shirt_grid()
   before = values_by_name(tab)
