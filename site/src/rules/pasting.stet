@@ -45,7 +45,14 @@ pub fn answers_in(lines: [NamedLine], directory: Directory) -> List<Answer> {
     }
   }
 
-  // And none is left out.
+  // No barcode becomes a price or a weight.
+  claim if succeeds {
+    every answer in result {
+      answer.field == :barcode or Field.barcode.read(answer.text) is not :good(_)
+    }
+  }
+
+  // No value is left out.
   claim if succeeds {
     every line in lines {
       every entry in line.entries {
