@@ -109,6 +109,11 @@ Where the ticket for extras was silent:
   show, and Status is ignored. If a line is blank or doesn't name exactly one variant, or two lines
   name the same one, nothing changes and a message gives those names. A paste that starts in another
   column goes by position.
+- **A paste by name that would put a valid barcode in Price or Weight changes nothing.** A message gives
+  the first such line's name, and says to hide the columns that the sheet doesn't have. The limit is
+  that a number like `0,19` could be a price or a weight, so it goes by the columns that show, and so
+  does a mistyped barcode. The message after a paste by name says which columns it filled, even with
+  blanks.
 - **A new option leaves several variants with each barcode, so the form asks which choice they were
   for.** One answer ends the question. It goes for every barcode that names none of that option's
   choices, even a withdrawn variant's, and no other choice inherits one.
@@ -177,8 +182,9 @@ Answers:
   barcode that's left names that choice, or was already there and names another of its option's. Those
   that already named the picked choice stay, and so does every price and weight.
 - **Lines that are pasted by name give their values to the variants that were found for those names,**
-  and to no others. They're refused exactly when a name finds no variant or several, or two names find
-  the same one. Finding a name's variants is only tested.
+  and to no others. They're refused exactly when a name finds no variant or several, two names find
+  the same one, or a price or weight reads as a valid barcode. Finding a name's variants, and which
+  line a refusal names, are only tested.
 
 Errors:
 

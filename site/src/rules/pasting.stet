@@ -27,12 +27,37 @@ pub fn Misnamed.explain(self) -> Text {
   text
 }
 
+// The first line that would put a barcode in another field.
+pub data Misplaced { name: Text, field: Field }
+
+pub fn Misplaced.explain(self) -> Text {
+  "Nothing was pasted. The line for “{@name}” would put a barcode in {@field.label}. "
+    + "Hide the columns that your sheet doesn't have, and paste again."
+}
+
+fn Entry.is_misplaced(self) -> Bool { @field != :barcode and Field.barcode.read(@text) is :good(_) }
+
+fn first_misplaced(lines: [NamedLine]) -> Misplaced? {
+  claim (result is none) == every line in lines {
+    every entry in line.entries { not entry.is_misplaced() }
+  }
+
+  for line in lines {
+    entry = line.entries.first_where(it => it.is_misplaced()) else continue
+    return Misplaced { name: options.tidy_name(line.name), field: entry.field }
+  }
+
+  none
+}
+
 // Returns the answers that the lines give, each for the variant that its line names.
 pub fn answers_in(lines: [NamedLine], directory: Directory) -> List<Answer> {
-  // It's refused exactly when a line doesn't name just one variant, or two name the same one.
+  // It's refused exactly when a line doesn't name just one variant, two name the same one, or one
+  // has a barcode in another field.
   claim succeeds == every line in lines {
     directory.find(line.name).size == 1
       and lines.count(other => directory.find(other.name) == directory.find(line.name)) == 1
+      and every entry in line.entries { not entry.is_misplaced() }
   }
 
   // No value goes to a variant that its line doesn't name.
@@ -79,6 +104,7 @@ pub fn answers_in(lines: [NamedLine], directory: Directory) -> List<Answer> {
     }
   }
 
+  if first_misplaced(lines) is some(misplaced) { fail misplaced }
   found.flat_map(it => it.line.entries.map(entry => Answer {
     field: entry.field,
     scope: it.variants[0],

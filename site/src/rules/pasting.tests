@@ -42,7 +42,7 @@ test "a refusal gives every name that's at fault, and no other" {
   ]
   lines = typed.map(name => NamedLine { name, entries: [] })
   directory = Directory(glasses().options)
-  _ = answers_in(lines, directory) catch refusal {
+  _ = answers_in(lines, directory) catch Misnamed(refusal) {
     expect refusal.explain()
       == [
         "Nothing was pasted. A line has no name. No variant is named “Pink”, “X”.",
@@ -53,6 +53,26 @@ test "a refusal gives every name that's at fault, and no other" {
   }
 
   panic("it should be refused")
+}
+
+fn line(name: Str, field: Field, text: Str) -> NamedLine {
+  NamedLine { name, entries: [Entry { field, text }] }
+}
+
+test "a barcode as a price or a weight is refused however it's spelled, at its first line" {
+  field = each(Field.price, Field.weight)
+  lines = [
+    line("S · Red", :barcode, "7890000000017"),
+    line(" m · red ", field, each("4006381333931", "036000291452", " 400 6381-33393 1")),
+    line("L · Red", :price, "7890000000024"),
+  ]
+
+  expect answers_in(lines, Directory(shirts().options)) fails Misplaced { name: "m · red", field }
+}
+
+test "any other number goes by its column" {
+  text = each("0,19", "4006381333932", "4.006.381.333.931", "")
+  expect answers_in([line("S · Red", :price, text)], Directory(shirts().options))[0].text == text
 }
 
 table Name   | text: Str {

@@ -10,7 +10,7 @@ import ../editor
 import ../navigation
 import ../rules/answers { Answer }
 import ../rules/cells { cell_of }
-import ../rules/pasting { Directory, Entry, NamedLine }
+import ../rules/pasting { Directory, Entry, Misnamed, Misplaced, NamedLine }
 import ../rules/rows { Row }
 import ../rules/scopes
 import ../rules/values { Field }
@@ -129,15 +129,27 @@ fn paste_by_name(text: Str, columns: [data_table.Column]) -> Text? {
   }
 
   lines = pasted.map(texts => named_line(texts, columns))
-  entered = pasting.answers_in(lines, Directory(editor.options)) catch misnamed {
-    return misnamed.explain()
+  entered = pasting.answers_in(lines, Directory(editor.options)) catch refusal {
+    return match refusal {
+      Misnamed(misnamed) => misnamed.explain()
+      Misplaced(misplaced) => misplaced.explain()
+    }
   }
 
   if give(entered) {
-    toasts.show("Pasted {lines.size.with_noun("line", "lines")} by name.")
+    toasts.show(
+      "Pasted {lines.size.with_noun("line", "lines")} by name. Filled {columns_of(entered)}."
+    )
   }
 
   none
+}
+
+// As in "the Price and Weight columns".
+fn columns_of(entered: [Answer]) -> Text {
+  var labels = Set.of(entered.map(answer => Text(answer.field.label))).keys()
+  last = labels.pop() else panic("something was entered")
+  if labels.is_empty() { "the {last} column" } else { "the {labels.join(", ")} and {last} columns" }
 }
 
 fn named_line(texts: [Text], columns: [data_table.Column]) -> NamedLine {

@@ -279,11 +279,12 @@ test "a named line's cells fill the columns that show, and a blank one makes its
   paste_at(tab, "P · Yellow", ["M · Navy|1|2 kg|123|Not offered", "G · Navy|3"])
   expect values_by_name(tab)["M · Navy"]
     == "R$ 1,00 its own|2,0 kg its own|123 not valid|Has a problem"
-  expect tab.is_visible("Pasted 2 lines by name.")
+  expect tab.is_visible("Pasted 2 lines by name. Filled the Price, Weight and Barcode columns.")
   tab.click("Columns")
   tab.click(role(:checkbox, "Price"))
   tab.press("escape")
   paste_at(tab, "P · Yellow", ["M · Navy||7890004560067"])
+  expect tab.is_visible("Pasted 1 line by name. Filled the Weight and Barcode columns.")
   tab.reload()
   go_to(tab, "Variants")
   expect values_by_name(tab)["M · Navy"]
