@@ -1,4 +1,4 @@
-import test_tabs { BrowserTab, css, open_tab }
+import test_tabs { BrowserTab, css, open_tab, wait }
 import ./helpers { enter, go_to, headlines, mend_the_fan, open_variant, start_from, tile }
 
 with test_tabs
@@ -100,5 +100,26 @@ test "a weight of 180 is one error that asks for its unit, and isn't listed as 1
   ] {
     enter(tab, "Weight for Everything", typed)
     expect tile(tab, "M · Green") == "{weight} for everything"
+  }
+}
+
+test "a mistyped price settles no contest, and stays in its field to be corrected" {
+  set_time_limit(120s)
+  tab = open_tab("/")
+  enter(tab, "New Voltage choices", "Bivolt, 12 V")
+  go_to(tab, "Problems")
+  (before, errors) = (tab.stored(:local, "draft"), headlines(tab))
+  for (label, typed) in [("50 cm · Copper", "329,900"), ("40 cm · Copper", "279,900")] {
+    enter(tab, "Another price for {label}", typed)
+    expect headlines(tab) == errors and affected(tab, 1)[0] == "Affects 7 variants:"
+    expect tab.stored(:local, "draft") == before and tab.value("Another price for {label}") == typed
+    expect tab.is_visible("Nothing was changed. Write a price in reais, such as 1.299,90.")
+    wait(10s)
+  }
+
+  enter(tab, "Another price for 50 cm · Copper", "329,90")
+  expect headlines(tab) == errors and affected(tab, 1)[0] == "Affects 4 variants:"
+  for voltage in ["127 V", "Bivolt", "12 V"] {
+    expect tile(tab, "50 cm · Copper · {voltage}") == "R$ 329,90 its own"
   }
 }
