@@ -7,7 +7,7 @@ import ./fixes
 import ./model { work_out }
 import ./problems { Problem }
 import ./rows { rows_of }
-import ./helpers { add_option, codes, finished_shirts, give }
+import ./helpers { add_option, codes, finished_shirts, give, shirts }
 import ./options { OptionId, Refusal }
 import ./scopes { ChoiceId, Scope }
 import ./values { Field }
@@ -316,6 +316,30 @@ test "settling any contest settles its variants, and alters nothing else" (steps
 
       fixes.settle(edit draft, field, contest, contest.rivals[0].text)
       expect shown(draft) == expected
+    }
+  }
+}
+
+test "whatever is typed to settle a contest, the draft gains no bad answer" (steps: List<Step>) {
+  var before = shirts()
+  add_option(edit before, "Sleeve", ["Short", "Long", "None"])
+  for field in Field.all {
+    give(edit before, field, "S", texts_for(field)[0])
+    give(edit before, field, "Red", texts_for(field)[2])
+  }
+
+  for step in steps.first_items(3) { answer_and_offer(edit before, step) }
+  for problem in problems_in(before).filter(it => it.cause is :competing(_)) {
+    field = problem.cause.field()
+    for contest in fixes.contests(before, problem) {
+      for text in texts_for(field) + extras_for(field) {
+        var draft = copy before
+        fixes.settle(edit draft, field, contest, text) catch _ { continue }
+        expect draft.answers.all.all(
+          it => it.reading() is not :bad(_) or before.answers.all.has(it)
+        )
+        expect contest.variants.all(it => draft.answers.outcome(field, it) is :settled(_))
+      }
     }
   }
 }

@@ -39,6 +39,7 @@ pub fn Unfit.explain(self, field: Field) -> Text {
 // it would disturb that one, each variant in the contest gets an exception instead.
 pub fn settle(edit draft: Draft, field: Field, contest: Contest, text: Str) {
   claim if fails { identical(draft, old draft) }
+  claim if succeeds { field.read(text) is :good(_) }
 
   if field.is_extra(text) { fail Unfit.extra }
   if with_extras(Answer { field, scope: contest.scope, text }, draft.answers) is some(shared) {
