@@ -80,8 +80,8 @@ Where the ticket for extras was silent:
 - **A missing value doesn't stop a removal.** An extra that named only the kept choice goes even if
   there's no full answer to add it into. Two extras that sum to zero both go.
 - **The answer that settles a contest includes the extras that it beats or replaces.** If it can't, as
-  when the sum is zero or less or what was typed is bad, nothing changes and a message says why. An
-  extra that's typed there is refused too, since it would settle nothing.
+  when the sum is zero or less, nothing changes and a message says why. An extra that's typed there is
+  refused too, since it would settle nothing.
 - **A withdrawn variant's settled value counts** against the offer of an extra.
 - **A total that's too large to hold is an error of its own.** That's over 2⁶³ − 1 centavos or grams,
   the most that could be typed.
@@ -95,6 +95,8 @@ Where the ticket for extras was silent:
   bad answer that reaches none of them is marked but doesn't block the listing.
 - **A contest's cause is the rival that competes in the most variants,** so that one answer that
   clashes with several is one error. If that's a tie, it's the newest.
+- **A price, weight or barcode that isn't valid never settles a contest.** Nothing changes, a message
+  says what's wrong with it, and the text stays in its field.
 - **Removing an option never ends a contest.** Once Copper is the only color, its price is the price
   for everything, and would lose to the one for 40 cm. So the removal is refused until the seller has
   decided, and so is one that would pass over a bad answer. A withdrawn variant counts too, since it
@@ -178,6 +180,8 @@ Answers:
   other.
 - **A readable full answer that's given for one variant is its value,** whatever is answered for
   anything else, before or after. Once an option is added, it's an answer for a group like any other.
+- **A contest is settled only with a valid full value,** and a refusal changes nothing. That a valid
+  one does settle it is only tested.
 - **Once the seller has said which choice their barcodes were for, no other choice inherits one.** Each
   barcode that's left names that choice, or was already there and names another of its option's. Those
   that already named the picked choice stay, and so does every price and weight.

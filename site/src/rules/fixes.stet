@@ -42,6 +42,7 @@ pub fn settle(edit draft: Draft, field: Field, contest: Contest, text: Str) {
   claim if succeeds { field.read(text) is :good(_) }
 
   if field.is_extra(text) { fail Unfit.extra }
+  if field.read(text) is :bad(flaw) { fail Unfit.unreadable(flaw) }
   if with_extras(Answer { field, scope: contest.scope, text }, draft.answers) is some(shared) {
     var proposed = copy draft.answers
     proposed.give(field, shared.scope, shared.text)
@@ -53,9 +54,7 @@ pub fn settle(edit draft: Draft, field: Field, contest: Contest, text: Str) {
   }
 
   exceptions = contest.variants.map(variant => {
-    with_extras(Answer { field, scope: variant, text }, draft.answers) else {
-      fail if field.read(text) is :bad(flaw) { Unfit.unreadable(flaw) } else { Unfit.out_of_range }
-    }
+    with_extras(Answer { field, scope: variant, text }, draft.answers) else fail Unfit.out_of_range
   })
 
   for own in exceptions { draft.answers.give(field, own.scope, own.text) }
