@@ -227,6 +227,46 @@ test "totals of zero or less are one error with their sums, and can't be bought 
   expect tab.is_visible("Nothing left to fix")
 }
 
+fn open_fan_with_a_discount() -> BrowserTab {
+  tab = open_tab("/")
+  answer(tab, "Weight", [("50 cm", "4,1")])
+  answer(tab, "Barcode", [("30 cm · Black · 220 V", "4006381333931")])
+  answer(tab, "Price", [("Copper", "+80"), ("Black", "-20")])
+  expect tab.count(css(".problem-count")) == 0
+  tab
+}
+
+test "a price that competes and also sinks a total is one error, where it can be corrected" {
+  set_time_limit(120s)
+  tab = open_fan_with_a_discount()
+  enter(tab, "Price for 220 V", "10")
+  go_to(tab, "Problems")
+  expect headlines(tab) == ["The price for 220 V competes with another"]
+  expect affected(tab) == [
+    "30 cm · Black · 220 V −R$ 10,00",
+    "40 cm · Black · 220 V", "40 cm · White · 220 V", "40 cm · Copper · 220 V",
+    "50 cm · Black · 220 V", "50 cm · White · 220 V",
+  ]
+
+  expect tab.texts(css(".remedy form b")) == [
+    "Which price is right for 40 cm · 220 V? Extras are added to it.",
+    "Which price is right for 50 cm · 220 V? Extras are added to it.",
+  ]
+
+  enter(tab, "Price for 220 V", "+10")
+  expect tab.is_visible("Nothing left to fix")
+  expect values(tab, ["30 cm · Black · 220 V"]) == ["R$ 179,90"]
+}
+
+test "a discount that sinks totals by itself is still an error of its own" {
+  set_time_limit(120s)
+  tab = open_fan_with_a_discount()
+  enter(tab, "Price for Black", "-200")
+  go_to(tab, "Problems")
+  expect headlines(tab) == ["The price comes to zero or less"]
+  expect affected(tab) == ["30 cm · Black · 127 V −R$ 10,10", "30 cm · Black · 220 V −R$ 10,10"]
+}
+
 test "a total that's too large to hold is an error, even after a reload" {
   tab = open_shirt()
   answer(tab, "Price", [("GG · Navy", "+92233720368547758,07")])
