@@ -170,3 +170,43 @@ test "one more answer, of any age, makes at most one error, which lists all that
     }
   }
 }
+
+// The amounts are small, so that answers often agree, cancel out or come to zero.
+const amounts: List<Text> = ["1", "3", "5", "+1", "+2", "-1", "-2", "-4"]
+
+test "with extras too, one more price or weight makes at most one error, which lists all it spoils" (
+  answers: FewAnswers,
+  withdrawn: u8,
+) {
+  (field, unit, most) = each(
+    (Field.price, "", Field.price.write(Int.max_value())),
+    (Field.weight, " g", Field.weight.write(Int.max_value())),
+  )
+
+  var sound = shirts()
+  add_option(edit sound, "Sleeve", ["Short", "Long"])
+  sound.offers.set(sound.options.variants()[withdrawn % 12], false)
+  sound.answers.give(field, [], "5{unit}")
+  all_scopes = every_scope(sound)
+
+  // Wide answers meet each other most, so they come up more often.
+  drawn_scopes = all_scopes.filter(it => it.size == 1) + all_scopes[1..]
+  for (at, amount) in answers {
+    var tried = copy sound
+    tried.answers.give(field, drawn_scopes[Int(at) % drawn_scopes.size], amounts[amount % 8] + unit)
+    if errors_in(tried).is_empty() { sound = tried }
+  }
+
+  for scope in all_scopes {
+    replaced = sound.answers.given_for(field, scope)
+    for text in ["1{unit}", "3{unit}", "-4{unit}", most, "+{most}", "wrong"] {
+      // That would take a full answer away, and uncover those that it beat.
+      if field.is_extra(text) and replaced?.is_extra() == false { continue }
+      var draft = copy sound
+      draft.answers.give(field, scope, text)
+      spoiled = spoiled_in(draft, field)
+      expected: List<List<Variant>> = if spoiled.is_empty() { [] } else { [spoiled] }
+      expect errors_in(draft).map(problem => problem.variants) == expected
+    }
+  }
+}
