@@ -59,6 +59,8 @@ Where the ticket for duplicating was silent:
   nothing and competes with nothing. A full answer beats one by naming all of its choices and more.
 - **Extras alone leave the value missing, and a total of zero or less isn't a value.** Such totals are
   one error for prices and one for weights, which lists each offered variant with its sum.
+- **If such a total's full answer is blamed for a contest, it's listed under that error instead,** with
+  its sum. The error then has a field for correcting the blamed answer.
 - **Settling a contest chooses the full value,** and each of its variants gets that plus the extras
   that stood for it.
 - **A contest's error offers to make the blamed answer an extra,** if it names one choice and differs
@@ -84,7 +86,8 @@ Where the ticket for extras was silent:
   refused too, since it would settle nothing.
 - **A withdrawn variant's settled value counts** against the offer of an extra.
 - **A total that's too large to hold is an error of its own.** That's over 2⁶³ − 1 centavos or grams,
-  the most that could be typed.
+  the most that could be typed. It too goes under a contest that its full answer is blamed for.
+- **If a total's full answers agree and several are blamed,** it's listed under the newest of those.
 - **A variant with no total is copied as a blank,** since a negative sum would paste back as an extra.
 
 ### Where the brief is silent
@@ -197,12 +200,12 @@ Errors:
   answer is mended.
 - **No cause of an error is reported twice or left out.** A repeated barcode, a missing value or a total
   that's out of range lists just the offered variants that it affects. A variant that's listed for a
-  repeated barcode isn't also listed for a contest over it.
+  repeated barcode isn't also listed for a contest over it. A total that's out of range is listed once:
+  under a contest if one of its full answers is blamed for one, and otherwise with the other such totals.
 - **Each offered variant's contest is listed under one rival,** the one that competes in the most
   variants. So an error lists the variants where its answer takes the blame, which may be fewer than
   those where it competes.
-- **The wider rule, that any one bad shared answer is exactly one error, is only tested,** and without
-  extras. REVIEWS.md has two cases that break it.
+- **The wider rule, that any one bad shared answer is exactly one error, is only tested.**
 
 The listing and the preview:
 
@@ -232,7 +235,9 @@ The listing and the preview:
 ### Only tested
 
 - One more price or barcode in a sound draft makes at most one error, which lists every variant that
-  it spoils, whenever it was given. The test has no extras.
+  it spoils, whenever it was given. With extras, so does a price or weight that's just been given.
+  There's one known exception. A full answer that competes nowhere can bring one total to zero or less
+  and make another too large to hold, if the extras come to about 2⁶³. Those are two errors.
 - Adding an option or a choice leaves the existing variants' values, open questions and what's
   offered as they were. Generated series of edits try this, along with every kind of rename, move and
   removal, on prices, weights and barcodes that are good, bad, missing or competing, with and without

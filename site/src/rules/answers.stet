@@ -21,7 +21,7 @@ pub type Outcome =
   | missing
   | unreadable(Culprits)
   | competing(Culprits)
-  | out_of_range(Sum)
+  | out_of_range(sum: Sum, full: Culprits)
 
 pub fn Outcome.value(self) -> Value? {
   if self is :settled(value) { value } else { none }
@@ -31,7 +31,7 @@ pub fn Outcome.value(self) -> Value? {
 pub fn Outcome.total(self) -> Sum? {
   match self {
     :settled(value) => Sum(value)
-    :out_of_range(sum) => sum
+    :out_of_range(sum, _) => sum
     :missing | :unreadable(_) | :competing(_) => none
   }
 }
@@ -319,7 +319,7 @@ pub fn Answers.outcome(self, field: Field, variant: [ChoiceId]) -> Outcome {
 
   // A total is reported just when it can't be a value.
   claim every sum: Sum {
-    (result == :out_of_range(sum))
+    (result is :out_of_range(total, _) and total == sum)
       == (@settle_on(sum, field, variant) and not (0 < sum <= Int.max_value()))
   }
 
@@ -334,10 +334,11 @@ pub fn Answers.outcome(self, field: Field, variant: [ChoiceId]) -> Outcome {
     if answer.applies_to(field, variant) { answer.reading() is :extra(_) }
   }
 
-  // A contest leaves out no full answer that stands, and has no extra.
-  claim if result is :competing(rivals) {
+  // A contest leaves out no full answer that stands, and has no extra. The same goes for a total
+  // that's out of range.
+  claim if result is :competing(full) | :out_of_range(_, full) {
     every answer: Answer {
-      rivals.has(answer)
+      full.has(answer)
         == (@all.has(answer) and @stands(answer, field, variant) and not answer.is_extra())
     }
   }
@@ -361,16 +362,16 @@ fn outcome_of(standing: [Answer]) -> Outcome {
         and every answer in standing { answer.agrees_with(total - added) })
   }
 
-  claim if result is :out_of_range(sum) { not (0 < sum <= Int.max_value()) }
+  claim if result is :out_of_range(sum, _) { not (0 < sum <= Int.max_value()) }
   claim (result is :missing) == every answer in standing { answer.reading() is :extra(_) }
   claim every answer: Answer {
     (result is :unreadable(bad) and bad.has(answer))
       == (standing.has(answer) and answer.reading() is :bad(_))
   }
 
-  claim if result is :competing(rivals) {
+  claim if result is :competing(culprits) | :out_of_range(_, culprits) {
     every answer: Answer {
-      rivals.has(answer) == (standing.has(answer) and not answer.is_extra())
+      culprits.has(answer) == (standing.has(answer) and not answer.is_extra())
     }
   }
 
@@ -380,7 +381,7 @@ fn outcome_of(standing: [Answer]) -> Outcome {
   first = full.first() else return :missing
   if first.reading() is :good(agreed) and full.all(it => it.reading() == :good(agreed)) {
     total = agreed + sum_of_extras(standing)
-    return :settled(Value.of(total) else return :out_of_range(total))
+    return :settled(Value.of(total) else return :out_of_range(total, full))
   }
 
   :competing(full)

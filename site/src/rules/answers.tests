@@ -72,7 +72,7 @@ test "an extra for everything is bad, and gives way to a full answer" {
 
 test "only the whole total has to be above zero" {
   answers = prices([([], "10"), ([red], "-15"), ([large], "+5"), ([cotton], "+0,01")])
-  expect answers.outcome(:price, [small, red]) == :out_of_range(-500)
-  expect answers.outcome(:price, [large, red]) == :out_of_range(0)
+  expect answers.outcome(:price, [small, red]) == :out_of_range(-500, [answers.all[0]])
+  expect answers.outcome(:price, [large, red]) == :out_of_range(0, [answers.all[0]])
   expect answers.outcome(:price, [large, red, cotton]) == :settled(1)
 }

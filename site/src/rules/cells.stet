@@ -23,7 +23,7 @@ pub fn cell_of(draft: Draft, found: [Problem], row: Row, field: Field) -> Cell {
   match row.outcome(field) {
     :missing => Cell { text: "No {field.name}", tone: :missing }
     :unreadable(bad) => Cell { text: bad[0].text, note: "not valid", tone: :wrong }
-    :out_of_range(sum) => Cell {
+    :out_of_range(sum, _) => Cell {
       text: field.write(sum),
       note: if sum <= 0 { "zero or less" } else { "too large" },
       tone: :wrong,

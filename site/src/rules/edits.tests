@@ -176,7 +176,7 @@ fn state_of(draft: Draft, field: Field, variant: Scope) -> State {
   texts = draft.answers.standing(field, variant).map(answer => answer.text)
   match draft.answers.outcome(field, variant) {
     :settled(value) => :settled(value)
-    :out_of_range(sum) => :out_of_range(sum)
+    :out_of_range(sum, _) => :out_of_range(sum)
     :missing => :missing
     :unreadable(_) => :unreadable(texts)
     :competing(_) => :competing(texts)

@@ -10,9 +10,11 @@ import ./values { Field, Flaw }
 // The variants in which the same full answers compete. `scope` is where those answers overlap.
 pub data Contest { scope: Scope, rivals: List<Answer>, variants: List<Variant> }
 
+// The problem may also list totals that are out of range, where nothing competes.
 pub fn contests(draft: Draft, problem: Problem) -> List<Contest> {
   field = problem.cause.field()
-  by_rivals = problem.variants.group_by(
+  contested = problem.variants.filter(it => draft.answers.outcome(field, it) is :competing(_))
+  by_rivals = contested.group_by(
     variant => draft.answers.standing(field, variant).filter(answer => not answer.is_extra())
   )
   by_rivals.map((rivals, variants) => Contest {

@@ -170,9 +170,8 @@ proof fn unaffected_is_sound(row: Row, rows: [Row]) {
       :settled(_) => {}
       :missing => { prove is_affected(row, :missing(field), rows) }
       :unreadable(bad) => { prove is_affected(row, :unreadable(bad[0]), rows) }
-      :out_of_range(_) => {
-        prove is_affected(row, :zero_or_less(field), rows)
-          or is_affected(row, :too_large(field), rows)
+      :out_of_range(sum, full) => {
+        prove is_affected(row, problems.cause_of_total(field, sum, full, rows), rows)
       }
       :competing(rivals) => {
         prove is_affected(row, :competing(problems.blamed(rivals, rows)), rows)

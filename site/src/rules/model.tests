@@ -94,7 +94,7 @@ test "each variant comes to what the model says" (drawn: Drawn) {
     worked = work_out(draft.answers.all, :price, variant)
     expect match draft.answers.outcome(:price, variant) {
       :settled(value) => worked.value() == value
-      :out_of_range(sum) => worked.total() is some(total) and total == sum and total <= 0
+      :out_of_range(sum, _) => worked.total() is some(total) and total == sum and total <= 0
       :missing => worked.totals.is_empty() and worked.bad.is_empty()
       :unreadable(bad) => worked.bad == bad.map(it => it.text)
       :competing(rivals) => worked.bad.is_empty() and worked.totals.size == rivals.size > 1

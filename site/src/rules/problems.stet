@@ -1,9 +1,9 @@
 // What's wrong with the offered variants, grouped by its cause.
-import ./answers { Answer, Culprits }
+import ./answers { Answer, Culprits, Outcome }
 import ./draft { Draft }
 import ./rows { Row }
 import ./scopes { Variant }
-import ./values { Field, Value }
+import ./values { Field, Sum, Value }
 
 pub type Cause =
   | unreadable(Answer)
@@ -41,14 +41,26 @@ pub spec fn is_affected(row: Row, cause: Cause, rows: [Row]) -> Bool {
       row.outcome(field) is :unreadable(bad) and bad.has(answer)
     }
     :competing(answer) => any field: Field {
-      row.outcome(field) is :competing(rivals)
-        and blamed(rivals, rows) == answer
+      blame_for(row.outcome(field), rows) == answer
         and not (field == :barcode and any code: Value { repeats(row, code, rows) })
     }
     :shared_barcode(code) => repeats(row, code, rows)
     :missing(field) => row.outcome(field) is :missing
-    :zero_or_less(field) => row.outcome(field) is :out_of_range(sum) and sum <= 0
-    :too_large(field) => row.outcome(field) is :out_of_range(sum) and sum > 0
+    :zero_or_less(field) => row.outcome(field) is :out_of_range(sum, full)
+      and sum <= 0
+      and not full.any(it => is_blamed(it, rows))
+    :too_large(field) => row.outcome(field) is :out_of_range(sum, full)
+      and sum > 0
+      and not full.any(it => is_blamed(it, rows))
+  }
+}
+
+// The answer under whose contest a value is listed.
+pub spec fn blame_for(outcome: Outcome, rows: [Row]) -> Answer? {
+  match outcome {
+    :competing(rivals) => blamed(rivals, rows)
+    :out_of_range(_, full) => full.last_where(it => is_blamed(it, rows))
+    :settled(_) | :missing | :unreadable(_) => none
   }
 }
 
@@ -58,7 +70,7 @@ pub spec fn repeats(row: Row, code: Value, rows: [Row]) -> Bool {
   rows.count(other => uses_barcode(other, code)) > 1 and match row.barcode {
     :settled(own) => own == code
     :competing(rivals) => any rival in rivals { rival.reading() == :good(code) }
-    :missing | :unreadable(_) | :out_of_range(_) => false
+    :missing | :unreadable(_) | :out_of_range(_, _) => false
   }
 }
 
@@ -68,7 +80,7 @@ fn repeated_barcodes(row: Row, rows: [Row]) -> List<Value> {
   codes: List<Value> = match row.barcode {
     :settled(code) => [code]
     :competing(rivals) => rivals.filter_map(rival => rival.reading().value())
-    :missing | :unreadable(_) | :out_of_range(_) => []
+    :missing | :unreadable(_) | :out_of_range(_, _) => []
   }
 
   codes.filter(code => rows.count(other => uses_barcode(other, code)) > 1)
@@ -95,13 +107,35 @@ pub fn blamed(rivals: Culprits, rows: [Row]) -> Answer {
     else panic("a contest has rivals")
 }
 
+pub fn is_blamed(answer: Answer, rows: [Row]) -> Bool {
+  claim result == any row in rows {
+    row.is_offered
+      and row.outcome(answer.field) is :competing(rivals)
+      and blamed(rivals, rows) == answer
+  }
+
+  // The first test only saves time.
+  rows.any(row => {
+    is_rival_in(row, answer)
+      and row.outcome(answer.field) is :competing(rivals)
+      and blamed(rivals, rows) == answer
+  })
+}
+
+// A total that's out of range goes under its full answer's contest, or one mistake would be two
+// errors.
+pub fn cause_of_total(field: Field, sum: Sum, full: [Answer], rows: [Row]) -> Cause {
+  if full.last_where(it => is_blamed(it, rows)) is some(answer) { return :competing(answer) }
+  if sum <= 0 { :zero_or_less(field) } else { :too_large(field) }
+}
+
 fn causes_in(row: Row, field: Field, rows: [Row]) -> List<Cause> {
   match row.outcome(field) {
     :settled(_) => []
     :missing => [:missing(field)]
     :unreadable(bad) => bad.map(answer => Cause.unreadable(answer))
     :competing(rivals) => [:competing(blamed(rivals, rows))]
-    :out_of_range(sum) => [if sum <= 0 { :zero_or_less(field) } else { :too_large(field) }]
+    :out_of_range(sum, full) => [cause_of_total(field, sum, full, rows)]
   }
 }
 

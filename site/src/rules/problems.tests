@@ -114,6 +114,29 @@ test "a total that's too large to hold is a problem too" {
   expect summary(draft) == ["high weight: S Red", "low weight: S Blue, M Blue, L Red, L Blue"]
 }
 
+test "a total that's out of range goes under its full answer's contest, and any other stays apart" {
+  var draft = finished_shirts()
+  give(edit draft, :weight, "S", "-100 g")
+  give(edit draft, :weight, "L", "300 g")
+  give(edit draft, :weight, "Blue", "100 g")
+  expect summary(draft) == ["rival 100 g: S Blue, L Blue"]
+  give(edit draft, :weight, "M Red", "-200 g")
+  expect summary(draft) == ["rival 100 g: S Blue, L Blue", "low weight: M Red"]
+  give(edit draft, :weight, "M Blue", "+{Int.max_value()} g")
+  expect summary(draft) == ["rival 100 g: S Blue, M Blue, L Blue", "low weight: M Red"]
+}
+
+test "it stays apart if its answer's rival takes the blame, or they compete in no offered variant" {
+  var draft = finished_shirts()
+  give(edit draft, :price, "S", "-10")
+  give(edit draft, :price, "Blue", "10")
+  give(edit draft, :price, "L", "70")
+  expect summary(draft) == ["low price: S Blue", "rival 70: L Blue"]
+  give(edit draft, :price, "Blue", "10")
+  draft.offers.set(named(draft, "L Blue"), false)
+  expect summary(draft) == ["low price: S Blue"]
+}
+
 // The errors that some answer has caused.
 fn errors_in(draft: Draft) -> List<Problem> {
   find(rows.rows_of(draft)).filter(problem => problem.cause is not :missing(_))
@@ -126,7 +149,7 @@ fn spoiled_in(draft: Draft, field: Field) -> List<Variant> {
   offered.filter(variant => match draft.answers.outcome(field, variant) {
     :missing => false
     :settled(value) => field == :barcode and outcomes.count(it => it == :settled(value)) > 1
-    :unreadable(_) | :competing(_) | :out_of_range(_) => true
+    :unreadable(_) | :competing(_) | :out_of_range(_, _) => true
   })
 }
 

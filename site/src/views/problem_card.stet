@@ -6,7 +6,7 @@ import ../rules/answers { Answer }
 import ../rules/fixes { Contest }
 import ../rules/problems { Problem }
 import ../rules/scopes { Variant }
-import ../rules/values { Field }
+import ../rules/values { Field, Sum }
 import ./answer_field { AnswerField }
 
 pub view ProblemCard(problem: Problem) {
@@ -24,8 +24,7 @@ pub view ProblemCard(problem: Problem) {
       for variant in problem.variants key scopes.key(variant) {
         <button class="small" on.click={navigation.open_variant(variant)}>
           {editor.options.label(variant)}
-          if problem.cause is :zero_or_less(_) | :too_large(_)
-              and editor.draft.answers.outcome(field, variant).total() is some(sum) {
+          if bad_total(field, variant) is some(sum) {
             " " <b>{field.write(sum)}</b>
           }
         </button>
@@ -33,6 +32,10 @@ pub view ProblemCard(problem: Problem) {
     </div>
     <div class="remedy"><Remedy problem={problem}/></div>
   </section>
+}
+
+fn bad_total(field: Field, variant: Variant) -> Sum? {
+  if editor.draft.answers.outcome(field, variant) is :out_of_range(sum, _) { sum } else { none }
 }
 
 fn headline(problem: Problem) -> Text {
@@ -55,6 +58,10 @@ view Remedy(problem: Problem) {
   match problem.cause {
     :unreadable(answer) => <Correction answer={answer}/>
     :competing(answer) => {
+      // Settling the contests wouldn't mend such a total.
+      if problem.variants.any(variant => bad_total(answer.field, variant) is not none) {
+        <Correction answer={answer}/>
+      }
       for contest in fixes.contests(editor.draft, problem) key contest.rivals {
         <Verdict field={answer.field} contest={contest}/>
       }

@@ -231,7 +231,7 @@ fn editable_text(row: Row, field: Field) -> Text {
     :unreadable(bad) => " {bad[0].text}"
     // A sum below zero would be pasted back as an extra, so it's left out. Delete is reported only
     // for a cell that has some text, so one with an extra of its own gets a space.
-    :missing | :competing(_) | :out_of_range(_) => {
+    :missing | :competing(_) | :out_of_range(_, _) => {
       if editor.draft.answers.given_for(field, row.variant) is none { "" } else { " " }
     }
   }

@@ -35,7 +35,8 @@ pub proof fn sameness_keeps_values(
 ) {
   require after.say_the_same(now, before, was)
   require state_of(before.standing(field, was)) is some(:total(_))
-  claim after.outcome(field, now) == before.outcome(field, was)
+  claim after.outcome(field, now).value() == before.outcome(field, was).value()
+    and after.outcome(field, now).total() == before.outcome(field, was).total()
 
   prove state_of(after.standing(field, now)) == state_of(before.standing(field, was))
 }
