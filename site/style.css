@@ -68,3 +68,6 @@ h3 { font: 600 0.95rem var(--font-sans); }
   --tone: var(--muted-foreground);
   background: repeating-linear-gradient(135deg, var(--card) 0 5px, var(--muted) 5px 8px);
 }
+
+/* A message may list many barcodes, and its button has to stay in view. */
+.toast > span { max-height: 12rem; overflow-y: auto; }

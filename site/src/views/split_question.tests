@@ -1,6 +1,9 @@
 import json
-import test_tabs { BrowserTab, css, open_tab }
+import test_tabs { BrowserTab, css, open_tab, wait }
 import ../rules/document { Document }
+import ../rules/draft { Draft }
+import ../rules/fixes
+import ../rules/helpers as drafts
 import ./helpers { enter, go_to, headlines, open_variant, start_from, tile }
 
 with test_tabs
@@ -54,4 +57,26 @@ test "one answer ends the question with a third sleeve too, and the same barcode
   expect tab.count(css(".split-question")) == 0 and not tab.has_text(css("body"), "Dropped")
   expect tile(tab, "P · Yellow · Short") == "7890004560012 its own"
   expect headlines(tab) == ["The barcode is missing"] and tab.is_visible("Affects 22 variants:")
+}
+
+test "the largest listing can drop 124 barcodes, in a message that gives them all and fits a phone" {
+  set_time_limit(120s)
+  var draft = Draft {}
+  for option in ["A", "B", "C"] {
+    drafts.add_option(edit draft, option, List.filled_by(5, n => "{option}{n}"))
+  }
+
+  fixes.make_barcodes(edit draft, draft.options.variants())
+  older = draft.answers.all.map(answer => answer.text)
+  drafts.add_option(edit draft, "Sleeve", ["Short", "Long"])
+  short = drafts.named(draft, "Short")[0]
+  fixes.make_barcodes(edit draft, draft.options.variants().filter(it => it.has(short))[1..])
+  tab = open_tab("/")
+  tab.resize(390, 800)
+  tab.store(:local, "draft", json.encode(draft))
+  tab.click("They're for Short")
+  wait(1m)
+  message = tab.texts(css(".toast"))[0]
+  expect older.filter(code => message.contains(code)) == older[1..]
+  expect tab.bounding_box(css(".toast")).height < 300.0
 }
