@@ -126,7 +126,8 @@ Where the ticket for extras was silent:
   dropped, and if the two differ, a message gives it and stays until it's dismissed. A barcode that
   only competed with the older one, as Short's would with P · Yellow's, is overridden by it.
 - **In-store barcodes are unique only within one listing.** Each listing starts again from
-  2000000000015, so two of a seller's products can have the same code.
+  2000000000015, so two of a seller's products can have the same code. One that's been dropped or
+  removed can be given out again.
 - **A whole number needs `kg` or `g` to be a weight,** since `180` could be either. A number with
   decimals is in kilograms unless it says `g`. In kilograms, a dot is a decimal point where it could be
   one, so `1.250` and `1.250 kg` are both 1,25 kg.
