@@ -1,10 +1,11 @@
-import json
 import test_tabs { BrowserTab, css, open_tab }
 import ./navigation { Step }
-import ./rules/document { Document }
 import ./rules/draft { Draft }
 import ./rules/helpers as drafts
-import ./views/helpers { enter, go_to, open_variant, start_from, tiles }
+import ./views/helpers {
+  download, enter, go_to, headlines, open_draft, open_example, open_variant, reload_with,
+  saved_draft, saved_text, start_from, tiles,
+}
 
 with test_tabs
 
@@ -43,7 +44,7 @@ test "every field that has no button of its own is saved if the page is left whi
   if kind == :cell { tab.double_click(css(".price b", text: "R$ 159,90")) }
   tab.type(kind.field, "77")
   tab.reload()
-  expect (tab.stored(:local, "draft") else "").contains("\"{kind.saved}\"")
+  expect (saved_text(tab) else "").contains("\"{kind.saved}\"")
 }
 
 test "starting over can be undone and redone, by button or by keys" {
@@ -76,7 +77,7 @@ test "two tabs share the draft, and neither can undo the other's work" {
 fn retitle_unheard(tab: BrowserTab) {
   other = open_tab("/", browser: "other")
   enter(other, "Title", "Newer")
-  tab.store(:local, "draft", other.stored(:local, "draft"), is_heard: false)
+  tab.store(:local, "draft", saved_text(other), is_heard: false)
 }
 
 test "a tab that slept through another's work doesn't save over it" {
@@ -93,16 +94,16 @@ test "whatever such a tab does first, it catches up instead, and says so" {
   for title in ["First", "Second"] { enter(tab, "Title", title) }
   tab.click("Undo")
   retitle_unheard(tab)
-  newer = tab.stored(:local, "draft")
+  newer = saved_text(tab)
   match each(0..5) {
     0 => tab.click("Undo")
     1 => tab.click("Redo")
     2 => tab.click("Remove Copper")
     3 => enter(tab, "New Size choices", "60 cm")
-    else => start_from(tab, "A blank listing")
+    else => start_from(tab, :blank)
   }
 
-  expect tab.stored(:local, "draft") == newer and tab.value("Title") == "Newer"
+  expect saved_text(tab) == newer and tab.value("Title") == "Newer"
   expect tab.is_visible("Another tab has changed this listing. Check it, and then try again.")
   expect tab.is_disabled("Undo") and tab.is_disabled("Redo")
   expect not tab.has_text(css("body"), "Started over") and not tab.has_text(css("body"), "Removed")
@@ -129,8 +130,7 @@ const older_draft = [
 
 test "a draft that an earlier version saved opens with the same values" {
   tab = open_tab("/")
-  tab.store(:local, "draft", older_draft)
-  tab.reload()
+  reload_with(tab, older_draft)
   expect tiles(tab) == ["36,37,38: R$ 99,00 for everything", "39: R$ 99,00 for everything"]
   tab.click("Show each weight")
   expect tiles(tab) == ["36,37,38: 180,0 kg for everything", "39: 1,25 kg its own"]
@@ -138,8 +138,7 @@ test "a draft that an earlier version saved opens with the same values" {
 
 test "a signed answer that an earlier version saved as a bad one opens as an extra" {
   tab = open_tab("/")
-  tab.store(:local, "draft", older_draft.replace("1,25 kg", "- 500g"))
-  tab.reload()
+  reload_with(tab, older_draft.replace("1,25 kg", "- 500g"))
   tab.click("Show each weight")
   expect tab.texts(css(".tile b")) == ["180,0 kg", "179,5 kg"]
 }
@@ -149,8 +148,7 @@ const unreadable_notice = "The listing that was saved here couldn't be read, so 
 test "the seller is told if the sample stands in for a draft that can't be read" {
   tab = open_tab("/")
   expect not tab.is_visible(unreadable_notice)
-  tab.store(:local, "draft", "nonsense")
-  tab.reload()
+  reload_with(tab, "nonsense")
   expect tab.is_visible(unreadable_notice)
 }
 
@@ -158,15 +156,14 @@ test "however a draft is damaged, the seller is told, and its text outlasts the 
   set_time_limit(120s)
   tab = open_tab("/")
   enter(tab, "Title", "Mine")
-  saved = tab.stored(:local, "draft") else ""
+  saved = saved_text(tab) else ""
   damaged = each(
     Text(saved.first_bytes(200)),
     saved.replace("White", "Black"),
     saved.replace(`"fan"`, `"toaster"`),
   )
 
-  tab.store(:local, "draft", damaged)
-  tab.reload()
+  reload_with(tab, damaged)
   expect tab.is_visible(unreadable_notice)
   enter(tab, "Title", "Another")
   expect not tab.is_visible(unreadable_notice) and tab.stored(:local, "draft.unread") == damaged
@@ -184,8 +181,7 @@ test "every step fits a phone, even with a long name" {
 
 test "the largest listing has one error for a bad price, and can be completed" {
   set_time_limit(120s)
-  tab = open_tab("/")
-  start_from(tab, "A blank listing")
+  tab = open_example(:blank)
   enter(tab, "Title", "Shoes")
   for (option, count) in [("Size", 10), ("Color", 5), ("Material", 5)] {
     tab.click("Add {option}")
@@ -198,7 +194,7 @@ test "the largest listing has one error for a bad price, and can be completed" {
   enter(tab, "Weight for Everything", "1 kg")
   tab.click("Make 250 in-store codes")
   enter(tab, "Price for Everything", "cheap")
-  expect tab.texts(css(".problem h2")) == ["The price for everything isn't valid"]
+  expect headlines(tab) == ["The price for everything isn't valid"]
   expect tab.count(css(".affected button")) == 250
   enter(tab, "Price for Everything", "99")
   go_to(tab, "Preview")
@@ -215,37 +211,33 @@ test "the largest listing has one error for a bad price, and can be completed" {
   expect tiles(tab).count(text => text.ends_with(": R$ 99,00 its own")) == 50
 }
 
+fn largest() -> Draft { drafts.lettered([10, 5, 5, 1, 1]) }
+
+// The name of one of its variants, backward and without capitals.
+fn pasted_name(n: Int) -> Text { "e0 · d0 · c{n % 5} · b{n / 5 % 5} · a{n / 25}" }
+
 test "all 250 variants can be in the way of a removal, and be decided by one paste of their names" {
   set_time_limit(120s)
-  var draft = Draft {}
-  for (option, count) in [("A", 10), ("B", 5), ("C", 5), ("D", 1), ("E", 1)] {
-    drafts.add_option(edit draft, option, List.filled_by(count, n => "{option}{n}"))
-  }
-
+  var draft = largest()
   for n in 0..10 { drafts.give(edit draft, :price, "A{n}", "R$ 1,00") }
   drafts.give(edit draft, :price, "E0", "R$ 2,00")
-  tab = open_tab("/")
-  tab.store(:local, "draft", json.encode(draft))
+  tab = open_draft(draft)
   tab.click("Remove option E")
   expect tab.count(css(".refusal li")) == 250
 
-  lines = List.filled_by(250, n => "e0 · d0 · c{n % 5} · b{n / 5 % 5} · a{n / 25}\t{n + 1}\t1 kg")
+  lines = List.filled_by(250, n => "{pasted_name(n)}\t{n + 1}\t1 kg")
   go_to(tab, "Variants")
   tab.paste(css("[role=grid]"), lines.reversed().join("\n"))
   go_to(tab, "Options")
   tab.click("Remove option E")
-  saved = json.decode<Draft>(tab.stored(:local, "draft") else "")
+  saved = saved_draft(tab)
   expect saved.options.all.size == 4
   expect drafts.values_of(saved, :price) == List.filled_by(250, n => (n + 1) * 100)
 }
 
 test "the largest listing can have an extra for every choice and variant, and keep its totals" {
   set_time_limit(180s)
-  var draft = Draft { title: "Shoes" }
-  for (option, count) in [("A", 10), ("B", 5), ("C", 5), ("D", 1), ("E", 1)] {
-    drafts.add_option(edit draft, option, List.filled_by(count, n => "{option}{n}"))
-  }
-
+  var draft = largest()
   drafts.give(edit draft, :price, "", "100")
   drafts.give(edit draft, :weight, "", "1 kg")
   for choice in copy draft.options.choices {
@@ -253,18 +245,15 @@ test "the largest listing can have an extra for every choice and variant, and ke
     drafts.give(edit draft, :weight, choice.name, "-10 g")
   }
 
-  tab = open_tab("/")
-  tab.store(:local, "draft", json.encode(draft))
-  lines = List.filled_by(250, n => "e0 · d0 · c{n % 5} · b{n / 5 % 5} · a{n / 25}\t+{n + 1}\t+1 g")
+  tab = open_draft(draft)
+  lines = List.filled_by(250, n => "{pasted_name(n)}\t+{n + 1}\t+1 g")
   go_to(tab, "Variants")
   tab.paste(css("[role=grid]"), lines.join("\n"))
   go_to(tab, "Problems")
   tab.click("Make 250 in-store codes")
   go_to(tab, "Options")
   tab.click("Remove option E")
-  go_to(tab, "Preview")
-  tab.click("Download the listing")
-  listed = json.decode<Document>(tab.downloads()[0].body)
+  listed = download(tab)
   expect listed.options.size == 4
   expect listed.variants.map(it => (it.price_centavos, it.weight_grams))
     == List.filled_by(250, n => ((106 + n) * 100, 951))
@@ -272,11 +261,7 @@ test "the largest listing can have an extra for every choice and variant, and ke
 
 test "a duplicate can double a listing to 250 variants, each with answers of its own, but no further" {
   set_time_limit(180s)
-  var draft = Draft { title: "Shoes" }
-  for (option, count) in [("A", 1), ("B", 5), ("C", 5), ("D", 5), ("E", 1)] {
-    drafts.add_option(edit draft, option, List.filled_by(count, n => "{option}{n}"))
-  }
-
+  var draft = drafts.lettered([1, 5, 5, 5, 1])
   drafts.give(edit draft, :weight, "A0", "1 kg")
   for n, variant in draft.options.variants() {
     draft.answers.give(:price, variant, "{n + 1}")
@@ -284,8 +269,7 @@ test "a duplicate can double a listing to 250 variants, each with answers of its
     draft.offers.set(variant, n < 120)
   }
 
-  tab = open_tab("/")
-  tab.store(:local, "draft", json.encode(draft))
+  tab = open_draft(draft)
   tab.click("Duplicate A0")
   enter(tab, "Name of the new choice", "A1")
   expect tab.has_text(css("body"), "Duplicated A0 as A1. 125 variants were added.")
@@ -295,9 +279,7 @@ test "a duplicate can double a listing to 250 variants, each with answers of its
   tab.click("Cancel")
   go_to(tab, "Problems")
   tab.click("Make 240 in-store codes")
-  go_to(tab, "Preview")
-  tab.click("Download the listing")
-  listed = json.decode<Document>(tab.downloads()[0].body)
+  listed = download(tab)
   expect listed.variants.map(it => (it.choices[0], it.price_centavos, it.weight_grams))
     == List.filled_by(240, n => ("A{n / 120}", (n % 120 + 1) * 100, 1001 + n % 120))
 }

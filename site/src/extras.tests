@@ -1,25 +1,18 @@
 // Extras, followed from where they're typed to where they're shown.
-import json
-import test_tabs { BrowserTab, css, open_tab, role, wait }
+import test_tabs { BrowserTab, css, open_tab, role }
 import extra/data_table/clipboard_text
-import ./rules/document { Document }
-import ./views/helpers { answer, enter, go_to, headlines, open_variant, start_from, tile }
+import ./views/helpers {
+  affected, answer, download, enter, go_to, headlines, open_example, open_variant, remove_choices,
+  remove_color, saved_text, tile,
+}
 
 with test_tabs
-
-fn open_shirt() -> BrowserTab {
-  tab = open_tab("/")
-  start_from(tab, "A T-shirt that's ready to sell")
-  tab
-}
 
 // The figures on the map, without their notes.
 fn values(tab: BrowserTab, variants: [Text]) -> List<Text> {
   (tiles, figures) = (tab.texts(css(".tile .sr-only")), tab.texts(css(".tile b")))
   variants.map(variant => figures[tiles.find("{variant}:") else panic("no such tile")])
 }
-
-fn affected(tab: BrowserTab) -> List<Text> { tab.texts(css(".affected button")) }
 
 const copper: List<Text> = [
   "30 cm · Copper · 127 V",
@@ -90,7 +83,7 @@ fn go_to_price(tab: BrowserTab, variant: Str) {
 
 test "an extra can be typed in the grid, and what's copied, shown and downloaded is the total" {
   set_time_limit(120s)
-  tab = open_shirt()
+  tab = open_example(:shirt)
   answer(tab, "Price", [("Navy", "+5")])
   answer(tab, "Weight", [("Navy", "+20 g")])
   go_to_price(tab, "GG · Navy")
@@ -110,8 +103,7 @@ test "an extra can be typed in the grid, and what's copied, shown and downloaded
 
   go_to(tab, "Preview")
   expect tab.texts(css(".asking-price")) == ["R$ 59,90 to R$ 77,40"]
-  tab.click("Download the listing")
-  line = json.decode<Document>(tab.downloads()[0].body).variants[10]
+  line = download(tab).variants[10]
   expect line.choices == ["GG", "Navy"] and (line.price_centavos, line.weight_grams) == (7740, 240)
 
   answer(tab, "Weight", [("Navy", "+20")])
@@ -122,7 +114,7 @@ test "an extra can be typed in the grid, and what's copied, shown and downloaded
 }
 
 test "a note has − before each extra that takes some off, on the map and in the grid" {
-  tab = open_shirt()
+  tab = open_example(:shirt)
   answer(tab, "Price", [("Navy", "-5"), ("G", "+2"), ("G · Navy", "−1")])
   expect tile(tab, "G · Navy") == "R$ 55,90 for everything − Navy + G − its own"
   answer(tab, "Weight", [("Navy", "-20 g")])
@@ -172,7 +164,7 @@ test "a longer note takes a second line, and its row is no taller" {
 }
 
 test "extras can be pasted, by position or by name" {
-  tab = open_shirt()
+  tab = open_example(:shirt)
   go_to_price(tab, "P · Yellow")
   tab.paste(css("[role=grid]"), "+1\t-10 g\n'-2\t−0,1")
   tab.click(css(".variant", text: "P · Yellow"))
@@ -200,7 +192,7 @@ test "Delete takes away a variant's own extra, even where it has no total to cop
 
 test "totals of zero or less are one error with their sums, and can't be bought or downloaded" {
   set_time_limit(120s)
-  tab = open_shirt()
+  tab = open_example(:shirt)
   answer(tab, "Price", [("Green", "-59,90")])
   expect values(tab, ["GG · Green"]) == ["R$ 10,00"]
   expect tile(tab, "M · Green") == "R$ 0,00 zero or less"
@@ -268,7 +260,7 @@ test "a discount that sinks totals by itself is still an error of its own" {
 }
 
 test "a total that's too large to hold is an error, even after a reload" {
-  tab = open_shirt()
+  tab = open_example(:shirt)
   answer(tab, "Price", [("GG · Navy", "+92233720368547758,07")])
   tab.reload()
   go_to(tab, "Problems")
@@ -278,7 +270,7 @@ test "a total that's too large to hold is an error, even after a reload" {
 
 test "extras alone leave the price missing, and one for everything is bad" {
   set_time_limit(120s)
-  tab = open_shirt()
+  tab = open_example(:shirt)
   eight = "P · Yellow, P · Green, M · Yellow, M · Green, M · Navy, G · Yellow, G · Green, G · Navy"
   answer(tab, "Price", [("Navy", "+5"), ("Everything", "")])
   expect values(tab, ["GG · Navy"]) == ["R$ 74,90"]
@@ -292,7 +284,7 @@ test "extras alone leave the price missing, and one for everything is bad" {
 
 test "totals outlast a new option, a move, a rename and a reload" {
   set_time_limit(120s)
-  tab = open_shirt()
+  tab = open_example(:shirt)
   answer(tab, "Price", [("Navy", "+5"), ("GG · Navy", "80")])
   go_to(tab, "Options")
   enter(tab, "New option", "Fit")
@@ -331,9 +323,9 @@ test "settling a contest chooses the full price, and the extras stay on top of i
     "Which price is right for 50 cm · Copper?",
   ]
 
-  before = tab.stored(:local, "draft")
+  before = saved_text(tab)
   enter(tab, "Another price for 40 cm · Copper", "+5")
-  expect tab.stored(:local, "draft") == before
+  expect saved_text(tab) == before
   expect tab.is_visible(
     "Nothing was changed. An extra can't settle this. Give the full price, without a sign."
   )
@@ -355,22 +347,19 @@ test "Copper's error offers to make it an extra, and one Undo brings the contest
   expect tab.is_disabled("Undo")
 }
 
-fn begin_removing_color(tab: BrowserTab, extra: Str) {
+fn give_copper_extras(tab: BrowserTab, extra: Str) {
   answer(tab, "Price", [
     ("Copper", extra),
     ("Any Size · Copper · 220 V", "+10"),
     ("40 cm · Any Color · 220 V", "250"),
   ])
-
-  go_to(tab, "Options")
-  tab.click("Remove option Color")
 }
 
 test "keeping Copper adds its extras into the prices that remain" {
   set_time_limit(120s)
   tab = open_tab("/")
-  begin_removing_color(tab, "+80")
-  tab.click("Keep Copper")
+  give_copper_extras(tab, "+80")
+  remove_color(tab, "Copper")
   expect values(tab, ["30 cm · 220 V"]) == ["R$ 279,90"]
   go_to(tab, "Answers")
   expect tab.count(css(".answer.given")) == 5
@@ -382,10 +371,10 @@ test "keeping Copper adds its extras into the prices that remain" {
 test "but a bad extra for Copper stops that, and nothing changes" {
   set_time_limit(120s)
   tab = open_tab("/")
-  begin_removing_color(tab, "+abc")
-  before = tab.stored(:local, "draft")
-  tab.click("Keep Copper")
-  expect tab.stored(:local, "draft") == before
+  give_copper_extras(tab, "+abc")
+  before = saved_text(tab)
+  remove_color(tab, "Copper")
+  expect saved_text(tab) == before
   expect tab.texts(css(".refusal li")) == [
     "30 cm · Copper · 127 V price",
     "30 cm · Copper · 220 V price",
@@ -398,14 +387,10 @@ test "but a bad extra for Copper stops that, and nothing changes" {
 
 test "an extra counts in the question about a last choice, and is kept or dropped with it" {
   set_time_limit(120s)
-  tab = open_shirt()
+  tab = open_example(:shirt)
   answer(tab, "Price", [("Navy", "+5"), ("Green", "+7")])
   go_to(tab, "Options")
-  for color in ["Yellow", "Green", "Navy"] {
-    tab.click("Remove {color}")
-    wait(1s)
-  }
-
+  remove_choices(tab, ["Yellow", "Green", "Navy"])
   expect tab.has_text(css("dialog"), "5 answers and 1 withdrawal name Navy")
   (button, price, news) = each(
     ("Keep", "R$ 74,90 its own", "Removed Navy. Its extras stay in the totals that had them."),

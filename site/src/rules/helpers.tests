@@ -7,6 +7,17 @@ pub fn add_option(edit draft: Draft, name: Str, choices: [Text]) {
   for choice in choices { _ = draft.options.add_choice(id, choice) }
 }
 
+// The options are A, B and so on, with as many choices as `sizes` says. A's are A0, A1 and so on.
+pub fn lettered(sizes: [Size]) -> Draft {
+  var draft = Draft { title: "Shoes" }
+  for i, size in sizes {
+    letter = ["A", "B", "C", "D", "E"][i]
+    add_option(edit draft, letter, List.filled_by(size, n => "{letter}{n}"))
+  }
+
+  draft
+}
+
 pub fn shirts() -> Draft {
   var draft = Draft { title: "Shirt" }
   add_option(edit draft, "Size", ["S", "M", "L"])

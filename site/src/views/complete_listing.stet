@@ -1,7 +1,6 @@
 import browser
 import fields
 import icons { Icon }
-import json
 import extra/data_table
 import ../editor
 import ../rules/document { document_of }

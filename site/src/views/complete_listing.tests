@@ -1,5 +1,6 @@
+import json
 import test_tabs { css, open_tab }
-import ./helpers { enter, go_to, mend_the_fan, open_variant, start_from }
+import ./helpers { enter, go_to, mend_the_fan, open_example, open_variant }
 
 with test_tabs
 
@@ -17,8 +18,7 @@ test "the listing appears once nothing is wrong, and goes if a problem comes bac
 }
 
 test "a seller goes from a blank form to a downloaded listing" {
-  tab = open_tab("/")
-  start_from(tab, "A blank listing")
+  tab = open_example(:blank)
   enter(tab, "Title", "Chaleira elétrica")
   tab.click("Add Size")
   enter(tab, "New Size choices", "1 L, 1,5 L, 2 L")

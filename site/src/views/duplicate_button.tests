@@ -1,16 +1,19 @@
 import json
-import test_tabs { BrowserTab, css, open_blank_tab, open_tab }
+import test_tabs { BrowserTab, css, open_blank_tab }
 import ../rules/helpers as drafts
 import ../rules/draft { Draft }
 import ../rules/scopes { Scope }
 import ../rules/values { Field }
-import ./helpers { answer, enter, go_to, headlines, start_from, tile, tiles }
+import ./helpers {
+  affected, answer, enter, go_to, headlines, open_draft, open_example, saved_draft, saved_text,
+  store_draft, tile, tiles,
+}
 
 with test_tabs
 
 const name_field = "Name of the new choice"
 
-fn kettle() -> Text {
+fn kettle() -> Draft {
   var draft = Draft {}
   drafts.add_option(edit draft, "Size", ["1 L", "2 L"])
   drafts.add_option(edit draft, "Color", ["White", "Copper", "Black"])
@@ -25,13 +28,7 @@ fn kettle() -> Text {
 
   for (field, scope, text) in given { draft.answers.give(field, scope, field.tidy(text)) }
   draft.offers.set([small, copper, high], false)
-  json.encode(draft)
-}
-
-fn open_kettle() -> BrowserTab {
-  tab = open_tab("/")
-  tab.store(:local, "draft", kettle())
-  tab
+  draft
 }
 
 fn duplicate(tab: BrowserTab, original: Str, name: Str) {
@@ -55,7 +52,7 @@ fn tiles_of(tab: BrowserTab, choice: Str) -> List<Text> {
 
 test "Bronze sells just like Copper" {
   set_time_limit(120s)
-  tab = open_kettle()
+  tab = open_draft(kettle())
   duplicate(tab, "Copper", "Bronze")
   expect tab.count(css("dialog")) == 0
     and tab.is_visible(news("Copper", "Bronze", "4 variants were"))
@@ -84,7 +81,7 @@ test "Bronze sells just like Copper" {
 
 test "from then on the two are independent, and the copy outlasts its original and a reload" {
   set_time_limit(120s)
-  tab = open_kettle()
+  tab = open_draft(kettle())
   duplicate(tab, "Copper", "Bronze")
   answer(tab, "Price", [("Everything", "110"), ("Bronze", "+45")])
   expect tile(tab, "1 L · Bronze · 127 V") == "R$ 155,00 for everything + Bronze"
@@ -103,7 +100,7 @@ test "from then on the two are independent, and the copy outlasts its original a
 
 test "duplicating a size is one step of Undo, and of Redo" {
   set_time_limit(120s)
-  tab = open_kettle()
+  tab = open_draft(kettle())
   duplicate(tab, "2 L", "2,5 L")
   expect tab.is_visible(news("2 L", "2,5 L", "6 variants were"))
   expect tiles_of(tab, "2,5 L").size == 6 and tab.is_visible("17 offered. Pick one to edit it.")
@@ -113,16 +110,16 @@ test "duplicating a size is one step of Undo, and of Redo" {
   expect tile(tab, "2,5 L · White · 127 V") == "1,2 kg for 2,5 L"
   expect tile(tab, "2,5 L · Copper · 220 V") == "1,35 kg for 2,5 L + Copper"
 
-  (saved, shown) = (tab.stored(:local, "draft"), tiles(tab))
+  (saved, shown) = (saved_text(tab), tiles(tab))
   tab.click("Undo")
-  expect tiles(tab).size == 12 and tab.stored(:local, "draft") == kettle()
+  expect tiles(tab).size == 12 and saved_text(tab) == json.encode(kettle())
   tab.click("Redo")
-  expect tiles(tab) == shown and tab.stored(:local, "draft") == saved
+  expect tiles(tab) == shown and saved_text(tab) == saved
 }
 
 test "it works by keyboard alone, and a name with a comma is one name" {
   set_time_limit(120s)
-  tab = open_kettle()
+  tab = open_draft(kettle())
   tab.press_in("Rename White", "tab")
   expect tab.is_focused("Duplicate White")
   tab.press(each("enter", "space"))
@@ -136,8 +133,7 @@ test "it works by keyboard alone, and a name with a comma is one name" {
   expect colors(tab) == ["White", "Red, matte", "Copper", "Black"]
   expect tile(tab, "1 L · Red, matte · 220 V") == "R$ 105,00 for everything + 220 V"
   expect tile(tab, "2 L · Red, matte · 127 V") == "R$ 140,00 for 2 L"
-  expect json.decode<Draft>(tab.stored(:local, "draft") else "").answers
-    == json.decode<Draft>(kettle()).answers
+  expect saved_draft(tab).answers == kettle().answers
 }
 
 test "it works on a phone" {
@@ -146,7 +142,7 @@ test "it works on a phone" {
   tab.add_touch_screen()
   tab.resize(390, 844)
   tab.visit("/")
-  tab.store(:local, "draft", kettle())
+  store_draft(tab, kettle())
   tab.tap("Duplicate 220 V")
   question = tab.bounding_box(css("dialog"))
   expect question.x >= 0.0 and question.x + question.width <= 390.0
@@ -162,7 +158,7 @@ test "it works on a phone" {
 
 test "a repeated or blank name is refused in the question, and Cancel changes nothing" {
   set_time_limit(120s)
-  tab = open_kettle()
+  tab = open_draft(kettle())
   tab.click("Duplicate Copper")
   for (name, reason) in [("black", "“Black” is already there."), ("", "A name can't be blank.")] {
     tab.type(name_field, name)
@@ -175,17 +171,16 @@ test "a repeated or blank name is refused in the question, and Cancel changes no
   expect tab.count(css("dialog [role=alert]")) == 0
   if each(true, false) { tab.click("Cancel") } else { tab.press("escape") }
   expect tab.count(css("dialog")) == 0 and tab.is_disabled("Undo")
-  expect tiles(tab).size == 12 and tab.stored(:local, "draft") == kettle()
+  expect tiles(tab).size == 12 and saved_text(tab) == json.encode(kettle())
 }
 
 test "a finished listing needs only barcodes for its duplicate" {
   set_time_limit(120s)
-  tab = open_tab("/")
-  start_from(tab, "A T-shirt that's ready to sell")
+  tab = open_example(:shirt)
   duplicate(tab, "Navy", "Black")
   go_to(tab, "Problems")
   expect headlines(tab) == ["The barcode is missing"]
-  expect tab.texts(css(".affected button")) == ["M · Black", "G · Black", "GG · Black"]
+  expect affected(tab) == ["M · Black", "G · Black", "GG · Black"]
   tab.click("Make 3 in-store codes")
   expect tab.is_visible("Nothing left to fix")
 }
@@ -194,8 +189,7 @@ test "an only choice can be duplicated, and the form asks who keeps a barcode th
   var draft = Draft {}
   drafts.add_option(edit draft, "Color", ["Blue"])
   drafts.give(edit draft, :barcode, "", drafts.codes[0])
-  tab = open_tab("/")
-  tab.store(:local, "draft", json.encode(draft))
+  tab = open_draft(draft)
   duplicate(tab, "Blue", " Navy ")
   expect tab.is_visible(news("Blue", "Navy", "1 variant was"))
   expect tab.is_visible("Which Color were your barcodes for?")
@@ -203,13 +197,13 @@ test "an only choice can be duplicated, and the form asks who keeps a barcode th
 
 test "the question goes if another tab removes its choice, whether or not this one hears" {
   set_time_limit(120s)
-  tab = open_kettle()
+  tab = open_draft(kettle())
   tab.click("Duplicate Copper")
-  var changed = json.decode<Draft>(kettle())
+  var changed = kettle()
   changed.drop_choice(drafts.named(changed, "Copper")[0])
   is_heard = each(true, false)
-  tab.store(:local, "draft", json.encode(changed), is_heard: is_heard)
+  store_draft(tab, changed, is_heard: is_heard)
   if not is_heard { enter(tab, name_field, "Bronze") }
   expect tab.count(css("dialog")) == 0 and colors(tab) == ["White", "Black"]
-  expect tab.stored(:local, "draft") == json.encode(changed)
+  expect saved_text(tab) == json.encode(changed)
 }

@@ -1,13 +1,44 @@
-import test_tabs { BrowserTab, css }
+import json
+import test_tabs { BrowserTab, css, open_tab, wait }
+import ../rules/document { Document }
+import ../rules/draft { Draft }
+import ../rules/examples { Example }
+
+pub fn start_from(tab: BrowserTab, example: Example) {
+  tab.click("Start over")
+  tab.click(example.label)
+}
+
+pub fn open_example(example: Example) -> BrowserTab {
+  tab = open_tab("/")
+  start_from(tab, example)
+  tab
+}
+
+// The page takes this for another tab's change.
+pub fn store_draft(tab: BrowserTab, draft: Draft, is_heard: Bool = true) {
+  tab.store(:local, "draft", json.encode(draft), is_heard: is_heard)
+}
+
+pub fn open_draft(draft: Draft) -> BrowserTab {
+  tab = open_tab("/")
+  store_draft(tab, draft)
+  tab
+}
+
+pub fn saved_text(tab: BrowserTab) -> Text? { tab.stored(:local, "draft") }
+
+pub fn saved_draft(tab: BrowserTab) -> Draft { json.decode<Draft>(saved_text(tab) else "") }
+
+// Opens the page as it would after this text had been saved, whether or not it's a draft.
+pub fn reload_with(tab: BrowserTab, saved: Str) {
+  tab.store(:local, "draft", saved)
+  tab.reload()
+}
 
 pub fn enter(tab: BrowserTab, field: Str, text: Str) {
   tab.type(field, text)
   tab.press("enter")
-}
-
-pub fn start_from(tab: BrowserTab, example: Str) {
-  tab.click("Start over")
-  tab.click(example)
 }
 
 pub fn tiles(tab: BrowserTab) -> List<Text> { tab.texts(css(".tile")) }
@@ -46,6 +77,29 @@ pub fn answer(tab: BrowserTab, field: Str, given: [(Text, Text)]) {
 }
 
 pub fn headlines(tab: BrowserTab) -> List<Text> { tab.texts(css(".problem h2")) }
+
+// The variants that the errors list, in the order of their cards.
+pub fn affected(tab: BrowserTab) -> List<Text> { tab.texts(css(".affected button")) }
+
+pub fn remove_color(tab: BrowserTab, kept: Str) {
+  go_to(tab, "Options")
+  tab.click("Remove option Color")
+  tab.click("Keep {kept}")
+}
+
+// The wait keeps two clicks in one place from being ignored as a double click.
+pub fn remove_choices(tab: BrowserTab, names: [Text]) {
+  for name in names {
+    tab.click("Remove {name}")
+    wait(1s)
+  }
+}
+
+pub fn download(tab: BrowserTab) -> Document {
+  go_to(tab, "Preview")
+  tab.click("Download the listing")
+  json.decode<Document>(tab.downloads()[0].body)
+}
 
 pub fn mend_the_fan(tab: BrowserTab) {
   go_to(tab, "Problems")

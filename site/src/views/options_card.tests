@@ -1,8 +1,10 @@
-import json
 import test_tabs { BrowserTab, css, open_tab, wait }
 import ../rules/helpers as drafts
 import ../rules/draft { Draft }
-import ./helpers { enter, go_to, mend_the_fan, start_from, tile, tiles }
+import ./helpers {
+  affected, enter, go_to, headlines, mend_the_fan, open_draft, open_example, remove_choices,
+  remove_color, saved_text, tile, tiles,
+}
 
 with test_tabs
 
@@ -16,8 +18,7 @@ test "a new option takes the focus, and several choices at once" {
 }
 
 test "the shoe sizes 36,37,38 are three choices, but a decimal comma doesn't separate" {
-  tab = open_tab("/")
-  start_from(tab, "A blank listing")
+  tab = open_example(:blank)
   tab.click("Add Size")
   for (typed, total) in [("36,37,38", 3), ("1,5 L,2,5 L", 5), ("40,41", 6)] {
     enter(tab, "New Size choices", typed)
@@ -97,12 +98,10 @@ test "removing a choice says what went with it" {
 
 // Removes the T-shirt's colors, up to the question about the last.
 fn open_at_navy() -> BrowserTab {
-  tab = open_tab("/")
-  start_from(tab, "A T-shirt that's ready to sell")
+  tab = open_example(:shirt)
   for color in ["Yellow", "Green", "Navy"] {
     expect tab.count(css("dialog")) == 0
-    tab.click("Remove {color}")
-    wait(1s)
+    remove_choices(tab, [color])
   }
 
   tab
@@ -127,8 +126,8 @@ test "removing an option's last choice asks first, and after Drop a new one has 
   expect ["P", "M", "G"].all(size => tile(tab, "{size} · Red") == "180 g for everything")
   expect tile(tab, "GG · Red") == "220 g for GG"
   go_to(tab, "Problems")
-  expect tab.texts(css(".problem h2")) == ["The barcode is missing"]
-  expect tab.texts(css(".affected button")) == ["P · Red", "M · Red", "G · Red", "GG · Red"]
+  expect headlines(tab) == ["The barcode is missing"]
+  expect affected(tab) == ["P · Red", "M · Red", "G · Red", "GG · Red"]
 }
 
 test "after Keep, a new choice has the last one's barcodes and withdrawals" {
@@ -142,11 +141,11 @@ test "after Keep, a new choice has the last one's barcodes and withdrawals" {
 test "Keep and Drop are each one step of Undo" {
   set_time_limit(120s)
   tab = open_at_navy()
-  before = tab.stored(:local, "draft")
+  before = saved_text(tab)
   tab.click(each("Keep", "Drop"))
-  expect tab.stored(:local, "draft") != before
+  expect saved_text(tab) != before
   tab.click("Undo")
-  expect tab.stored(:local, "draft") == before and tab.count(css("dialog")) == 0
+  expect saved_text(tab) == before and tab.count(css("dialog")) == 0
 }
 
 test "whatever names an option's last choice, no new choice gets it unless the seller says so" {
@@ -167,8 +166,7 @@ test "whatever names an option's last choice, no new choice gets it unless the s
     else => {}
   }
 
-  tab = open_tab("/")
-  tab.store(:local, "draft", json.encode(draft))
+  tab = open_draft(draft)
   tab.click("Remove Blue")
   if not count.is_empty() {
     expect tab.count(css("dialog"), showing: "{count} Blue") == 1
@@ -182,13 +180,8 @@ test "whatever names an option's last choice, no new choice gets it unless the s
 }
 
 test "removing an option's last choice doesn't say that its price went, since that stays" {
-  tab = open_tab("/")
-  start_from(tab, "A T-shirt that's ready to sell")
-  for size in ["P", "M", "G", "GG"] {
-    tab.click("Remove {size}")
-    wait(1s)
-  }
-
+  tab = open_example(:shirt)
+  remove_choices(tab, ["P", "M", "G", "GG"])
   tab.click("Keep")
   expect tile(tab, "Navy") == "R$ 69,90 for everything"
   expect tab.is_visible(
@@ -251,30 +244,24 @@ test "an option with one choice goes without a question, and its exceptions stay
 
 test "an option isn't removed until the seller has decided the contests that it would end" {
   tab = open_tab("/")
-  keep_copper(tab)
+  remove_color(tab, "Copper")
   expect tab.count(css(".refusal li")) == 4
   expect tile(tab, "40 cm · Copper · 127 V") == "Competing 40 cm or Copper"
   expect tab.count(css(".tile")) == 18 and tab.is_disabled("Undo")
 
   // The withdrawn variant has a contest too, and it could be offered again.
   mend_the_fan(tab)
-  keep_copper(tab)
+  remove_color(tab, "Copper")
   expect tab.texts(css(".refusal li")) == ["50 cm · Copper · 220 V price Not offered"]
 
   go_to(tab, "Variants")
   tab.type(css("input[type=search]"), "not offered")
   tab.click(css("td:has(.price)"))
   for key in ["9", "enter"] { tab.press(key) }
-  keep_copper(tab)
+  remove_color(tab, "Copper")
   tab.click("Show each price")
   expect tile(tab, "40 cm · 127 V") == "R$ 269,90 for 40 cm"
   expect tile(tab, "50 cm · 127 V") == "R$ 329,90 its own"
-}
-
-fn keep_copper(tab: BrowserTab) {
-  go_to(tab, "Options")
-  tab.click("Remove option Color")
-  tab.click("Keep Copper")
 }
 
 test "nor can a contest be ended by removing an option's choices one at a time" {
@@ -291,11 +278,7 @@ test "nor can a contest be ended by removing an option's choices one at a time" 
 
 test "Drop goes through even where Keep would be refused" {
   tab = open_tab("/")
-  for color in ["White", "Black", "Copper"] {
-    tab.click("Remove {color}")
-    wait(1s)
-  }
-
+  remove_choices(tab, ["White", "Black", "Copper"])
   tab.click("Drop")
   expect tab.is_visible("Removed Copper and its 7 answers. You can undo this.")
   expect tile(tab, "40 cm · 127 V") == "R$ 239,90 for 40 cm"

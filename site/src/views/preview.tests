@@ -43,7 +43,7 @@ test "a draft shows only the variants that have no problem" {
   expect tab.texts(css(".picker button"))[..3] == ["30 cm", "40 cm", "Black"]
   tab.click("30 cm")
   expect tab.texts(css(".clashes")) == ["Black"]
-  start_from(tab, "A blank listing")
+  start_from(tab, :blank)
   go_to(tab, "Preview")
   expect offer(tab) == ["Nothing to buy yet"]
   tab.click("Fix 4 problems")
@@ -66,7 +66,7 @@ test "the drawings follow the buyer's picks" {
 test "starting over goes back to the first step, and forgets the buyer's picks" {
   tab = preview_mended_fan()
   tab.click("40 cm")
-  start_from(tab, "A T-shirt that's ready to sell")
+  start_from(tab, :shirt)
   expect tab.is_visible("What are you selling?")
   go_to(tab, "Preview")
   expect offer(tab) == ["R$ 59,90 to R$ 69,90", "11 variants to choose from"]

@@ -1,9 +1,12 @@
 import test_tabs { BrowserTab, css, open_tab, wait }
-import ./helpers { enter, go_to, headlines, mend_the_fan, open_variant, start_from, tile }
+import ./helpers {
+  enter, go_to, headlines, mend_the_fan, open_example, open_variant, saved_text, tile,
+}
 
 with test_tabs
 
-fn affected(tab: BrowserTab, card: Int) -> List<Text> {
+// A card's count of its variants, followed by their names.
+fn list_on_card(tab: BrowserTab, card: Int) -> List<Text> {
   tab.texts(css(".problem:nth-child({card}) .affected > *"))
 }
 
@@ -16,13 +19,13 @@ test "the fan has three problems, each with its variants" {
     "The weight for 50 cm isn't valid",
     "Barcode 7890001230017 is used more than once",
   ]
-  expect affected(tab, 1) == [
+  expect list_on_card(tab, 1) == [
     "Affects 3 variants:",
     "40 cm · Copper · 127 V",
     "40 cm · Copper · 220 V",
     "50 cm · Copper · 127 V",
   ]
-  expect affected(tab, 2) == [
+  expect list_on_card(tab, 2) == [
     "Affects 5 variants:",
     "50 cm · Black · 127 V",
     "50 cm · Black · 220 V",
@@ -31,7 +34,7 @@ test "the fan has three problems, each with its variants" {
     "50 cm · Copper · 127 V",
   ]
 
-  expect affected(tab, 3)
+  expect list_on_card(tab, 3)
     == ["Affects 2 variants:", "30 cm · Black · 127 V", "30 cm · Black · 220 V"]
 }
 
@@ -48,12 +51,11 @@ test "a double click settles only the contest that was clicked" {
   tab = open_tab("/")
   go_to(tab, "Problems")
   tab.double_click("Use R$ 239,90 for 40 cm · Copper")
-  expect affected(tab, 1) == ["Affects 1 variant:", "50 cm · Copper · 127 V"]
+  expect list_on_card(tab, 1) == ["Affects 1 variant:", "50 cm · Copper · 127 V"]
 }
 
 test "a new option asks which choice the barcodes were for, and the rest can be made" {
-  tab = open_tab("/")
-  start_from(tab, "A T-shirt that's ready to sell")
+  tab = open_example(:shirt)
   enter(tab, "New option", "Sleeve")
   enter(tab, "New Sleeve choices", "Long, Short")
   expect tab.has_text(css(".split-question"), "12 barcodes cover more than one Sleeve.")
@@ -68,8 +70,7 @@ test "a new option asks which choice the barcodes were for, and the rest can be 
 }
 
 test "a blank listing needs a title, its three answers and something on offer" {
-  tab = open_tab("/")
-  start_from(tab, "A blank listing")
+  tab = open_example(:blank)
   go_to(tab, "Problems")
   expect tab.texts(css(".problem-count")) == ["4"]
   open_variant(tab, "Everything")
@@ -83,15 +84,14 @@ test "a blank listing needs a title, its three answers and something on offer" {
 }
 
 test "a weight of 180 is one error that asks for its unit, and isn't listed as 180 kg" {
-  tab = open_tab("/")
-  start_from(tab, "A T-shirt that's ready to sell")
+  tab = open_example(:shirt)
   go_to(tab, "Answers")
   tab.click("Weight")
   enter(tab, "Weight for Everything", "180")
   go_to(tab, "Problems")
   expect headlines(tab) == ["The weight for everything isn't valid"]
   expect tab.texts(css(".remedy small")) == ["Is that in kg or g? Write the unit after the number."]
-  expect affected(tab, 1).join(", ")
+  expect list_on_card(tab, 1).join(", ")
     == "Affects 8 variants:, P · Yellow, P · Green, M · Yellow, M · Green, M · Navy, G · Yellow, G · Green, G · Navy"
 
   go_to(tab, "Answers")
@@ -108,17 +108,17 @@ test "a mistyped price settles no contest, and stays in its field to be correcte
   tab = open_tab("/")
   enter(tab, "New Voltage choices", "Bivolt, 12 V")
   go_to(tab, "Problems")
-  (before, errors) = (tab.stored(:local, "draft"), headlines(tab))
+  (before, errors) = (saved_text(tab), headlines(tab))
   for (label, typed) in [("50 cm · Copper", "329,900"), ("40 cm · Copper", "279,900")] {
     enter(tab, "Another price for {label}", typed)
-    expect headlines(tab) == errors and affected(tab, 1)[0] == "Affects 7 variants:"
-    expect tab.stored(:local, "draft") == before and tab.value("Another price for {label}") == typed
+    expect headlines(tab) == errors and list_on_card(tab, 1)[0] == "Affects 7 variants:"
+    expect saved_text(tab) == before and tab.value("Another price for {label}") == typed
     expect tab.is_visible("Nothing was changed. Write a price in reais, such as 1.299,90.")
     wait(10s)
   }
 
   enter(tab, "Another price for 50 cm · Copper", "329,90")
-  expect headlines(tab) == errors and affected(tab, 1)[0] == "Affects 4 variants:"
+  expect headlines(tab) == errors and list_on_card(tab, 1)[0] == "Affects 4 variants:"
   for voltage in ["127 V", "Bivolt", "12 V"] {
     expect tile(tab, "50 cm · Copper · {voltage}") == "R$ 329,90 its own"
   }

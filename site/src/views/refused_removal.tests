@@ -1,17 +1,11 @@
-import json
 import random
 import test_tabs { BrowserTab, css, open_tab }
 import ../rules/draft { Draft }
 import ../rules/helpers as drafts
 import ../rules/values { Field }
-import ./helpers { enter, start_from, tiles }
+import ./helpers { enter, open_draft, remove_color, start_from, tiles }
 
 with test_tabs
-
-fn remove_color(tab: BrowserTab, kept: Str) {
-  tab.click("Remove option Color")
-  tab.click("Keep {kept}")
-}
 
 fn in_the_way(tab: BrowserTab) -> List<Text> { tab.texts(css(".refusal li")) }
 
@@ -88,8 +82,7 @@ test "one refusal is enough: it lists just what the removal would alter, and the
     altered.push(("{size} · Blue", fields))
   }
 
-  tab = open_tab("/")
-  tab.store(:local, "draft", json.encode(draft))
+  tab = open_draft(draft)
   remove_color(tab, "Blue")
   expect in_the_way(tab) == expected
   for (label, fields) in altered {
@@ -109,11 +102,7 @@ test "a refusal takes the focus, so it's seen on a phone, and goes when it's dis
   remove_color(tab, "Copper")
   expect tab.is_focused(css(".refusal")) and 0.0 <= tab.bounding_box(css(".refusal")).y < 500.0
   expect not tab.overflows_horizontally(css("html"))
-  if each(true, false) {
-    tab.click("Dismiss the refusal")
-  } else {
-    start_from(tab, "A fan, with three problems to fix")
-  }
+  if each(true, false) { tab.click("Dismiss the refusal") } else { start_from(tab, :fan) }
 
   expect tab.count(css(".refusal")) == 0
 }

@@ -1,18 +1,16 @@
-import json
-import test_tabs { BrowserTab, css, open_tab, wait }
-import ../rules/document { Document }
-import ../rules/draft { Draft }
+import test_tabs { BrowserTab, css, wait }
 import ../rules/fixes
 import ../rules/helpers as drafts
-import ./helpers { enter, go_to, headlines, open_variant, start_from, tile }
+import ./helpers {
+  affected, download, enter, go_to, headlines, open_draft, open_example, open_variant, tile,
+}
 
 with test_tabs
 
 // Adds sleeves to the T-shirt, and gives P · Yellow · Short a barcode before saying whose they
 // were.
 fn answer_short(sleeves: Str, barcode: Str) -> BrowserTab {
-  tab = open_tab("/")
-  start_from(tab, "A T-shirt that's ready to sell")
+  tab = open_example(:shirt)
   enter(tab, "New option", "Sleeve")
   enter(tab, "New Sleeve choices", sleeves)
   open_variant(tab, "P · Yellow · Short")
@@ -33,17 +31,14 @@ test "a barcode that Short no longer needs is dropped with a message, and doesn'
   )
 
   expect headlines(tab) == ["The barcode is missing"]
-  missing = tab.texts(css(".affected button"))
+  missing = affected(tab)
   expect missing.size == 11 and missing.all(name => name.ends_with("Long"))
 
   tab.click("Make 11 in-store codes")
-  go_to(tab, "Preview")
-  tab.click("Download the listing")
-  download = tab.downloads()[0].body
-  lines = json.decode<Document>(download).variants
+  lines = download(tab).variants
   expect lines[0].choices == ["P", "Yellow", "Short"] and lines[0].barcode == "4006381333931"
   expect lines[2].choices == ["P", "Green", "Short"] and lines[2].barcode == "7890004560029"
-  expect not download.contains("7890004560012")
+  expect not tab.downloads()[0].body.contains("7890004560012")
 
   go_to(tab, "Problems")
   for _ in 0..2 { tab.click("Undo") }
@@ -61,19 +56,14 @@ test "one answer ends the question with a third sleeve too, and the same barcode
 
 test "the largest listing can drop 124 barcodes, in a message that gives them all and fits a phone" {
   set_time_limit(120s)
-  var draft = Draft {}
-  for option in ["A", "B", "C"] {
-    drafts.add_option(edit draft, option, List.filled_by(5, n => "{option}{n}"))
-  }
-
+  var draft = drafts.lettered([5, 5, 5])
   fixes.make_barcodes(edit draft, draft.options.variants())
   older = draft.answers.all.map(answer => answer.text)
   drafts.add_option(edit draft, "Sleeve", ["Short", "Long"])
   short = drafts.named(draft, "Short")[0]
   fixes.make_barcodes(edit draft, draft.options.variants().filter(it => it.has(short))[1..])
-  tab = open_tab("/")
+  tab = open_draft(draft)
   tab.resize(390, 800)
-  tab.store(:local, "draft", json.encode(draft))
   tab.click("They're for Short")
   wait(1m)
   message = tab.texts(css(".toast"))[0]

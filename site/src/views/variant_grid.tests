@@ -1,6 +1,6 @@
 import random
 import test_tabs { BrowserTab, css, open_tab, role }
-import ./helpers { enter, go_to, start_from }
+import ./helpers { enter, go_to, open_example, saved_text }
 
 with test_tabs
 
@@ -172,9 +172,8 @@ test "what's being typed in a cell is kept when the seller goes to another step"
 }
 
 fn open_shirt_grid() -> BrowserTab {
-  tab = open_tab("/")
+  tab = open_example(:shirt)
   tab.resize(1280, 1400)
-  start_from(tab, "A T-shirt that's ready to sell")
   go_to(tab, "Variants")
   tab
 }
@@ -236,14 +235,14 @@ test "copied lines find their variants after a reorder, even those that a search
 
 test "a name that's unknown, partial or repeated stops the whole paste, and is given" {
   tab = open_shirt_grid()
-  before = tab.stored(:local, "draft")
+  before = saved_text(tab)
   for (name, reason) in [
     ("XG · Green", "No variant is named “XG · Green”."),
     ("Green", "No variant is named “Green”."),
     ("Yellow · P", "The same variant is on more than one line: “P · Yellow”, “Yellow · P”."),
   ] {
     paste_at(tab, "M · Green", ["P · Yellow|49,90", "{name}|79,90"])
-    expect tab.stored(:local, "draft") == before
+    expect saved_text(tab) == before
     expect tab.is_visible("Nothing was pasted. {reason}")
   }
 }
@@ -295,10 +294,10 @@ test "a named line's cells fill the columns that show, and a blank one makes its
 
 test "a sheet of names and barcodes is refused until the columns that it lacks are hidden" {
   tab = open_shirt_grid()
-  before = tab.stored(:local, "draft")
+  before = saved_text(tab)
   paste_at(tab, "M · Green", ["P · Green|64,90", "P · Yellow|4006381333931"])
   expect column(tab, "price")[..2] == ["R$ 59,90 for everything", "R$ 59,90 for everything"]
-  expect tab.stored(:local, "draft") == before
+  expect saved_text(tab) == before
   expect tab.texts(css(".alert")) == [
     "Nothing was pasted. The line for “P · Yellow” would put a barcode in Price. Hide the columns that your sheet doesn't have, and paste again.",
   ]

@@ -1,5 +1,5 @@
 import test_tabs { css, open_tab }
-import ./helpers { enter, start_from, tile, tiles }
+import ./helpers { enter, open_example, start_from, tile, tiles }
 
 with test_tabs
 
@@ -65,8 +65,7 @@ test "an exception outlasts options that come and go" {
 }
 
 test "a blank listing is one variant, and grows from there" {
-  tab = open_tab("/")
-  start_from(tab, "A blank listing")
+  tab = open_example(:blank)
   expect tab.texts(css(".map h2")) == ["1 variant"] and tiles(tab) == ["Everything: No price"]
   enter(tab, "New option", "Flavor")
   enter(tab, "New Flavor choices", "Açaí, Cupuaçu")
@@ -79,7 +78,7 @@ test "four columns fit at 1400 × 1000, with whole barcodes, beside short names 
   tab.resize(1400, 1000)
   (is_shirt, barcode) = each((true, "7890004560128"), (false, "7890001230178"))
   if is_shirt {
-    start_from(tab, "A T-shirt that's ready to sell")
+    start_from(tab, :shirt)
   } else {
     enter(tab, "New Size choices", "60 cm")
     enter(tab, "New Color choices", "Brushed stainless steel, Red, Green, Blue")
