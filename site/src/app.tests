@@ -3,7 +3,7 @@ import ./navigation { Step }
 import ./rules/draft { Draft }
 import ./rules/helpers as drafts
 import ./views/helpers {
-  download, enter, go_to, headlines, open_draft, open_example, open_variant, reload_with,
+  download_listing, enter, go_to, headlines, open_draft, open_example, open_variant, reload_with,
   saved_draft, saved_text, start_from, tiles,
 }
 
@@ -253,7 +253,7 @@ test "the largest listing can have an extra for every choice and variant, and ke
   tab.click("Make 250 in-store codes")
   go_to(tab, "Options")
   tab.click("Remove option E")
-  listed = download(tab)
+  listed = download_listing(tab)
   expect listed.options.size == 4
   expect listed.variants.map(it => (it.price_centavos, it.weight_grams))
     == List.filled_by(250, n => ((106 + n) * 100, 951))
@@ -279,7 +279,7 @@ test "a duplicate can double a listing to 250 variants, each with answers of its
   tab.click("Cancel")
   go_to(tab, "Problems")
   tab.click("Make 240 in-store codes")
-  listed = download(tab)
+  listed = download_listing(tab)
   expect listed.variants.map(it => (it.choices[0], it.price_centavos, it.weight_grams))
     == List.filled_by(240, n => ("A{n / 120}", (n % 120 + 1) * 100, 1001 + n % 120))
 }

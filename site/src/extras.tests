@@ -2,8 +2,8 @@
 import test_tabs { BrowserTab, css, open_tab, role }
 import extra/data_table/clipboard_text
 import ./views/helpers {
-  affected, answer, download, enter, go_to, headlines, open_example, open_variant, remove_choices,
-  remove_color, saved_text, tile,
+  affected, answer, download_listing, enter, go_to, headlines, open_example, open_variant,
+  remove_choices, remove_color, saved_text, tile,
 }
 
 with test_tabs
@@ -103,7 +103,7 @@ test "an extra can be typed in the grid, and what's copied, shown and downloaded
 
   go_to(tab, "Preview")
   expect tab.texts(css(".asking-price")) == ["R$ 59,90 to R$ 77,40"]
-  line = download(tab).variants[10]
+  line = download_listing(tab).variants[10]
   expect line.choices == ["GG", "Navy"] and (line.price_centavos, line.weight_grams) == (7740, 240)
 
   answer(tab, "Weight", [("Navy", "+20")])

@@ -1,6 +1,8 @@
 import json
 import test_tabs { css, open_tab }
-import ./helpers { enter, go_to, mend_the_fan, open_example, open_variant }
+import ./helpers {
+  answer, download_listing, enter, go_to, mend_the_fan, open_example, open_variant,
+}
 
 with test_tabs
 
@@ -50,4 +52,19 @@ test "a seller goes from a blank form to a downloaded listing" {
 
   expect json.decode<json.Tree>(tab.downloads()[0].body)
     == json.decode<json.Tree>(expected.join(""))
+}
+
+test "a product with no options is one line, which has its title and no choices" {
+  tab = open_example(:blank)
+  enter(tab, "Title", "Mug")
+  answer(tab, "Price", [("Everything", "25")])
+  answer(tab, "Weight", [("Everything", "300 g")])
+  go_to(tab, "Problems")
+  tab.click("Make 1 in-store code")
+  listed = download_listing(tab)
+  expect tab.texts(css(".complete tbody td")) == ["Mug", "R$ 25,00", "300 g", "2000000000015"]
+  expect listed.options.is_empty()
+  expect listed.variants.map(
+    it => (it.choices.size, it.price_centavos, it.weight_grams, it.barcode)
+  ) == [(0, 2500, 300, "2000000000015")]
 }

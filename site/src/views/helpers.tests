@@ -95,7 +95,7 @@ pub fn remove_choices(tab: BrowserTab, names: [Text]) {
   }
 }
 
-pub fn download(tab: BrowserTab) -> Document {
+pub fn download_listing(tab: BrowserTab) -> Document {
   go_to(tab, "Preview")
   tab.click("Download the listing")
   json.decode<Document>(tab.downloads()[0].body)

@@ -2,7 +2,7 @@ import test_tabs { BrowserTab, css, open_tab, wait }
 import ../rules/helpers as drafts
 import ../rules/draft { Draft }
 import ./helpers {
-  affected, enter, go_to, headlines, mend_the_fan, open_draft, open_example, remove_choices,
+  affected, answer, enter, go_to, headlines, mend_the_fan, open_draft, open_example, remove_choices,
   remove_color, saved_text, tile, tiles,
 }
 
@@ -290,4 +290,22 @@ test "the question goes if another tab gives the option a second choice" {
   expect tab.count(css("dialog")) == 1
   enter(open_tab("/"), "New Color choices", "Red")
   expect tab.count(css("dialog")) == 0
+}
+
+test "one message tells of a kept choice's extras and of the answers that it overrode" {
+  set_time_limit(120s)
+  tab = open_example(:shirt)
+  answer(tab, "Price", [("Navy", "+5")])
+  answer(tab, "Weight", [("Navy", "220 g")])
+  go_to(tab, "Options")
+  remove_choices(tab, ["Yellow", "Green", "Navy"])
+  tab.click("Keep")
+  expect tab.is_visible(
+    "Removed Navy. Its answers stay, in place of 1 that they overrode. "
+      + "Its extras stay in the totals that had them. You can undo this."
+  )
+
+  expect tab.texts(css(".tile b")) == ["Not offered", "220 g", "220 g", "220 g"]
+  tab.click("Show each price")
+  expect tab.texts(css(".tile b")) == ["Not offered", "R$ 64,90", "R$ 64,90", "R$ 74,90"]
 }

@@ -1,6 +1,6 @@
 import test_tabs { BrowserTab, css, open_tab, wait }
 import ./helpers {
-  enter, go_to, headlines, mend_the_fan, open_example, open_variant, saved_text, tile,
+  answer, enter, go_to, headlines, mend_the_fan, open_example, open_variant, saved_text, tile,
 }
 
 with test_tabs
@@ -122,4 +122,39 @@ test "a mistyped price settles no contest, and stays in its field to be correcte
   for voltage in ["127 V", "Bivolt", "12 V"] {
     expect tile(tab, "50 cm · Copper · {voltage}") == "R$ 329,90 its own"
   }
+}
+
+test "a total of zero goes under the newest of its agreeing prices that are blamed" {
+  set_time_limit(120s)
+  tab = open_example(:shirt)
+  (older, newer) = each(("M", "Green"), ("Green", "M"))
+  answer(tab, "Price", [("Yellow", "69,90"), (older, "10"), (newer, "10"), ("M · Green", "-10")])
+  go_to(tab, "Problems")
+  expect headlines(tab)
+    == ["The price for M competes with another", "The price for Green competes with another"]
+  expect [list_on_card(tab, 1), list_on_card(tab, 2)]
+    == if newer == "Green" {
+      [
+        ["Affects 1 variant:", "M · Yellow"],
+        ["Affects 2 variants:", "M · Green R$ 0,00", "GG · Green"],
+      ]
+    } else {
+      [
+        ["Affects 2 variants:", "M · Yellow", "M · Green R$ 0,00"],
+        ["Affects 1 variant:", "GG · Green"],
+      ]
+    }
+}
+
+test "a weight with no unit settles no contest, and one in kilograms settles just its own" {
+  set_time_limit(120s)
+  tab = open_example(:shirt)
+  answer(tab, "Weight", [("Navy", "200 g")])
+  go_to(tab, "Problems")
+  enter(tab, "Another weight for GG · Navy", "3")
+  expect tab.is_visible("Nothing was changed. Is that in kg or g? Write the unit after the number.")
+  expect tab.value("Another weight for GG · Navy") == "3"
+  enter(tab, "Another weight for GG · Navy", "0,24")
+  expect tab.is_visible("Nothing left to fix")
+  expect tile(tab, "GG · Navy") == "240 g its own" and tile(tab, "M · Navy") == "200 g for Navy"
 }

@@ -2,7 +2,8 @@ import test_tabs { BrowserTab, css, wait }
 import ../rules/fixes
 import ../rules/helpers as drafts
 import ./helpers {
-  affected, download, enter, go_to, headlines, open_draft, open_example, open_variant, tile,
+  affected, answer, download_listing, enter, go_to, headlines, open_draft, open_example,
+  open_variant, tile,
 }
 
 with test_tabs
@@ -35,7 +36,7 @@ test "a barcode that Short no longer needs is dropped with a message, and doesn'
   expect missing.size == 11 and missing.all(name => name.ends_with("Long"))
 
   tab.click("Make 11 in-store codes")
-  lines = download(tab).variants
+  lines = download_listing(tab).variants
   expect lines[0].choices == ["P", "Yellow", "Short"] and lines[0].barcode == "4006381333931"
   expect lines[2].choices == ["P", "Green", "Short"] and lines[2].barcode == "7890004560029"
   expect not tab.downloads()[0].body.contains("7890004560012")
@@ -69,4 +70,19 @@ test "the largest listing can drop 124 barcodes, in a message that gives them al
   message = tab.texts(css(".toast"))[0]
   expect older.filter(code => message.contains(code)) == older[1..]
   expect tab.bounding_box(css(".toast")).height < 300.0
+}
+
+test "a barcode for all of Short is overridden by the split ones, and none is dropped" {
+  set_time_limit(120s)
+  tab = open_example(:shirt)
+  enter(tab, "New option", "Sleeve")
+  enter(tab, "New Sleeve choices", "Short, Long, None")
+  answer(tab, "Barcode", [("Short", "4006381333931")])
+  go_to(tab, "Problems")
+  tab.click("They're for Short")
+  expect not tab.has_text(css("body"), "Dropped")
+  expect tile(tab, "P · Yellow · Short") == "7890004560012 its own"
+  expect headlines(tab) == ["The barcode is missing"] and affected(tab).size == 22
+  go_to(tab, "Answers")
+  expect tab.attribute("Barcode for Short", "aria-description") == "No offered variant uses this"
 }

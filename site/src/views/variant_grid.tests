@@ -339,3 +339,24 @@ test "a refused paste doesn't leave the grid saying that it changed cells" {
   paste_at(tab, "30 cm · Black · 127 V", ["5", "6"])
   expect not tab.is_visible("Changed 2 cells")
 }
+
+test "a paste by position follows the sorted lines, and one Undo takes it back" {
+  tab = open_shirt_grid()
+  tab.click(role(:button, "Variant"))
+  expect column(tab, "variant")[..3] == ["G · Green", "G · Navy", "G · Yellow"]
+  before = column(tab, "price")
+  tab.click(css(".variant", text: "G · Green"))
+  tab.press("right")
+  tab.paste(css("[role=grid]"), "61\n62")
+  after = column(tab, "price")
+  expect after[..2] == ["R$ 61,00 its own", "R$ 62,00 its own"] and after[2..] == before[2..]
+  tab.click("Undo")
+  expect column(tab, "price") == before
+}
+
+test "a withdrawn variant's line has its plain texts, and its sheet has its open questions" {
+  tab = open_grid()
+  expect values_by_name(tab)["50 cm · Copper · 220 V"] == "|9 lb|7890001230185|Not offered"
+  tab.double_click(css(".variant", text: "50 cm · Copper · 220 V"))
+  expect tab.texts(css("dialog h3")) == ["Price Competing", "Weight 9 lb", "Barcode 7890001230185"]
+}
