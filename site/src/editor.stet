@@ -60,9 +60,14 @@ pub fn attempt(make_change: fn(edit Draft) fails Refusal) -> ignorable Bool {
 
 pub fn rearrange(how: Rearrangement) { attempt(it => rearranging.rearrange(edit it, how)) }
 
-pub fn answer(field: Field, scope: Scope, typed: Str) {
-  change(it => it.answers.give(field, scope, Answer { field, scope, text: typed }.tidy_text()))
+// Gives answers as they were typed, in one step of Undo. Returns whether any was given.
+pub fn give(entered: [Answer]) -> ignorable Bool {
+  not entered.is_empty() and change(it => {
+    for given in entered { it.answers.give(given.field, given.scope, given.tidy_text()) }
+  })
 }
+
+pub fn answer(field: Field, scope: Scope, typed: Str) { give([Answer { field, scope, text: typed }]) }
 
 pub fn undo_change() {
   if was_stale() { return }

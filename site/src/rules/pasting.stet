@@ -9,10 +9,26 @@ import ./values { Field }
 pub data Entry { field: Field, text: Text }
 pub data NamedLine { name: Text, entries: List<Entry> }
 
+// The first line that would put a barcode in another field.
+pub data Misplaced { name: Text, field: Field }
+
 // The names that stop a paste.
 pub data Misnamed { unknown: List<Text>, ambiguous: List<Text>, repeated: List<Text> }
 
-pub fn Misnamed.explain(self) -> Text {
+pub type Refusal = too_many_cells | misnamed(Misnamed) | misplaced(Misplaced)
+
+pub fn Refusal.explain(self) -> Text {
+  match self {
+    :too_many_cells => "Nothing was pasted, since a line has more cells than there are columns."
+    :misnamed(misnamed) => misnamed.explain()
+    :misplaced(Misplaced { name, field }) => {
+      "Nothing was pasted. The line for “{name}” would put a barcode in {field.label}. "
+        + "Hide the columns that your sheet doesn't have, and paste again."
+    }
+  }
+}
+
+fn Misnamed.explain(self) -> Text {
   var text = "Nothing was pasted."
   if @unknown.has("") { text += " A line has no name." }
   for (reason, at_fault) in [
@@ -27,12 +43,20 @@ pub fn Misnamed.explain(self) -> Text {
   text
 }
 
-// The first line that would put a barcode in another field.
-pub data Misplaced { name: Text, field: Field }
+// `columns` has the field of each column that shows, or none for one that can't be filled.
+pub fn named_lines(pasted: [List<Text>], columns: [Field?]) -> List<NamedLine> {
+  if pasted.any(texts => texts.size > columns.size) { fail Refusal.too_many_cells }
+  pasted.map(texts => named_line(texts, columns))
+}
 
-pub fn Misplaced.explain(self) -> Text {
-  "Nothing was pasted. The line for “{@name}” would put a barcode in {@field.label}. "
-    + "Hide the columns that your sheet doesn't have, and paste again."
+fn named_line(texts: [Text], columns: [Field?]) -> NamedLine {
+  var entries = List<Entry>()
+  for i, text in texts {
+    field = columns[i] else continue
+    entries.push(Entry { field, text })
+  }
+
+  NamedLine { name: texts[0], entries }
 }
 
 fn Entry.is_misplaced(self) -> Bool { @field != :barcode and Field.barcode.read(@text) is :good(_) }
@@ -97,14 +121,14 @@ pub fn answers_in(lines: [NamedLine], directory: Directory) -> List<Answer> {
     it => it.variants.size == 1 and found.count(other => other.variants == it.variants) > 1
   )
   if unknown.size + ambiguous.size + repeated.size > 0 {
-    fail Misnamed {
+    fail Refusal.misnamed(Misnamed {
       unknown: names_of(unknown),
       ambiguous: names_of(ambiguous),
       repeated: names_of(repeated),
-    }
+    })
   }
 
-  if first_misplaced(lines) is some(misplaced) { fail misplaced }
+  if first_misplaced(lines) is some(misplaced) { fail Refusal.misplaced(misplaced) }
   found.flat_map(it => it.line.entries.map(entry => Answer {
     field: entry.field,
     scope: it.variants[0],

@@ -42,7 +42,7 @@ test "a refusal gives every name that's at fault, and no other" {
   ]
   lines = typed.map(name => NamedLine { name, entries: [] })
   directory = Directory(glasses().options)
-  _ = answers_in(lines, directory) catch Misnamed(refusal) {
+  _ = answers_in(lines, directory) catch refusal {
     expect refusal.explain()
       == [
         "Nothing was pasted. A line has no name. No variant is named “Pink”, “X”.",
@@ -67,12 +67,22 @@ test "a barcode as a price or a weight is refused however it's spelled, at its f
     line("L · Red", :price, "7890000000024"),
   ]
 
-  expect answers_in(lines, Directory(shirts().options)) fails Misplaced { name: "m · red", field }
+  expect answers_in(lines, Directory(shirts().options)) fails Refusal.misplaced(Misplaced {
+    name: "m · red",
+    field,
+  })
 }
 
 test "any other number goes by its column" {
   text = each("0,19", "4006381333932", "4.006.381.333.931", "")
   expect answers_in([line("S · Red", :price, text)], Directory(shirts().options))[0].text == text
+}
+
+test "a line's cells go by the columns that show, and may be fewer than those but not more" {
+  columns: List<Field?> = [none, Field.weight, none]
+  expect named_lines([["S", "1 kg", "Ready"], ["M"]], columns)
+    == [line("S", :weight, "1 kg"), NamedLine { name: "M", entries: [] }]
+  expect named_lines([["S"], ["M", "1 kg", "Ready", ""]], columns) fails Refusal.too_many_cells
 }
 
 table Name   | text: Str {

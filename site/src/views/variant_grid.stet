@@ -10,7 +10,7 @@ import ../editor
 import ../navigation
 import ../rules/answers { Answer }
 import ../rules/cells { cell_of }
-import ../rules/pasting { Directory, Entry, Misnamed, Misplaced, NamedLine }
+import ../rules/pasting { Directory }
 import ../rules/rows { Row }
 import ../rules/scopes
 import ../rules/values { Field }
@@ -72,7 +72,10 @@ pub view VariantGrid() {
     event.stop_propagation()
     @cursor.cancel()  // This clears what the grid last said, such as "Changed 2 cells".
     text = event.clipboard_data?.get_data("text/plain") else ""
-    if not text.is_empty() { @refusal = paste_by_name(text, @table.visible_columns) }
+    if text.is_empty() { return }
+    paste_by_name(clipboard_text.read(text), @table.visible_columns) catch refused {
+      @refusal = refused.explain()
+    }
   }
 
   // This runs just after the grid's own paste, which has skipped the cells that it wouldn't change.
@@ -121,28 +124,13 @@ pub view VariantGrid() {
   </section>
 }
 
-// Returns the reason if it's refused.
-fn paste_by_name(text: Str, columns: [data_table.Column]) -> Text? {
-  pasted = clipboard_text.read(text)
-  if pasted.any(texts => texts.size > columns.size) {
-    return "Nothing was pasted, since a line has more cells than there are columns."
-  }
-
-  lines = pasted.map(texts => named_line(texts, columns))
-  entered = pasting.answers_in(lines, Directory(editor.options)) catch refusal {
-    return match refusal {
-      Misnamed(misnamed) => misnamed.explain()
-      Misplaced(misplaced) => misplaced.explain()
-    }
-  }
-
-  if give(entered) {
-    toasts.show(
-      "Pasted {lines.size.with_noun("line", "lines")} by name. Filled {columns_of(entered)}."
-    )
-  }
-
-  none
+fn paste_by_name(pasted: [List<Text>], columns: [data_table.Column]) {
+  lines = pasting.named_lines(pasted, columns.map(column => Field.from_name(column.field)))
+  entered = pasting.answers_in(lines, Directory(editor.options))
+  if not editor.give(entered) { return }
+  toasts.show(
+    "Pasted {lines.size.with_noun("line", "lines")} by name. Filled {columns_of(entered)}."
+  )
 }
 
 // As in "the Price and Weight columns".
@@ -152,19 +140,9 @@ fn columns_of(entered: [Answer]) -> Text {
   if labels.is_empty() { "the {last} column" } else { "the {labels.join(", ")} and {last} columns" }
 }
 
-fn named_line(texts: [Text], columns: [data_table.Column]) -> NamedLine {
-  var entries = List<Entry>()
-  for i, text in texts {
-    field = Field.from_name(columns[i].field) else continue
-    entries.push(Entry { field, text })
-  }
-
-  NamedLine { name: texts[0], entries }
-}
-
 // The grid reports a cell only if its text changes, but a value that's entered has to become the
 // variant's own even if it's the one that was inherited. No value's text ends in a space, and
-// `give` trims this one off.
+// `editor.give` trims this one off.
 fn as_changed(text: Str) -> Text { "{text} " }
 
 view CellEditor(cursor: grid.cursor<Line>, editing: grid.Editing<Line>) {
@@ -263,13 +241,4 @@ action save(edits: List<grid.Edit<Line>>) {
   give_unsaved()
 }
 
-fn give_unsaved() { give(replace(edit @unsaved, [])) }
-
-// Returns whether the answers were given.
-fn give(entered: [Answer]) -> ignorable Bool {
-  not entered.is_empty() and editor.change(draft => {
-    for answer in entered {
-      draft.answers.give(answer.field, answer.scope, answer.tidy_text())
-    }
-  })
-}
+fn give_unsaved() { editor.give(replace(edit @unsaved, [])) }
