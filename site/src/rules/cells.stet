@@ -18,8 +18,10 @@ pub table Tone | label: Str {
 
 pub data Cell { text: Text, note: Text = "", tone: Tone, has_extra: Bool = false }
 
+pub const not_offered = Cell { text: "Not offered", tone: :withdrawn }
+
+// A withdrawn variant has values too, and its open questions can stop a removal.
 pub fn cell_of(draft: Draft, found: [Problem], row: Row, field: Field) -> Cell {
-  if not row.is_offered { return Cell { text: "Not offered", tone: :withdrawn } }
   match row.outcome(field) {
     :missing => Cell { text: "No {field.name}", tone: :missing }
     :unreadable(bad) => Cell { text: bad[0].text, note: "not valid", tone: :wrong }

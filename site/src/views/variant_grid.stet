@@ -165,8 +165,7 @@ view CellEditor(cursor: grid.cursor<Line>, editing: grid.Editing<Line>) {
 
 view GridCell(row: Row, column: Str) {
   if Field.from_name(column) is some(field) {
-    // A withdrawn variant's total shows too, so it needs its mark.
-    cell = cell_of(editor.draft, editor.problems, Row { ..row, is_offered: true }, field)
+    cell = cell_of(editor.draft, editor.problems, row, field)
     if row.is_offered {
       <span class="value {field.name}">
         <b class="tone-{cell.tone.name}">{cell.text}</b>

@@ -89,7 +89,11 @@ pub view VariantMap() {
 }
 
 view Tile(row: Row) {
-  live cell = cell_of(editor.draft, editor.problems, row, navigation.field)
+  live cell = if row.is_offered {
+    cell_of(editor.draft, editor.problems, row, navigation.field)
+  } else {
+    cells.not_offered
+  }
 
   <button
     class="plain tile tone-{@cell.tone.name}"

@@ -51,8 +51,7 @@ action close() {
 }
 
 view Question(row: Row, field: Field) {
-  // A withdrawn variant's open questions show too, since they can stop a removal.
-  live cell = cell_of(editor.draft, editor.problems, Row { ..row, is_offered: true }, field)
+  live cell = cell_of(editor.draft, editor.problems, row, field)
   live applying = editor.draft.answers.applying_to(field, row.variant)
     .sorted_by(it => (it.is_extra(), it.scope.size))
   live standing = editor.draft.answers.standing(field, row.variant)
