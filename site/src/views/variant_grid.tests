@@ -360,3 +360,23 @@ test "a withdrawn variant's line has its plain texts, and its sheet has its open
   tab.double_click(css(".variant", text: "50 cm · Copper · 220 V"))
   expect tab.texts(css("dialog h3")) == ["Price Competing", "Weight 9 lb", "Barcode 7890001230185"]
 }
+
+test "typing down a search skips no line, though each one leaves the search as it's entered" {
+  tab = open_grid()
+  tab.type(css("input[type=search]"), "239,90")
+  tab.click(css(".variant", text: "40 cm · Black · 127 V"))
+  for key in ["right", "1", "enter", "2", "enter", "3", "enter"] { tab.press(key) }
+  tab.type(css("input[type=search]"), "")
+  expect column(tab, "price")[6..10]
+    == ["R$ 1,00 its own", "R$ 2,00 its own", "R$ 3,00 its own", "R$ 239,90 for 40 cm"]
+}
+
+test "a pasted blank takes away a variant's own extra, even where it has no total" {
+  tab = open_at_copper()
+  tab.paste(css("[role=grid]"), "-300")
+  expect column(tab, "price")[4] == "−R$ 30,10 zero or less"
+  tab.paste(css("[role=grid]"), "\n8")
+  expect column(tab, "price")[4..6] == ["R$ 269,90 for Copper", "R$ 8,00 its own"]
+  tab.click("Undo")
+  expect column(tab, "price")[4..6] == ["−R$ 30,10 zero or less", "R$ 269,90 for Copper"]
+}
