@@ -140,6 +140,18 @@ data Found { line: NamedLine, variants: List<Variant> }
 
 fn names_of(found: [Found]) -> List<Text> { found.map(it => options.tidy_name(it.line.name)) }
 
+// What the seller is told once the lines have given some answers.
+pub fn summary(lines: [NamedLine], entered: [Answer]) -> Text {
+  "Pasted {lines.size.with_noun("line", "lines")} by name. Filled {columns_of(entered)}."
+}
+
+// As in "the Price and Weight columns".
+fn columns_of(entered: [Answer]) -> Text {
+  var labels = Set.of(entered.map(answer => Text(answer.field.label))).keys()
+  last = labels.pop() else panic("something was entered")
+  if labels.is_empty() { "the {last} column" } else { "the {labels.join(", ")} and {last} columns" }
+}
+
 // One way to write a choice, as "Black" or as "Lens: Black". Its own name may have a "·" in it, so
 // it's a list of parts.
 data Spelling { choice: Choice, parts: List<Text> }

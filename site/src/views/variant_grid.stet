@@ -1,26 +1,21 @@
 // Every variant as a line of a spreadsheet. What's typed or pasted here is that variant's own
 // answer.
 import browser
-import fields
 import extra/data_table
 import extra/data_table/clipboard_text
 import extra/data_table/grid
 import widgets/toasts
 import ../editor
 import ../navigation
-import ../rules/answers { Answer }
 import ../rules/cells { cell_of }
 import ../rules/pasting { Directory }
 import ../rules/rows { Row }
 import ../rules/scopes
 import ../rules/values { Field }
 import ./extra_mark { ExtraMark }
+import ./grid_entries { CellEditor, Line, cell_text }
 import ./more_below { MoreBelow }
 import ./swatch { Swatch }
-
-// The last three fields are named after the cases of Field.
-data Line { key: Text, label: Text, status: Text, price: Text, weight: Text, barcode: Text }
-pub Line is fields.Fields
 
 table Status | label: Str      | tone: Literal {
   ready      | "Ready"         | "success"
@@ -64,25 +59,27 @@ pub view VariantGrid() {
     @table.clear_selection()
   }
 
-  // The grid's own paste goes by position, so it mustn't hear of one that starts at the names.
-  fn take_named_paste(event: ClipboardEvent) {
+  // The grid's own paste knows nothing of names or of marks, so it mustn't hear the event.
+  fn take_paste(event: ClipboardEvent) {
     @refusal = none
-    if @cursor.block?.left != 0 or @cursor.editing is not none { return }
+    if @cursor.editing is not none { return }
     event.prevent_default()
     event.stop_propagation()
-    @cursor.cancel()  // This clears what the grid last said, such as "Changed 2 cells".
     text = event.clipboard_data?.get_data("text/plain") else ""
-    if text.is_empty() { return }
-    paste_by_name(clipboard_text.read(text), @table.visible_columns) catch refused {
-      @refusal = refused.explain()
+    if @cursor.block?.left == 0 {
+      paste_by_name(text) catch refused { @refusal = refused.explain() }
+    } else if not text.is_empty() {
+      @cursor.paste(grid_entries.marked_paste(text))
     }
   }
 
-  // This runs just after the grid's own paste, which has skipped the cells that it wouldn't change.
-  fn paste_every_cell(event: TextEvent) {
-    if event.in_text_field or event.text.is_empty() { return }
-    pasted = clipboard_text.read(event.text).map(texts => texts.map(text => as_changed(text)))
-    @cursor.paste(TextEvent { ..event, text: clipboard_text.write(pasted) })
+  fn paste_by_name(text: Str) {
+    @cursor.cancel()  // This clears what the grid last said, such as "Changed 2 cells".
+    if text.is_empty() { return }
+    shown = @table.visible_columns.map(column => Field.from_name(column.field))
+    named = pasting.named_lines(clipboard_text.read(text), shown)
+    entered = pasting.answers_in(named, Directory(editor.options))
+    if editor.give(entered) { toasts.show(pasting.summary(named, entered)) }
   }
 
   <section class="panel">
@@ -111,8 +108,7 @@ pub view VariantGrid() {
         table={@table}
         cursor={@cursor}
         label="Every variant"
-        on.mount={element.on_paste(event => take_named_paste(event), capture: true)}
-        on.paste={paste_every_cell(event)}
+        on.mount={element.on_paste(event => take_paste(event), capture: true)}
       >
         view cell(line, column) {
           if @rows_by_key.get(line.key) is some(row) { <GridCell row={row} column={column}/> }
@@ -124,43 +120,8 @@ pub view VariantGrid() {
   </section>
 }
 
-fn paste_by_name(pasted: [List<Text>], columns: [data_table.Column]) {
-  lines = pasting.named_lines(pasted, columns.map(column => Field.from_name(column.field)))
-  entered = pasting.answers_in(lines, Directory(editor.options))
-  if not editor.give(entered) { return }
-  toasts.show(
-    "Pasted {lines.size.with_noun("line", "lines")} by name. Filled {columns_of(entered)}."
-  )
-}
-
-// As in "the Price and Weight columns".
-fn columns_of(entered: [Answer]) -> Text {
-  var labels = Set.of(entered.map(answer => Text(answer.field.label))).keys()
-  last = labels.pop() else panic("something was entered")
-  if labels.is_empty() { "the {last} column" } else { "the {labels.join(", ")} and {last} columns" }
-}
-
-// The grid reports a cell only if its text changes, but a value that's entered has to become the
-// variant's own even if it's the one that was inherited. No value's text ends in a space, and
-// `editor.give` trims this one off.
-fn as_changed(text: Str) -> Text { "{text} " }
-
-view CellEditor(cursor: grid.cursor<Line>, editing: grid.Editing<Line>) {
-  var typed: Text = editing.text.trim()
-
-  <input
-    id={cursor.editor_id}
-    aria-label="{editing.column.label} for {editing.record.label}"
-    autocomplete="off"
-    value={edit @typed}
-    on.input={cursor.set_text(as_changed(value))}
-    on.blur={
-      _ = cursor.keep()
-
-      // The page may be closing, so this can't wait.
-      give_unsaved()
-    }
-  />
+fn save(edits: [grid.Edit<Line>]) {
+  editor.give(edits.flat_map(it => grid_entries.answers_in(it, @rows_by_key[it.before.key])))
 }
 
 view GridCell(row: Row, column: Str) {
@@ -174,7 +135,7 @@ view GridCell(row: Row, column: Str) {
       </span>
     } else {
       <span class="value {field.name} muted">
-        {editable_text(row, field)}
+        {cell_text(row, field)}
         if cell.has_extra { <ExtraMark/> }
       </span>
     }
@@ -195,49 +156,8 @@ fn line_of(row: Row) -> Line {
     key: scopes.key(row.variant),
     label: editor.options.label(row.variant),
     status: status_of(row).label,
-    price: editable_text(row, :price),
-    weight: editable_text(row, :weight),
-    barcode: editable_text(row, :barcode),
+    price: cell_text(row, :price),
+    weight: cell_text(row, :weight),
+    barcode: cell_text(row, :barcode),
   }
 }
-
-fn editable_text(row: Row, field: Field) -> Text {
-  match row.outcome(field) {
-    :settled(value) => field.write(value)
-    // An entry's first key skips `as_changed`, so this space keeps "x" from matching a typed "x".
-    :unreadable(bad) => " {bad[0].text}"
-    // A sum below zero would be pasted back as an extra, so it's left out. Delete is reported only
-    // for a cell that has some text, so one with an extra of its own gets a space.
-    :missing | :competing(_) | :out_of_range(_, _) => {
-      if editor.draft.answers.given_for(field, row.variant) is none { "" } else { " " }
-    }
-  }
-}
-
-fn Line.text_of(self, field: Field) -> Str {
-  match field {
-    :price => @price
-    :weight => @weight
-    :barcode => @barcode
-  }
-}
-
-var unsaved: List<Answer> = []
-
-// A paste is reported twice. Waiting for its event to end keeps the lines where they were until
-// then, and makes it one change, which one Undo takes back.
-action save(edits: List<grid.Edit<Line>>) {
-  overlap if running
-
-  for edited in edits {
-    scope = @rows_by_key[edited.before.key].variant
-    for field in edited.fields.filter_map(name => Field.from_name(name)) {
-      @unsaved.push(Answer { field, scope, text: edited.after.text_of(field) })
-    }
-  }
-
-  await sleep(0ms)
-  give_unsaved()
-}
-
-fn give_unsaved() { editor.give(replace(edit @unsaved, [])) }

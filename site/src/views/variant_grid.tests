@@ -377,6 +377,7 @@ test "a pasted blank takes away a variant's own extra, even where it has no tota
   expect column(tab, "price")[4] == "−R$ 30,10 zero or less"
   tab.paste(css("[role=grid]"), "\n8")
   expect column(tab, "price")[4..6] == ["R$ 269,90 for Copper", "R$ 8,00 its own"]
+  expect tab.is_visible("Changed 2 cells")
   tab.click("Undo")
   expect column(tab, "price")[4..6] == ["−R$ 30,10 zero or less", "R$ 269,90 for Copper"]
 }
