@@ -67,7 +67,9 @@ pub fn give(entered: [Answer]) -> ignorable Bool {
   })
 }
 
-pub fn answer(field: Field, scope: Scope, typed: Str) { give([Answer { field, scope, text: typed }]) }
+pub fn answer(field: Field, scope: Scope, typed: Str) {
+  give([Answer { field, scope, text: typed }])
+}
 
 pub fn undo_change() {
   if was_stale() { return }

@@ -30,12 +30,6 @@ pub fn is_narrower(inner: [ChoiceId], outer: [ChoiceId]) -> Bool {
   covers(outer, inner) and not covers(inner, outer)
 }
 
-// Whether `inner` would be narrower than `outer` if neither had the choice `ignored`.
-pub fn is_narrower_without(inner: [ChoiceId], outer: [ChoiceId], ignored: ChoiceId) -> Bool {
-  outer.all(id => id == ignored or inner.has(id))
-    and inner.any(id => id != ignored and not outer.has(id))
-}
-
 // Whether `now` is `was` without the choice `removed`.
 pub spec fn is_without(now: [ChoiceId], was: [ChoiceId], removed: ChoiceId) -> Bool {
   every id: ChoiceId { now.has(id) == (was.has(id) and id != removed) }

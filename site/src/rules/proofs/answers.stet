@@ -29,21 +29,6 @@ spec fn narrowest(others: [Answer], start: Answer, variant: [ChoiceId]) -> Answe
   if last.applies_to(start.field, variant) and last.beats(best) { last } else { best }
 }
 
-// Whether this is the only answer for its field and scope.
-spec fn Answers.has_only(self, own: Answer) -> Bool {
-  @all.has(own) and every answer in @all {
-    if answer.is_for(own.field, own.scope) { answer.text == own.text }
-  }
-}
-
-proof fn own_answer_stands_alone(answers: Answers, own: Answer) {
-  require answers.has_only(own) and not own.is_extra()
-  claim answers.stands(own, own.field, own.scope)
-  claim every answer in answers.all {
-    if answers.stands(answer, own.field, own.scope) { answer.text == own.text }
-  }
-}
-
 proof fn filter_twice(
   answers: [Answer],
   first: fn(Answer) -> Bool,

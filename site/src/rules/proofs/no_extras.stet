@@ -5,6 +5,12 @@ spec fn Answers.has_no_extras(self) -> Bool {
   every answer in @all { not answer.is_extra() }
 }
 
+// Whether `inner` would be narrower than `outer` if neither had the choice `ignored`.
+spec fn is_narrower_without(inner: [ChoiceId], outer: [ChoiceId], ignored: ChoiceId) -> Bool {
+  outer.all(id => id == ignored or inner.has(id))
+    and inner.any(id => id != ignored and not outer.has(id))
+}
+
 // Whether one of the answers that stand would beat this one, once a choice is taken out of both.
 spec fn Answer.would_lose(self, standing: [Answer], id: ChoiceId) -> Bool {
   any other in standing { is_narrower_without(other.scope, @scope, id) }
