@@ -1,15 +1,12 @@
 // What a seller has said about groups of variants, and which of those answers stand for each one.
 import unicode
-import ./merging
-import ./scopes { ChoiceId, Scope, covers, is_narrower, is_same, is_twin, is_without }
+import ./scopes { ChoiceId, Scope, covers, is_narrower, is_same, is_twin }
 import ./values { Field, Reading, Sum, Value }
 
 part outcomes
 part proofs/answers
 part proofs/duplicating
-part proofs/no_extras
 part proofs/own_answer
-part proofs/widening
 
 // The text is kept even if it can't be read, so that the seller can see their mistake and mend it.
 pub data Answer { field: Field, scope: Scope, text: Text }
@@ -175,50 +172,6 @@ fn Answer.with_copy(self, original: ChoiceId, added: ChoiceId) -> List<Answer> {
   [self, @swapped(original, added)]
 }
 
-// Takes out a choice that every variant had.
-pub fn Answers.widened(self, id: ChoiceId) -> Answers {
-  claim every answer in result.all { not answer.scope.has(id) }
-  claim if @has_no_extras() {
-    result.are_widened_from(self, id)
-      and identical(
-        result.all,
-        @all.filter(it => not @is_replaced(it, id)).map(it => it.without(id)),
-      )
-  }
-
-  var answers = Answers { all: merging.merge_extras(@all, id) }
-  answers.widen(id)
-  answers
-}
-
-// This is for the full answers. Where it would leave two answers for one scope, the one that named
-// the choice is kept, since it was the narrower.
-fn Answers.widen(edit self, id: ChoiceId) {
-  claim @are_widened_from(old self, id)
-  claim identical(
-    @all,
-    (old @all).filter(it => not (old self).is_replaced(it, id)).map(it => it.without(id)),
-  )
-
-  spec before = self
-  naming = @all.filter(answer => answer.scope.has(id))
-  kept = @all.filter(answer => not naming.any(other => other.only_adds(id, answer)))
-  proof filter_same(
-    @all,
-    answer => not naming.any(other => other.only_adds(id, answer)),
-    it => not before.is_replaced(it, id),
-  )
-
-  @all = kept.map(answer => answer.without(id))
-}
-
-// Whether this is for the same field and choices as `wider`, and for one more choice.
-fn Answer.only_adds(self, id: ChoiceId, wider: Answer) -> Bool {
-  @field == wider.field
-    and is_narrower(@scope, wider.scope)
-    and @scope.all(other => other == id or wider.scope.has(other))
-}
-
 pub fn Answers.applying_to(self, field: Field, variant: [ChoiceId]) -> List<Answer> {
   @all.filter(answer => answer.applies_to(field, variant))
 }
@@ -247,11 +200,4 @@ pub fn Answers.standing(self, field: Field, variant: [ChoiceId]) -> List<Answer>
     it => @stands(it, field, variant),
   )
   applying.filter(answer => not applying.any(other => other.beats(answer)))
-}
-
-// Whether a variant is the same once a choice is taken out. An answer for Copper competes with one
-// for 40 cm, but once it's widened to everything, it just loses.
-pub spec fn Answers.can_widen(self, id: ChoiceId, field: Field, variant: [ChoiceId]) -> Bool {
-  opaque
-  state_of(@widened(id).standing(field, variant)) == state_of(@standing(field, variant))
 }

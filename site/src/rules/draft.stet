@@ -1,6 +1,7 @@
 // All that the seller has entered. Everything else on the page is worked out from this.
 import json { Json }
-import ./answers { Answers, state_of, widening_keeps_states }
+import ./answers { Answers, state_of }
+import ./merging { merge, merging_keeps_states, survives_merge }
 import ./offers { Offers }
 import ./options { Choice, OptionId, Options, tidy_name, twin_is_a_variant }
 import ./scopes { ChoiceId, Scope, Variant, is_twin, is_without }
@@ -42,7 +43,7 @@ pub spec fn Draft.keeps_variants_of(self, id: ChoiceId, before: Draft) -> Bool {
 pub spec fn Draft.can_take_out(self, id: ChoiceId) -> Bool {
   every variant in @options.variants() {
     every field: Field {
-      if variant.has(id) { @answers.can_widen(id, field, variant) }
+      if variant.has(id) { survives_merge(@answers, id, field, variant) }
     }
   }
 }
@@ -60,36 +61,36 @@ pub fn Draft.obstacles_to(self, id: ChoiceId) -> List<Obstacle> {
     result.has(it)
       == (@options.variants().has(it.variant)
         and it.variant.has(id)
-        and not @answers.can_widen(id, it.field, it.variant))
+        and not survives_merge(@answers, id, it.field, it.variant))
   }
 
   var found = List<Obstacle>()
-  (variants, widened) = (@options.variants(), @answers.widened(id))
+  (variants, merged) = (@options.variants(), merge(@answers, id))
   for at, variant in variants {
     invariant every it: Obstacle {
       found.has(it)
         == (variants[..at].has(it.variant)
           and it.variant.has(id)
-          and not @answers.can_widen(id, it.field, it.variant))
+          and not survives_merge(@answers, id, it.field, it.variant))
     }
 
-    if variant.has(id) { found += @obstacles_in(variant, widened) }
+    if variant.has(id) { found += @obstacles_in(variant, merged) }
   }
 
   found
 }
 
-fn Draft.obstacles_in(self, variant: Variant, widened: Answers) -> List<Obstacle> {
+fn Draft.obstacles_in(self, variant: Variant, merged: Answers) -> List<Obstacle> {
   claim every it: Obstacle {
     result.has(it)
       == (it.variant == variant
-        and state_of(widened.standing(it.field, variant))
+        and state_of(merged.standing(it.field, variant))
           != state_of(@answers.standing(it.field, variant)))
   }
 
   Field.all
     .filter(
-      field => state_of(widened.standing(field, variant))
+      field => state_of(merged.standing(field, variant))
         != state_of(@answers.standing(field, variant))
     )
     .map(field => Obstacle { variant, field })
@@ -198,7 +199,7 @@ pub fn Draft.remove_choice(edit self, id: ChoiceId) {
   }
 
   choice = @options.choice(id) else return
-  if @options.choices_of(choice.option).size == 1 { @widen(id) } else { @forget(id) }
+  if @options.choices_of(choice.option).size == 1 { @take_out(id) } else { @forget(id) }
   @options.remove_choice(id)
 }
 
@@ -211,8 +212,8 @@ pub fn Draft.remove_option(edit self, id: OptionId, kept: ChoiceId?) {
   }
 
   removed = @options.choices_of(id)
-  if kept is some(last) { @widen(last) }
-  spec widened = self
+  if kept is some(last) { @take_out(last) }
+  spec merged = self
   @forget_each(removed)
   spec last = kept else ChoiceId(0)
   prove every was in (old @options).variants() {
@@ -226,20 +227,20 @@ pub fn Draft.remove_option(edit self, id: OptionId, kept: ChoiceId?) {
     }
   } by {
     prove every choice in removed { not now.has(choice.id) }
-    sameness_carries_over(old self, widened, self, was, now)
+    sameness_carries_over(old self, merged, self, was, now)
   }
 
   @options.remove_option(id)
 }
 
 // Takes a choice out of its variants, unless that would change a value or an open question.
-fn Draft.widen(edit self, id: ChoiceId) {
+fn Draft.take_out(edit self, id: ChoiceId) {
   claim succeeds == (old self).can_take_out(id)
   claim if fails { identical(self, old self) } else { @keeps_variants_of(id, old self) }
 
   if not @obstacles_to(id).is_empty() { fail Undecided { choice: id } }
-  @answers = @answers.widened(id)
-  @offers.widen(id)
+  @answers = merge(@answers, id)
+  @offers.take_out(id)
   prove every was in @options.variants() {
     every now: Scope {
       if was.has(id) and is_without(now, was, id) {
@@ -247,7 +248,7 @@ fn Draft.widen(edit self, id: ChoiceId) {
       }
     }
   } by {
-    widening_keeps_states((old self).answers, @answers, id, was, now)
+    merging_keeps_states((old self).answers, @answers, id, was, now)
   }
 }
 

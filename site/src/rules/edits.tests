@@ -4,6 +4,7 @@ import json
 import ./draft { Draft, Undecided }
 import ./examples { Example }
 import ./fixes
+import ./merging
 import ./model { work_out }
 import ./problems { Problem }
 import ./rows { rows_of }
@@ -194,7 +195,7 @@ fn shown(draft: Draft) -> List<Shown> {
 // Whether a removal that went ahead regardless would alter a variant that has the kept choice.
 fn would_alter(draft: Draft, kept: Text) -> Bool {
   var forced = copy draft
-  forced.answers = draft.answers.widened(choice_id(draft, kept))
+  forced.answers = merging.merge(draft.answers, choice_id(draft, kept))
   shown(forced).filter(it => it.names.has(kept)) != shown(draft).filter(it => it.names.has(kept))
 }
 

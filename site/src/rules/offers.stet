@@ -77,7 +77,7 @@ proof fn copies_decide_alike(
 }
 
 // Takes out a choice that every variant had.
-pub fn Offers.widen(edit self, id: ChoiceId) {
+pub fn Offers.take_out(edit self, id: ChoiceId) {
   claim every was: Scope {
     every now: Scope {
       if was.has(id) and is_without(now, was, id) { @has(now) == (old self).has(was) }

@@ -146,7 +146,7 @@ pub fn state_of(standing: [Answer]) -> State? {
   :open(standing.filter(it => it.reading() is not :extra(_)).map(it => candidate_of(it, extras)))
 }
 
-fn candidate_of(answer: Answer, extras: Sum) -> Candidate {
+pub fn candidate_of(answer: Answer, extras: Sum) -> Candidate {
   if answer.reading() is :good(full) { return :rival(full + extras) }
   if answer.is_extra() { :bad_extra(answer.text) } else { :bad_answer(answer.text, extras) }
 }
@@ -157,6 +157,22 @@ pub spec fn Answers.say_the_same(self, now: [ChoiceId], before: Answers, was: [C
   every field: Field {
     state_of(@standing(field, now)) == state_of(before.standing(field, was))
   }
+}
+
+// What a seller would mind: a variant that says the same has the same settled value.
+pub proof fn sameness_keeps_values(
+  after: Answers,
+  before: Answers,
+  field: Field,
+  now: [ChoiceId],
+  was: [ChoiceId],
+) {
+  require after.say_the_same(now, before, was)
+  require state_of(before.standing(field, was)) is some(:total(_))
+  claim after.outcome(field, now).value() == before.outcome(field, was).value()
+    and after.outcome(field, now).total() == before.outcome(field, was).total()
+
+  prove state_of(after.standing(field, now)) == state_of(before.standing(field, was))
 }
 
 // Reordering the options reorders each variant's choices, and that can't change its values.

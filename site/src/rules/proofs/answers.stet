@@ -2,7 +2,7 @@
 part of answers
 
 // Each full answer that applies either stands, or gives way to one that does.
-proof fn some_answer_stands(answers: Answers, field: Field, variant: [ChoiceId]) {
+pub proof fn some_answer_stands(answers: Answers, field: Field, variant: [ChoiceId]) {
   claim every answer in answers.all {
     if answer.applies_to(field, variant) and not answer.is_extra() {
       any other in answers.all {
@@ -29,7 +29,7 @@ spec fn narrowest(others: [Answer], start: Answer, variant: [ChoiceId]) -> Answe
   if last.applies_to(start.field, variant) and last.beats(best) { last } else { best }
 }
 
-proof fn filter_twice(
+pub proof fn filter_twice(
   answers: [Answer],
   first: fn(Answer) -> Bool,
   second: fn(Answer) -> Bool,

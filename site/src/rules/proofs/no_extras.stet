@@ -1,8 +1,8 @@
 // With no extras, a removal is refused just when it would decide an open question for the seller.
-part of answers
+part of merging
 
-spec fn Answers.has_no_extras(self) -> Bool {
-  every answer in @all { not answer.is_extra() }
+spec fn has_no_extras(given: Answers) -> Bool {
+  every answer in given.all { not answer.is_extra() }
 }
 
 // Whether `inner` would be narrower than `outer` if neither had the choice `ignored`.
@@ -11,9 +11,9 @@ spec fn is_narrower_without(inner: [ChoiceId], outer: [ChoiceId], ignored: Choic
     and inner.any(id => id != ignored and not outer.has(id))
 }
 
-// Whether one of the answers that stand would beat this one, once a choice is taken out of both.
-spec fn Answer.would_lose(self, standing: [Answer], id: ChoiceId) -> Bool {
-  any other in standing { is_narrower_without(other.scope, @scope, id) }
+// Whether one of the answers that stand would beat `answer`, once a choice is taken out of both.
+spec fn would_lose(answer: Answer, standing: [Answer], id: ChoiceId) -> Bool {
+  any other in standing { is_narrower_without(other.scope, answer.scope, id) }
 }
 
 pub proof fn only_a_loser_stops_a_removal(
@@ -25,8 +25,8 @@ pub proof fn only_a_loser_stops_a_removal(
   was: List<Answer>,
   now: List<Answer>,
 ) {
-  require before.has_no_extras() and variant.has(id)
-  require before.widened(id) returns _ and identical(after, before.widened(id))
+  require has_no_extras(before) and variant.has(id)
+  require merge(before, id) returns _ and identical(after, merge(before, id))
   require identical(was, before.standing(field, variant))
     and identical(now, after.standing(field, variant))
 
@@ -34,15 +34,15 @@ pub proof fn only_a_loser_stops_a_removal(
   require was.is_empty() or (state_of(was) is not none and state_of(now) is not none)
 
   // The same texts stand, but for the losers.
-  claim identical(now, was.filter(it => not it.would_lose(was, id)).map(it => it.without(id)))
-  claim before.can_widen(id, field, variant)
-    == (state_of(was) is some(:total(_)) or every it in was { not it.would_lose(was, id) })
+  claim identical(now, was.filter(it => not would_lose(it, was, id)).map(it => it.without(id)))
+  claim survives_merge(before, id, field, variant)
+    == (state_of(was) is some(:total(_)) or every it in was { not would_lose(it, was, id) })
 
   losers_go(before, after, id, field, variant)
   if was.is_empty() { return }
   prove every it in was { not it.is_extra() }
-  if every it in was { not it.would_lose(was, id) } {
-    filter_all(was, it => not it.would_lose(was, id))
+  if every it in was { not would_lose(it, was, id) } {
+    filter_all(was, it => not would_lose(it, was, id))
     scopes_are_ignored(was, now)
   } else {
     prove every it in now {
@@ -127,21 +127,21 @@ proof fn losers_go(
   field: Field,
   variant: [ChoiceId],
 ) {
-  require before.has_no_extras() and variant.has(id)
-  require before.widened(id) returns _ and identical(after, before.widened(id))
+  require has_no_extras(before) and variant.has(id)
+  require merge(before, id) returns _ and identical(after, merge(before, id))
   claim identical(
     after.standing(field, variant),
     before.standing(field, variant)
-      .filter(it => not it.would_lose(before.standing(field, variant), id))
+      .filter(it => not would_lose(it, before.standing(field, variant), id))
       .map(it => it.without(id)),
   )
 
   was = before.standing(field, variant)
-  kept = before.all.filter(it => not before.is_replaced(it, id))
+  kept = before.all.filter(it => not is_replaced(before, it, id))
   prove identical(after.all, kept.map(it => it.without(id)))
   prove every it in before.all {
-    (not before.is_replaced(it, id) and after.stands(it.without(id), field, variant))
-      == (before.stands(it, field, variant) and not it.would_lose(was, id))
+    (not is_replaced(before, it, id) and after.stands(it.without(id), field, variant))
+      == (before.stands(it, field, variant) and not would_lose(it, was, id))
   } by {
     it_stands_unless_it_loses(before, after, id, field, variant, it, it.without(id))
   }
@@ -154,15 +154,15 @@ proof fn losers_go(
   )
   filter_twice(
     before.all,
-    it => not before.is_replaced(it, id),
+    it => not is_replaced(before, it, id),
     it => after.stands(it.without(id), field, variant),
-    it => before.stands(it, field, variant) and not it.would_lose(was, id),
+    it => before.stands(it, field, variant) and not would_lose(it, was, id),
   )
   filter_twice(
     before.all,
     it => before.stands(it, field, variant),
-    it => not it.would_lose(was, id),
-    it => before.stands(it, field, variant) and not it.would_lose(was, id),
+    it => not would_lose(it, was, id),
+    it => before.stands(it, field, variant) and not would_lose(it, was, id),
   )
 }
 
@@ -192,18 +192,18 @@ proof fn it_stands_unless_it_loses(
   answer: Answer,
   wide: Answer,
 ) {
-  require before.has_no_extras() and after.has_no_extras() and after.are_widened_from(before, id)
-  require variant.has(id) and before.all.has(answer) and wide.is_widened_from(answer, id)
-  claim (not before.is_replaced(answer, id) and after.stands(wide, field, variant))
+  require has_no_extras(before) and has_no_extras(after) and are_widened_from(after, before, id)
+  require variant.has(id) and before.all.has(answer) and is_widened_from(wide, answer, id)
+  claim (not is_replaced(before, answer, id) and after.stands(wide, field, variant))
     == (before.stands(answer, field, variant)
-      and not answer.would_lose(before.standing(field, variant), id))
+      and not would_lose(answer, before.standing(field, variant), id))
 
   spec is_outdone = any other in before.all {
     other.applies_to(field, variant) and is_narrower_without(other.scope, answer.scope, id)
   }
 
   prove wide.applies_to(field, variant) == answer.applies_to(field, variant)
-  prove answer.would_lose(before.standing(field, variant), id) == is_outdone by {
+  prove would_lose(answer, before.standing(field, variant), id) == is_outdone by {
     some_answer_stands(before, field, variant)
   }
 
@@ -226,7 +226,7 @@ proof fn it_stands_unless_it_loses(
     if rival.applies_to(field, variant) and is_narrower(rival.scope, wide.scope) { is_outdone }
   } by {
     prove every other in before.all {
-      if rival.is_widened_from(other, id) {
+      if is_widened_from(rival, other, id) {
         other.applies_to(field, variant) and is_narrower_without(other.scope, answer.scope, id)
       }
     } by {
@@ -236,13 +236,13 @@ proof fn it_stands_unless_it_loses(
 }
 
 proof fn scope_is_kept(before: Answers, after: Answers, id: ChoiceId, answer: Answer) {
-  require after.are_widened_from(before, id) and before.all.has(answer)
+  require are_widened_from(after, before, id) and before.all.has(answer)
   claim any wide in after.all {
     wide.field == answer.field and is_without(wide.scope, answer.scope, id)
   }
 
-  if before.all.first_where(other => other.only_adds(id, answer)) is some(narrower) {
-    prove not before.is_replaced(narrower, id)
+  if before.all.first_where(other => only_adds(other, id, answer)) is some(narrower) {
+    prove not is_replaced(before, narrower, id)
   }
 }
 
