@@ -1,7 +1,7 @@
 // All that the seller has entered. Everything else on the page is worked out from this.
 import json { Json }
 import ./answers { Answers, state_of }
-import ./merging { merge, merging_keeps_states, survives_merge }
+import ./merging { Report, merge, merging_keeps_states, survives_merge }
 import ./offers { Offers }
 import ./options { Choice, OptionId, Options, tidy_name, twin_is_a_variant }
 import ./scopes { ChoiceId, Scope, Variant, is_twin, is_without }
@@ -65,7 +65,7 @@ pub fn Draft.obstacles_to(self, id: ChoiceId) -> List<Obstacle> {
   }
 
   var found = List<Obstacle>()
-  (variants, merged) = (@options.variants(), merge(@answers, id))
+  (variants, merged) = (@options.variants(), merge(@answers, id).answers)
   for at, variant in variants {
     invariant every it: Obstacle {
       found.has(it)
@@ -166,8 +166,10 @@ pub fn Draft.mentions_of(self, id: ChoiceId) -> Mentions {
   }
 }
 
-// Removes a choice with all that names it, even if it's its option's last.
-pub fn Draft.drop_choice(edit self, id: ChoiceId) {
+// Removes a choice with all that names it, even if it's its option's last. Returns how many answers
+// went.
+pub fn Draft.drop_choice(edit self, id: ChoiceId) -> ignorable Size {
+  claim result == (old @answers).all.count(answer => answer.scope.has(id))
   claim every choice: Choice {
     @options.choices.has(choice) == ((old @options).choices.has(choice) and choice.id != id)
   }
@@ -180,13 +182,15 @@ pub fn Draft.drop_choice(edit self, id: ChoiceId) {
     if not variant.has(id) { @says_the_same(variant, old self, variant) }
   }
 
+  dropped = @mentions_of(id).answers
   @forget(id)
   @options.remove_choice(id)
+  dropped
 }
 
 // A choice's variants go, along with their answers. But an option's last choice is in every
 // variant, so those stay and keep their values.
-pub fn Draft.remove_choice(edit self, id: ChoiceId) {
+pub fn Draft.remove_choice(edit self, id: ChoiceId) -> ignorable Report {
   spec is_last =
     (old @options).choice(id) is some(it) and (old @options).choices_of(it.option).size == 1
   claim fails == (is_last and not (old self).can_take_out(id))
@@ -198,13 +202,15 @@ pub fn Draft.remove_choice(edit self, id: ChoiceId) {
     }
   }
 
-  choice = @options.choice(id) else return
-  if @options.choices_of(choice.option).size == 1 { @take_out(id) } else { @forget(id) }
+  choice = @options.choice(id) else return Report {}
+  var report = Report {}
+  if @options.choices_of(choice.option).size == 1 { report = @take_out(id) } else { @forget(id) }
   @options.remove_choice(id)
+  report
 }
 
 // Variants that differ only in this option would merge, so the seller says whose values are kept.
-pub fn Draft.remove_option(edit self, id: OptionId, kept: ChoiceId?) {
+pub fn Draft.remove_option(edit self, id: OptionId, kept: ChoiceId?) -> ignorable Report {
   claim fails == (kept is some(last) and not (old self).can_take_out(last))
   claim if fails { identical(self, old self) }
   claim if succeeds and kept is some(last) and (old @options).has_choice(id, last) {
@@ -212,7 +218,7 @@ pub fn Draft.remove_option(edit self, id: OptionId, kept: ChoiceId?) {
   }
 
   removed = @options.choices_of(id)
-  if kept is some(last) { @take_out(last) }
+  report = if kept is some(last) { @take_out(last) } else { Report {} }
   spec merged = self
   @forget_each(removed)
   spec last = kept else ChoiceId(0)
@@ -231,15 +237,17 @@ pub fn Draft.remove_option(edit self, id: OptionId, kept: ChoiceId?) {
   }
 
   @options.remove_option(id)
+  report
 }
 
 // Takes a choice out of its variants, unless that would change a value or an open question.
-fn Draft.take_out(edit self, id: ChoiceId) {
+fn Draft.take_out(edit self, id: ChoiceId) -> Report {
   claim succeeds == (old self).can_take_out(id)
   claim if fails { identical(self, old self) } else { @keeps_variants_of(id, old self) }
 
   if not @obstacles_to(id).is_empty() { fail Undecided { choice: id } }
-  @answers = merge(@answers, id)
+  merged = merge(@answers, id)
+  @answers = merged.answers
   @offers.take_out(id)
   prove every was in @options.variants() {
     every now: Scope {
@@ -250,6 +258,8 @@ fn Draft.take_out(edit self, id: ChoiceId) {
   } by {
     merging_keeps_states((old self).answers, @answers, id, was, now)
   }
+
+  merged.report
 }
 
 fn Draft.forget(edit self, id: ChoiceId) {

@@ -195,7 +195,7 @@ fn shown(draft: Draft) -> List<Shown> {
 // Whether a removal that went ahead regardless would alter a variant that has the kept choice.
 fn would_alter(draft: Draft, kept: Text) -> Bool {
   var forced = copy draft
-  forced.answers = merging.merge(draft.answers, choice_id(draft, kept))
+  forced.answers = merging.merge(draft.answers, choice_id(draft, kept)).answers
   shown(forced).filter(it => it.names.has(kept)) != shown(draft).filter(it => it.names.has(kept))
 }
 

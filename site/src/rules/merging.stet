@@ -9,18 +9,31 @@ import ./values { Field, Sum }
 part proofs/merging
 part proofs/no_extras
 
+// What the seller might not expect: how many wider answers gave way to the kept choice's, and
+// whether it had extras, which may now be part of other answers.
+pub data Report { overridden: Size = 0, had_extras: Bool = false }
+
+pub data Merged { answers: Answers, report: Report }
+
 // This may change a variant, so the caller has to see that each one `survives_merge`.
-pub fn merge(before: Answers, id: ChoiceId) -> Answers {
-  claim every answer in result.all { not answer.scope.has(id) }
+pub fn merge(before: Answers, id: ChoiceId) -> Merged {
+  claim every answer in result.answers.all { not answer.scope.has(id) }
   claim if has_no_extras(before) {
-    are_widened_from(result, before, id)
+    are_widened_from(result.answers, before, id)
       and identical(
-        result.all,
+        result.answers.all,
         before.all.filter(it => not is_replaced(before, it, id)).map(it => it.without(id)),
       )
   }
 
-  merge_full_answers(Answers { all: merge_extras(before.all, id) }, id)
+  halfway = Answers { all: merge_extras(before.all, id) }
+  after = merge_full_answers(halfway, id)
+  report = Report {
+    overridden: halfway.all.size - after.all.size,
+    had_extras: before.all.any(answer => is_moving(answer, id)),
+  }
+
+  Merged { answers: after, report }
 }
 
 // Whether a variant is the same after a merge. An answer for Copper competes with one for 40 cm,
@@ -32,7 +45,8 @@ pub spec fn survives_merge(
   variant: [ChoiceId],
 ) -> Bool {
   opaque
-  state_of(merge(before, id).standing(field, variant)) == state_of(before.standing(field, variant))
+  state_of(merge(before, id).answers.standing(field, variant))
+    == state_of(before.standing(field, variant))
 }
 
 // Where this would leave two answers for one scope, the one that named the choice is kept, since it
@@ -63,7 +77,7 @@ fn only_adds(answer: Answer, id: ChoiceId, wider: Answer) -> Bool {
 }
 
 // Afterward no extra names the choice. Some may be lost, such as a bad one that named nothing else.
-pub fn merge_extras(all: [Answer], id: ChoiceId) -> List<Answer> {
+fn merge_extras(all: [Answer], id: ChoiceId) -> List<Answer> {
   // Without extras that name it, nothing changes.
   claim if every it in all { not is_moving(it, id) } { identical(result, all.list()) }
 

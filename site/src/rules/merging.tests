@@ -15,6 +15,11 @@ fn keeping_blue(given: [(Text, Text)]) -> List<Text> {
   draft.answers.all.map(it => "{draft.options.label(it.scope)} {it.text}")
 }
 
+fn report_on(given: [(Text, Text)]) -> Report {
+  draft = priced(given)
+  merge(draft.answers, named(draft, "Blue")[0]).report
+}
+
 // The variants that stop that removal, without their color.
 fn in_the_way(given: [(Text, Text)]) -> Text {
   expect keeping_blue(given) fails Undecided { .. }
@@ -41,6 +46,14 @@ test "two extras that land on the same choices are summed, and go if that comes 
 
 test "an extra that a kept full answer had beaten goes" {
   expect keeping_blue([("", "10"), ("M", "+2"), ("M Blue", "30")]) == ["Everything 10", "M 30"]
+}
+
+test "a merge reports the answers that were overridden, but not the extras that it merged" {
+  expect report_on([("", "10"), ("M Blue", "20"), ("Red", "+1")]) == Report {}
+  expect report_on([("", "10"), ("Blue", "20"), ("M", "+1"), ("M Blue", "30")])
+    == Report { overridden: 2 }
+  expect report_on([("", "10"), ("Blue", "+1"), ("M", "+2"), ("M Blue", "-2")])
+    == Report { had_extras: true }
 }
 
 test "an open question that stays the same doesn't stop the removal" {

@@ -5,45 +5,49 @@ import widgets/toasts
 import ../editor
 import ../navigation
 import ../rules/draft { Draft, Mentions, Undecided }
-import ../rules/merging
+import ../rules/merging { Report }
 import ../rules/options { Choice, Option }
 import ../rules/scopes { ChoiceId }
 import ./duplicate_button { DuplicateButton }
 import ./swatch { Swatch }
 
 pub view OptionEditor(option: Option) {
-  var is_removing = false
-  var asked_about: ChoiceId? = none
+  var is_asking_about_option = false
+  var asked_choice: ChoiceId? = none
   live choices = editor.options.choices_of(option.id)
 
-  fn remove(kept: ChoiceId) {
-    @is_removing = false
-    attempt_removal(it => it.remove_option(option.id, kept))
-  }
-
-  fn remove_unasked() {
-    kept = @choices.first()?.id
-    remove_and_tell(option.name, kept, it => it.remove_option(option.id, kept))
-  }
-
-  fn remove_choice(choice: Choice) {
+  fn ask_or_remove_option() {
     if @choices.size > 1 {
-      drop(choice)
-    } else if editor.draft.mentions_of(choice.id) == Mentions { answers: 0, withdrawals: 0 } {
-      keep_answers_of(choice)
+      @is_asking_about_option = true
     } else {
-      @asked_about = choice.id
+      kept = @choices.first()?.id
+      tell_of_merge(option.name, attempt_removal(it => it.remove_option(option.id, kept)))
     }
   }
 
-  fn drop(choice: Choice) {
-    @asked_about = none
-    remove_and_tell(choice.name, none, it => it.drop_choice(choice.id))
+  fn remove_option_keeping(kept: ChoiceId) {
+    @is_asking_about_option = false
+    _ = attempt_removal(it => it.remove_option(option.id, kept))
   }
 
-  fn keep_answers_of(choice: Choice) {
-    @asked_about = none
-    remove_and_tell(choice.name, choice.id, it => it.remove_choice(choice.id))
+  fn ask_or_remove_choice(choice: Choice) {
+    if @choices.size > 1 {
+      drop_choice(choice)
+    } else if editor.draft.mentions_of(choice.id) == Mentions { answers: 0, withdrawals: 0 } {
+      remove_choice_keeping_answers(choice)
+    } else {
+      @asked_choice = choice.id
+    }
+  }
+
+  fn drop_choice(choice: Choice) {
+    @asked_choice = none
+    tell_of_drop(choice.name, attempt_removal(it => it.drop_choice(choice.id)))
+  }
+
+  fn remove_choice_keeping_answers(choice: Choice) {
+    @asked_choice = none
+    tell_of_merge(choice.name, attempt_removal(it => it.remove_choice(choice.id)))
   }
 
   <div class="option">
@@ -65,7 +69,7 @@ pub view OptionEditor(option: Option) {
           on.move={editor.rearrange(:move_choice(value.id, value.before))}
         >
           view row(choice) {
-            <ChoiceEditor choice={choice} on.remove={remove_choice(choice)}/>
+            <ChoiceEditor choice={choice} on.remove={ask_or_remove_choice(choice)}/>
           }
         </Sortable>
       }
@@ -75,28 +79,28 @@ pub view OptionEditor(option: Option) {
       class="ghost icon"
       aria-label="Remove option {option.name}"
       data-tip="Remove this option"
-      on.click={if @choices.size > 1 { @is_removing = true } else { remove_unasked() }}
+      on.click={ask_or_remove_option()}
     >
       <Icon name={icons.trash_2}/>
     </button>
   </div>
-  if @is_removing {
+  if @is_asking_about_option {
     <WhichToKeep
       option={option}
       choices={@choices}
-      on.keep={remove(value)}
-      on.close={@is_removing = false}
+      on.keep={remove_option_keeping(value)}
+      on.close={@is_asking_about_option = false}
     />
   }
 
   // Another tab may add a choice meanwhile, and then there would be nothing to keep.
-  if @choices is [last] and @asked_about == last.id {
+  if @choices is [last] and @asked_choice == last.id {
     <KeepOrDrop
       option={option}
       choice={last}
-      on.keep={keep_answers_of(last)}
-      on.discard={drop(last)}
-      on.close={@asked_about = none}
+      on.keep={remove_choice_keeping_answers(last)}
+      on.discard={drop_choice(last)}
+      on.close={@asked_choice = none}
     />
   }
 }
@@ -116,36 +120,34 @@ view ChoiceEditor(choice: Choice, on.remove) {
   </span>
 }
 
-// If it's refused, this shows what's in the way and returns false.
-fn attempt_removal(remove: fn(edit Draft) fails Undecided) -> ignorable Bool {
+// Returns none if nothing was removed. If that's because it was refused, this shows what's in the
+// way.
+fn attempt_removal<T: Owned>(remove: fn(edit Draft) -> T fails Undecided) -> T? {
   navigation.show_refusal(none)
-  editor.change(remove) catch undecided {
+  var reported: T? = none
+  _ = editor.change(it => reported = remove(edit it)) catch undecided {
     navigation.show_refusal(undecided.choice)
     Window.focus("refusal")
-    false
+  }
+
+  reported
+}
+
+fn tell_of_drop(name: Str, dropped: Size?) {
+  if dropped is some(count) and count > 0 {
+    toasts.show("Removed {name} and its {count.with_noun("answer", "answers")}. You can undo this.")
   }
 }
 
-// Where a choice's answers are kept, any that go are the wider ones, or extras that were merged.
-fn remove_and_tell(name: Str, kept: ChoiceId?, remove: fn(edit Draft) fails Undecided) {
-  before = editor.draft.answers.all
-  merged = kept.map(id => merging.merge_extras(before, id))
-  (count, had_extras) = (merged?.size else before.size, merged is some(all) and all != before)
-  if not attempt_removal(remove) { return }
-  lost = count - editor.draft.answers.all.size
-  if lost == 0 and not had_extras { return }
-  if kept is none {
-    toasts.show("Removed {name} and its {lost.with_noun("answer", "answers")}. You can undo this.")
-    return
-  }
-
-  var news = "Removed {name}."
-  if lost > 0 {
-    news += " Its answers stay, in place of {lost} that they overrode."
+fn tell_of_merge(name: Str, report: Report?) {
+  Report { overridden, had_extras } = report else return
+  var news = ""
+  if overridden > 0 {
+    news += " Its answers stay, in place of {overridden} that they overrode."
   }
 
   if had_extras { news += " Its extras stay in the totals that had them." }
-  toasts.show("{news} You can undo this.")
+  if not news.is_empty() { toasts.show("Removed {name}.{news} You can undo this.") }
 }
 
 view NewChoices(option: Option) {

@@ -68,7 +68,7 @@ fn drawn_shirts(seed: Int) -> Draft {
 test "one refusal is enough: it lists just what the removal would alter, and then that goes through" {
   set_time_limit(120s)
   draft = drawn_shirts(each(1, 2, 3, 4))
-  forced = merging.merge(draft.answers, drafts.named(draft, "Blue")[0])
+  forced = merging.merge(draft.answers, drafts.named(draft, "Blue")[0]).answers
   var expected = List<Text>(), altered = List<(Text, List<Field>)>()
   for size in ["S", "M", "L"] {
     variant = drafts.named(draft, "{size} Blue")

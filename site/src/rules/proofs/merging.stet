@@ -8,7 +8,7 @@ pub proof fn merging_keeps_states(
   was: [ChoiceId],
   now: [ChoiceId],
 ) {
-  require merge(before, id) returns _ and identical(after, merge(before, id))
+  require merge(before, id) returns _ and identical(after, merge(before, id).answers)
   require is_without(now, was, id) and every field: Field { survives_merge(before, id, field, was) }
   claim after.say_the_same(now, before, was)
 

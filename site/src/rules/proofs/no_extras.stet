@@ -26,7 +26,7 @@ pub proof fn only_a_loser_stops_a_removal(
   now: List<Answer>,
 ) {
   require has_no_extras(before) and variant.has(id)
-  require merge(before, id) returns _ and identical(after, merge(before, id))
+  require merge(before, id) returns _ and identical(after, merge(before, id).answers)
   require identical(was, before.standing(field, variant))
     and identical(now, after.standing(field, variant))
 
@@ -128,7 +128,7 @@ proof fn losers_go(
   variant: [ChoiceId],
 ) {
   require has_no_extras(before) and variant.has(id)
-  require merge(before, id) returns _ and identical(after, merge(before, id))
+  require merge(before, id) returns _ and identical(after, merge(before, id).answers)
   claim identical(
     after.standing(field, variant),
     before.standing(field, variant)
