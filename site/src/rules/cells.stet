@@ -4,7 +4,7 @@ import ./draft { Draft }
 import ./problems { Problem }
 import ./rows { Row }
 import ./scopes
-import ./values { Field }
+import ./values { Field, breach_of }
 
 pub table Tone | label: Str {
   everything   | "For everything"
@@ -27,7 +27,7 @@ pub fn cell_of(draft: Draft, found: [Problem], row: Row, field: Field) -> Cell {
     :unreadable(bad) => Cell { text: bad[0].text, note: "not valid", tone: :wrong }
     :out_of_range(sum, _) => Cell {
       text: field.write(sum),
-      note: if sum <= 0 { "zero or less" } else { "too large" },
+      note: breach_of(sum).label,
       tone: :wrong,
       has_extra: true,
     }

@@ -304,7 +304,7 @@ fn problems_in(draft: Draft) -> List<Problem> { problems.find(rows_of(draft)) }
 
 test "settling any contest settles its variants, and alters nothing else" (steps: List<Step>) {
   before = answered_fan(steps)
-  for problem in problems_in(before).filter(it => it.cause is :competing(_)) {
+  for problem in problems_in(before).filter(it => it.cause is :blamed(_)) {
     field = problem.cause.field()
     found = fixes.contests(before, problem)
     expect found.sum(it => it.variants.size) == problem.variants.size
@@ -330,7 +330,7 @@ test "whatever is typed to settle a contest, the draft gains no bad answer" (ste
   }
 
   for step in steps.first_items(3) { answer_and_offer(edit before, step) }
-  for problem in problems_in(before).filter(it => it.cause is :competing(_)) {
+  for problem in problems_in(before).filter(it => it.cause is :blamed(_)) {
     field = problem.cause.field()
     for contest in fixes.contests(before, problem) {
       for text in texts_for(field) + extras_for(field) {

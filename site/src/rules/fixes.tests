@@ -4,7 +4,7 @@ import ./rows
 fn problems_in(draft: Draft) -> List<Problem> { problems.find(rows.rows_of(draft)) }
 
 fn settle_first(edit draft: Draft, text: Str) {
-  competing = problems_in(draft).filter(it => it.cause is :competing(_))
+  competing = problems_in(draft).filter(it => it.cause is :blamed(_))
   found = contests(draft, competing[0])
   settle(edit draft, :price, found[0], text)
 }

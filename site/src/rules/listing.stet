@@ -171,10 +171,14 @@ proof fn unaffected_is_sound(row: Row, rows: [Row]) {
       :missing => { prove is_affected(row, :missing(field), rows) }
       :unreadable(bad) => { prove is_affected(row, :unreadable(bad[0]), rows) }
       :out_of_range(sum, full) => {
-        prove is_affected(row, problems.cause_of_total(field, sum, full, rows), rows)
+        if full.last_where(it => problems.is_blamed(it, rows)) is some(answer) {
+          prove is_affected(row, :blamed(answer), rows)
+        } else {
+          prove is_affected(row, :out_of_range(field, values.breach_of(sum)), rows)
+        }
       }
       :competing(rivals) => {
-        prove is_affected(row, :competing(problems.blamed(rivals, rows)), rows)
+        prove is_affected(row, :blamed(problems.most_contested(rivals, rows)), rows)
       }
     }
   }

@@ -173,7 +173,7 @@ test "a settled contest's variants get the chosen price plus their extras, and n
   drawn: Drawn,
 ) {
   before = drawn_draft(drawn)
-  for problem in problems.find(rows_of(before)).filter(it => it.cause is :competing(_)) {
+  for problem in problems.find(rows_of(before)).filter(it => it.cause is :blamed(_)) {
     for contest in fixes.contests(before, problem) {
       for reais in [1, 3, 50] {
         var draft = copy before, expected = prices(before), lowest = 1

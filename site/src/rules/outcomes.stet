@@ -1,14 +1,14 @@
 // What the answers that stand for a variant come to: a value, or the reason that there's none.
 part of answers
 
-pub type Culprits = List<Answer> where it.size > 0
+pub type SomeAnswers = List<Answer> where it.size > 0
 
 pub type Outcome =
   | settled(Value)
   | missing
-  | unreadable(Culprits)
-  | competing(Culprits)
-  | out_of_range(sum: Sum, full: Culprits)
+  | unreadable(SomeAnswers)
+  | competing(SomeAnswers)
+  | out_of_range(sum: Sum, full: SomeAnswers)
 
 pub fn Outcome.value(self) -> Value? {
   if self is :settled(value) { value } else { none }
@@ -113,9 +113,9 @@ fn outcome_of(standing: [Answer]) -> Outcome {
       == (standing.has(answer) and answer.reading() is :bad(_))
   }
 
-  claim if result is :competing(culprits) | :out_of_range(_, culprits) {
+  claim if result is :competing(listed) | :out_of_range(_, listed) {
     every answer: Answer {
-      culprits.has(answer) == (standing.has(answer) and not answer.is_extra())
+      listed.has(answer) == (standing.has(answer) and not answer.is_extra())
     }
   }
 

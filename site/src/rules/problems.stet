@@ -1,35 +1,35 @@
 // What's wrong with the offered variants, grouped by its cause.
-import ./answers { Answer, Culprits, Outcome }
+import ./answers { Answer, Outcome, SomeAnswers }
 import ./draft { Draft }
 import ./rows { Row }
 import ./scopes { Variant }
-import ./values { Field, Sum, Value }
+import ./values { Breach, Field, Value, breach_of }
 
+// The error for a `blamed` answer lists its contests, and also any total that it leaves out of
+// range. Otherwise one mistake would be two errors. So `out_of_range` is for the other such totals.
 pub type Cause =
   | unreadable(Answer)
-  | competing(Answer)
+  | blamed(Answer)
   | shared_barcode(Value)
   | missing(Field)
-  | zero_or_less(Field)
-  | too_large(Field)
+  | out_of_range(Field, Breach)
 
 pub data Problem { cause: Cause, variants: List<Variant> }
 
 pub fn Cause.field(self) -> Field {
   match self {
-    :unreadable(answer) | :competing(answer) => answer.field
+    :unreadable(answer) | :blamed(answer) => answer.field
     :shared_barcode(_) => :barcode
-    :missing(field) | :zero_or_less(field) | :too_large(field) => field
+    :missing(field) | :out_of_range(field, _) => field
   }
 }
 
 pub fn Cause.sort_key(self) -> (Int, Text) {
   detail = match self {
-    :unreadable(answer) | :competing(answer) => scopes.key(answer.scope)
+    :unreadable(answer) | :blamed(answer) => scopes.key(answer.scope)
     :shared_barcode(code) => Field.barcode.write(code)
     :missing(_) => ""
-    :zero_or_less(_) => "zero or less"
-    :too_large(_) => "too large"
+    :out_of_range(_, breach) => breach.label
   }
 
   (Int(@field()), detail)
@@ -40,27 +40,24 @@ pub spec fn is_affected(row: Row, cause: Cause, rows: [Row]) -> Bool {
     :unreadable(answer) => any field: Field {
       row.outcome(field) is :unreadable(bad) and bad.has(answer)
     }
-    :competing(answer) => any field: Field {
-      blame_for(row.outcome(field), rows) == answer
+    :blamed(answer) => any field: Field {
+      is_listed_under(row.outcome(field), answer, rows)
         and not (field == :barcode and any code: Value { repeats(row, code, rows) })
     }
     :shared_barcode(code) => repeats(row, code, rows)
     :missing(field) => row.outcome(field) is :missing
-    :zero_or_less(field) => row.outcome(field) is :out_of_range(sum, full)
-      and sum <= 0
-      and not full.any(it => is_blamed(it, rows))
-    :too_large(field) => row.outcome(field) is :out_of_range(sum, full)
-      and sum > 0
+    :out_of_range(field, breach) => row.outcome(field) is :out_of_range(sum, full)
+      and (sum <= 0) == (breach == :zero_or_less)
       and not full.any(it => is_blamed(it, rows))
   }
 }
 
-// The answer under whose contest a value is listed.
-pub spec fn blame_for(outcome: Outcome, rows: [Row]) -> Answer? {
+// Whether a value belongs in the error for a blamed answer.
+pub spec fn is_listed_under(outcome: Outcome, answer: Answer, rows: [Row]) -> Bool {
   match outcome {
-    :competing(rivals) => blamed(rivals, rows)
-    :out_of_range(_, full) => full.last_where(it => is_blamed(it, rows))
-    :settled(_) | :missing | :unreadable(_) => none
+    :competing(rivals) => most_contested(rivals, rows) == answer
+    :out_of_range(_, full) => full.last_where(it => is_blamed(it, rows)) == answer
+    :settled(_) | :missing | :unreadable(_) => false
   }
 }
 
@@ -98,7 +95,7 @@ pub fn is_rival_in(row: Row, answer: Answer) -> Bool {
 
 // The rival that competes in the most variants takes the blame, so one answer that clashes with
 // several is one error. If that's a tie, it's the newest.
-pub fn blamed(rivals: Culprits, rows: [Row]) -> Answer {
+pub fn most_contested(rivals: SomeAnswers, rows: [Row]) -> Answer {
   claim rivals.has(result) and every other in rivals {
     rows.count(row => is_rival_in(row, other)) <= rows.count(row => is_rival_in(row, result))
   }
@@ -107,26 +104,20 @@ pub fn blamed(rivals: Culprits, rows: [Row]) -> Answer {
     else panic("a contest has rivals")
 }
 
+// Whether it's the most contested rival in some offered variant's contest.
 pub fn is_blamed(answer: Answer, rows: [Row]) -> Bool {
   claim result == any row in rows {
     row.is_offered
       and row.outcome(answer.field) is :competing(rivals)
-      and blamed(rivals, rows) == answer
+      and most_contested(rivals, rows) == answer
   }
 
   // The first test only saves time.
   rows.any(row => {
     is_rival_in(row, answer)
       and row.outcome(answer.field) is :competing(rivals)
-      and blamed(rivals, rows) == answer
+      and most_contested(rivals, rows) == answer
   })
-}
-
-// A total that's out of range goes under its full answer's contest, or one mistake would be two
-// errors.
-pub fn cause_of_total(field: Field, sum: Sum, full: [Answer], rows: [Row]) -> Cause {
-  if full.last_where(it => is_blamed(it, rows)) is some(answer) { return :competing(answer) }
-  if sum <= 0 { :zero_or_less(field) } else { :too_large(field) }
 }
 
 fn causes_in(row: Row, field: Field, rows: [Row]) -> List<Cause> {
@@ -134,8 +125,11 @@ fn causes_in(row: Row, field: Field, rows: [Row]) -> List<Cause> {
     :settled(_) => []
     :missing => [:missing(field)]
     :unreadable(bad) => bad.map(answer => Cause.unreadable(answer))
-    :competing(rivals) => [:competing(blamed(rivals, rows))]
-    :out_of_range(sum, full) => [cause_of_total(field, sum, full, rows)]
+    :competing(rivals) => [:blamed(most_contested(rivals, rows))]
+    :out_of_range(sum, full) => {
+      if full.last_where(it => is_blamed(it, rows)) is some(answer) { return [:blamed(answer)] }
+      [:out_of_range(field, breach_of(sum))]
+    }
   }
 }
 
@@ -208,7 +202,7 @@ pub proof fn a_rival_of_many_takes_the_blame(
   }
 
   require any it in rows { is_rival_in(it, wide) and not is_rival_in(it, narrow) }
-  claim not is_affected(row, :competing(narrow), rows)
+  claim not is_affected(row, :blamed(narrow), rows)
 
   prove rows.count(it => is_rival_in(it, narrow)) < rows.count(it => is_rival_in(it, wide))
   prove every field: Field {

@@ -7,11 +7,11 @@ fn summary(draft: Draft) -> List<Text> {
   find(rows.rows_of(draft)).map(problem => {
     cause = match problem.cause {
       :unreadable(answer) => "bad {answer.text}"
-      :competing(answer) => "rival {answer.text}"
+      :blamed(answer) => "rival {answer.text}"
       :shared_barcode(code) => "shared {code}"
       :missing(field) => "no {field.name}"
-      :zero_or_less(field) => "low {field.name}"
-      :too_large(field) => "high {field.name}"
+      :out_of_range(field, :zero_or_less) => "low {field.name}"
+      :out_of_range(field, :too_large) => "high {field.name}"
     }
 
     "{cause}: {problem.variants.map(it => draft.options.label(it).replace(" · ", " ")).join(", ")}"

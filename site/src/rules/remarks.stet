@@ -3,7 +3,7 @@ import ./answers { Answer }
 import ./draft { Draft }
 import ./problems { Problem }
 import ./rows { Row }
-import ./values
+import ./values { breach_of }
 
 pub data Remark { text: Text, is_wrong: Bool = false }
 
@@ -17,7 +17,9 @@ pub fn remark_on(answer: Answer, draft: Draft, rows: [Row], found: [Problem]) ->
     return Remark { text: "Competes in {variants(contested)}", is_wrong: true }
   }
 
-  sunk = reached.count(row => row.outcome(answer.field) is :out_of_range(sum, _) and sum <= 0)
+  sunk = reached.count(
+    row => row.outcome(answer.field) is :out_of_range(sum, _) and breach_of(sum) == :zero_or_less
+  )
   if sunk > 0 and reading is :extra(amount) and amount < 0 {
     return Remark { text: "Brings {variants(sunk)} to zero or less", is_wrong: true }
   }

@@ -18,6 +18,17 @@ pub type Value = Int where it > 0
 // Several prices or weights added up. It may be too small or too large to be a Value.
 pub type Sum = i128
 
+// The two ways in which a Sum can be out of range.
+pub table Breach | label: Str {
+  zero_or_less   | "zero or less"
+  too_large      | "too large"
+}
+
+// This is for a sum that's known to be out of range.
+pub fn breach_of(sum: Sum) -> Breach {
+  if sum <= 0 { :zero_or_less } else { :too_large }
+}
+
 pub type Flaw =
   | not_a_price
   | not_a_weight

@@ -14,7 +14,7 @@ pub view ProblemCard(problem: Problem) {
 
   <section
     class="panel problem"
-    class.competing={problem.cause is :competing(_)}
+    class.competing={problem.cause is :blamed(_)}
     on.pointerenter={navigation.show_field(field)}
     on.focusin={navigation.show_field(field)}
   >
@@ -41,11 +41,11 @@ fn bad_total(field: Field, variant: Variant) -> Sum? {
 fn headline(problem: Problem) -> Text {
   match problem.cause {
     :unreadable(answer) => "{subject(answer)} isn't valid"
-    :competing(answer) => "{subject(answer)} competes with another"
+    :blamed(answer) => "{subject(answer)} competes with another"
     :shared_barcode(code) => "Barcode {Field.barcode.write(code)} is used more than once"
     :missing(field) => "The {field.name} is missing"
-    :zero_or_less(field) => "The {field.name} comes to zero or less"
-    :too_large(field) => "The {field.name} comes to more than the form can hold"
+    :out_of_range(field, :zero_or_less) => "The {field.name} comes to zero or less"
+    :out_of_range(field, :too_large) => "The {field.name} comes to more than the form can hold"
   }
 }
 
@@ -57,7 +57,7 @@ fn subject(answer: Answer) -> Text {
 view Remedy(problem: Problem) {
   match problem.cause {
     :unreadable(answer) => <Correction answer={answer}/>
-    :competing(answer) => {
+    :blamed(answer) => {
       // Settling the contests wouldn't mend such a total.
       if problem.variants.any(variant => bad_total(answer.field, variant) is not none) {
         <Correction answer={answer}/>
@@ -67,7 +67,7 @@ view Remedy(problem: Problem) {
       }
       if fixes.as_extra(editor.draft, answer) is some(extra) { <ExtraOffer extra={extra}/> }
     }
-    :shared_barcode(_) | :zero_or_less(_) | :too_large(_) => {
+    :shared_barcode(_) | :out_of_range(_, _) => {
       field = problem.cause.field()
       holders = problem.variants.flat_map(variant => editor.draft.answers.standing(field, variant))
       for answer in Set.of(holders) key answer.scope { <Correction answer={answer}/> }
