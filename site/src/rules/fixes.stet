@@ -10,10 +10,10 @@ import ./values { Field, Flaw }
 // The variants in which the same full answers compete. `scope` is where those answers overlap.
 pub data Contest { scope: Scope, rivals: List<Answer>, variants: List<Variant> }
 
-// The problem may also list totals that are out of range, where nothing competes.
+// Splits up the error for a blamed answer. Nothing competes in its bad totals, so they're left out.
 pub fn contests(draft: Draft, problem: Problem) -> List<Contest> {
   field = problem.cause.field()
-  contested = problem.variants.filter(it => draft.answers.outcome(field, it) is :competing(_))
+  contested = problem.variants.filter(it => problem.bad_total_of(it) is none)
   by_rivals = contested.group_by(
     variant => draft.answers.standing(field, variant).filter(answer => not answer.is_extra())
   )

@@ -3,7 +3,7 @@ import ./answers { Answer, Outcome, SomeAnswers }
 import ./draft { Draft }
 import ./rows { Row }
 import ./scopes { Variant }
-import ./values { Breach, Field, Value, breach_of }
+import ./values { Breach, Field, Sum, Value, breach_of }
 
 // The error for a `blamed` answer lists its contests, and also any total that it leaves out of
 // range. Otherwise one mistake would be two errors. So `out_of_range` is for the other such totals.
@@ -14,7 +14,14 @@ pub type Cause =
   | missing(Field)
   | out_of_range(Field, Breach)
 
-pub data Problem { cause: Cause, variants: List<Variant> }
+pub data BadTotal { variant: Variant, sum: Sum }
+
+// `bad_totals` are for those of the variants whose total is out of range.
+pub data Problem { cause: Cause, variants: List<Variant>, bad_totals: List<BadTotal> }
+
+pub fn Problem.bad_total_of(self, variant: Variant) -> Sum? {
+  @bad_totals.first_where(total => total.variant == variant)?.sum
+}
 
 pub fn Cause.field(self) -> Field {
   match self {
@@ -171,7 +178,7 @@ pub fn find(rows: [Row]) -> List<Problem> {
     }
   }
 
-  group(rows.map(row => Finding { variant: row.variant, causes: causes_of(row, rows) }))
+  group(rows.map(row => Finding { row, causes: causes_of(row, rows) }))
 }
 
 // This follows one bad answer from the draft to the errors: every offered variant that relies on it
@@ -216,11 +223,22 @@ pub proof fn a_rival_of_many_takes_the_blame(
   }
 }
 
-data Finding { variant: Variant, causes: List<Cause> }
+data Finding { row: Row, causes: List<Cause> }
 
 fn group(findings: [Finding]) -> List<Problem> {
-  distinct_causes(findings)
-    .map(cause => Problem { cause, variants: variants_with(findings, cause) })
+  distinct_causes(findings).map(cause => {
+    affected = findings.filter(finding => finding.causes.has(cause))
+    Problem {
+      cause,
+      variants: affected.map(finding => finding.row.variant),
+      bad_totals: affected.filter_map(finding => bad_total_in(finding.row, cause.field())),
+    }
+  })
+}
+
+fn bad_total_in(row: Row, field: Field) -> BadTotal? {
+  :out_of_range(sum, _) = row.outcome(field) else return none
+  BadTotal { variant: row.variant, sum }
 }
 
 fn distinct_causes(findings: [Finding]) -> List<Cause> {
@@ -242,8 +260,4 @@ fn distinct_causes(findings: [Finding]) -> List<Cause> {
   }
 
   causes
-}
-
-fn variants_with(findings: [Finding], cause: Cause) -> List<Variant> {
-  findings.filter(finding => finding.causes.has(cause)).map(finding => finding.variant)
 }

@@ -126,6 +126,17 @@ test "a total that's out of range goes under its full answer's contest, and any 
   expect summary(draft) == ["rival 100 g: S Blue, M Blue, L Blue", "low weight: M Red"]
 }
 
+test "a problem has the sums of its totals that are out of range, and of no contest" {
+  var draft = finished_shirts()
+  for (names, weight) in [("S", "-150 g"), ("L", "300 g"), ("Blue", "100 g")] {
+    give(edit draft, :weight, names, weight)
+  }
+
+  [problem] = find(rows.rows_of(draft)) else panic("Blue's weight is the one mistake")
+  expect problem.variants == [named(draft, "S Blue"), named(draft, "L Blue")]
+  expect problem.bad_totals == [BadTotal { variant: named(draft, "S Blue"), sum: -50 }]
+}
+
 test "it stays apart if its answer's rival takes the blame, or they compete in no offered variant" {
   var draft = finished_shirts()
   give(edit draft, :price, "S", "-10")

@@ -6,7 +6,7 @@ import ../rules/answers { Answer }
 import ../rules/fixes { Contest }
 import ../rules/problems { Problem }
 import ../rules/scopes { Variant }
-import ../rules/values { Field, Sum }
+import ../rules/values { Field }
 import ./answer_field { AnswerField }
 
 pub view ProblemCard(problem: Problem) {
@@ -24,7 +24,7 @@ pub view ProblemCard(problem: Problem) {
       for variant in problem.variants key scopes.key(variant) {
         <button class="small" on.click={navigation.open_variant(variant)}>
           {editor.options.label(variant)}
-          if bad_total(field, variant) is some(sum) {
+          if problem.bad_total_of(variant) is some(sum) {
             " " <b>{field.write(sum)}</b>
           }
         </button>
@@ -32,10 +32,6 @@ pub view ProblemCard(problem: Problem) {
     </div>
     <div class="remedy"><Remedy problem={problem}/></div>
   </section>
-}
-
-fn bad_total(field: Field, variant: Variant) -> Sum? {
-  if editor.draft.answers.outcome(field, variant) is :out_of_range(sum, _) { sum } else { none }
 }
 
 fn headline(problem: Problem) -> Text {
@@ -58,8 +54,8 @@ view Remedy(problem: Problem) {
   match problem.cause {
     :unreadable(answer) => <Correction answer={answer}/>
     :blamed(answer) => {
-      // Settling the contests wouldn't mend such a total.
-      if problem.variants.any(variant => bad_total(answer.field, variant) is not none) {
+      // Settling the contests wouldn't mend a total that's out of range.
+      if not problem.bad_totals.is_empty() {
         <Correction answer={answer}/>
       }
       for contest in fixes.contests(editor.draft, problem) key contest.rivals {
