@@ -1,16 +1,15 @@
 // Generated series of edits. The options are followed by their names alone, in plain lists, so that
 // a mistake about ids can't be in both the code and the test.
 import json
+import ./barcode_fixes
 import ./draft { Draft, Undecided }
 import ./examples { Example }
-import ./fixes
 import ./merging
 import ./model { work_out }
-import ./problems { Problem }
-import ./rows { rows_of }
-import ./helpers { add_option, codes, finished_shirts, give, shirts }
+import ./helpers { add_option, codes, finished_shirts, give, problems_in, shirts }
 import ./options { OptionId, Refusal }
 import ./scopes { ChoiceId, Scope }
+import ./settling
 import ./values { Field }
 
 type Pick = Int where 0 <= it < 12
@@ -300,13 +299,11 @@ fn answered_fan(steps: [Step]) -> Draft {
   draft
 }
 
-fn problems_in(draft: Draft) -> List<Problem> { problems.find(rows_of(draft)) }
-
 test "settling any contest settles its variants, and alters nothing else" (steps: List<Step>) {
   before = answered_fan(steps)
   for problem in problems_in(before).filter(it => it.cause is :blamed(_)) {
     field = problem.cause.field()
-    found = fixes.contests(before, problem)
+    found = settling.contests(before, problem)
     expect found.sum(it => it.variants.size) == problem.variants.size
     for contest in found {
       :good(value) = contest.rivals[0].reading() else panic("a rival is readable")
@@ -315,7 +312,7 @@ test "settling any contest settles its variants, and alters nothing else" (steps
         if contest.variants.has(variant) { expected[i].states[Int(field)] = :settled(value) }
       }
 
-      fixes.settle(edit draft, field, contest, contest.rivals[0].text)
+      settling.settle(edit draft, field, contest, contest.rivals[0].text)
       expect shown(draft) == expected
     }
   }
@@ -332,10 +329,10 @@ test "whatever is typed to settle a contest, the draft gains no bad answer" (ste
   for step in steps.first_items(3) { answer_and_offer(edit before, step) }
   for problem in problems_in(before).filter(it => it.cause is :blamed(_)) {
     field = problem.cause.field()
-    for contest in fixes.contests(before, problem) {
+    for contest in settling.contests(before, problem) {
       for text in texts_for(field) + extras_for(field) {
         var draft = copy before
-        fixes.settle(edit draft, field, contest, text) catch _ { continue }
+        settling.settle(edit draft, field, contest, text) catch _ { continue }
         expect draft.answers.all.all(
           it => it.reading() is not :bad(_) or before.answers.all.has(it)
         )
@@ -352,14 +349,14 @@ test "sharing out split barcodes loses none, and new ones mend the rest" (
   var draft = answered_fan(steps)
   add_option(edit draft, "Plug", ["Two pins", "Three pins"])
   texts = draft.answers.all.map(it => it.text).sorted()
-  if fixes.find_split(draft, problems_in(draft)) is some(split) {
+  if barcode_fixes.find_split(draft, problems_in(draft)) is some(split) {
     choices = draft.options.choices_of(split.option.id)
-    expect fixes.assign_split(edit draft, choices[keeper % choices.size]).is_empty()
+    expect barcode_fixes.assign_split(edit draft, choices[keeper % choices.size]).is_empty()
     expect draft.answers.all.map(it => it.text).sorted() == texts
   }
 
   faulty = problems_in(draft).filter(it => it.cause.field() == :barcode)
-  fixes.make_barcodes(edit draft, faulty.flat_map(it => it.variants))
+  barcode_fixes.make_barcodes(edit draft, faulty.flat_map(it => it.variants))
   expect problems_in(draft).all(it => it.cause.field() != :barcode)
 }
 
@@ -372,11 +369,11 @@ test "once the seller says whose barcodes they were, that choice has them all an
   add_option(edit draft, "Plug", ["Two pins", "Three pins"])
   variants = draft.options.variants()
   for at in withdrawn { draft.offers.set(variants[Int(at) % variants.size], false) }
-  split = fixes.find_split(draft, problems_in(draft)) else return
+  split = barcode_fixes.find_split(draft, problems_in(draft)) else return
   if split.option.name != "Plug" { return }
 
   plugs = draft.options.choices_of(split.option.id)
-  _ = fixes.assign_split(edit draft, plugs[1])
+  _ = barcode_fixes.assign_split(edit draft, plugs[1])
   for was in before.options.variants() {
     expect state_of(draft, :barcode, was + [plugs[0].id]) == :missing
     expect state_of(draft, :barcode, was + [plugs[1].id]) == state_of(before, :barcode, was)
@@ -390,13 +387,13 @@ test "whatever is answered before the question, it ends, and no other choice inh
   var before = finished_shirts()
   add_option(edit before, "Sleeve", ["Short", "Long", "None"])
   for step in steps.first_items(6) { answer_and_offer(edit before, step) }
-  split = fixes.find_split(before, problems_in(before)) else return
+  split = barcode_fixes.find_split(before, problems_in(before)) else return
   choices = before.options.choices_of(split.option.id)
   picked = choices[keeper % choices.size]
   var draft = copy before
-  _ = fixes.assign_split(edit draft, picked)
+  _ = barcode_fixes.assign_split(edit draft, picked)
 
-  expect fixes.find_split(draft, problems_in(draft))?.option != split.option
+  expect barcode_fixes.find_split(draft, problems_in(draft))?.option != split.option
   for variant in before.options.variants() {
     if variant.has(picked.id) {
       was = before.answers.outcome(:barcode, variant).value() else continue

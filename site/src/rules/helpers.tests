@@ -1,4 +1,6 @@
 import ./draft { Draft }
+import ./problems { Problem }
+import ./rows { rows_of }
 import ./scopes { Scope }
 import ./values { Field }
 
@@ -41,6 +43,8 @@ pub fn give(edit draft: Draft, field: Field, names: Str, text: Str) {
 pub fn values_of(draft: Draft, field: Field) -> List<Int> {
   draft.options.variants().map(variant => draft.answers.outcome(field, variant).value() else 0)
 }
+
+pub fn problems_in(draft: Draft) -> List<Problem> { problems.find(rows_of(draft)) }
 
 // The shirts with nothing wrong. Their barcodes are `codes`, in order.
 pub fn finished_shirts() -> Draft {

@@ -2,11 +2,11 @@
 // only the reading of a text with the code.
 import ./answers { Answer }
 import ./draft { Draft }
-import ./fixes
 import ./helpers { add_option }
 import ./problems
 import ./rows { rows_of }
 import ./scopes { ChoiceId, Scope }
+import ./settling
 import ./values { Field }
 
 fn is_signed(answer: Answer) -> Bool {
@@ -174,7 +174,7 @@ test "a settled contest's variants get the chosen price plus their extras, and n
 ) {
   before = drawn_draft(drawn)
   for problem in problems.find(rows_of(before)).filter(it => it.cause is :blamed(_)) {
-    for contest in fixes.contests(before, problem) {
+    for contest in settling.contests(before, problem) {
       for reais in [1, 3, 50] {
         var draft = copy before, expected = prices(before), lowest = 1
         for i, variant in before.options.variants() {
@@ -184,7 +184,7 @@ test "a settled contest's variants get the chosen price plus their extras, and n
           lowest = min(lowest, total)
         }
 
-        fixes.settle(edit draft, :price, contest, "{reais}") catch unfit {
+        settling.settle(edit draft, :price, contest, "{reais}") catch unfit {
           expect unfit == :out_of_range and lowest <= 0 and draft == before
           continue
         }
@@ -217,6 +217,6 @@ test "an extra is offered just when it differs from a good price and changes no 
       }
     }
 
-    expect fixes.as_extra(before, answer) == expected
+    expect settling.as_extra(before, answer) == expected
   }
 }

@@ -3,9 +3,10 @@ import widgets/toasts
 import ../editor
 import ../navigation
 import ../rules/answers { Answer }
-import ../rules/fixes { Contest }
+import ../rules/barcode_fixes
 import ../rules/problems { Problem }
 import ../rules/scopes { Variant }
+import ../rules/settling { Contest }
 import ../rules/values { Field }
 import ./answer_field { AnswerField }
 
@@ -58,10 +59,10 @@ view Remedy(problem: Problem) {
       if not problem.bad_totals.is_empty() {
         <Correction answer={answer}/>
       }
-      for contest in fixes.contests(editor.draft, problem) key contest.rivals {
+      for contest in settling.contests(editor.draft, problem) key contest.rivals {
         <Verdict field={answer.field} contest={contest}/>
       }
-      if fixes.as_extra(editor.draft, answer) is some(extra) { <ExtraOffer extra={extra}/> }
+      if settling.as_extra(editor.draft, answer) is some(extra) { <ExtraOffer extra={extra}/> }
     }
     :shared_barcode(_) | :out_of_range(_, _) => {
       field = problem.cause.field()
@@ -89,7 +90,7 @@ view Verdict(field: Field, contest: Contest) {
   )
 
   fn settle(text: Str) {
-    editor.change(it => fixes.settle(edit it, field, contest, field.tidy(text))) catch unfit {
+    editor.change(it => settling.settle(edit it, field, contest, field.tidy(text))) catch unfit {
       toasts.show("Nothing was changed. {unfit.explain(field)}", kind: :warning)
     }
   }
@@ -136,7 +137,7 @@ view BarcodeOffer(variants: [Variant]) {
       "Pick a variant to type its barcode. If the maker gave it none, use an in-store code. "
       "In-store codes are unique only within this listing."
     </p>
-    <button on.click={editor.change(it => fixes.make_barcodes(edit it, variants))}>
+    <button on.click={editor.change(it => barcode_fixes.make_barcodes(edit it, variants))}>
       "Make {variants.size.with_noun("in-store code", "in-store codes")}"
     </button>
   </div>

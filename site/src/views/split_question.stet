@@ -1,11 +1,11 @@
 import widgets/toasts
 import ../editor
 import ../rules/answers { Answer }
-import ../rules/fixes
+import ../rules/barcode_fixes
 import ../rules/options { Choice }
 
 pub view SplitQuestion() {
-  live found = fixes.find_split(editor.draft, editor.problems)
+  live found = barcode_fixes.find_split(editor.draft, editor.problems)
 
   split = @found else return
 
@@ -27,7 +27,7 @@ pub view SplitQuestion() {
 
 fn assign_to(choice: Choice) {
   var lost = List<Answer>()
-  editor.change(it => lost = fixes.assign_split(edit it, choice))
+  editor.change(it => lost = barcode_fixes.assign_split(edit it, choice))
   if lost.is_empty() { return }
   kept = if lost.size == 1 { "barcode" } else { "barcodes" }
   dropped = lost.map(it => "{it.text} ({editor.options.label(it.scope)})").join(", ")

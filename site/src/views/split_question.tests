@@ -1,5 +1,5 @@
 import test_tabs { BrowserTab, css, wait }
-import ../rules/fixes
+import ../rules/barcode_fixes
 import ../rules/helpers as drafts
 import ./helpers {
   affected, answer, download_listing, enter, go_to, headlines, open_draft, open_example,
@@ -58,11 +58,11 @@ test "one answer ends the question with a third sleeve too, and the same barcode
 test "the largest listing can drop 124 barcodes, in a message that gives them all and fits a phone" {
   set_time_limit(120s)
   var draft = drafts.lettered([5, 5, 5])
-  fixes.make_barcodes(edit draft, draft.options.variants())
+  barcode_fixes.make_barcodes(edit draft, draft.options.variants())
   older = draft.answers.all.map(answer => answer.text)
   drafts.add_option(edit draft, "Sleeve", ["Short", "Long"])
   short = drafts.named(draft, "Short")[0]
-  fixes.make_barcodes(edit draft, draft.options.variants().filter(it => it.has(short))[1..])
+  barcode_fixes.make_barcodes(edit draft, draft.options.variants().filter(it => it.has(short))[1..])
   tab = open_draft(draft)
   tab.resize(390, 800)
   tab.click("They're for Short")

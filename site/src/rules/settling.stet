@@ -1,10 +1,8 @@
-// The ways that the form offers to mend a problem in one step.
+// The ways that the form offers to settle a contest in one step.
 import ./answers { Answer, Answers }
-import ./barcodes
 import ./draft { Draft }
-import ./options { Choice, Option }
 import ./problems { Problem }
-import ./scopes { Scope, Variant, covers }
+import ./scopes { Scope, Variant }
 import ./values { Field, Flaw }
 
 // The variants in which the same full answers compete. `scope` is where those answers overlap.
@@ -92,83 +90,4 @@ pub fn as_extra(draft: Draft, blamed: Answer) -> Answer? {
   }
 
   extra
-}
-
-// GS1 sets aside the barcodes that start with 2 for use within a business.
-const first_in_store_code = 200_000_000_001
-
-// Gives each variant an in-store barcode that's nowhere else in the draft.
-pub fn make_barcodes(edit draft: Draft, variants: [Variant]) {
-  taken =
-    draft.answers.all.filter(answer => answer.field == :barcode).map(answer => answer.reading())
-  var body: Size = first_in_store_code
-  for variant in variants {
-    while taken.has(:good(barcodes.with_check_digit(body))) { body += 1 }
-    draft.answers.give(:barcode, variant, barcodes.write(barcodes.with_check_digit(body)))
-    body += 1
-  }
-}
-
-// A new option splits each variant, and the parts all inherit its barcode. Only the seller knows
-// which part is the product that has it.
-pub data Split { option: Option, barcodes: List<Answer> }
-
-pub fn find_split(draft: Draft, found: [Problem]) -> Split? {
-  sharing = found
-    .filter(it => it.cause is :shared_barcode(_))
-    .flat_map(it => it.variants)
-    .filter(variant => draft.answers.outcome(:barcode, variant) is :settled(_))
-  heirs = sharing.group_by(variant => draft.answers.standing(:barcode, variant)[0])
-  for position, option in draft.options.in_use() {
-    if heirs.any((_, variants) => variants.any(it => it[position] != variants[0][position])) {
-      choices = draft.options.choices_of(option.id)
-      return Split { option, barcodes: draft.answers.all.filter(it => is_across(it, choices)) }
-    }
-  }
-
-  none
-}
-
-// Whether it's a barcode that names none of an option's choices. One that isn't repeated today
-// counts too, or a withdrawn variant's barcode would go to whichever of its parts was offered
-// first.
-fn is_across(answer: Answer, choices: [Choice]) -> Bool {
-  answer.field == :barcode and not choices.any(choice => answer.scope.has(choice.id))
-}
-
-// Narrows the split barcodes to one choice, and drops any where that choice has its own already.
-// Returns those that were dropped for a different one.
-pub fn assign_split(edit draft: Draft, choice: Choice) -> List<Answer> {
-  require draft.options.choices_of(choice.option).any(it => it.id == choice.id)
-
-  // No other choice inherits a barcode: one that reaches it names it, and was there before.
-  claim every answer in draft.answers.all {
-    if answer.field == :barcode and not answer.scope.has(choice.id) {
-      (old draft).answers.all.has(answer) and any other in draft.options.choices {
-        other.option == choice.option and answer.scope.has(other.id)
-      }
-    }
-  }
-
-  // Whatever already named the choice stays, and so does every price and weight.
-  claim every answer in (old draft).answers.all {
-    if answer.field != :barcode or answer.scope.has(choice.id) { draft.answers.all.has(answer) }
-  }
-
-  choices = draft.options.choices_of(choice.option)
-  variants = draft.options.variants()
-  var narrowed = List<Answer>(), lost = List<Answer>()
-  for answer in draft.answers.all.filter(it => is_across(it, choices)) {
-    scope = answer.scope + [choice.id]
-    own = draft.answers.all.filter(it => it.field == :barcode and covers(scope, it.scope))
-    heirs = variants.filter(variant => covers(scope, variant))
-    if heirs.any(variant => not own.any(it => covers(it.scope, variant))) {
-      narrowed.push(Answer { ..answer, scope })
-    } else if own.all(it => it.tidy_text() != answer.tidy_text()) {
-      lost.push(answer)
-    }
-  }
-
-  draft.answers.all = draft.answers.all.filter(it => not is_across(it, choices)) + narrowed
-  lost
 }

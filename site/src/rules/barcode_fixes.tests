@@ -1,0 +1,71 @@
+import ./helpers { add_option, finished_shirts, give, named, problems_in, values_of }
+
+test "new barcodes are valid, and avoid even a withdrawn variant's" {
+  var draft = finished_shirts()
+  give(edit draft, :barcode, "L Blue", "2000000000022")
+  draft.offers.set(named(draft, "L Blue"), false)
+  make_barcodes(edit draft, [named(draft, "S Red"), named(draft, "S Blue")])
+  expect values_of(draft, :barcode)[..3] == [2000000000015, 2000000000039, 7890000000031]
+}
+
+test "split barcodes go to the choice that the seller names" {
+  var draft = finished_shirts()
+  expect find_split(draft, problems_in(draft)) is none
+  add_option(edit draft, "Sleeve", ["Short", "Long"])
+  split = find_split(draft, problems_in(draft)) else panic("the sleeves split every variant")
+  expect split.option.name == "Sleeve" and split.barcodes.size == 6
+
+  expect lost_to(edit draft, "Long").is_empty()
+  expect values_of(draft, :barcode)[..4] == [0, 7890000000017, 0, 7890000000024]
+  expect problems_in(draft).map(it => it.cause) == [:missing(:barcode)]
+}
+
+test "so does the barcode of a variant that's withdrawn, or partly so" {
+  var draft = finished_shirts()
+  add_option(edit draft, "Sleeve", ["Short", "Long"])
+  draft.offers.set(named(draft, each("S Red", "S Red Short")), false)
+  expect find_split(draft, problems_in(draft)) is not none
+  expect lost_to(edit draft, "Short").is_empty()
+  expect values_of(draft, :barcode)[..2] == [7890000000017, 0]
+}
+
+fn lost_to(edit draft: Draft, name: Str) -> List<Text> {
+  choice = draft.options.choice(named(draft, name)[0]) else panic("it was named")
+  assign_split(edit draft, copy choice).map(answer => answer.text)
+}
+
+test "a split barcode never replaces one that the choice already has, and goes to no other" {
+  var draft = finished_shirts()
+  add_option(edit draft, "Sleeve", ["Short", "Long", "Half"])
+  give(edit draft, :barcode, "S Red Long", "2000000000022")
+  expect lost_to(edit draft, "Long") == ["7890000000017"]
+  expect values_of(draft, :barcode)[..3] == [0, 2000000000022, 0]
+}
+
+test "a dropped barcode is reported unless it's the one that's kept, however that's spelled" {
+  var draft = finished_shirts()
+  add_option(edit draft, "Sleeve", ["Short", "Long"])
+  give(edit draft, :barcode, "S Red Long", "789 0000 00001 7")
+  give(edit draft, :barcode, "S Blue Long", "123")
+  give(edit draft, :barcode, "M Red Short", "2000000000022")
+  expect lost_to(edit draft, "Long") == ["7890000000024"]
+  expect values_of(draft, :barcode)[..6] == [0, 7890000000017, 0, 0, 2000000000022, 7890000000031]
+}
+
+test "with two new options, a barcode is dropped once all the choice's variants have their own" {
+  var draft = finished_shirts()
+  add_option(edit draft, "Sleeve", ["Short", "Long"])
+  add_option(edit draft, "Fit", ["Slim", "Loose"])
+  give(edit draft, :barcode, "S Red Short Slim", "2000000000015")
+  give(edit draft, :barcode, "S Red Short Loose", "2000000000022")
+  give(edit draft, :barcode, "S Blue Short Slim", "2000000000039")
+  expect lost_to(edit draft, "Short") == ["7890000000017"]
+  expect values_of(draft, :barcode)[4..8] == [2000000000039, 7890000000024, 0, 0]
+  expect lost_to(edit draft, "Slim") == ["7890000000024"]
+}
+
+test "a barcode that was typed twice isn't a split" {
+  var draft = finished_shirts()
+  give(edit draft, :barcode, "S Blue", "7890000000017")
+  expect find_split(draft, problems_in(draft)) is none
+}
