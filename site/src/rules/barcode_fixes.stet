@@ -1,5 +1,5 @@
 // The ways that the form offers to mend missing or repeated barcodes in one step.
-import ./answers { Answer }
+import ./answers { Answer, Answers }
 import ./barcodes
 import ./draft { Draft }
 import ./options { Choice, Option }
@@ -23,18 +23,18 @@ pub fn make_barcodes(edit draft: Draft, variants: [Variant]) {
 
 // A new option splits each variant, and the parts all inherit its barcode. Only the seller knows
 // which part is the product that has it.
-pub data Split { option: Option, barcodes: List<Answer> }
+pub data Split { option: Option, barcode_count: Size }
 
 pub fn find_split(draft: Draft, found: [Problem]) -> Split? {
   sharing = found
     .filter(it => it.cause is :shared_barcode(_))
     .flat_map(it => it.variants)
     .filter(variant => draft.answers.outcome(:barcode, variant) is :settled(_))
-  heirs = sharing.group_by(variant => draft.answers.standing(:barcode, variant)[0])
+  by_answer = sharing.group_by(variant => draft.answers.standing(:barcode, variant)[0])
   for position, option in draft.options.in_use() {
-    if heirs.any((_, variants) => variants.any(it => it[position] != variants[0][position])) {
+    if by_answer.any((_, variants) => variants.any(it => it[position] != variants[0][position])) {
       choices = draft.options.choices_of(option.id)
-      return Split { option, barcodes: draft.answers.all.filter(it => is_across(it, choices)) }
+      return Split { option, barcode_count: draft.answers.all.count(it => is_split(it, choices)) }
     }
   }
 
@@ -44,7 +44,7 @@ pub fn find_split(draft: Draft, found: [Problem]) -> Split? {
 // Whether it's a barcode that names none of an option's choices. One that isn't repeated today
 // counts too, or a withdrawn variant's barcode would go to whichever of its parts was offered
 // first.
-fn is_across(answer: Answer, choices: [Choice]) -> Bool {
+fn is_split(answer: Answer, choices: [Choice]) -> Bool {
   answer.field == :barcode and not choices.any(choice => answer.scope.has(choice.id))
 }
 
@@ -70,17 +70,31 @@ pub fn assign_split(edit draft: Draft, choice: Choice) -> List<Answer> {
   choices = draft.options.choices_of(choice.option)
   variants = draft.options.variants()
   var narrowed = List<Answer>(), lost = List<Answer>()
-  for answer in draft.answers.all.filter(it => is_across(it, choices)) {
-    scope = answer.scope + [choice.id]
-    own = draft.answers.all.filter(it => it.field == :barcode and covers(scope, it.scope))
-    heirs = variants.filter(variant => covers(scope, variant))
-    if heirs.any(variant => not own.any(it => covers(it.scope, variant))) {
-      narrowed.push(Answer { ..answer, scope })
-    } else if own.all(it => it.tidy_text() != answer.tidy_text()) {
-      lost.push(answer)
+  for answer in draft.answers.all.filter(it => is_split(it, choices)) {
+    for_choice = Answer { ..answer, scope: answer.scope + [choice.id] }
+    match fate_of(for_choice, draft.answers, variants) {
+      :needed => narrowed.push(for_choice)
+      :already_there => {}
+      :displaced => lost.push(answer)
     }
   }
 
-  draft.answers.all = draft.answers.all.filter(it => not is_across(it, choices)) + narrowed
+  draft.answers.all = draft.answers.all.filter(it => not is_split(it, choices)) + narrowed
   lost
+}
+
+// What becomes of a split barcode, once it's narrowed to the picked choice.
+type Fate =
+  // It's kept, since one of its variants has no barcode of its own.
+  | needed
+  // It's dropped quietly, since the seller has given the same barcode there again.
+  | already_there
+  // It's dropped for other barcodes, so the seller has to be told.
+  | displaced
+
+fn fate_of(narrowed: Answer, given: Answers, variants: [Variant]) -> Fate {
+  own = given.all.filter(it => it.field == :barcode and covers(narrowed.scope, it.scope))
+  reached = variants.filter(variant => covers(narrowed.scope, variant))
+  if reached.any(variant => not own.any(it => covers(it.scope, variant))) { return :needed }
+  if own.any(it => it.tidy_text() == narrowed.tidy_text()) { :already_there } else { :displaced }
 }

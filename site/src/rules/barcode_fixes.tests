@@ -13,7 +13,7 @@ test "split barcodes go to the choice that the seller names" {
   expect find_split(draft, problems_in(draft)) is none
   add_option(edit draft, "Sleeve", ["Short", "Long"])
   split = find_split(draft, problems_in(draft)) else panic("the sleeves split every variant")
-  expect split.option.name == "Sleeve" and split.barcodes.size == 6
+  expect split.option.name == "Sleeve" and split.barcode_count == 6
 
   expect lost_to(edit draft, "Long").is_empty()
   expect values_of(draft, :barcode)[..4] == [0, 7890000000017, 0, 7890000000024]

@@ -12,7 +12,7 @@ pub view SplitQuestion() {
   <section class="panel tone-shared split-question">
     <h2>"Which {split.option.name} were your barcodes for?"</h2>
     <p>
-      "{split.barcodes.size.with_noun("barcode covers", "barcodes cover")} more than one {split.option.name}. "
+      "{split.barcode_count.with_noun("barcode covers", "barcodes cover")} more than one {split.option.name}. "
       "Pick the one that keeps them. The rest will need their own."
     </p>
     <div class="row">
