@@ -46,6 +46,12 @@ pub fn values_of(draft: Draft, field: Field) -> List<Int> {
 
 pub fn problems_in(draft: Draft) -> List<Problem> { problems.find(rows_of(draft)) }
 
+// The form has one field for each scope, so a second answer there could never be cleared.
+pub fn has_one_answer_per_scope(draft: Draft) -> Bool {
+  Set.of(draft.answers.all.map(it => (it.field, scopes.key(it.scope)))).size
+    == draft.answers.all.size
+}
+
 // The shirts with nothing wrong. Their barcodes are `codes`, in order.
 pub fn finished_shirts() -> Draft {
   var draft = shirts()

@@ -1,4 +1,6 @@
-import ./helpers { add_option, finished_shirts, give, named, problems_in, values_of }
+import ./generated { Step, answer_and_offer, answered_fan, extras_for, texts_for }
+import ./helpers { add_option, finished_shirts, give, named, problems_in, shirts, values_of }
+import ./snapshots { shown }
 
 fn settle_first(edit draft: Draft, text: Str) {
   competing = problems_in(draft).filter(it => it.cause is :blamed(_))
@@ -109,4 +111,47 @@ test "nor if it would change a settled value, even a withdrawn variant's" {
   give(edit draft, :price, "M", "2")
   draft.offers.set(named(draft, "M Red"), each(true, false))
   expect offer_for(draft, :price, "Red") is none
+}
+
+test "settling any contest settles its variants, and alters nothing else" (steps: List<Step>) {
+  before = answered_fan(steps)
+  for problem in problems_in(before).filter(it => it.cause is :blamed(_)) {
+    field = problem.cause.field()
+    found = contests(before, problem)
+    expect found.sum(it => it.variants.size) == problem.variants.size
+    for contest in found {
+      :good(value) = contest.rivals[0].reading() else panic("a rival is readable")
+      var draft = copy before, expected = shown(before)
+      for i, variant in before.options.variants() {
+        if contest.variants.has(variant) { expected[i].values[Int(field)] = :settled(value) }
+      }
+
+      settle(edit draft, field, contest, contest.rivals[0].text)
+      expect shown(draft) == expected
+    }
+  }
+}
+
+test "whatever is typed to settle a contest, the draft gains no bad answer" (steps: List<Step>) {
+  var before = shirts()
+  add_option(edit before, "Sleeve", ["Short", "Long", "None"])
+  for field in Field.all {
+    give(edit before, field, "S", texts_for(field)[0])
+    give(edit before, field, "Red", texts_for(field)[2])
+  }
+
+  for step in steps.first_items(3) { answer_and_offer(edit before, step) }
+  for problem in problems_in(before).filter(it => it.cause is :blamed(_)) {
+    field = problem.cause.field()
+    for contest in contests(before, problem) {
+      for text in texts_for(field) + extras_for(field) {
+        var draft = copy before
+        settle(edit draft, field, contest, text) catch _ { continue }
+        expect draft.answers.all.all(
+          it => it.reading() is not :bad(_) or before.answers.all.has(it)
+        )
+        expect contest.variants.all(it => draft.answers.outcome(field, it) is :settled(_))
+      }
+    }
+  }
 }
