@@ -1,7 +1,5 @@
-import ./helpers { add_option, codes, finished_shirts, give, named, shirts, values_of }
+import ./helpers { add_option, codes, finished_shirts, give, named, problems_in, shirts, values_of }
 import ./options { Refusal }
-import ./problems
-import ./rows { rows_of }
 
 fn priced() -> Draft {
   var draft = shirts()
@@ -98,7 +96,7 @@ test "barcodes aren't copied, so a finished listing lacks only the new ones" {
   var draft = finished_shirts()
   duplicate(edit draft, "L", "XL")
   expect values_of(draft, :barcode) == codes.map(it => it.to_int() else panic("digits")) + [0, 0]
-  expect problems.find(rows_of(draft)).map(it => (it.cause, it.variants))
+  expect problems_in(draft).map(it => (it.cause, it.variants))
     == [(:missing(:barcode), [named(draft, "XL Red"), named(draft, "XL Blue")])]
 }
 

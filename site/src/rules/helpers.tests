@@ -44,6 +44,15 @@ pub fn values_of(draft: Draft, field: Field) -> List<Int> {
   draft.options.variants().map(variant => draft.answers.outcome(field, variant).value() else 0)
 }
 
+pub fn every_scope(draft: Draft) -> List<Scope> {
+  var found: List<Scope> = [[]]
+  for choices in draft.options.groups() {
+    found += found.flat_map(start => choices.map(id => start + [id]))
+  }
+
+  found
+}
+
 pub fn problems_in(draft: Draft) -> List<Problem> { problems.find(rows_of(draft)) }
 
 // The form has one field for each scope, so a second answer there could never be cleared.

@@ -1,10 +1,8 @@
-// A slow model of extras, written from the ticket's words, and drawn drafts to try it on. It shares
+// A slow model of extras, written from the rules' words, and drawn drafts to try it on. It shares
 // only the reading of a text with the code.
 import ./answers { Answer }
 import ./draft { Draft }
-import ./helpers { add_option }
-import ./problems
-import ./rows { rows_of }
+import ./helpers { add_option, every_scope, problems_in }
 import ./scopes { ChoiceId, Scope }
 import ./settling
 import ./values { Field }
@@ -68,10 +66,7 @@ type Drawn = List<(u8, u8)> where it.size <= 10
 fn drawn_draft(drawn: Drawn) -> Draft {
   var draft = Draft {}
   for option in ["A", "B", "C"] { add_option(edit draft, option, ["{option}1", "{option}2"]) }
-  var all_scopes: List<Scope> = [[]]
-  for choices in draft.options.groups() {
-    all_scopes += all_scopes.flat_map(start => choices.map(id => start + [id]))
-  }
+  var all_scopes = every_scope(draft)
 
   // Wide answers meet each other most, so they come up twice as often.
   all_scopes += all_scopes.filter(it => it.size <= 1)
@@ -173,7 +168,7 @@ test "a settled contest's variants get the chosen price plus their extras, and n
   drawn: Drawn,
 ) {
   before = drawn_draft(drawn)
-  for problem in problems.find(rows_of(before)).filter(it => it.cause is :blamed(_)) {
+  for problem in problems_in(before).filter(it => it.cause is :blamed(_)) {
     for contest in settling.contests(before, problem) {
       for reais in [1, 3, 50] {
         var draft = copy before, expected = prices(before), lowest = 1

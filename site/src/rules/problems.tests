@@ -1,10 +1,12 @@
 import ./draft { Draft }
+import ./helpers {
+  add_option, codes, every_scope, finished_shirts, give, named, problems_in, shirts,
+}
 import ./scopes { Scope }
-import ./helpers { add_option, codes, finished_shirts, give, named, shirts }
 
 // Each problem as its cause, followed by its variants.
 fn summary(draft: Draft) -> List<Text> {
-  find(rows.rows_of(draft)).map(problem => {
+  problems_in(draft).map(problem => {
     cause = match problem.cause {
       :unreadable(answer) => "bad {answer.text}"
       :blamed(answer) => "rival {answer.text}"
@@ -132,7 +134,7 @@ test "a problem has the sums of its totals that are out of range, and of no cont
     give(edit draft, :weight, names, weight)
   }
 
-  [problem] = find(rows.rows_of(draft)) else panic("Blue's weight is the one mistake")
+  [problem] = problems_in(draft) else panic("Blue's weight is the one mistake")
   expect problem.variants == [named(draft, "S Blue"), named(draft, "L Blue")]
   expect problem.bad_totals == [BadTotal { variant: named(draft, "S Blue"), sum: -50 }]
 }
@@ -150,7 +152,7 @@ test "it stays apart if its answer's rival takes the blame, or they compete in n
 
 // The errors that some answer has caused.
 fn errors_in(draft: Draft) -> List<Problem> {
-  find(rows.rows_of(draft)).filter(problem => problem.cause is not :missing(_))
+  problems_in(draft).filter(problem => problem.cause is not :missing(_))
 }
 
 // The offered variants that have an answer, and can't be sold with it.
@@ -164,13 +166,24 @@ fn spoiled_in(draft: Draft, field: Field) -> List<Variant> {
   })
 }
 
-fn every_scope(draft: Draft) -> List<Scope> {
-  var found: List<Scope> = [[]]
-  for choices in draft.options.groups() {
-    found += found.flat_map(start => choices.map(id => start + [id]))
-  }
+fn expect_at_most_one_error(draft: Draft, field: Field) {
+  spoiled = spoiled_in(draft, field)
+  expected: List<List<Variant>> = if spoiled.is_empty() { [] } else { [spoiled] }
+  expect errors_in(draft).map(problem => problem.variants) == expected
+}
 
-  found
+// Twelve variants, one of which is withdrawn.
+fn sleeved_shirts(withdrawn: u8) -> Draft {
+  var draft = shirts()
+  add_option(edit draft, "Sleeve", ["Short", "Long"])
+  draft.offers.set(draft.options.variants()[withdrawn % 12], false)
+  draft
+}
+
+fn give_if_sound(edit draft: Draft, field: Field, scope: Scope, text: Str) {
+  var tried = copy draft
+  tried.answers.give(field, scope, text)
+  if errors_in(tried).is_empty() { draft = tried }
 }
 
 type FewAnswers = List<(u8, u8)> where it.size <= 12
@@ -180,16 +193,12 @@ test "one more answer, of any age, makes at most one error, which lists all that
   withdrawn: u8,
 ) {
   field = each(Field.price, Field.barcode)
-  var sound = shirts()
-  add_option(edit sound, "Sleeve", ["Short", "Long"])
-  sound.offers.set(sound.options.variants()[withdrawn % 12], false)
+  var sound = sleeved_shirts(withdrawn)
   all_scopes = every_scope(sound)
 
   // A barcode's digits can be read as a price too.
   for (at, text) in answers {
-    var tried = copy sound
-    tried.answers.give(field, all_scopes[Int(at) % all_scopes.size], codes[text % 6])
-    if errors_in(tried).is_empty() { sound = tried }
+    give_if_sound(edit sound, field, all_scopes[Int(at) % all_scopes.size], codes[text % 6])
   }
 
   for scope in all_scopes.filter(it => sound.answers.given_for(field, it) is none) {
@@ -197,9 +206,7 @@ test "one more answer, of any age, makes at most one error, which lists all that
       for age in 0..=sound.answers.all.size {
         var draft = copy sound
         draft.answers.all.insert(age, Answer { field, scope, text })
-        spoiled = spoiled_in(draft, field)
-        expected: List<List<Variant>> = if spoiled.is_empty() { [] } else { [spoiled] }
-        expect errors_in(draft).map(problem => problem.variants) == expected
+        expect_at_most_one_error(draft, field)
       }
     }
   }
@@ -217,18 +224,19 @@ test "with extras too, one more price or weight makes at most one error, which l
     (Field.weight, " g", Field.weight.write(Int.max_value())),
   )
 
-  var sound = shirts()
-  add_option(edit sound, "Sleeve", ["Short", "Long"])
-  sound.offers.set(sound.options.variants()[withdrawn % 12], false)
+  var sound = sleeved_shirts(withdrawn)
   sound.answers.give(field, [], "5{unit}")
   all_scopes = every_scope(sound)
 
   // Wide answers meet each other most, so they come up more often.
   drawn_scopes = all_scopes.filter(it => it.size == 1) + all_scopes[1..]
   for (at, amount) in answers {
-    var tried = copy sound
-    tried.answers.give(field, drawn_scopes[Int(at) % drawn_scopes.size], amounts[amount % 8] + unit)
-    if errors_in(tried).is_empty() { sound = tried }
+    give_if_sound(
+      edit sound,
+      field,
+      drawn_scopes[Int(at) % drawn_scopes.size],
+      amounts[amount % 8] + unit,
+    )
   }
 
   for scope in all_scopes {
@@ -238,9 +246,7 @@ test "with extras too, one more price or weight makes at most one error, which l
       if field.is_extra(text) and replaced?.is_extra() == false { continue }
       var draft = copy sound
       draft.answers.give(field, scope, text)
-      spoiled = spoiled_in(draft, field)
-      expected: List<List<Variant>> = if spoiled.is_empty() { [] } else { [spoiled] }
-      expect errors_in(draft).map(problem => problem.variants) == expected
+      expect_at_most_one_error(draft, field)
     }
   }
 }
