@@ -55,7 +55,7 @@ async function draftAfterClosing(tab) {
   return saved
 }
 
-test("an entry in the grid carries on, and so does the next", async () => {
+test("an entry in the grid carries on after a look at another tab, and so does the next", async () => {
   const tab = await openAtMYellow()
   await tab.press(..."64")
   await lookAway(tab)
@@ -65,7 +65,7 @@ test("an entry in the grid carries on, and so does the next", async () => {
   assert.equal(priceFor(saved, "M", "Green"), "R$ 65,90")
 })
 
-test("so does an answer", async () => {
+test("an answer carries on after a look at another tab", async () => {
   const tab = await openAt("Answers")
   await select(tab, "Price for GG")
   await tab.press(..."74")
@@ -74,7 +74,7 @@ test("so does an answer", async () => {
   assert.equal(priceFor(await draftAfterClosing(tab), "GG"), "R$ 74,90")
 })
 
-test("so does a new choice's name", async () => {
+test("a new choice's name carries on after a look at another tab", async () => {
   const tab = await openAt("Options")
   await select(tab, "New Color choices")
   await tab.press(..."Azul ")

@@ -17,7 +17,7 @@ test "a change is kept after a reload" {
   expect tab.value("Title") == "Desk fan"
 }
 
-test "so is a title that was still being typed" {
+test "a title that was still being typed is kept after a reload" {
   tab = open_tab("/")
   tab.type("Title", "Desk fan")
   tab.reload()
@@ -88,7 +88,7 @@ test "a tab that slept through another's work doesn't save over it" {
   expect tab.value("Title") == "Newer"
 }
 
-test "whatever such a tab does first, it catches up instead, and says so" {
+test "whatever a tab does first after missing another's work, it catches up instead, and says so" {
   set_time_limit(120s)
   tab = open_tab("/")
   for title in ["First", "Second"] { enter(tab, "Title", title) }

@@ -368,7 +368,7 @@ test "keeping Copper adds its extras into the prices that remain" {
   ) == ["R$ 269,90", "R$ 319,90", "R$ 379,90", "R$ 340,00", "+R$ 10,00"]
 }
 
-test "but a bad extra for Copper stops that, and nothing changes" {
+test "a bad extra for Copper stops the removal that would keep Copper, and nothing changes" {
   set_time_limit(120s)
   tab = open_tab("/")
   give_copper_extras(tab, "+abc")

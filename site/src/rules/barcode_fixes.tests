@@ -22,7 +22,7 @@ test "split barcodes go to the choice that the seller names" {
   expect problems_in(draft).map(it => it.cause) == [:missing(:barcode)]
 }
 
-test "so does the barcode of a variant that's withdrawn, or partly so" {
+test "a split barcode goes to the named choice even if its variant is withdrawn, or partly so" {
   var draft = finished_shirts()
   add_option(edit draft, "Sleeve", ["Short", "Long"])
   draft.offers.set(named(draft, each("S Red", "S Red Short")), false)

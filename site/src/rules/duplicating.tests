@@ -63,7 +63,7 @@ test "a duplicate's variants are like their twins but for barcodes, and no other
   expect json.decode<Draft>(json.encode(draft)) == draft
 }
 
-test "what's then done to one of the two choices never changes the other's variants" (
+test "what's done to a duplicate or to its original never changes the other's variants" (
   steps: List<Step>,
   at: Pick,
   later: FewGiven,

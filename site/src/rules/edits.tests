@@ -82,7 +82,9 @@ test "no change to the options alters a value, an open question or what's offere
   expect json.decode<Draft>(json.encode(draft)) == draft
 }
 
-test "nor does any change alter a total or an open question that has extras" (steps: List<Step>) {
+test "no change to the options alters a total or an open question that has extras" (
+  steps: List<Step>,
+) {
   set_time_limit(120s)
   var draft = each(contested_shirts(), Example.fan.draft())
   var model = plain_options(draft)

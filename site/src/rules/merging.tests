@@ -33,7 +33,7 @@ test "an extra is added into the full answers that would now beat it, but not on
     == ["Everything R$ 11,00", "M R$ 21,00", "L 30"]
 }
 
-test "it's added into one that would replace it, and otherwise just loses the name" {
+test "an extra is added into a full answer that would replace it, and otherwise just loses the name" {
   expect keeping_blue([
     ("", "10"), ("M", "20"), ("M Blue", "-1"), ("L Blue", "+2"), ("L Long", "30"),
   ]) == ["Everything 10", "M R$ 19,00", "L +2", "L · Long R$ 32,00"]
@@ -62,21 +62,21 @@ test "an open question that stays the same doesn't stop the removal" {
   expect keeping_blue([("Blue", "+1")]).is_empty()
 }
 
-test "it's refused if an extra would reach just one of two rivals, whether or not they agree" {
+test "a removal is refused if an extra would reach just one of two rivals, even if they agree" {
   expect in_the_way([("M", "20"), ("Long", each("20", "30")), ("Long Blue", "+1")]) == "M Long"
 }
 
-test "it's refused if a full answer can't take the extra" {
+test "a removal is refused if a full answer can't take the extra" {
   expect in_the_way([("", "10"), ("M", each("free", "1", "0,50")), ("Blue", "-1"), ("Long", "+5")])
     == "M Short, M Long"
 }
 
-test "it's refused if a bad extra would be lost, even where there's no full answer" {
+test "a removal is refused if a bad extra would be lost, even where there's no full answer" {
   expect in_the_way([("M", "+x"), ("M Blue", each("+1", "+x"))]) == "M Short, M Long"
   expect in_the_way([("M", each("+1", "10")), ("M Blue", "+x")]) == "M Short, M Long"
 }
 
-test "it's refused if two extras are too large to sum" {
+test "a removal is refused if two extras are too large to sum" {
   most = "92233720368547758,07"
   expect in_the_way([("", "1"), ("M", "-{most}"), ("M Blue", "-{most}")]) == "M Short, M Long"
 }

@@ -73,7 +73,7 @@ test "a barcode as a price or a weight is refused however it's spelled, at its f
   })
 }
 
-test "any other number goes by its column" {
+test "a pasted number that isn't a valid barcode goes by its column" {
   text = each("0,19", "4006381333932", "4.006.381.333.931", "")
   expect answers_in([line("S · Red", :price, text)], Directory(shirts().options))[0].text == text
 }

@@ -45,7 +45,7 @@ test "an answer that competes with several others is one problem" {
   expect summary(draft) == ["rival 55: M Blue, L Blue"]
 }
 
-test "so is one that was given before them" {
+test "an answer that competes with several newer ones is one problem" {
   var draft = finished_shirts()
   give(edit draft, :price, "Blue", "55")
   give(edit draft, :price, "M", "60")
@@ -139,7 +139,7 @@ test "a problem has the sums of its totals that are out of range, and of no cont
   expect problem.bad_totals == [BadTotal { variant: named(draft, "S Blue"), sum: -50 }]
 }
 
-test "it stays apart if its answer's rival takes the blame, or they compete in no offered variant" {
+test "a bad total stays apart if its answer's rival is blamed, or they compete in nothing offered" {
   var draft = finished_shirts()
   give(edit draft, :price, "S", "-10")
   give(edit draft, :price, "Blue", "10")
@@ -215,7 +215,7 @@ test "one more answer, of any age, makes at most one error, which lists all that
 // The amounts are small, so that answers often agree, cancel out or come to zero.
 const amounts: List<Text> = ["1", "3", "5", "+1", "+2", "-1", "-2", "-4"]
 
-test "with extras too, one more price or weight makes at most one error, which lists all it spoils" (
+test "one more price or weight among extras makes at most one error, which lists all it spoils" (
   answers: FewAnswers,
   withdrawn: u8,
 ) {

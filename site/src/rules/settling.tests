@@ -60,7 +60,7 @@ test "the answer that settles a contest includes the extras that it beats or rep
   expect values_of(draft, :price)[..4] == [100, 325, 100, 130]
 }
 
-test "so does each exception, where one answer can't hold them or would disturb a variant" {
+test "where one answer can't settle a contest, each variant's exception includes its extras" {
   var draft = contested()
   give(edit draft, :price, "S Red", "-5")
   give(edit draft, :price, "Short", "+4")
@@ -98,7 +98,7 @@ test "no extra is offered without a good answer for everything that differs" {
   expect offer_for(draft, :price, "Red") is none
 }
 
-test "nor for a combination or a barcode" {
+test "no extra is offered for a combination or a barcode" {
   var draft = contested()
   give(edit draft, :price, "Red Long", "7")
   give(edit draft, :barcode, "", "2000000000022")
@@ -106,7 +106,7 @@ test "nor for a combination or a barcode" {
   expect offer_for(draft, :price, "Red Long") is none and offer_for(draft, :barcode, "Red") is none
 }
 
-test "nor if it would change a settled value, even a withdrawn variant's" {
+test "no extra is offered if it would change a settled value, even a withdrawn variant's" {
   var draft = contested()
   give(edit draft, :price, "M", "2")
   draft.offers.set(named(draft, "M Red"), each(true, false))

@@ -79,7 +79,7 @@ test "Bronze sells just like Copper" {
   expect tab.value("Price for 2 L · Bronze") == "R$ 160,00"
 }
 
-test "from then on the two are independent, and the copy outlasts its original and a reload" {
+test "a duplicate is independent of its original, and outlasts it and a reload" {
   set_time_limit(120s)
   tab = open_draft(kettle())
   duplicate(tab, "Copper", "Bronze")
@@ -117,7 +117,7 @@ test "duplicating a size is one step of Undo, and of Redo" {
   expect tiles(tab) == shown and saved_text(tab) == saved
 }
 
-test "it works by keyboard alone, and a name with a comma is one name" {
+test "duplicating works by keyboard alone, and a name with a comma is one name" {
   set_time_limit(120s)
   tab = open_draft(kettle())
   tab.press_in("Rename White", "tab")
@@ -136,7 +136,7 @@ test "it works by keyboard alone, and a name with a comma is one name" {
   expect saved_draft(tab).answers == kettle().answers
 }
 
-test "it works on a phone" {
+test "duplicating works on a phone" {
   set_time_limit(120s)
   tab = open_blank_tab()
   tab.add_touch_screen()
@@ -195,7 +195,7 @@ test "an only choice can be duplicated, and the form asks who keeps a barcode th
   expect tab.is_visible("Which Color were your barcodes for?")
 }
 
-test "the question goes if another tab removes its choice, whether or not this one hears" {
+test "a duplicate's question goes if another tab removes its choice, whether or not this one hears" {
   set_time_limit(120s)
   tab = open_draft(kettle())
   tab.click("Duplicate Copper")

@@ -43,7 +43,7 @@ test "the grid and the map show the sign just when a line is cut off, at any siz
   expect seen.size == 2
 }
 
-test "the sign follows a search, and choices that are added or removed" {
+test "the sign for more lines follows a search, and choices that are added or removed" {
   tab = open_tab("/")
   tab.resize(1400, 900)
   expect not checked_sign(tab, ".tiles")

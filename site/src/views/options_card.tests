@@ -264,7 +264,7 @@ test "an option isn't removed until the seller has decided the contests that it 
   expect tile(tab, "50 cm · 127 V") == "R$ 329,90 its own"
 }
 
-test "nor can a contest be ended by removing an option's choices one at a time" {
+test "a contest can't be ended by removing an option's choices one at a time" {
   tab = open_tab("/")
   tab.click("Remove White")
   tab.click("Remove Black")
@@ -285,7 +285,7 @@ test "Drop goes through even where Keep would be refused" {
   expect tile(tab, "50 cm · 220 V") == "R$ 299,90 for 50 cm"
 }
 
-test "the question goes if another tab gives the option a second choice" {
+test "the question about a last choice goes if another tab gives the option a second one" {
   tab = open_at_navy()
   expect tab.count(css("dialog")) == 1
   enter(open_tab("/"), "New Color choices", "Red")

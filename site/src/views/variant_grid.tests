@@ -75,7 +75,7 @@ test "a pasted value becomes the variant's own, even if it's the one that it inh
   expect prices_once_copper_is_400(tab) == ["R$ 269,90 its own", "R$ 269,90 its own"]
 }
 
-test "so does a typed one, but a cell that's only opened goes on inheriting" {
+test "a typed value becomes the variant's own, but a cell that's only opened goes on inheriting" {
   tab = open_at_copper()
   for key in ["enter", "enter", "enter"] { tab.press(key) }
   tab.type(css("td input:not([type=checkbox])"), "R$ 269,90")
@@ -83,7 +83,7 @@ test "so does a typed one, but a cell that's only opened goes on inheriting" {
   expect prices_once_copper_is_400(tab) == ["R$ 400,00 for Copper", "R$ 269,90 its own"]
 }
 
-test "so does one that takes a single key" {
+test "a value that's typed with a single key becomes the variant's own, even if it was inherited" {
   tab = open_tab("/")
   go_to(tab, "Answers")
   enter(tab, "Price for Copper", "0")

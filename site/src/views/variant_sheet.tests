@@ -28,7 +28,7 @@ test "closing the sheet keeps what was being typed" {
   expect tile(tab, "30 cm · Black · 127 V") == "R$ 99,00 its own"
 }
 
-test "so does closing it by Escape, or pushing it away with a finger" {
+test "closing the sheet by Escape, or pushing it away with a finger, keeps what was being typed" {
   tab = open_tab("/")
   open_variant(tab, "30 cm · Black · 127 V")
   tab.type("Price for 30 cm · Black · 127 V", "99")
