@@ -1,5 +1,6 @@
 import json
 import test_tabs { css, open_tab }
+import ../rules/document { ListedVariant }
 import ./helpers {
   answer, download_listing, enter, go_to, mend_the_fan, open_example, open_variant,
 }
@@ -17,6 +18,26 @@ test "the listing appears once nothing is wrong, and goes if a problem comes bac
   expect cells[64..] == ["50 cm · Copper · 127 V", "R$ 329,90", "4,1 kg", "7890001230178"]
   tab.click("Undo")
   expect tab.count(css(".complete")) == 0 and tab.is_visible("Fix 1 problem")
+}
+
+test "README.md's example goes from the fan's three problems to the downloaded listing" {
+  tab = open_tab("/")
+  go_to(tab, "Problems")
+  tab.click("Make Copper an extra of +R$ 80,00")
+  enter(tab, "Weight for 50 cm", "4,1")
+  enter(tab, "Barcode for 30 cm · Black · 220 V", "4006381333931")
+  expect tab.is_visible("Nothing left to fix")
+  tab.click("Next: Preview")
+  for choice in ["50 cm", "Copper", "127 V"] { tab.click(choice) }
+  expect tab.texts(css(".asking-price")) == ["R$ 379,90"]
+  lines = download_listing(tab).variants
+  expect tab.downloads()[0].name == "listing.json" and lines.size == 17
+  expect lines[16] == ListedVariant {
+    choices: ["50 cm", "Copper", "127 V"],
+    price_centavos: 37990,
+    weight_grams: 4100,
+    barcode: "7890001230178",
+  }
 }
 
 test "a seller goes from a blank form to a downloaded listing" {
